@@ -1,0 +1,62 @@
+// One participant's session is a log of timed entries. Every figure is worked out from the logs,
+// so correcting an entry corrects the report.
+import json { Json }
+import ./ids { EntryId, ProblemId, ScreenId, SessionId, TaskId }
+import ./stopwatch { Seconds, Stopwatch }
+
+pub type Outcome = completed | gave_up
+
+pub table Sign | label: Str {
+  hesitated    | "Hesitated"
+  wrong_tap    | "Wrong tap"
+  confused     | "Confused"
+  frustrated   | "Frustrated"
+  trouble      | "Had trouble"
+}
+
+pub type Event =
+  | start(task: TaskId)
+  | hint(task: TaskId)
+  | finish(task: TaskId, outcome: Outcome)
+  | visit(screen: ScreenId)
+  | stumble(sign: Sign)
+  | note
+  | quote
+
+// An entry that's filed under a problem is evidence that the participant met it.
+pub data Entry {
+  key id: EntryId,
+  at: Seconds,
+  event: Event,
+  text: Text = "",
+  problem: ProblemId? = none,
+}
+
+pub data Session is Json {
+  key id: SessionId,
+  participant: Text,
+  began: Moment,
+  watch: Stopwatch = Stopwatch {},
+  entries: List<Entry> = [],
+}
+
+pub fn Event.task(self) -> TaskId? {
+  match self {
+    :start(task) | :hint(task) | :finish(task, _) => task
+    :visit(_) | :stumble(_) | :note | :quote => none
+  }
+}
+
+// How long the session has run. It's never less than the last entry's time, so that taps stay in
+// order even if the device's clock is set back.
+pub fn Session.elapsed(self, now: Moment) -> Seconds {
+  max(@watch.reading(now), @entries.last()?.at else 0)
+}
+
+pub fn Session.pause(edit self, now: Moment) { @watch = Stopwatch { banked: @elapsed(now) } }
+
+// Adds an entry in order of time. A note is timed from its first letter, so it may not be the last.
+pub fn Session.add(edit self, entry: Entry) {
+  position = @entries.find_where(other => other.at > entry.at) else @entries.size
+  @entries.insert(position, entry)
+}
