@@ -32,8 +32,7 @@ pub fn result_of(session: Session, task: TaskId) -> TaskResult {
   claim (result == :aided) == (ends_completed(session.entries, task) and was_hinted)
 
   last_finish = session.entries.find_last_where(entry => is_finish_of(entry, task)) else {
-    was_tried = session.entries.any(entry => entry.event.task() == task)
-    return if was_tried { :unfinished } else { :not_tried }
+    return if session.has_tried(task) { :unfinished } else { :not_tried }
   }
 
   if session.entries[last_finish].event == :finish(task, :gave_up) { return :gave_up }

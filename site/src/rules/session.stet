@@ -47,6 +47,14 @@ pub fn Event.task(self) -> TaskId? {
   }
 }
 
+pub fn Session.has_reached(self, screen: ScreenId) -> Bool {
+  @entries.any(entry => entry.event == :visit(screen))
+}
+
+pub fn Session.has_tried(self, task: TaskId) -> Bool {
+  @entries.any(entry => entry.event.task() == task)
+}
+
 // How long the session has run. It's never less than the last entry's time, so that taps stay in
 // order even if the device's clock is set back.
 pub fn Session.elapsed(self, now: Moment) -> Seconds {

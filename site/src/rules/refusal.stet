@@ -1,0 +1,16 @@
+// Why a change to a study wasn't made, in words for the researcher.
+pub table Refusal   | message: Str {
+  blank_name        | "Type a name first."
+  blank_note        | "A note or a quote needs some words."
+  screen_taken      | "There's already a screen with that name."
+  task_taken        | "There's already a task with that name."
+  problem_taken     | "There's already a problem with that name. If it's the same one, merge them."
+  participant_taken | "That participant already has a session. Reopen it, or add an initial."
+  screen_in_use     | "A session or a problem refers to this screen, so it can only be renamed."
+  task_in_use       | "Someone has tried this task, so it can only be edited."
+  no_screen         | "Choose the screen where the problem happens."
+  session_open      | "End the current session first."
+  no_session        | "That session has ended."
+  same_problem      | "Choose two different problems."
+  gone              | "That has been removed, perhaps in another tab."
+}
