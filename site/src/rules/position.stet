@@ -1,0 +1,42 @@
+// Where a participant was at each point of a session. It's replayed from the log and never saved,
+// so removing a mistaken tap puts the entries after it right.
+import ./ids { ScreenId, TaskId }
+import ./session { Entry, Event, Session }
+
+// `task` is the one that was started last. It stays current once it's finished, for a late hint.
+pub data Position { task: TaskId? = none, is_underway: Bool = false, screen: ScreenId? = none }
+
+pub fn Position.task_underway(self) -> TaskId? {
+  if @is_underway { @task } else { none }
+}
+
+fn Position.follow(edit self, event: Event) {
+  match event {
+    :start(task) => (@task, @is_underway) = (some(task), true)
+    :finish(task, _) => if @task == task { @is_underway = false }
+    :visit(screen) => @screen = screen
+    :hint(_) | :stumble(_) | :note | :quote => {}
+  }
+}
+
+// An entry, and the position just after it.
+pub data Step { entry: Entry, position: Position }
+
+pub fn steps(session: Session) -> List<Step> {
+  claim result.size == session.entries.size
+  claim every i in 0..result.size { result[i].entry == session.entries[i] }
+
+  var position = Position {}, found = List<Step>()
+  for entry in session.entries {
+    position.follow(entry.event)
+    found.push(Step { entry, position })
+  }
+
+  found
+}
+
+pub fn latest_position(session: Session) -> Position {
+  var position = Position {}
+  for entry in session.entries { position.follow(entry.event) }
+  position
+}

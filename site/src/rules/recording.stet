@@ -1,0 +1,105 @@
+// What the console's buttons do to a study.
+import unicode
+import ./ids { EntryId, ProblemId, ScreenId, SessionId }
+import ./names { is_same_name, tidy_name }
+import ./position { latest_position }
+import ./refusal { Refusal }
+import ./session { Entry, Event, Session }
+import ./stopwatch { Seconds }
+import ./study { Problem, Study }
+
+fn has_participant(study: Study, name: Str) -> Bool {
+  study.sessions.any(session => is_same_name(session.participant, name))
+}
+
+pub fn suggested_name(study: Study) -> Text {
+  var number = study.sessions.size + 1
+  while has_participant(study, "P{number}") { number += 1 }
+  "P{number}"
+}
+
+// The report counts sessions as people, so nobody gets a second one.
+pub fn begin_session(edit study: Study, typed: Str, now: Moment) {
+  participant = tidy_name(typed)
+  if study.open_session is not none { fail Refusal.session_open }
+  if has_participant(study, participant) { fail Refusal.participant_taken }
+
+  id = SessionId(study.new_id())
+  study.sessions.push(Session { id, participant, began: now })
+  open_session(edit study, id, now)
+}
+
+pub fn open_session(edit study: Study, id: SessionId, now: Moment) {
+  if study.open_session is not none { fail Refusal.session_open }
+  edit session = study.session(id) else fail Refusal.gone
+  session.watch.start(now)
+  study.open_session = id
+}
+
+pub fn pause(edit study: Study, now: Moment) {
+  edit session = study.live_session() else fail Refusal.no_session
+  session.pause(now)
+}
+
+pub fn resume(edit study: Study, now: Moment) {
+  edit session = study.live_session() else fail Refusal.no_session
+  session.watch.start(now)
+}
+
+pub fn end_session(edit study: Study, now: Moment) {
+  pause(edit study, now)
+  study.open_session = none
+}
+
+// Whether a tap only says what the log says already, as the second half of a double tap does.
+fn is_repeat(session: Session, event: Event) -> Bool {
+  match event {
+    :start(task) => latest_position(session).task_underway() == task
+    :visit(screen) => latest_position(session).screen == screen
+    :finish(task, _) => session.entries.last_where(it => it.event.task() == task)?.event == event
+    :hint(_) | :stumble(_) | :note | :quote => false
+  }
+}
+
+// A tap means that the participant is at work, so it restarts a clock that was left paused.
+pub fn tap(edit study: Study, event: Event, now: Moment, problem: ProblemId? = none) {
+  if is_repeat(study.live_session() else fail Refusal.no_session, event) { return }
+
+  id = EntryId(study.new_id())
+  edit session = study.live_session() else fail Refusal.no_session
+  session.watch.start(now)
+  session.add(Entry { id, at: session.elapsed(now), event, problem })
+}
+
+// Whoever meets a problem on a screen has reached that screen, even if nobody tapped it.
+pub fn meet_problem(edit study: Study, problem: ProblemId, screen: ScreenId, now: Moment) {
+  if study.problem(problem) is none { fail Refusal.gone }
+  tap(edit study, :visit(screen), now)
+  tap(edit study, :stumble(:trouble), now, problem: problem)
+}
+
+// Finds the problem that has this title, and adds it if there's none. Either way it's now known to
+// happen on this screen.
+pub fn problem_named(edit study: Study, typed: Str, screen: ScreenId) -> ProblemId {
+  title = tidy_name(typed)
+  if edit study.problems.first_where(it => is_same_name(it.title, title)) is some(known) {
+    if not known.screens.has(screen) { known.screens.push(screen) }
+    return known.id
+  }
+
+  id = ProblemId(study.new_id())
+  study.problems.push(Problem { id, title, screens: [screen] })
+  id
+}
+
+pub data Note { text: Text, is_quote: Bool = false, at: Seconds, problem: ProblemId? = none }
+
+pub fn write(edit study: Study, note: Note) {
+  text = unicode.trim(note.text)
+  if text.is_empty() { fail Refusal.blank_note }
+
+  id = EntryId(study.new_id())
+  event: Event = if note.is_quote { :quote } else { :note }
+  edit session = study.live_session() else fail Refusal.no_session
+  session.add(Entry { id, at: note.at, event, text, problem: note.problem })
+}

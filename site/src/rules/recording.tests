@@ -1,0 +1,66 @@
+import ./ids { TaskId }
+
+const noon = Moment.epoch() + 12h
+const pay = TaskId(100)
+const home = ScreenId(101)
+const basket = ScreenId(102)
+
+fn study_with_ann() -> Study {
+  var study = Study { title: "Shop" }
+  begin_session(edit study, "Ann", noon)
+  study
+}
+
+fn events(study: Study) -> List<Event> { study.sessions[0].entries.map(entry => entry.event) }
+
+test "there's one session at a time, and one for each participant" {
+  var study = study_with_ann()
+  expect begin_session(edit study, "Bo", noon) fails :session_open
+  end_session(edit study, noon)
+  expect tap(edit study, :start(pay), noon) fails :no_session
+  expect begin_session(edit study, " ann", noon) fails :participant_taken
+  begin_session(edit study, "P3", noon)
+  expect suggested_name(study) == "P4"
+}
+
+test "a double tap on a task, a screen or an outcome is logged once" {
+  var study = study_with_ann()
+  taps: List<Event> = [:start(pay), :visit(home), :finish(pay, :completed), :start(pay)]
+  for event in taps {
+    tap(edit study, event, noon)
+    tap(edit study, event, noon)
+  }
+
+  expect events(study) == taps
+}
+
+test "a pause isn't timed, and a tap ends it" {
+  var study = study_with_ann()
+  pause(edit study, noon + 20s)
+  tap(edit study, :start(pay), noon + 10m)
+  tap(edit study, :hint(pay), noon + 10m + 5s)
+  expect study.sessions[0].entries.map(entry => entry.at) == [20, 25]
+}
+
+test "meeting a problem reaches its screen" {
+  var study = study_with_ann()
+  problem = problem_named(edit study, "Hidden total", basket)
+  meet_problem(edit study, problem, basket, noon)
+  meet_problem(edit study, problem, basket, noon)
+  expect events(study) == [:visit(basket), :stumble(:trouble), :stumble(:trouble)]
+}
+
+test "a problem that's named again is the same problem" {
+  var study = study_with_ann()
+  first = problem_named(edit study, "Hidden total", basket)
+  expect problem_named(edit study, "hidden  total", home) == first
+  expect study.problems.map(problem => problem.screens) == [[basket, home]]
+}
+
+test "a note takes its place by when it was begun" {
+  var study = study_with_ann()
+  tap(edit study, :visit(home), noon + 30s)
+  write(edit study, Note { text: "Where is it?", is_quote: true, at: 25 })
+  expect events(study) == [:quote, :visit(home)]
+  expect write(edit study, Note { text: " ", at: 40 }) fails :blank_note
+}
