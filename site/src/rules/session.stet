@@ -55,6 +55,10 @@ pub fn Session.has_tried(self, task: TaskId) -> Bool {
   @entries.any(entry => entry.event.task() == task)
 }
 
+pub fn Session.has_evidence_of(self, problem: ProblemId) -> Bool {
+  @entries.any(entry => entry.problem == problem)
+}
+
 // How long the session has run. It's never less than the last entry's time, so that taps stay in
 // order even if the device's clock is set back.
 pub fn Session.elapsed(self, now: Moment) -> Seconds {
