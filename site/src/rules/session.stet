@@ -61,9 +61,10 @@ pub fn Session.has_evidence_of(self, problem: ProblemId) -> Bool {
 
 // How long the session has run. It's never less than the last entry's time, so that taps stay in
 // order even if the device's clock is set back.
-pub fn Session.elapsed(self, now: Moment) -> Seconds {
-  max(@watch.reading(now), @entries.last()?.at else 0)
-}
+pub fn Session.elapsed(self, now: Moment) -> Seconds { max(@watch.reading(now), @length()) }
+
+// How long the session had run when its clock last stopped, or at its last entry if that's later.
+pub fn Session.length(self) -> Seconds { max(@watch.banked, @entries.last()?.at else 0) }
 
 pub fn Session.pause(edit self, now: Moment) { @watch = Stopwatch { banked: @elapsed(now) } }
 
