@@ -62,13 +62,19 @@ fn is_repeat(session: Session, event: Event) -> Bool {
 }
 
 // A tap means that the participant is at work, so it restarts a clock that was left paused.
-pub fn tap(edit study: Study, event: Event, now: Moment, problem: ProblemId? = none) {
+pub fn tap(
+  edit study: Study,
+  event: Event,
+  now: Moment,
+  text: Str = "",
+  problem: ProblemId? = none,
+) {
   if is_repeat(study.live_session() else fail Refusal.no_session, event) { return }
 
   id = EntryId(study.new_id())
   edit session = study.live_session() else fail Refusal.no_session
   session.watch.start(now)
-  session.add(Entry { id, at: session.elapsed(now), event, problem })
+  session.add(Entry { id, at: session.elapsed(now), event, text, problem })
 }
 
 // Whoever meets a problem on a screen has reached that screen, even if nobody tapped it.
