@@ -1,0 +1,97 @@
+// The first screen: what the page is for, and the studies that are saved here.
+import icons { Icon }
+import locale
+import widgets/dialog
+import ../rules/study { Study }
+import ../sample/sample { sample_study }
+import ../state/shelf
+import ./name_dialog { NameDialog }
+
+pub view Home() {
+  var is_naming = false
+
+  <main class="flow">
+    <div class="hero">
+      <div class="pitch">
+        <p class="eyebrow">"A note taker's console"</p>
+        <h1>"Who got stuck, where, and how many of them?"</h1>
+        <p class="lead">
+          "Tap the task, the screen, each hint and each stumble while a volunteer tries your product. "
+          "When the last one leaves, the problems are already ranked, with the quotes to back them up."
+        </p>
+        <div class="row">
+          <button class="primary" on.click={@is_naming = true}>
+            <Icon name={icons.plus}/>"New study"
+          </button>
+          <button on.click={shelf.add(sample_study(Clock.now()), :plan)}>"Explore a sample"</button>
+        </div>
+        <small class="muted">
+          "There's no account and no server. Your notes stay in this browser."
+        </small>
+      </div>
+    </div>
+    if shelf.unreadable_count > 0 {
+      <p class="alert warning">
+        "{shelf.unreadable_count.with_noun("saved study", "saved studies")} couldn't be read."
+      </p>
+    }
+    if not shelf.studies.is_empty() { <SavedStudies/> }
+    if @is_naming {
+      <NameDialog
+        title="New study"
+        label="What are you testing?"
+        accept="Create"
+        on.submit={shelf.add(Study { title: value.trim() }, :plan)}
+        on.close={@is_naming = false}
+      />
+    }
+  </main>
+}
+
+view SavedStudies() {
+  live sorted = {
+    var studies = (copy shelf.studies).into_list()
+    locale.sort_by(edit studies, ((_, study)) => study.title)
+    studies
+  }
+
+  <section class="panel">
+    <h2>"Your studies"</h2>
+    <ul class="list">
+      for (key, study) in @sorted key key {
+        <li>
+          <div>
+            <a href={shelf.address(key, :plan)}>{study.title}</a>
+            <small>
+              "{study.sessions.size.with_noun("participant", "participants")} · "
+              {study.problems.size.with_noun("problem", "problems")}
+            </small>
+          </div>
+          if study.open_session is not none { <span class="badge danger">"In session"</span> }
+          <button
+            class="ghost icon"
+            aria-label="Delete {study.title}"
+            data-tip="Delete"
+            on.click={ask_to_delete(key, study.title)}
+          >
+            <Icon name={icons.trash_2}/>
+          </button>
+        </li>
+      }
+    </ul>
+  </section>
+}
+
+action ask_to_delete(key: Text, title: Text) {
+  skip if running
+
+  detail = "Its sessions and notes go with it. This can't be undone."
+  if await dialog.confirm(
+    "Delete “{title}”?",
+    detail: detail,
+    accept: "Delete",
+    is_destructive: true,
+  ) {
+    shelf.remove(key)
+  }
+}
