@@ -28,6 +28,8 @@ main { overflow-wrap: anywhere }
   background: var(--card);
 }
 
+.panel :is(h2, h3, p), .panel > * { margin-block: 0 }
+
 .eyebrow {
   color: var(--muted-foreground);
   font-size: 0.72rem;
@@ -37,6 +39,13 @@ main { overflow-wrap: anywhere }
 }
 
 .bare-list { margin: 0; padding: 0; list-style: none }
+
+.tools { --gap: 0.15rem; flex-wrap: nowrap }
+
+.field { display: grid; gap: 0.4rem }
+
+.inline-form { display: flex; flex-direction: row; align-items: center; gap: 0.5rem }
+.inline-form input { flex: 1; min-width: 0 }
 
 @media (max-width: 40rem) {
   h1 { font-size: 1.7rem }

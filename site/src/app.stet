@@ -6,6 +6,7 @@ import widgets/tooltips
 import ./state/desk
 import ./state/shelf { Section }
 import ./views/home { Home }
+import ./views/plan_page { PlanPage }
 
 // Deleting a study is the one step that Undo can't take back.
 claim before shelf.remove(_) { dialog.confirm returned true }
@@ -23,7 +24,10 @@ view Page() at "/" {
       <a class="brand" href="/" data-tip="All studies">
         <Icon name={icons.tally_5}/>"Session Notes"
       </a>
-      if desk.has_study { <Navigation/> }
+      if desk.has_study {
+        <Navigation/>
+        <Tools/>
+      }
     </header>
     if desk.has_study {
       <OpenSection key={shelf.open_key}/>
@@ -52,8 +56,25 @@ view Navigation() {
   </nav>
 }
 
+view Tools() {
+  <div class="row tools">
+    <button class="ghost" disabled={not desk.can_undo} on.click={desk.undo()}>
+      <Icon name={icons.undo_2}/>"Undo"
+    </button>
+    <button
+      class="ghost icon"
+      aria-label="Redo"
+      data-tip="Redo"
+      disabled={not desk.can_redo}
+      on.click={desk.redo()}
+    >
+      <Icon name={icons.redo_2}/>
+    </button>
+  </div>
+}
+
 view OpenSection() {
   match shelf.section {
-    :plan => <main class="flow"><h1>{desk.study.title}</h1></main>
+    :plan => <PlanPage/>
   }
 }

@@ -109,3 +109,19 @@ pub fn write(edit study: Study, note: Note) {
   edit session = study.live_session() else fail Refusal.no_session
   session.add(Entry { id, at: note.at, event, text, problem: note.problem })
 }
+
+// Undo takes back what was logged, but not the time that has passed. Otherwise, undoing the end of
+// a session would add to its clock all the time since then.
+pub fn with_clocks_of(take restored: Study, present: Study, now: Moment) -> Study {
+  open = restored.open_session
+  for edit session in restored.sessions {
+    if present.session(session.id) is some(current) { session.watch = current.watch }
+    if open != session.id {
+      if session.watch.is_running() { session.pause(now) }
+    } else if present.open_session != open {
+      session.watch.start(now)
+    }
+  }
+
+  restored
+}

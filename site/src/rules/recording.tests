@@ -64,3 +64,13 @@ test "a note takes its place by when it was begun" {
   expect events(study) == [:quote, :visit(home)]
   expect write(edit study, Note { text: " ", at: 40 }) fails :blank_note
 }
+
+test "undoing and redoing the end of a session doesn't count the time between" {
+  running = study_with_ann()
+  var ended = running
+  end_session(edit ended, noon + 60s)
+  undone = with_clocks_of(running, ended, noon + 1h)
+  expect undone.sessions[0].elapsed(noon + 1h + 5s) == 65
+  redone = with_clocks_of(ended, undone, noon + 1h + 10s)
+  expect redone.sessions[0].elapsed(noon + 2h) == 70
+}

@@ -1,5 +1,7 @@
-// The study that's open. Every change to it comes through here.
+// The study that's open. Every change to it comes through here, and so can be undone.
+import extra/undo { History }
 import widgets/toasts
+import ../rules/recording
 import ../rules/refusal { Refusal }
 import ../rules/study { Study }
 import ./shelf
@@ -7,14 +9,58 @@ import ./shelf
 pub live has_study = shelf.studies.has(shelf.open_key)
 pub live study: Study = shelf.studies.get(shelf.open_key) else Study { title: "" }
 
-// Makes a change and saves it. One that's refused leaves the study as it was, and says why.
-pub fn change(make_change: fn(edit Study) fails Refusal) -> ignorable Bool {
+// A study as it once was, and the name of the change that made it so.
+data Version { study: Study, cause: Text }
+
+var history = History<Version>.new(max_steps: 100)
+var last_cause = ""
+
+pub live can_undo = @history.can_undo()
+pub live can_redo = @history.can_redo()
+
+// Undo must never put back a version of another study, or erase another tab's work.
+task forget_history {
+  restart on shelf.open_key, shelf.outside_changes
+
+  @history.clear()
+}
+
+// Makes a change and saves it. One that's refused leaves the study as it was, and says why. `cause`
+// is what Undo calls the change, and none leaves it out of the history.
+pub fn change(cause: Str?, make_change: fn(edit Study) fails Refusal) -> ignorable Bool {
+  if not @has_study { return false }
+
   var changed = copy @study
   make_change(edit changed) catch refusal {
-    toasts.show(refusal.message, kind: :warning)
+    toasts.show(refusal.message)
     return false
   }
 
-  if changed != @study { shelf.save(shelf.open_key, changed) }
+  if changed == @study { return true }
+  if cause is some(name) {
+    @history.record(Version { study: @study, cause: @last_cause })
+    @last_cause = name
+  }
+
+  shelf.save(shelf.open_key, changed)
   true
+}
+
+pub fn undo() {
+  var version = Version { study: @study, cause: @last_cause }
+  if not @history.undo(edit version) { return }
+  toasts.show("Undone: {@last_cause}", duration: 2s)
+  restore(version)
+}
+
+pub fn redo() {
+  var version = Version { study: @study, cause: @last_cause }
+  if not @history.redo(edit version) { return }
+  toasts.show("Redone: {version.cause}", duration: 2s)
+  restore(version)
+}
+
+fn restore(version: Version) {
+  @last_cause = version.cause
+  shelf.save(shelf.open_key, recording.with_clocks_of(version.study, @study, Clock.now()))
 }

@@ -1,0 +1,53 @@
+import test_tabs { css, open_tab, wait }
+import ../steps { open_new_study, open_sample }
+
+with test_tabs
+
+test "a task's expected screens are added with it, including one that's still being typed" {
+  tab = open_new_study()
+  tab.click("Add a task")
+  expect tab.is_disabled("Save")
+  tab.type("Short title", "Pay")
+  tab.type("Expected screens", "Home, Basket")
+  tab.click("Save")
+  expect tab.texts(css(".route")) == ["Home → Basket"]
+  expect tab.texts(css(".screen")) == ["Home", "Basket"]
+
+  tab.click("Rename Basket")
+  tab.type("Name", "Cart")
+  tab.click("Save")
+  tab.click("Remove Home")
+  expect tab.texts(css(".route")) == ["Cart"]
+}
+
+test "a refused task says why, and keeps what was typed" {
+  tab = open_sample("Plan")
+  tab.click("Edit Unlock the bike")
+  tab.type("Short title", "buy a day pass")
+  tab.click("Save")
+  expect tab.is_visible("There's already a task with that name.")
+  expect tab.value("Short title") == "buy a day pass"
+}
+
+test "a task that someone has tried stays" {
+  tab = open_sample("Plan")
+  tab.click("Remove Unlock the bike")
+  expect tab.is_visible("Someone has tried this task, so it can only be edited.")
+  expect tab.count(css(".task")) == 4
+}
+
+test "undo and redo name the change, and stop at another tab's work" {
+  tab = open_new_study()
+  tab.type("New screen", "Home")
+  tab.click("Add")
+  tab.click("Undo")
+  expect tab.is_visible("Undone: add a screen") and tab.count(css(".screen")) == 0
+  tab.click("Redo")
+  expect tab.is_visible("Redone: add a screen")
+
+  other = open_tab(tab.address())
+  other.type("New screen", "Help")
+  other.click("Add")
+  wait(1s)
+  expect tab.texts(css(".screen")) == ["Home", "Help"] and tab.is_disabled("Undo")
+}
