@@ -4,6 +4,7 @@
 
 :root {
   --radius: 10px;
+  --trouble: #d9543c;
   --font-serif: "Iowan Old Style", Charter, Georgia, "Liberation Serif", serif;
 }
 
@@ -46,6 +47,46 @@ main { overflow-wrap: anywhere }
 
 .inline-form { display: flex; flex-direction: row; align-items: center; gap: 0.5rem }
 .inline-form input { flex: 1; min-width: 0 }
+
+/* A console button is large enough to hit while watching someone else. */
+.pad {
+  display: flex;
+  align-items: center;
+  justify-content: center;
+  gap: 0.4rem;
+  min-height: 2.75rem;
+  padding: 0.5rem 0.8rem;
+  border: 1px solid var(--border);
+  border-radius: var(--radius);
+  background: var(--muted);
+  box-shadow: 0 1px 0 var(--border);
+  font-weight: 600;
+  line-height: 1.25;
+  text-align: center;
+  touch-action: manipulation;
+}
+
+.pad:hover:enabled { border-color: var(--ring) }
+.pad:active:enabled { translate: 0 1px; box-shadow: none }
+.pad:disabled { opacity: 0.45 }
+.pad[aria-pressed="true"] { border-color: var(--primary); background: var(--selected) }
+
+/* A task's result has the same color wherever it's shown. */
+.result-unaided { --tone: var(--success); --tone-soft: var(--success-soft); --tone-mark: #3d9a6b }
+.result-aided { --tone: var(--warning); --tone-soft: var(--warning-soft); --tone-mark: #e5a92f }
+.result-gave_up { --tone: var(--destructive); --tone-soft: var(--destructive-soft); --tone-mark: var(--trouble) }
+.result-unfinished { --tone: var(--foreground); --tone-soft: var(--accent); --tone-mark: var(--input) }
+.result-not_tried { --tone: var(--muted-foreground); --tone-soft: var(--secondary); --tone-mark: var(--border) }
+
+.result {
+  padding: 0.1rem 0.5rem;
+  border-radius: 1rem;
+  background: var(--tone-soft);
+  color: var(--tone);
+  font-size: 0.75rem;
+  font-weight: 600;
+  white-space: nowrap;
+}
 
 @media (max-width: 40rem) {
   h1 { font-size: 1.7rem }

@@ -5,6 +5,7 @@ import widgets/toasts
 import widgets/tooltips
 import ./state/desk
 import ./state/shelf { Section }
+import ./views/console_page { ConsolePage }
 import ./views/home { Home }
 import ./views/plan_page { PlanPage }
 
@@ -49,6 +50,7 @@ view Navigation() {
       >
         match section {
           :plan => <Icon name={icons.clipboard_list}/>
+          :console => <Icon name={icons.circle_dot}/>
         }
         {section.label}
       </a>
@@ -76,5 +78,6 @@ view Tools() {
 view OpenSection() {
   match shelf.section {
     :plan => <PlanPage/>
+    :console => <ConsolePage/>
   }
 }

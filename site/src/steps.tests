@@ -15,3 +15,15 @@ pub fn open_sample(section: Str) -> BrowserTab {
   tab.click(section)
   tab
 }
+
+// The sample's console, with a sixth participant in session.
+pub fn open_console() -> BrowserTab {
+  tab = open_sample("Console")
+  tab.type("Participant", "Femi")
+  tab.click("Start session")
+  tab
+}
+
+pub fn click_all(tab: BrowserTab, labels: [Str]) {
+  for label in labels { tab.click(label) }
+}

@@ -5,6 +5,7 @@ import ../rules/names { tidy_name }
 import ../rules/plan
 import ../rules/study { Screen, Task }
 import ../state/desk
+import ../state/shelf
 import ./icon_button { IconButton }
 import ./name_dialog { NameDialog }
 import ./task_dialog { TaskDialog }
@@ -22,7 +23,12 @@ pub view PlanPage() {
         <h1>{desk.study.title}</h1>
         <p>"Each task and screen here becomes a button on the console."</p>
       </hgroup>
-      <button class="ghost" on.click={@is_renaming = true}>"Rename study"</button>
+      <div class="row">
+        <button class="ghost" on.click={@is_renaming = true}>"Rename study"</button>
+        if not desk.study.tasks.is_empty() {
+          <button class="primary" on.click={shelf.show(:console)}>"Go to the console"</button>
+        }
+      </div>
     </header>
     <div class="plan"><Tasks/><Screens/></div>
     if @is_renaming {

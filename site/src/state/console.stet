@@ -1,0 +1,66 @@
+// The session that's being recorded, and what the console's buttons do to it.
+import ../rules/ids { ProblemId, ScreenId, TaskId }
+import ../rules/plan
+import ../rules/position { Position, latest_position }
+import ../rules/recording
+import ../rules/session { Event, Outcome, Session, Sign }
+import ./desk
+
+pub live current: Session? = desk.study.live_session()
+pub live place = @current.map(latest_position) else Position {}
+pub live is_running = @current?.watch.is_running() else false
+pub live elapsed = @current?.elapsed(@now) else 0
+
+var now = Clock.now()
+
+task tick {
+  run while @is_running
+
+  loop {
+    @now = Clock.now()
+    await sleep(500ms)
+  }
+}
+
+fn record(cause: Str, event: Event) {
+  desk.change(cause, it => recording.tap(edit it, event, Clock.now()))
+}
+
+pub fn begin(participant: Str) {
+  desk.change("start the session", it => recording.begin_session(edit it, participant, Clock.now()))
+}
+
+pub fn end() {
+  desk.change("end the session", it => recording.end_session(edit it, Clock.now()))
+}
+
+pub fn pause_or_resume() {
+  if @is_running {
+    desk.change(none, it => recording.pause(edit it, Clock.now()))
+  } else {
+    desk.change(none, it => recording.resume(edit it, Clock.now()))
+  }
+}
+
+pub fn start(task: TaskId) { record("start a task", :start(task)) }
+
+pub fn hint() { record("give a hint", :hint(@place.task else return)) }
+
+pub fn finish(outcome: Outcome) {
+  record("finish a task", :finish(@place.task else return, outcome))
+}
+
+pub fn visit(screen: ScreenId) { record("reach a screen", :visit(screen)) }
+
+pub fn visit_new(name: Str) -> Bool {
+  desk.change("reach a new screen", it => {
+    screen = plan.screen_named(edit it, name)
+    recording.tap(edit it, :visit(screen), Clock.now())
+  })
+}
+
+pub fn stumble(sign: Sign) { record("log a stumble", :stumble(sign)) }
+
+pub fn meet(problem: ProblemId, screen: ScreenId) {
+  desk.change("log a problem", it => recording.meet_problem(edit it, problem, screen, Clock.now()))
+}

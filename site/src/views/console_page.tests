@@ -1,0 +1,50 @@
+import test_tabs { css, role, wait }
+import ../steps { click_all, open_console, open_new_study, open_sample }
+
+with test_tabs
+
+test "a session needs a task, and a participant who is new" {
+  empty = open_new_study()
+  empty.click("Console")
+  expect empty.is_visible("Add one to the plan.") and not empty.is_visible("Start session")
+
+  tab = open_sample("Console")
+  tab.type("Participant", "amara")
+  tab.click("Start session")
+  expect tab.is_visible("That participant already has a session. Reopen it, or add an initial.")
+  tab.type("Participant", "")
+  tab.click("Start session")
+  expect tab.texts(css("h1")) == ["P6"]
+}
+
+test "each task shows how it went, and a hint is never forgotten" {
+  tab = open_console()
+  expect tab.is_disabled("Hint given") and tab.is_disabled("Completed")
+  click_all(tab, ["Find a bike nearby", "Completed"])
+  click_all(tab, ["Buy a day pass", "Hint given", "Unlock the bike", "Gave up", "Buy a day pass"])
+  expect tab.texts(css(".task .result")) == ["Unaided", "Underway", "Gave up", "Not tried"]
+  click_all(tab, ["Completed", "Get a receipt for the ride", "Completed", "Hint given"])
+  expect tab.texts(css(".task .result")) == ["Unaided", "With a hint", "Gave up", "With a hint"]
+}
+
+test "the clock stops for a pause, and runs on through a reload" {
+  tab = open_console()
+  wait(5600ms)
+  tab.click("Pause")
+  wait(10m)
+  expect tab.texts(role(:timer)) == ["0:05"]
+  tab.click("Resume")
+  tab.reload()
+  wait(3600ms)
+  expect tab.texts(role(:timer)) == ["0:08"]
+}
+
+test "screens off the task's route are marked, and an unplanned one can be added" {
+  tab = open_console()
+  click_all(tab, ["Get a receipt for the ride", "Other screen"])
+  tab.type("Where have they got to?", "Settings")
+  tab.click("Log it")
+  expect tab.texts(css(".screens [aria-pressed=true]")) == ["Settings"]
+  expect tab.texts(css(".screens .detour"))
+    == ["Station", "Passes", "Payment", "Unlock", "Ride", "Help", "Settings"]
+}

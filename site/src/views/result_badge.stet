@@ -1,0 +1,5 @@
+import ../rules/completion { TaskResult }
+
+pub view ResultBadge(outcome: TaskResult) {
+  <span class="result result-{outcome.name}">{outcome.label}</span>
+}

@@ -1,0 +1,23 @@
+.tasks, .outcomes { display: grid; gap: 0.5rem }
+
+.task { display: grid; grid-template-columns: auto 1fr; gap: 0.2rem 0.75rem; text-align: start }
+
+.ordinal { grid-row: span 2; color: var(--muted-foreground); font: 1.4rem var(--font-serif) }
+
+.progress { display: flex; align-items: center; gap: 0.5rem; height: 1.3rem; font-weight: 400 }
+
+.underway { --tone: var(--primary-foreground); --tone-soft: var(--primary) }
+
+.outcomes { grid-template-columns: 1fr 1fr }
+
+.outcomes .pad {
+  min-height: 3.25rem;
+  padding-inline: 0.25rem;
+  border-color: color-mix(in srgb, var(--tone-mark) 45%, transparent);
+  background: var(--tone-soft);
+  color: var(--tone);
+}
+
+.hint { grid-column: span 2 }
+
+.prompt { font: 1.1rem / 1.4 var(--font-serif) }
