@@ -33,6 +33,10 @@
 .column { display: flex; flex-direction: column; gap: 0.85rem; min-height: 0 }
 .column > :global(:last-child) { flex-grow: 1 }
 
+.notes { grid-column: 1 / -1; min-height: 0 }
+
+.scroller { flex: 1 1 auto; min-height: 0; max-height: 18rem; overflow-y: auto }
+
 @media (min-width: 44rem) {
   .console { grid-template-columns: minmax(0, 2fr) minmax(0, 3fr) }
 }
@@ -46,4 +50,6 @@
   }
 
   .column { overflow-y: auto }
+  .notes { grid-column: auto }
+  .scroller { max-height: none }
 }

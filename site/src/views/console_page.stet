@@ -7,8 +7,10 @@ import ../rules/stopwatch { clock_text }
 import ../state/console
 import ../state/desk
 import ../state/shelf
+import ./log { SessionLog }
 import ./screen_pad { ScreenPad }
 import ./task_pad { TaskPad }
+import ./trouble_pad { TroublePad }
 
 pub view ConsolePage() {
   if console.current is some(session) {
@@ -74,6 +76,10 @@ view LiveSession(session: Session) {
       </div>
     </div>
     <div class="column"><TaskPad session={session}/></div>
-    <div class="column"><ScreenPad/></div>
+    <div class="column"><ScreenPad/><TroublePad session={session}/></div>
+    <section class="panel notes">
+      <h2 class="eyebrow">"Log"</h2>
+      <div class="scroller" follow={session.entries.size}><SessionLog session={session}/></div>
+    </section>
   </main>
 }

@@ -48,3 +48,22 @@ test "screens off the task's route are marked, and an unplanned one can be added
   expect tab.texts(css(".screens .detour"))
     == ["Station", "Passes", "Payment", "Unlock", "Ride", "Help", "Settings"]
 }
+
+test "the log has each tap with its time, and a problem's button reaches its screen" {
+  tab = open_console()
+  tab.double_click("Buy a day pass")
+  wait(4s)
+  tab.click("Hesitated")
+  wait(3s)
+  tab.click("Deposit looks like the price, on Payment")
+  expect tab.texts(css(".log time")) == ["0:00", "0:04", "0:07", "0:07"]
+  expect tab.texts(css(".log .entry")) == [
+    "Started: Buy a day pass",
+    "Hesitated",
+    "Reached Payment",
+    "Had trouble Deposit looks like the price",
+  ]
+  expect tab.texts(css(".problem.here .title"))
+    == ["Deposit looks like the price", "Unsure what will be charged today"]
+  expect tab.count(css(".problem .met")) == 1
+}

@@ -1,0 +1,16 @@
+// How an entry is put into words, on the page and in what it exports.
+import ./session { Entry }
+import ./study { Study }
+
+pub fn headline(study: Study, entry: Entry) -> Text {
+  match entry.event {
+    :start(task) => "Started: {study.task_title(task)}"
+    :hint(task) => "Hint: {study.task_title(task)}"
+    :finish(task, :completed) => "Completed: {study.task_title(task)}"
+    :finish(task, :gave_up) => "Gave up: {study.task_title(task)}"
+    :visit(screen) => "Reached {study.screen_name(screen)}"
+    :stumble(sign) => sign.label
+    :note => "Note"
+    :quote => "Quote"
+  }
+}

@@ -1,0 +1,61 @@
+// A session's entries, oldest first.
+import icons { Icon }
+import ../rules/session { Entry, Event, Session }
+import ../rules/stopwatch { clock_text }
+import ../rules/wording { headline }
+import ../state/desk
+
+pub view SessionLog(session: Session) {
+  if session.entries.is_empty() {
+    <p class="muted">"Every tap and note appears here, with its time."</p>
+  }
+  <ol class="bare-list log" aria-label="Log" tabindex="-1">
+    for entry in session.entries {
+      <li class={tone(entry.event)}>
+        <time>{clock_text(entry.at)}</time>
+        <span class="mark"><Icon name={icon_for(entry.event)}/></span>
+        <div class="entry">
+          <EntryWords entry={entry}/>
+          if entry.problem is some(problem) {
+            <p class="filed">{desk.study.problem_title(problem)}</p>
+          }
+        </div>
+      </li>
+    }
+  </ol>
+}
+
+pub view EntryWords(entry: Entry) {
+  match entry.event {
+    :quote => <p class="quotation">"“{entry.text}”"</p>
+    :note => <p>{entry.text}</p>
+    else => {
+      <p>{headline(desk.study, entry)}</p>
+      if not entry.text.is_empty() { <p class="muted">{entry.text}</p> }
+    }
+  }
+}
+
+fn tone(event: Event) -> Literal {
+  match event {
+    :start(_) => "started"
+    :hint(_) => "result-aided"
+    :finish(_, :completed) => "result-unaided"
+    :finish(_, :gave_up) | :stumble(_) => "result-gave_up"
+    :visit(_) => "visited"
+    :note | :quote => "written"
+  }
+}
+
+fn icon_for(event: Event) -> icons.Drawing {
+  match event {
+    :start(_) => icons.play
+    :hint(_) => icons.lightbulb
+    :finish(_, :completed) => icons.check
+    :finish(_, :gave_up) => icons.flag
+    :visit(_) => icons.arrow_right
+    :stumble(_) => icons.zap
+    :note => icons.sticky_note
+    :quote => icons.quote
+  }
+}

@@ -1,0 +1,45 @@
+// The console's buttons for stumbles, and for each problem that's known so far.
+import ../rules/session { Session, Sign }
+import ../rules/study { Problem, Screen }
+import ../state/console
+import ../state/desk
+
+pub view TroublePad(session: Session) {
+  <section class="panel">
+    <h2 class="eyebrow">"Sign of trouble"</h2>
+    <div class="signs">
+      for sign in Sign.all if sign != :trouble {
+        <button class="plain pad" on.click={console.stumble(sign)}>{sign.label}</button>
+      }
+    </div>
+    <h2 class="eyebrow">"Problem met"</h2>
+    if desk.study.problems.is_empty() {
+      <p class="muted">
+        "Name a problem once, and it's a button here for everyone who comes after."
+      </p>
+    }
+    // The buttons keep their places as the screen changes, so that a hand can learn them.
+    <div class="problems">
+      for screen in desk.study.screens {
+        for problem in desk.study.problems if problem.screens.has(screen.id) {
+          <ProblemButton problem={problem} screen={screen} session={session}/>
+        }
+      }
+    </div>
+  </section>
+}
+
+view ProblemButton(problem: Problem, screen: Screen, session: Session) {
+  <button
+    class="plain pad problem"
+    class.here={console.place.screen == screen.id}
+    aria-label="{problem.title}, on {screen.name}"
+    on.click={console.meet(problem.id, screen.id)}
+  >
+    <span class="title">{problem.title}</span>
+    <small>
+      {screen.name}
+      if session.has_evidence_of(problem.id) { <b class="met">" · met"</b> }
+    </small>
+  </button>
+}
