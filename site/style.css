@@ -45,7 +45,7 @@ main { overflow-wrap: anywhere }
 
 .field { display: grid; gap: 0.4rem }
 
-.inline-form { display: flex; flex-direction: row; align-items: center; gap: 0.5rem }
+.inline-form { display: flex; flex-direction: row; align-items: center; gap: 0.5rem; max-width: none }
 .inline-form input { flex: 1; min-width: 0 }
 
 /* A console button is large enough to hit while watching someone else. */
@@ -91,4 +91,9 @@ main { overflow-wrap: anywhere }
 @media (max-width: 40rem) {
   h1 { font-size: 1.7rem }
   .panel { padding: 0.9rem }
+}
+
+/* In their usual corner, toasts would cover the console's field for notes. */
+@media (min-width: 64rem) {
+  .toasts { --toasts-inset: auto auto 1rem 1rem; max-width: 20rem }
 }

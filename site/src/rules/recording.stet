@@ -98,6 +98,14 @@ pub fn problem_named(edit study: Study, typed: Str, screen: ScreenId) -> Problem
   id
 }
 
+// Logs that the participant met a problem with this title, on a screen that they've reached.
+pub fn name_problem(edit study: Study, title: Str, screen: ScreenId, at: Seconds) {
+  problem = problem_named(edit study, title, screen)
+  id = EntryId(study.new_id())
+  edit session = study.live_session() else fail Refusal.no_session
+  session.add(Entry { id, at, event: :stumble(:trouble), problem })
+}
+
 pub data Note { text: Text, is_quote: Bool = false, at: Seconds, problem: ProblemId? = none }
 
 pub fn write(edit study: Study, note: Note) {

@@ -6,7 +6,9 @@ import ../rules/session { Session }
 import ../rules/stopwatch { clock_text }
 import ../state/console
 import ../state/desk
+import ../state/notepad
 import ../state/shelf
+import ./composer { Composer }
 import ./log { SessionLog }
 import ./screen_pad { ScreenPad }
 import ./task_pad { TaskPad }
@@ -72,7 +74,7 @@ view LiveSession(session: Session) {
             <Icon name={icons.play}/>"Resume"
           }
         </button>
-        <button class="primary" on.click={console.end()}>"End session"</button>
+        <button class="primary" on.click={notepad.end_session()}>"End session"</button>
       </div>
     </div>
     <div class="column"><TaskPad session={session}/></div>
@@ -80,6 +82,7 @@ view LiveSession(session: Session) {
     <section class="panel notes">
       <h2 class="eyebrow">"Log"</h2>
       <div class="scroller" follow={session.entries.size}><SessionLog session={session}/></div>
+      <Composer/>
     </section>
   </main>
 }

@@ -11,3 +11,5 @@
 .here { border-color: var(--trouble); background: var(--destructive-soft) }
 
 .met { color: var(--destructive) }
+
+.inline-form > * { min-height: 2.6rem }

@@ -3,6 +3,7 @@ import ../rules/session { Session, Sign }
 import ../rules/study { Problem, Screen }
 import ../state/console
 import ../state/desk
+import ../state/notepad
 
 pub view TroublePad(session: Session) {
   <section class="panel">
@@ -13,6 +14,7 @@ pub view TroublePad(session: Session) {
       }
     </div>
     <h2 class="eyebrow">"Problem met"</h2>
+    <NewProblem/>
     if desk.study.problems.is_empty() {
       <p class="muted">
         "Name a problem once, and it's a button here for everyone who comes after."
@@ -42,4 +44,26 @@ view ProblemButton(problem: Problem, screen: Screen, session: Session) {
       if session.has_evidence_of(problem.id) { <b class="met">" · met"</b> }
     </small>
   </button>
+}
+
+view NewProblem() {
+  live placeholder: Text = match notepad.problem_screen {
+    some(screen) => "New problem on {desk.study.screen_name(screen)}"
+    none => "Tap a screen to name a problem on it"
+  }
+
+  <form class="inline-form" on.submit={notepad.save_problem()}>
+    <input
+      id="new-problem"
+      aria-label="New problem"
+      placeholder={@placeholder}
+      autocomplete="off"
+      disabled={notepad.problem_screen is none}
+      value={notepad.new_problem.text}
+      on.input={notepad.type_problem(value)}
+    />
+    <button disabled={notepad.new_problem.text.is_blank() or notepad.problem_screen is none}>
+      "Add"
+    </button>
+  </form>
 }

@@ -1,0 +1,86 @@
+// What the note taker is typing. People type more slowly than things happen, so a note or a new
+// problem belongs to the time and the screen of its first letter.
+import unicode
+import ../rules/drafts { likely_topic, quoted_words }
+import ../rules/ids { ProblemId, ScreenId }
+import ../rules/recording { Note }
+import ../rules/stopwatch { Seconds }
+import ./console
+import ./desk
+import ./shelf
+
+pub data Jotting { text: Text = "", at: Seconds = 0, screen: ScreenId? = none }
+
+pub var note = Jotting {}
+pub var new_problem = Jotting {}
+
+type Topic = guessed | chosen(ProblemId?)
+var choice = Topic.guessed
+
+pub live is_quotation = quoted_words(@note.text) is not none
+live words: Text = unicode.trim(quoted_words(@note.text) else @note.text)
+pub live has_note = not @words.is_empty()
+
+// A note under a problem counts as meeting it, so only those that were met are offered.
+pub live topics =
+  desk.study.problems.filter(it => console.current?.has_evidence_of(it.id) else false)
+
+pub live topic: ProblemId? = match @choice {
+  :chosen(wanted) => @topics.first_where(problem => wanted == problem.id)?.id
+  :guessed => guess_topic()
+}
+
+// The first letter's screen is given up if the tap that reached it has been undone.
+pub live problem_screen: ScreenId? = match (@new_problem.screen, console.current) {
+  (some(screen), some(session)) if session.has_reached(screen) => screen
+  else => console.place.screen
+}
+
+fn guess_topic() -> ProblemId? {
+  likely_topic(try console.current, if @note.text.is_empty() { console.elapsed } else { @note.at })
+}
+
+task clear_between_sessions {
+  restart on shelf.open_key, desk.study.open_session
+
+  (@note, @new_problem, @choice) = (Jotting {}, Jotting {}, Topic.guessed)
+}
+
+fn retyped(jotting: Jotting, text: Str) -> Jotting {
+  if text.is_empty() { return Jotting {} }
+  if not jotting.text.is_empty() { return Jotting { ..jotting, text } }
+  Jotting { text, at: console.current?.elapsed(Clock.now()) else 0, screen: console.place.screen }
+}
+
+pub fn type_note(text: Str) { @note = retyped(@note, text) }
+
+pub fn type_problem(text: Str) { @new_problem = retyped(@new_problem, text) }
+
+pub fn choose_topic(problem: ProblemId?) { @choice = :chosen(problem) }
+
+pub fn save_note(is_quote: Bool) {
+  if not @has_note { return }
+  written = Note { text: @words, is_quote, at: @note.at, problem: @topic }
+  if desk.change("write a note", it => recording.write(edit it, written)) {
+    (@note, @choice) = (Jotting {}, Topic.guessed)
+  }
+}
+
+pub fn save_problem() {
+  screen = @problem_screen else return
+  jotting = copy @new_problem
+  if jotting.text.is_blank() { return }
+  if desk.change(
+    "name a problem",
+    it => recording.name_problem(edit it, jotting.text, screen, jotting.at),
+  ) {
+    @new_problem = Jotting {}
+  }
+}
+
+// Whatever is half typed goes in the log first.
+pub fn end_session() {
+  save_problem()
+  save_note(@is_quotation)
+  console.end()
+}

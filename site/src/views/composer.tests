@@ -1,0 +1,56 @@
+import test_tabs { css, wait }
+import ../steps { click_all, open_console }
+
+with test_tabs
+
+const deposit = "Deposit looks like the price, on Payment"
+
+test "a quote keeps the time and the problem of its first letter" {
+  tab = open_console()
+  tab.click(deposit)
+  wait(2s)
+  tab.type("Note or quote", `"How much?`)
+  wait(3s)
+  click_all(tab, ["Map", "Plan", "Console"])
+  tab.press_in("Note or quote", "enter")
+  tab.type("Note or quote", "Sighs")
+  tab.click("Note")
+  expect tab.texts(css(".log time"))[2..] == ["0:02", "0:05", "0:05"]
+  expect tab.texts(css(".log .entry"))[2..]
+    == ["“How much?” Deposit looks like the price", "Reached Map", "Sighs"]
+}
+
+test "a note isn't filed under a problem whose tap was undone, or that was turned down" {
+  tab = open_console()
+  tab.click(deposit)
+  tab.type("Note or quote", "Coughs")
+  click_all(tab, ["Undo", "Note", deposit])
+  tab.type("Note or quote", "Sneezes")
+  tab.type("Problem that it's about", "Not filed")
+  tab.click("Note")
+  expect tab.texts(css(".log .written .entry")) == ["Coughs", "Sneezes"]
+}
+
+test "a new problem stays on the screen where it was begun, and is ready for the next person" {
+  tab = open_console()
+  expect tab.is_disabled("New problem")
+  tab.click("Ride")
+  tab.type("New problem", "Timer is hidden")
+  wait(2s)
+  tab.click("Help")
+  tab.press_in("New problem", "enter")
+  expect tab.count(css(".problem .met")) == 1 and tab.value("New problem") == ""
+  click_all(tab, ["End session", "Console", "Start session"])
+  expect tab.is_visible("Timer is hidden, on Ride") and tab.count(css(".problem .met")) == 0
+}
+
+test "ending a session saves what's half typed" {
+  tab = open_console()
+  tab.click("Ride")
+  tab.type("New problem", "Timer is hidden")
+  tab.type("Note or quote", "Was about to")
+  click_all(tab, ["End session", "Undo", "Console"])
+  expect tab.texts(css(".log .entry"))[1..]
+    == ["Had trouble Timer is hidden", "Was about to Timer is hidden"]
+  expect tab.value("Note or quote") == ""
+}
