@@ -41,6 +41,9 @@ main { overflow-wrap: anywhere }
 
 .bare-list { margin: 0; padding: 0; list-style: none }
 
+.legend { display: flex; flex-wrap: wrap; gap: 0.25rem 1rem; color: var(--muted-foreground); font-size: 0.8rem }
+.legend li { display: flex; align-items: center; gap: 0.35rem; margin: 0 }
+
 .tools { --gap: 0.15rem; flex-wrap: nowrap }
 
 .field { display: grid; gap: 0.4rem }

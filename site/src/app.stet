@@ -8,6 +8,7 @@ import ./state/shelf { Section }
 import ./views/console_page { ConsolePage }
 import ./views/home { Home }
 import ./views/plan_page { PlanPage }
+import ./views/report_page { ReportPage }
 
 // Deleting a study is the one step that Undo can't take back.
 claim before shelf.remove(_) { dialog.confirm returned true }
@@ -51,6 +52,7 @@ view Navigation() {
         match section {
           :plan => <Icon name={icons.clipboard_list}/>
           :console => <Icon name={icons.circle_dot}/>
+          :report => <Icon name={icons.list_ordered}/>
         }
         {section.label}
       </a>
@@ -79,5 +81,6 @@ view OpenSection() {
   match shelf.section {
     :plan => <PlanPage/>
     :console => <ConsolePage/>
+    :report => <ReportPage/>
   }
 }

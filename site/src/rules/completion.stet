@@ -56,3 +56,12 @@ pub fn unaided_rate(sessions: [Session], task: TaskId) -> Rate {
     out_of: sessions.count(session => result_of(session, task) != :not_tried),
   }
 }
+
+// The same over several tasks, where each task that each participant tried counts once.
+pub fn overall_unaided_rate(sessions: [Session], tasks: [TaskId]) -> Rate {
+  claim result.count == tasks.sum(task => unaided_rate(sessions, task).count)
+  claim result.out_of == tasks.sum(task => unaided_rate(sessions, task).out_of)
+
+  rates = tasks.map(task => unaided_rate(sessions, task))
+  Rate { count: rates.sum(rate => rate.count), out_of: rates.sum(rate => rate.out_of) }
+}

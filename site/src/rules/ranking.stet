@@ -6,9 +6,9 @@ import ./study { Problem, Study }
 
 // What one participant had to do with one problem.
 pub table Encounter | label: Str {
-  met               | "met it"
-  passed            | "reached its screen and didn't meet it"
-  absent            | "never reached its screen"
+  met               | "Met it"
+  passed            | "Didn't meet it"
+  absent            | "Never reached its screen"
 }
 
 pub spec fn reached_its_screen(session: Session, problem: Problem) -> Bool {
@@ -65,6 +65,11 @@ pub fn ranked(study: Study) -> List<Finding> {
     study.problems.map(it => Finding { problem: it, rate: rate_of(study.sessions, it) })
   findings.sort_by(finding => (-finding.rate.count, finding.rate.out_of))
   findings
+}
+
+// Problems with the same two numbers share a place.
+pub fn place_of(findings: [Finding], finding: Finding) -> Int {
+  1 + (findings.find_where(other => other.rate == finding.rate) else findings.size)
 }
 
 // What one participant's log has under a problem, in order of time.

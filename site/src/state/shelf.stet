@@ -7,6 +7,7 @@ import ../rules/study { Study }
 pub table Section | label: Str {
   plan            | "Plan"
   console         | "Console"
+  report          | "Report"
 }
 
 live saved = storage.records<Study>("studies", on.outside_change: @outside_changes += 1)

@@ -4,7 +4,7 @@ import locale
 import widgets/dialog
 import ../rules/study { Study }
 import ../sample/sample { sample_study }
-import ../state/shelf
+import ../state/shelf { Section }
 import ./name_dialog { NameDialog }
 
 pub view Home() {
@@ -23,7 +23,9 @@ pub view Home() {
           <button class="primary" on.click={@is_naming = true}>
             <Icon name={icons.plus}/>"New study"
           </button>
-          <button on.click={shelf.add(sample_study(Clock.now()), :plan)}>"Explore a sample"</button>
+          <button on.click={shelf.add(sample_study(Clock.now()), :report)}>
+            "Explore a sample"
+          </button>
         </div>
         <small class="muted">
           "There's no account and no server. Your notes stay in this browser."
@@ -61,7 +63,7 @@ view SavedStudies() {
       for (key, study) in @sorted key key {
         <li>
           <div>
-            <a href={shelf.address(key, :plan)}>{study.title}</a>
+            <a href={shelf.address(key, first_section(study))}>{study.title}</a>
             <small>
               "{study.sessions.size.with_noun("participant", "participants")} · "
               {study.problems.size.with_noun("problem", "problems")}
@@ -80,6 +82,11 @@ view SavedStudies() {
       }
     </ul>
   </section>
+}
+
+fn first_section(study: Study) -> Section {
+  if study.open_session is not none { return :console }
+  if study.sessions.is_empty() { :plan } else { :report }
 }
 
 action ask_to_delete(key: Text, title: Text) {

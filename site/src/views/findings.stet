@@ -1,0 +1,92 @@
+// The ranked problems, each with its timed notes and quotations.
+import icons { Icon }
+import unicode
+import ../rules/ranking { Encounter, Finding, encounter, evidence, place_of, ranked }
+import ../rules/session { Session }
+import ../rules/stopwatch { clock_text }
+import ../rules/study { Problem, Study }
+import ./log { EntryWords }
+
+pub view Findings(study: Study) {
+  live findings = ranked(study)
+
+  <section class="panel">
+    <div class="row">
+      <h2>"Problems, by how many people met them"</h2>
+      <ul class="bare-list legend end">
+        for kind in Encounter.all {
+          <li><span class="person swatch person-{kind.name}"></span>{kind.label}</li>
+        }
+      </ul>
+    </div>
+    if @findings.is_empty() { <p class="muted">"No problem has been named yet."</p> }
+    <div>
+      for index, finding in @findings key finding.problem.id {
+        <details class="finding" open={index == 0}>
+          <summary>
+            <FindingLine study={study} finding={finding} place={place_of(@findings, finding)}/>
+            <Icon class="chevron" name={icons.chevron_down}/>
+          </summary>
+          <div class="evidence">
+            for session in study.sessions if session.has_evidence_of(finding.problem.id) {
+              <Evidence study={study} session={session} problem={finding.problem}/>
+            }
+          </div>
+        </details>
+      }
+    </div>
+  </section>
+}
+
+pub view FindingLine(study: Study, finding: Finding, place: Int) {
+  <span class="line">
+    <span class="place">"{place}"</span>
+    <span class="about">
+      <strong class="title">{finding.problem.title}</strong>
+      <small class="muted">"On {study.screen_names(finding.problem.screens).join(", ")}"</small>
+    </span>
+    <span class="people">
+      for session in study.sessions {
+        <Person name={session.participant} kind={encounter(session, finding.problem)}/>
+      }
+    </span>
+    <span class="figures">
+      <strong class="rate">{finding.rate.text()}</strong>
+      <small class="muted">{finding.rate.percent()}</small>
+    </span>
+  </span>
+}
+
+view Person(name: Str, kind: Encounter) {
+  <span
+    role="img"
+    class="person person-{kind.name}"
+    aria-label="{name}: {kind.label}"
+    data-tip="{name}: {kind.label}"
+  >
+    {short_name(name)}
+  </span>
+}
+
+// A code such as P12 is shown whole.
+fn short_name(name: Str) -> Str {
+  if unicode.grapheme_count(name) <= 3 { name } else { unicode.first_graphemes(name, 2) }
+}
+
+view Evidence(study: Study, session: Session, problem: Problem) {
+  live steps = evidence(session, problem)
+  live tasks =
+    Set.of(@steps.filter_map(step => step.position.task)).map(id => "{study.task_title(id)}")
+
+  <article>
+    <h3>"{session.participant} " <small class="muted">{@tasks.join(", ")}</small></h3>
+    if encounter(session, problem) == :absent {
+      <p class="warning">"Not counted: their log never reaches this problem's screen."</p>
+    }
+    <ol class="bare-list">
+      for step in @steps key step.entry.id {
+        <li><time>{clock_text(step.entry.at)}</time><div><EntryWords entry={step.entry}/></div></li>
+      }
+    </ol>
+  </article>
+}

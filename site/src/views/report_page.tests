@@ -1,0 +1,55 @@
+// The answers here were worked out by hand from sample/sessions.txt.
+import test_tabs { css }
+import ../steps { click_all, open_console, open_new_study, open_sample }
+
+with test_tabs
+
+test "the totals" {
+  tab = open_sample("Report")
+  expect tab.texts(css(".figure")) == ["5", "68%", "4", "6"]
+  expect tab.is_visible("13 of 19 tasks tried") and tab.is_visible("5 by more than one person")
+}
+
+test "problems are ranked by people, and rated among those who reached the screen" {
+  tab = open_sample("Report")
+  expect tab.texts(css(".finding .title")) == [
+    "Looks for passes under Account",
+    "Deposit looks like the price",
+    "Can't find the code on the bike",
+    "Reads free docks as free bikes",
+    "Unsure what will be charged today",
+    "Share icon isn't seen as download",
+  ]
+  expect tab.texts(css(".finding .place")) == ["1", "1", "1", "4", "4", "6"]
+  expect tab.texts(css(".finding .rate"))
+    == ["3 of 5", "3 of 5", "3 of 5", "2 of 5", "2 of 5", "1 of 3"]
+  expect tab.texts(css(".figures small")) == ["60%", "60%", "60%", "40%", "40%", "33%"]
+  expect tab.texts(css(".finding:last-child .person-met")) == ["Ch"]
+  expect tab.texts(css(".finding:last-child .person-passed")) == ["Am", "El"]
+  expect tab.texts(css(".finding:last-child .person-absent")) == ["Ben", "Dev"]
+}
+
+test "a problem lists its timed notes and quotes, by participant" {
+  tab = open_sample("Report")
+  expect tab.texts(css(".evidence h3"))
+    == ["Amara Buy a day pass", "Chloe Buy a day pass", "Dev Buy a day pass"]
+  expect tab.texts(css(".evidence time")) == ["2:05", "2:09", "1:52", "1:55", "2:39"]
+  expect tab.is_visible("“Anything to do with money is in my account, surely.”")
+  expect tab.is_visible("Her thumb passes right over the ticket icon.")
+}
+
+test "a sixth person counts once, and only on the screens that they reach" {
+  tab = open_console()
+  code = "Can't find the code on the bike, on Unlock"
+  click_all(tab, ["Map", code, code, code, "Report"])
+  expect tab.is_visible("Femi is still in session, and is counted in these figures.")
+  expect tab.texts(css(".finding .title"))[0] == "Can't find the code on the bike"
+  expect tab.texts(css(".finding .rate"))
+    == ["4 of 6", "3 of 5", "3 of 6", "2 of 5", "2 of 6", "1 of 3"]
+}
+
+test "a study with no sessions says what to do" {
+  tab = open_new_study()
+  tab.click("Report")
+  expect tab.is_visible("The report fills in as soon as the first session starts.")
+}
