@@ -19,6 +19,7 @@ h1 {
 main { overflow-wrap: anywhere }
 
 .panel {
+  --background: var(--card);
   display: flex;
   flex-direction: column;
   gap: 0.9rem;
@@ -42,6 +43,7 @@ main { overflow-wrap: anywhere }
 .bare-list { margin: 0; padding: 0; list-style: none }
 
 .legend { display: flex; flex-wrap: wrap; gap: 0.25rem 1rem; color: var(--muted-foreground); font-size: 0.8rem }
+.panel > .row { justify-content: space-between }
 .legend li { display: flex; align-items: center; gap: 0.35rem; margin: 0 }
 
 .tools { --gap: 0.15rem; flex-wrap: nowrap }

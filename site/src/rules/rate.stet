@@ -3,6 +3,10 @@ pub data Rate { count: Int, out_of: Int } where 0 <= count <= out_of
 
 pub fn Rate.text(self) -> Text { "{@count} of {@out_of}" }
 
+pub fn Rate.fraction(self) -> F64? {
+  if @out_of > 0 { F64(@count) / F64(@out_of) } else { none }
+}
+
 // The nearest whole percentage, or a dash if there was nobody to count.
 pub fn Rate.percent(self) -> Text {
   if @out_of == 0 { return "–" }

@@ -13,7 +13,7 @@ pub view Findings(study: Study) {
   <section class="panel">
     <div class="row">
       <h2>"Problems, by how many people met them"</h2>
-      <ul class="bare-list legend end">
+      <ul class="bare-list legend">
         for kind in Encounter.all {
           <li><span class="person swatch person-{kind.name}"></span>{kind.label}</li>
         }

@@ -4,7 +4,9 @@ import ../rules/ranking { ranked }
 import ../rules/study { Study }
 import ../state/desk
 import ../state/shelf
+import ./detour_list { DetourList }
 import ./findings { Findings }
+import ./task_results { TaskResults }
 
 pub view ReportPage() {
   <main class="flow">
@@ -24,6 +26,8 @@ pub view ReportPage() {
       }
       <Totals study={desk.study}/>
       <Findings study={desk.study}/>
+      <TaskResults study={desk.study}/>
+      <DetourList study={desk.study}/>
     }
   </main>
 }

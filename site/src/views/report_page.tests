@@ -53,3 +53,26 @@ test "a study with no sessions says what to do" {
   tab.click("Report")
   expect tab.is_visible("The report fills in as soon as the first session starts.")
 }
+
+test "each task has its unaided rate, its bar and its median time" {
+  tab = open_sample("Report")
+  expect tab.texts(css(".unaided"))
+    == ["4 of 5 · 80%", "3 of 5 · 60%", "3 of 5 · 60%", "3 of 4 · 75%"]
+  expect tab.texts(css(".median")) == ["0:50", "2:08", "1:31", "1:05"]
+  expect tab.texts(css(".results .result-unaided")) == ["4", "3", "3", "3"]
+  expect tab.texts(css(".results .result-aided")) == ["1", "1", "2"]
+  expect tab.texts(css(".results .result-gave_up")) == ["1", "1"]
+  expect tab.attribute(css(".results span", text: "4"), "style") == "width: 80%;"
+}
+
+test "detours are listed with who took them" {
+  tab = open_sample("Report")
+  expect tab.texts(css(".went")) == [
+    "3 of 5 went to Account",
+    "2 of 4 went to Help",
+    "1 of 5 went to Help",
+    "1 of 5 went to Help",
+  ]
+  expect tab.texts(css(".who")) == ["Amara, Chloe, Dev", "Ben, Elif", "Chloe", "Elif"]
+  expect tab.texts(css(".during"))[1] == "during “Get a receipt for the ride”"
+}

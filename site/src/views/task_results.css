@@ -1,0 +1,14 @@
+.swatch { width: 0.8rem; height: 0.8rem; border-radius: 3px; background: var(--tone-mark) }
+
+.results { display: flex; width: clamp(10rem, 34vw, 28rem) }
+
+.results span {
+  border: 1px solid var(--card);
+  border-radius: 5px;
+  background: var(--tone-mark);
+  color: #111;
+  font-size: 0.8rem;
+  font-weight: 700;
+  line-height: 1.6rem;
+  text-align: center;
+}
