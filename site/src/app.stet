@@ -8,6 +8,7 @@ import ./state/shelf { Section }
 import ./views/console_page { ConsolePage }
 import ./views/home { Home }
 import ./views/plan_page { PlanPage }
+import ./views/problems_page { ProblemsPage }
 import ./views/report_page { ReportPage }
 
 // Deleting a study is the one step that Undo can't take back.
@@ -52,6 +53,7 @@ view Navigation() {
         match section {
           :plan => <Icon name={icons.clipboard_list}/>
           :console => <Icon name={icons.circle_dot}/>
+          :problems => <Icon name={icons.merge}/>
           :report => <Icon name={icons.list_ordered}/>
         }
         {section.label}
@@ -81,6 +83,7 @@ view OpenSection() {
   match shelf.section {
     :plan => <PlanPage/>
     :console => <ConsolePage/>
+    :problems => <ProblemsPage/>
     :report => <ReportPage/>
   }
 }

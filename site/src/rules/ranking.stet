@@ -76,3 +76,7 @@ pub fn place_of(findings: [Finding], finding: Finding) -> Int {
 pub fn evidence(session: Session, problem: Problem) -> List<Step> {
   steps(session).filter(step => step.entry.problem == problem.id)
 }
+
+pub fn evidence_count(sessions: [Session], problem: Problem) -> Int {
+  sessions.sum(session => session.entries.count(entry => entry.problem == problem.id))
+}

@@ -7,6 +7,7 @@ import ../rules/study { Study }
 pub table Section | label: Str {
   plan            | "Plan"
   console         | "Console"
+  problems        | "Problems"
   report          | "Report"
 }
 

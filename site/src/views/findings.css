@@ -14,7 +14,9 @@ summary::before, summary::after { display: none }
 
 .title { font-size: 1.05rem; line-height: 1.25 }
 
-.people { display: flex; flex-wrap: wrap; gap: 0.25rem; max-width: 50% }
+.people { display: flex; flex-wrap: wrap; gap: 0.25rem }
+
+.crowd { max-width: 50% }
 
 .person {
   display: grid;
@@ -50,6 +52,6 @@ time { flex: none; color: var(--muted-foreground); font-size: 0.78rem; font-vari
 
 @media (max-width: 40rem) {
   .line { flex-wrap: wrap }
-  .people { order: 1; width: 100%; max-width: none; padding-inline-start: 2.5rem }
+  .crowd { order: 1; width: 100%; max-width: none; padding-inline-start: 2.5rem }
   .evidence { padding-inline-start: 0 }
 }

@@ -45,15 +45,20 @@ pub view FindingLine(study: Study, finding: Finding, place: Int) {
       <strong class="title">{finding.problem.title}</strong>
       <small class="muted">"On {study.screen_names(finding.problem.screens).join(", ")}"</small>
     </span>
-    <span class="people">
-      for session in study.sessions {
-        <Person name={session.participant} kind={encounter(session, finding.problem)}/>
-      }
-    </span>
+    <span class="crowd"><People sessions={study.sessions} problem={finding.problem}/></span>
     <span class="figures">
       <strong class="rate">{finding.rate.text()}</strong>
       <small class="muted">{finding.rate.percent()}</small>
     </span>
+  </span>
+}
+
+// A dot for each participant, which shows whether they met the problem.
+pub view People(sessions: [Session], problem: Problem) {
+  <span class="people">
+    for session in sessions {
+      <Person name={session.participant} kind={encounter(session, problem)}/>
+    }
   </span>
 }
 

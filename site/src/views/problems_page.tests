@@ -1,0 +1,48 @@
+import test_tabs { BrowserTab, css, in_row, role }
+import ../steps { click_all, open_console, open_sample }
+
+with test_tabs
+
+const deposit = "Deposit looks like the price"
+const charge = "Unsure what will be charged today"
+const share = "Share icon isn't seen as download"
+
+fn tick(tab: BrowserTab, titles: [Str]) {
+  for title in titles { tab.click(in_row(title, role(:checkbox))) }
+}
+
+test "a merge keeps every note, and counts Ben, who met both, once" {
+  tab = open_sample("Problems")
+  tick(tab, [deposit])
+  expect tab.is_disabled("Merge…")
+  tick(tab, [charge])
+  tab.click("Merge…")
+  expect tab.texts(css(".tally"))
+    == ["3 of 5 · 6 entries", "2 of 5 · 4 entries", "4 of 5 · 10 entries"]
+  tab.click(role(:radio, charge))
+  click_all(tab, ["Merge", "Report"])
+  expect tab.texts(css(".finding .title"))[0] == charge and not tab.is_visible(deposit)
+  expect tab.texts(css(".finding .rate")) == ["4 of 5", "3 of 5", "3 of 5", "2 of 5", "1 of 3"]
+  expect tab.texts(css(".evidence time")).join(" ")
+    == "3:22 3:27 3:01 3:06 3:30 3:34 3:47 3:52 3:40 3:45"
+
+  tab.click("Undo")
+  expect tab.is_visible(deposit) and tab.count(css(".finding")) == 6
+}
+
+test "a problem that's merged across screens has a button on each" {
+  tab = open_sample("Problems")
+  tick(tab, [deposit, share])
+  click_all(tab, ["Merge…", "Merge"])
+  expect tab.texts(in_row(deposit, css("td")))[2..6] == ["Payment, Receipts", "4", "5", "8"]
+  click_all(tab, ["Console", "Start session"])
+  expect tab.is_visible("{deposit}, on Payment") and tab.is_visible("{deposit}, on Receipts")
+}
+
+test "merging waits for the session to end" {
+  tab = open_console()
+  tab.click("Problems")
+  tick(tab, [deposit, charge])
+  expect tab.is_disabled("Merge…")
+  expect tab.is_visible("Problems can be merged once this session has ended.")
+}
