@@ -47,6 +47,8 @@ pub fn Event.task(self) -> TaskId? {
   }
 }
 
+pub fn Event.can_be_filed(self) -> Bool { self is :hint(_) | :stumble(_) | :note | :quote }
+
 pub fn Session.has_reached(self, screen: ScreenId) -> Bool {
   @entries.any(entry => entry.event == :visit(screen))
 }

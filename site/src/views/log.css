@@ -40,3 +40,9 @@ time {
 .quotation { font: italic 1.05rem / 1.3 var(--font-serif) }
 
 .filed { color: var(--destructive); font-size: 0.78rem; font-weight: 600 }
+
+.edit { display: flex; align-items: center; height: 1.5rem }
+
+@media (hover: hover) {
+  li:not(:hover, :focus-within) .edit { opacity: 0.3 }
+}

@@ -4,6 +4,7 @@ import ../rules/session { Entry, Event, Session }
 import ../rules/stopwatch { clock_text }
 import ../rules/wording { headline }
 import ../state/desk
+import ./entry_dialog { EditEntry }
 
 pub view SessionLog(session: Session) {
   if session.entries.is_empty() {
@@ -20,6 +21,7 @@ pub view SessionLog(session: Session) {
             <p class="filed">{desk.study.problem_title(problem)}</p>
           }
         </div>
+        <span class="edit"><EditEntry session={session} entry={entry}/></span>
       </li>
     }
   </ol>

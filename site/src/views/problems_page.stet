@@ -6,6 +6,7 @@ import ../rules/ranking { evidence_count, rate_of }
 import ../rules/study { Problem, Study }
 import ../state/desk
 import ./merge_dialog { MergeDialog }
+import ./unfiled { Unfiled }
 
 data Row { id: Int, title: Text, screens: Text, met: Int, reached: Int, entries: Int }
 pub Row is fields.Fields
@@ -31,6 +32,7 @@ pub view ProblemsPage() {
       </hgroup>
     </header>
     <ProblemTable/>
+    <Unfiled/>
   </main>
 }
 

@@ -1,0 +1,72 @@
+import icons
+import text_search
+import widgets/combobox { Combobox }
+import widgets/dialog
+import ../rules/corrections { remove_entry, revise_entry }
+import ../rules/session { Entry, Session }
+import ../rules/stopwatch { clock_text }
+import ../rules/wording { headline }
+import ../state/desk
+import ./icon_button { IconButton }
+
+// A button that opens an entry, to reword it, file it under a problem or remove it.
+pub view EditEntry(session: Session, entry: Entry) {
+  var is_open = false
+  live name = "{clock_text(entry.at)} {headline(desk.study, entry)}"
+
+  <IconButton icon={icons.pencil} verb="Edit" object={@name} on.click={@is_open = true}/>
+  if @is_open {
+    <EntryDialog key={entry.id} session={session} entry={entry} on.close={@is_open = false}/>
+  }
+}
+
+view EntryDialog(session: Session, entry: Entry, on.close) {
+  var text = entry.text
+  var title = entry.problem.map(id => "{desk.study.problem_title(id)}") else ""
+  live titles =
+    desk.study.problems.map(it => it.title).filter(it => text_search.contains(it, @title))
+
+  fn save() {
+    if desk.change(
+      "edit an entry",
+      it => revise_entry(edit it, session.id, entry.id, @text, @title),
+    ) {
+      on.close()
+    }
+  }
+
+  fn remove() {
+    desk.change("remove an entry", it => remove_entry(edit it, session.id, entry.id))
+  }
+
+  <dialog.AlertDialog aria-label="Edit entry" on.close={on.close()}>
+    <form on.submit={save()}>
+      <hgroup>
+        <h2>{headline(desk.study, entry)}</h2>
+        <p>"{session.participant}, at {clock_text(entry.at)}"</p>
+      </hgroup>
+      if entry.event.can_be_filed() {
+        <div class="field">
+          <label for="filed">"Filed under"</label>
+          <Combobox
+            id="filed"
+            placeholder="Pick a problem, or name a new one"
+            text={@title}
+            options={@titles}
+            on.input={@title = value}
+            on.pick={@title = value}
+          >
+            view row(option) { {option} }
+          </Combobox>
+          <small class="muted">"Filing it says that {session.participant} met the problem."</small>
+        </div>
+      }
+      <label>"Words" <textarea autofocus value={edit @text}></textarea></label>
+      <footer>
+        <button type="button" class="ghost danger" on.click={remove()}>"Remove entry"</button>
+        <button type="button" class="end" on.click={on.close()}>"Cancel"</button>
+        <button class="primary">"Save"</button>
+      </footer>
+    </form>
+  </dialog.AlertDialog>
+}
