@@ -1,11 +1,13 @@
 // Putting right what was logged in a hurry.
 import unicode
-import ./ids { EntryId, ProblemId, ScreenId, SessionId }
+import ./ids { EntryId, ProblemId, ScreenId, SessionId, TaskId }
+import ./merging { is_refiled, refile }
 import ./names { is_same_name, tidy_name }
+import ./plan { screens_named }
 import ./position { steps }
 import ./recording { problem_named }
 import ./refusal { Refusal }
-import ./study { Study }
+import ./study { Problem, Study }
 
 // Rewrites an entry's words, and files it under the problem with this title, or none if that's
 // blank.
@@ -36,4 +38,34 @@ fn problem_to_file_under(edit study: Study, typed: Str, screen: ScreenId?) -> Pr
 pub fn remove_entry(edit study: Study, owner: SessionId, id: EntryId) {
   edit session = study.session(owner) else fail Refusal.gone
   session.entries.retain(entry => entry.id != id)
+}
+
+// A hint goes to the current task, which is the wrong one if the next hadn't been tapped yet.
+pub fn move_hint(edit study: Study, owner: SessionId, id: EntryId, task: TaskId) {
+  if study.task(task) is none { fail Refusal.gone }
+  edit session = study.session(owner) else fail Refusal.gone
+  for edit entry in session.entries {
+    if entry.id == id and entry.event is :hint(_) { entry.event = :hint(task) }
+  }
+}
+
+pub fn revise_problem(edit study: Study, id: ProblemId, typed: Str, screen_names: [Text]) {
+  title = tidy_name(typed)
+  if screen_names.is_empty() { fail Refusal.no_screen }
+  if study.problems.any(other => other.id != id and is_same_name(other.title, title)) {
+    fail Refusal.problem_taken
+  }
+
+  screens = screens_named(edit study, screen_names)
+  edit problem = study.problem(id) else fail Refusal.gone
+  problem = Problem { id, title, screens }
+}
+
+// The problem's notes stay in their logs, unfiled.
+pub fn remove_problem(edit study: Study, id: ProblemId) {
+  claim study.sessions.size == old study.sessions.size
+  claim every i, session in old study.sessions { is_refiled(session, study.sessions[i], id, none) }
+
+  study.problems.retain(problem => problem.id != id)
+  refile(edit study.sessions, id, none)
 }

@@ -17,6 +17,12 @@ pub fn screen_named(edit study: Study, typed: Str) -> ignorable ScreenId {
   id
 }
 
+pub fn screens_named(edit study: Study, typed: [Text]) -> List<ScreenId> {
+  var screens = Set<ScreenId>()
+  for name in typed { screens.add(screen_named(edit study, name)) }
+  screens.into_list()
+}
+
 pub fn rename_screen(edit study: Study, id: ScreenId, typed: Str) {
   name = tidy_name(typed)
   if study.screens.any(other => other.id != id and is_same_name(other.name, name)) {
@@ -59,9 +65,8 @@ fn task_from(edit study: Study, id: TaskId, form: TaskForm) -> Task {
     fail Refusal.task_taken
   }
 
-  var route = Set<ScreenId>()
-  for name in form.route { route.add(screen_named(edit study, name)) }
-  Task { id, title, prompt: unicode.trim(form.prompt), route: route.into_list() }
+  route = screens_named(edit study, form.route)
+  Task { id, title, prompt: unicode.trim(form.prompt), route }
 }
 
 pub fn remove_task(edit study: Study, id: TaskId) {

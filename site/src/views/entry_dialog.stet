@@ -2,7 +2,8 @@ import icons
 import text_search
 import widgets/combobox { Combobox }
 import widgets/dialog
-import ../rules/corrections { remove_entry, revise_entry }
+import ../rules/corrections { move_hint, remove_entry, revise_entry }
+import ../rules/ids { TaskId }
 import ../rules/session { Entry, Session }
 import ../rules/stopwatch { clock_text }
 import ../rules/wording { headline }
@@ -22,17 +23,18 @@ pub view EditEntry(session: Session, entry: Entry) {
 
 view EntryDialog(session: Session, entry: Entry, on.close) {
   var text = entry.text
+  var hinted_task: Int? = if entry.event is :hint(task) { Int(task) } else { none }
   var title = entry.problem.map(id => "{desk.study.problem_title(id)}") else ""
   live titles =
     desk.study.problems.map(it => it.title).filter(it => text_search.contains(it, @title))
 
   fn save() {
-    if desk.change(
-      "edit an entry",
-      it => revise_entry(edit it, session.id, entry.id, @text, @title),
-    ) {
-      on.close()
-    }
+    is_saved = desk.change("edit an entry", it => {
+      revise_entry(edit it, session.id, entry.id, @text, @title)
+      if @hinted_task is some(task) { move_hint(edit it, session.id, entry.id, TaskId(task)) }
+    })
+
+    if is_saved { on.close() }
   }
 
   fn remove() {
@@ -60,6 +62,14 @@ view EntryDialog(session: Session, entry: Entry, on.close) {
           </Combobox>
           <small class="muted">"Filing it says that {session.participant} met the problem."</small>
         </div>
+      }
+      if @hinted_task is not none {
+        <label>
+          "Task that it helped with"
+          <select value={edit @hinted_task}>
+            for task in desk.study.tasks { <option value="{Int(task.id)}">{task.title}</option> }
+          </select>
+        </label>
       }
       <label>"Words" <textarea autofocus value={edit @text}></textarea></label>
       <footer>

@@ -34,3 +34,12 @@ test "removing a hint that was tapped by mistake makes the task unaided" {
   click_all(tab, ["Edit 0:00 Hint: Find a bike nearby", "Remove entry"])
   expect tab.texts(css(".task .result"))[0] == "Unaided"
 }
+
+test "a hint can be moved to the task that it was meant for" {
+  tab = open_console()
+  click_all(tab, ["Find a bike nearby", "Completed", "Hint given", "Buy a day pass", "Completed"])
+  tab.click("Edit 0:00 Hint: Find a bike nearby")
+  tab.type("Task that it helped with", "Buy a day pass")
+  tab.click("Save")
+  expect tab.texts(css(".task .result"))[..2] == ["Unaided", "With a hint"]
+}

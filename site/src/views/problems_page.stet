@@ -2,10 +2,13 @@
 import fields
 import icons { Icon }
 import extra/data_table { column }
+import ../rules/ids { ProblemId }
 import ../rules/ranking { evidence_count, rate_of }
 import ../rules/study { Problem, Study }
 import ../state/desk
+import ./icon_button { IconButton }
 import ./merge_dialog { MergeDialog }
+import ./problem_dialog { ProblemDialog }
 import ./unfiled { Unfiled }
 
 data Row { id: Int, title: Text, screens: Text, met: Int, reached: Int, entries: Int }
@@ -38,6 +41,7 @@ pub view ProblemsPage() {
 
 view ProblemTable() {
   var is_merging = false
+  var editing: Problem? = none
 
   live rows = desk.study.problems.map(problem => row_for(desk.study, problem))
   live columns = [
@@ -46,6 +50,7 @@ view ProblemTable() {
     column("met", "Met it"),
     column("reached", "Reached it"),
     column("entries", "Entries"),
+    data_table.actions_column("Edit"),
   ]
 
   // Sorting by screen puts likely duplicates side by side.
@@ -85,10 +90,19 @@ view ProblemTable() {
       view cell(row, field) {
         match field {
           "title" => <strong>{row.title}</strong>
+          "actions" => <IconButton
+            icon={icons.pencil}
+            verb="Edit"
+            object={row.title}
+            on.click={@editing = desk.study.problem(ProblemId(row.id))}
+          />
           else => "{@table.cell_text(row, field)}"
         }
       }
     </data_table.Table>
+    if @editing is some(problem) {
+      <ProblemDialog key={problem.id} problem={problem} on.close={@editing = none}/>
+    }
     if @is_merging and @ticked is [first, second] {
       <MergeDialog
         first={first}

@@ -46,3 +46,18 @@ test "merging waits for the session to end" {
   expect tab.is_disabled("Merge…")
   expect tab.is_visible("Problems can be merged once this session has ended.")
 }
+
+test "a problem's rate follows its screens, and it needs at least one" {
+  tab = open_sample("Problems")
+  click_all(tab, ["Edit {share}", "Remove: Receipts", "Name", "Save"])
+  expect tab.is_visible("Choose the screen where the problem happens.")
+  tab.type("Where it happens", "Account,")
+  click_all(tab, ["Name", "Save"])
+  expect tab.texts(in_row(share, css("td")))[2..6] == ["Account", "1", "4", "2"]
+}
+
+test "removing a problem leaves its notes to be filed again" {
+  tab = open_sample("Problems")
+  click_all(tab, ["Edit {deposit}", "Remove problem"])
+  expect not tab.is_visible(deposit) and tab.count(css(".unfiled li")) == 9 + 6
+}

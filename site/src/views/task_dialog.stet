@@ -1,19 +1,14 @@
-import text_search
-import widgets/combobox { MultiSelect, Option }
 import widgets/dialog
 import ../rules/plan { TaskForm }
 import ../rules/study { Task }
 import ../state/desk
+import ./screen_picker { ScreenPicker }
 
 // Edits a task, or adds one if `task` is none.
 pub view TaskDialog(task: Task?, on.close) {
   var title: Text = task?.title else ""
   var prompt: Text = task?.prompt else ""
   var route = desk.study.screen_names(task?.route else [])
-  var search = ""
-
-  live offered =
-    desk.study.screens.map(it => it.name).filter(name => text_search.contains(name, @search))
   live heading = if task is none { "New task" } else { "Edit task" }
 
   fn save() {
@@ -37,28 +32,15 @@ pub view TaskDialog(task: Task?, on.close) {
       <label>
         "What you'll read aloud" <textarea placeholder="Optional" value={edit @prompt}></textarea>
       </label>
-      <div class="field">
-        <label for="route">"Expected screens"</label>
-        <MultiSelect
-          id="route"
-          allows_custom={true}
-          chosen={as_options(@route)}
-          options={as_options(@offered)}
-          on.search={@search = value}
-          on.change={@route = value.map(option => option.value)}
-        />
-        <small class="muted">
-          "Press Enter after each one. A visit to any other screen is a detour."
-        </small>
-      </div>
+      <ScreenPicker
+        label="Expected screens"
+        hint="Press Enter after each one. A visit to any other screen is a detour."
+        names={edit @route}
+      />
       <footer>
         <button type="button" on.click={on.close()}>"Cancel"</button>
         <button class="primary" disabled={@title.is_blank()}>"Save"</button>
       </footer>
     </form>
   </dialog.AlertDialog>
-}
-
-fn as_options(names: [Text]) -> List<Option> {
-  names.map(name => Option { value: name, label: name })
 }

@@ -1,0 +1,40 @@
+import widgets/dialog
+import widgets/toasts
+import ../rules/corrections { remove_problem, revise_problem }
+import ../rules/study { Problem }
+import ../state/desk
+import ./screen_picker { ScreenPicker }
+
+pub view ProblemDialog(problem: Problem, on.close) {
+  var title = problem.title
+  var screens = desk.study.screen_names(problem.screens)
+
+  fn save() {
+    if desk.change("edit a problem", it => revise_problem(edit it, problem.id, @title, @screens)) {
+      on.close()
+    }
+  }
+
+  fn remove() {
+    desk.change("remove a problem", it => remove_problem(edit it, problem.id))
+    toasts.show("Removed. Its notes are under “Not filed yet”.")
+    on.close()
+  }
+
+  <dialog.AlertDialog aria-label="Edit problem" on.close={on.close()}>
+    <form on.submit={save()}>
+      <h2>"Edit problem"</h2>
+      <label>"Name" <input autofocus autocomplete="off" value={edit @title}/></label>
+      <ScreenPicker
+        label="Where it happens"
+        hint="Its rate is out of those who reached any of these screens."
+        names={edit @screens}
+      />
+      <footer>
+        <button type="button" class="ghost danger" on.click={remove()}>"Remove problem"</button>
+        <button type="button" class="end" on.click={on.close()}>"Cancel"</button>
+        <button class="primary" disabled={@title.is_blank()}>"Save"</button>
+      </footer>
+    </form>
+  </dialog.AlertDialog>
+}
