@@ -83,6 +83,8 @@ main { overflow-wrap: anywhere }
 .result-unfinished { --tone: var(--foreground); --tone-soft: var(--accent); --tone-mark: var(--input) }
 .result-not_tried { --tone: var(--muted-foreground); --tone-soft: var(--secondary); --tone-mark: var(--border) }
 
+.result-swatch { width: 0.8rem; height: 0.8rem; border-radius: 3px; background: var(--tone-mark) }
+
 .result {
   padding: 0.1rem 0.5rem;
   border-radius: 1rem;

@@ -10,6 +10,7 @@ import ./views/home { Home }
 import ./views/plan_page { PlanPage }
 import ./views/problems_page { ProblemsPage }
 import ./views/report_page { ReportPage }
+import ./views/sessions_page { SessionsPage }
 
 // Deleting a study is the one step that Undo can't take back.
 claim before shelf.remove(_) { dialog.confirm returned true }
@@ -53,6 +54,7 @@ view Navigation() {
         match section {
           :plan => <Icon name={icons.clipboard_list}/>
           :console => <Icon name={icons.circle_dot}/>
+          :sessions => <Icon name={icons.users}/>
           :problems => <Icon name={icons.merge}/>
           :report => <Icon name={icons.list_ordered}/>
         }
@@ -83,6 +85,7 @@ view OpenSection() {
   match shelf.section {
     :plan => <PlanPage/>
     :console => <ConsolePage/>
+    :sessions => <SessionsPage/>
     :problems => <ProblemsPage/>
     :report => <ReportPage/>
   }

@@ -69,3 +69,18 @@ pub fn remove_problem(edit study: Study, id: ProblemId) {
   study.problems.retain(problem => problem.id != id)
   refile(edit study.sessions, id, none)
 }
+
+pub fn rename_participant(edit study: Study, id: SessionId, typed: Str) {
+  name = tidy_name(typed)
+  if study.sessions.any(other => other.id != id and is_same_name(other.participant, name)) {
+    fail Refusal.participant_taken
+  }
+
+  edit session = study.session(id) else fail Refusal.gone
+  session.participant = name
+}
+
+pub fn remove_session(edit study: Study, id: SessionId) {
+  study.sessions.retain(session => session.id != id)
+  if study.open_session == id { study.open_session = none }
+}

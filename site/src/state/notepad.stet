@@ -83,4 +83,5 @@ pub fn end_session() {
   save_problem()
   save_note(@is_quotation)
   console.end()
+  shelf.show(:sessions)
 }

@@ -7,6 +7,7 @@ import ../rules/study { Study }
 pub table Section | label: Str {
   plan            | "Plan"
   console         | "Console"
+  sessions        | "Sessions"
   problems        | "Problems"
   report          | "Report"
 }

@@ -12,6 +12,7 @@ import ./composer { Composer }
 import ./log { SessionLog }
 import ./screen_pad { ScreenPad }
 import ./task_pad { TaskPad }
+import ./timeline { Timeline }
 import ./trouble_pad { TroublePad }
 
 pub view ConsolePage() {
@@ -66,6 +67,12 @@ view LiveSession(session: Session) {
       <span role="timer" class="clock" class.running={console.is_running}>
         {clock_text(console.elapsed)}
       </span>
+      <Timeline
+        study={desk.study}
+        session={session}
+        length={console.elapsed}
+        scale={max(console.elapsed, 300)}
+      />
       <div class="row end">
         <button class="pause" on.click={console.pause_or_resume()}>
           if console.is_running {

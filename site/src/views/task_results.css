@@ -1,5 +1,3 @@
-.swatch { width: 0.8rem; height: 0.8rem; border-radius: 3px; background: var(--tone-mark) }
-
 .results { display: flex; width: clamp(10rem, 34vw, 28rem) }
 
 .results span {

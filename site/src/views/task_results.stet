@@ -6,12 +6,11 @@ import ../rules/rate { Rate }
 import ../rules/stopwatch { clock_text }
 import ../rules/study { Study, Task }
 import ../rules/timing { median_time }
+import ./result_badge { ResultLegend }
 
 // What the table sorts by. `number` is the task's place in the plan, from 1.
 data Row { number: Int, title: Text, unaided: F64?, median: Int? }
 pub Row is fields.Fields
-
-const charted = [TaskResult.unaided, :aided, :gave_up, :unfinished]
 
 fn row_for(study: Study, index: Int) -> Row {
   task = study.tasks[index]
@@ -36,11 +35,7 @@ pub view TaskResults(study: Study) {
   <section class="panel">
     <div class="row">
       <h2>"Unaided completion"</h2>
-      <ul class="bare-list legend">
-        for kind in charted {
-          <li><span class="swatch result-{kind.name}"></span>{kind.label}</li>
-        }
-      </ul>
+      <ResultLegend/>
     </div>
     <data_table.Table table={@table} label="Tasks" empty="The plan has no tasks.">
       view cell(row, field) {
@@ -68,7 +63,7 @@ view Unaided(rate: Rate) {
 // The whole bar stands for every participant, so a task that some never tried has a shorter one.
 view ResultBar(study: Study, task: Task) {
   <div class="results">
-    for kind in charted {
+    for kind in TaskResult.all if kind != :not_tried {
       count = count_with(study.sessions, task.id, kind)
       if count == 0 { continue }
       <span

@@ -1,0 +1,141 @@
+// Every session on one time scale, and the details of one.
+import icons { Icon }
+import locale
+import widgets/menus { Menu, MenuItem }
+import widgets/tabs
+import widgets/toasts
+import ../rules/completion { result_of }
+import ../rules/corrections { remove_session, rename_participant }
+import ../rules/detours { is_off_route, path }
+import ../rules/ids { SessionId }
+import ../rules/recording { open_session }
+import ../rules/session { Session }
+import ../rules/stopwatch { clock_text }
+import ../rules/study { Task }
+import ../rules/timing { time_on_task }
+import ../state/desk
+import ../state/shelf
+import ./log { SessionLog }
+import ./name_dialog { NameDialog }
+import ./result_badge { ResultBadge }
+import ./timeline { Timeline, TimelineLegend }
+
+pub view SessionsPage() {
+  var picked: SessionId? = none
+  live sessions = desk.study.sessions
+  live shown: Session? =
+    @sessions.get(@sessions.find_where(it => @picked == it.id) else (@sessions.size - 1))
+  live longest = @sessions.map(session => session.length()).max() else 0
+
+  <main class="flow">
+    <header>
+      <hgroup>
+        <h1>"Sessions"</h1><p>"Choose a participant to read back or correct their log."</p>
+      </hgroup>
+      <button class="primary" on.click={shelf.show(:console)}>
+        if desk.study.open_session is none { "Next participant" } else { "Back to the console" }
+      </button>
+    </header>
+    if @shown is some(shown) {
+      <section class="panel">
+        <div class="row"><h2>"Side by side"</h2><TimelineLegend/></div>
+        <tabs.Tabs
+          id="sessions"
+          class="lanes"
+          aria-label="Participants"
+          is_vertical={true}
+          items={@sessions.map(session => session.id)}
+          selected={shown.id}
+          on.select={@picked = value}
+        >
+          view label(id) {
+            session = desk.study.session(id) else return
+            <span class="name">{session.participant}</span>
+            <Timeline
+              study={desk.study}
+              session={session}
+              length={session.length()}
+              scale={@longest}
+            />
+            <span class="length">{clock_text(session.length())}</span>
+          }
+        </tabs.Tabs>
+      </section>
+      <tabs.Panel id="sessions"><Details key={shown.id} session={shown}/></tabs.Panel>
+    } else {
+      <p class="empty">"Each session will be here, to read back and correct."</p>
+    }
+  </main>
+}
+
+view Details(session: Session) {
+  <div class="details">
+    <section class="panel">
+      <div class="row">
+        <hgroup><h2>{session.participant}</h2><p>{locale.date_time(session.began)}</p></hgroup>
+        <SessionMenu session={session}/>
+      </div>
+      <ul class="list">
+        for task in desk.study.tasks { <Journey session={session} task={task}/> }
+      </ul>
+    </section>
+    <section class="panel"><h2>"Log"</h2><SessionLog session={session}/></section>
+  </div>
+}
+
+view Journey(session: Session, task: Task) {
+  <li class="journey">
+    <div>
+      <strong>{task.title}</strong>
+      <p class="path">
+        for index, screen in path(session, task.id) key index {
+          if index > 0 { " → " }
+          <span class.detour={is_off_route(task, screen)}>{desk.study.screen_name(screen)}</span>
+        }
+      </p>
+    </div>
+    <ResultBadge outcome={result_of(session, task.id)}/>
+    if session.has_tried(task.id) {
+      <time class="length">{clock_text(time_on_task(session, task.id, session.length()))}</time>
+    }
+  </li>
+}
+
+view SessionMenu(session: Session) {
+  var is_renaming = false
+
+  fn reopen() {
+    if desk.change("reopen a session", it => open_session(edit it, session.id, Clock.now())) {
+      shelf.show(:console)
+    }
+  }
+
+  fn rename(name: Str) {
+    if desk.change("rename a participant", it => rename_participant(edit it, session.id, name)) {
+      @is_renaming = false
+    }
+  }
+
+  fn remove() {
+    desk.change("remove a session", it => remove_session(edit it, session.id))
+    toasts.show("Removed {session.participant}'s session. Undo brings it back.")
+  }
+
+  <Menu class="ghost icon" aria-label="Session options">
+    view label() { <Icon name={icons.ellipsis}/> }
+    <MenuItem disabled={desk.study.open_session is not none} on.click={reopen()}>
+      "Reopen on the console"
+    </MenuItem>
+    <MenuItem on.click={@is_renaming = true}>"Rename participant"</MenuItem>
+    <MenuItem on.click={remove()}>"Remove session"</MenuItem>
+  </Menu>
+  if @is_renaming {
+    <NameDialog
+      title="Rename participant"
+      label="Name"
+      initial={session.participant}
+      on.submit={rename(value)}
+      on.close={@is_renaming = false}
+    />
+  }
+}

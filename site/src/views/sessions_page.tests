@@ -1,0 +1,52 @@
+import test_tabs { BrowserTab, css, role }
+import ../steps { click_all, open_console, open_sample }
+
+with test_tabs
+
+fn choose(tab: BrowserTab, participant: Str) { tab.click(css(".name", text: participant)) }
+
+test "a session shows each task's path, result and time" {
+  tab = open_sample("Sessions")
+  expect tab.texts(css(".lanes .length")) == ["7:50", "8:05", "8:45", "6:25", "6:55"]
+  choose(tab, "Dev")
+  expect tab.texts(css(".journey .result")) == ["With a hint", "Gave up", "Unaided", "Not tried"]
+  expect tab.texts(css(".journey time")) == ["1:34", "2:00", "1:00"]
+  expect tab.texts(css(".path"))[1] == "Map → Account → Passes → Payment"
+  expect tab.texts(css(".path .detour")) == ["Account"]
+}
+
+test "a timeline is drawn to the scale of the longest session" {
+  tab = open_sample("Sessions")
+  choose(tab, "Dev")
+  whole = tab.bounding_box(css("[aria-selected=true] .timeline"))
+  block = tab.bounding_box(css("[aria-selected=true] .result-gave_up"))
+  hint = tab.bounding_box(css("[aria-selected=true] .hinted"))
+
+  // Chloe took 525 seconds. Dev's second task ran from 140 to 260, and his hint came at 80.
+  second = whole.width / 525.0
+  expect ((block.x - whole.x) / second).round() == 140.0
+  expect (block.width / second).round() == 120.0
+  expect ((hint.x + hint.width / 2.0 - whole.x) / second).round() == 80.0
+  expect tab.texts(css("[aria-selected=true] .attempt")) == ["1", "2", "3"]
+  expect tab.count(css("[aria-selected=true] .stumbled")) == 4
+}
+
+test "a session that's reopened carries on from its own time, as the same person" {
+  tab = open_sample("Sessions")
+  choose(tab, "Dev")
+  click_all(tab, ["Session options", "Reopen on the console"])
+  expect tab.texts(role(:timer)) == ["6:25"]
+  click_all(tab, ["Get a receipt for the ride", "Completed", "End session", "Report"])
+  expect tab.texts(css(".figure"))[..2] == ["5", "70%"]
+}
+
+test "a task that's underway at the end is unfinished, and a removed session leaves the report" {
+  tab = open_console()
+  click_all(tab, ["Find a bike nearby", "End session"])
+  expect tab.texts(css(".journey .result"))[0] == "Unfinished"
+  click_all(tab, ["Session options", "Rename participant"])
+  tab.type("Name", "Pilot")
+  click_all(tab, ["Save", "Session options", "Remove session", "Report"])
+  expect tab.is_visible("Removed Pilot's session. Undo brings it back.")
+  expect tab.is_visible("13 of 19 tasks tried")
+}
