@@ -19,7 +19,6 @@ h1 {
 main { overflow-wrap: anywhere }
 
 .panel {
-  --background: var(--card);
   display: flex;
   flex-direction: column;
   gap: 0.9rem;
@@ -30,7 +29,10 @@ main { overflow-wrap: anywhere }
   background: var(--card);
 }
 
-.panel :is(h2, h3, p), .panel > * { margin-block: 0 }
+.panel :is(h2, h3, p), .panel > :not(dialog) { margin-block: 0 }
+
+.panel :is(tr, th) { --row-background: var(--card) }
+.panel th { background: var(--card) }
 
 .eyebrow {
   color: var(--muted-foreground);

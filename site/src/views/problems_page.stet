@@ -46,10 +46,10 @@ view ProblemTable() {
   live rows = desk.study.problems.map(problem => row_for(desk.study, problem))
   live columns = [
     column("title", "Problem", cell_class: "wrap"),
-    column("screens", "Screen", cell_class: "wrap"),
-    column("met", "Met it"),
-    column("reached", "Reached it"),
-    column("entries", "Entries"),
+    column("screens", "Screen", width: 200, cell_class: "wrap"),
+    column("met", "Met it", width: 100),
+    column("reached", "Reached its screen", width: 170),
+    column("entries", "Entries", width: 100),
     data_table.actions_column("Edit"),
   ]
 

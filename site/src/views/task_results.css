@@ -1,4 +1,4 @@
-.results { display: flex; width: clamp(10rem, 34vw, 28rem) }
+.results { display: flex; width: 100%; min-width: 10rem }
 
 .results span {
   border: 1px solid var(--card);

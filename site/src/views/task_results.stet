@@ -26,9 +26,9 @@ pub view TaskResults(study: Study) {
   live rows = List.filled_by(study.tasks.size, index => row_for(study, index))
   live columns = [
     column("title", "Task", cell_class: "wrap"),
-    column("results", "How it went", has_data: false),
-    column("unaided", "Unaided"),
-    column("median", "Median time"),
+    column("results", "How it went", width: 380, has_data: false),
+    column("unaided", "Unaided", width: 140),
+    column("median", "Median time", width: 130),
   ]
   live table = data_table.table(@rows, row => "{row.number}", @columns, is_paged: false)
 
