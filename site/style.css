@@ -106,3 +106,11 @@ main { overflow-wrap: anywhere }
 @media (min-width: 64rem) {
   .toasts { --toasts-inset: auto auto 1rem 1rem; max-width: 20rem }
 }
+
+@media print {
+  body { background: none; print-color-adjust: exact }
+  .no-print, .tools { display: none }
+
+  /* On paper, every problem shows its notes. */
+  details::details-content { content-visibility: visible; block-size: auto }
+}

@@ -22,6 +22,11 @@ fn Position.follow(edit self, event: Event) {
 // An entry, and the position just after it.
 pub data Step { entry: Entry, position: Position }
 
+// The task that an entry belongs to. A hint names its own, since it may have been moved.
+pub fn Step.task(self) -> TaskId? {
+  if @entry.event.task() is some(task) { task } else { @position.task }
+}
+
 pub fn steps(session: Session) -> List<Step> {
   claim result.size == session.entries.size
   claim every i in 0..result.size { result[i].entry == session.entries[i] }

@@ -80,8 +80,7 @@ fn short_name(name: Str) -> Str {
 
 view Evidence(study: Study, session: Session, problem: Problem) {
   live steps = evidence(session, problem)
-  live tasks =
-    Set.of(@steps.filter_map(step => step.position.task)).map(id => "{study.task_title(id)}")
+  live tasks = Set.of(@steps.filter_map(step => step.task())).map(id => "{study.task_title(id)}")
 
   <article>
     <h3>"{session.participant} " <small class="muted">{@tasks.join(", ")}</small></h3>

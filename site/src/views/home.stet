@@ -5,6 +5,7 @@ import widgets/dialog
 import ../rules/study { Study }
 import ../sample/sample { sample_study }
 import ../state/shelf { Section }
+import ./files { OpenBackup }
 import ./name_dialog { NameDialog }
 
 pub view Home() {
@@ -26,6 +27,7 @@ pub view Home() {
           <button on.click={shelf.add(sample_study(Clock.now()), :report)}>
             "Explore a sample"
           </button>
+          <OpenBackup/>
         </div>
         <small class="muted">
           "There's no account and no server. Your notes stay in this browser."

@@ -5,6 +5,7 @@ import ../rules/study { Study }
 import ../state/desk
 import ../state/shelf
 import ./detour_list { DetourList }
+import ./files { ExportMenu }
 import ./findings { Findings }
 import ./task_results { TaskResults }
 
@@ -12,6 +13,7 @@ pub view ReportPage() {
   <main class="flow">
     <header>
       <hgroup><p class="eyebrow">"Report"</p><h1>{desk.study.title}</h1></hgroup>
+      <ExportMenu/>
     </header>
     if desk.study.sessions.is_empty() {
       <div class="empty">

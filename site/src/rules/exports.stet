@@ -1,0 +1,90 @@
+// The report as Markdown, and the logs as a spreadsheet.
+import csv
+import unicode
+import ./completion { overall_unaided_rate, unaided_rate }
+import ./detours { common_detours }
+import ./position { steps }
+import ./ranking { Finding, encounter, evidence, place_of, ranked }
+import ./rate { Rate }
+import ./session { Entry }
+import ./stopwatch { clock_text }
+import ./study { Study }
+import ./wording { headline }
+
+pub fn report_markdown(study: Study) -> Text {
+  var lines: List<Text> = [
+    "# {study.title}",
+    "",
+    study.sessions.size.with_noun("participant", "participants"),
+  ]
+  lines += ["", "## Unaided completion", ""]
+  lines += completion_lines(study)
+  lines += ["", "## Common detours", ""]
+  lines += common_detours(study)
+    .map(it => "- {it.rate.text()} went to {it.screen.name} during “{it.task.title}”")
+  lines += ["", "## Problems"]
+
+  findings = ranked(study)
+  for finding in findings {
+    lines += ["", "### {place_of(findings, finding)}. {finding.problem.title}", ""]
+    lines += finding_lines(study, finding)
+  }
+
+  lines.join("\n") + "\n"
+}
+
+fn figures(rate: Rate) -> Text { "{rate.text()} ({rate.percent()})" }
+
+fn completion_lines(study: Study) -> List<Text> {
+  overall = overall_unaided_rate(study.sessions, study.tasks.map(task => task.id))
+  study.tasks.map(task => "- {task.title}: {figures(unaided_rate(study.sessions, task.id))}")
+    + ["- All tasks: {figures(overall)}"]
+}
+
+fn finding_lines(study: Study, finding: Finding) -> List<Text> {
+  screens = study.screen_names(finding.problem.screens).join(" or ")
+  var lines: List<Text> = ["Met by {figures(finding.rate)} who reached {screens}.", ""]
+  for session in study.sessions {
+    caveat = if encounter(session, finding.problem) == :absent { " (not counted)" } else { "" }
+    for step in evidence(session, finding.problem) {
+      lines.push(
+        "- {session.participant}{caveat}, {clock_text(step.entry.at)}: {one_line(study, step.entry)}"
+      )
+    }
+  }
+
+  lines
+}
+
+fn one_line(study: Study, entry: Entry) -> Text {
+  words = unicode.words(entry.text).join(" ")
+  match entry.event {
+    :quote => "“{words}”"
+    :note => words
+    else => if words.is_empty() {
+      headline(study, entry)
+    } else {
+      "{headline(study, entry)}. {words}"
+    }
+  }
+}
+
+pub fn log_csv(study: Study) -> Text {
+  var sheet = csv.Writer.for_people(',')
+  sheet.write_row(["Participant", "Seconds", "Task", "Screen", "Entry", "Problem", "Words"])
+  for session in study.sessions {
+    for step in steps(session) {
+      sheet.write_row([
+        session.participant,
+        "{step.entry.at}",
+        step.task().map(id => "{study.task_title(id)}") else "",
+        step.position.screen.map(id => "{study.screen_name(id)}") else "",
+        headline(study, step.entry),
+        step.entry.problem.map(id => "{study.problem_title(id)}") else "",
+        step.entry.text,
+      ])
+    }
+  }
+
+  sheet.take_text()
+}

@@ -1,0 +1,47 @@
+import test_tabs { BrowserTab, css, open_tab }
+import ../steps { click_all, open_sample }
+
+with test_tabs
+
+fn exported(item: Str) -> Text {
+  tab = open_sample("Report")
+  click_all(tab, ["Export", item])
+  tab.downloads()[0].text()
+}
+
+fn open_file(text: Str) -> BrowserTab {
+  tab = open_tab("/", browser: "another")
+  tab.add_file("study.json", "application/json", text.bytes)
+  tab.type(css("input[type=file]"), "study.json")
+  tab
+}
+
+test "the Markdown has the report's figures and quotes" {
+  lines = exported("Report as Markdown").lines().map(line => "{line}")
+  expect lines.has("- Get a receipt for the ride: 3 of 4 (75%)")
+  expect lines.has("- All tasks: 13 of 19 (68%)")
+  expect lines.has("- 3 of 5 went to Account during “Buy a day pass”")
+  expect lines.has("- Dev, 3:45: “That's more than a taxi.”")
+  expect lines[lines.size - 6..] == [
+    "### 6. Share icon isn't seen as download",
+    "",
+    "Met by 1 of 3 (33%) who reached Receipts.",
+    "",
+    "- Chloe, 7:38: Had trouble",
+    "- Chloe, 7:45: Long-presses the receipt, expecting a Save option.",
+  ]
+}
+
+test "the spreadsheet gives each entry its task and its screen" {
+  row = "Dev,225,Buy a day pass,Payment,Quote,Deposit looks like the price,That's more than a taxi."
+  expect exported("Logs as a spreadsheet").lines().has(row)
+}
+
+test "a backup opens in another browser" {
+  tab = open_file(exported("Backup of the study"))
+  expect tab.texts(css(".figure")) == ["5", "68%", "4", "6"]
+}
+
+test "a file that isn't a backup is turned away" {
+  expect open_file("[1, 2]").is_visible("That file isn't a backup of a study, or it's damaged.")
+}
