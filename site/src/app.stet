@@ -4,6 +4,7 @@ import widgets/dialog
 import widgets/toasts
 import widgets/tooltips
 import ./state/desk
+import ./state/keys
 import ./state/shelf { Section }
 import ./views/console_page { ConsolePage }
 import ./views/home { Home }
@@ -23,7 +24,7 @@ view Page() at "/" {
       "Usability Session Notes"
     }
   </title>
-  <div class="shell">
+  <div class="shell" on.keydown={keys.press(event)}>
     <header>
       <a class="brand" href="/" data-tip="All studies">
         <Icon name={icons.tally_5}/>"Session Notes"

@@ -4,6 +4,7 @@ import unicode
 import ../rules/drafts { likely_topic, quoted_words }
 import ../rules/ids { ProblemId, ScreenId }
 import ../rules/recording { Note }
+import ../rules/refusal { Refusal }
 import ../rules/stopwatch { Seconds }
 import ./console
 import ./desk
@@ -66,21 +67,21 @@ pub fn save_note(is_quote: Bool) {
   }
 }
 
-pub fn save_problem() {
-  screen = @problem_screen else return
-  jotting = copy @new_problem
-  if jotting.text.is_blank() { return }
-  if desk.change(
-    "name a problem",
-    it => recording.name_problem(edit it, jotting.text, screen, jotting.at),
-  ) {
-    @new_problem = Jotting {}
-  }
+pub fn save_problem() -> ignorable Bool {
+  if unicode.trim(@new_problem.text).is_empty() { return true }
+
+  is_saved = desk.change("name a problem", it => {
+    screen = @problem_screen else fail Refusal.no_screen
+    recording.name_problem(edit it, @new_problem.text, screen, @new_problem.at)
+  })
+
+  if is_saved { @new_problem = Jotting {} }
+  is_saved
 }
 
 // Whatever is half typed goes in the log first.
 pub fn end_session() {
-  save_problem()
+  if not save_problem() { return }
   save_note(@is_quotation)
   console.end()
   shelf.show(:sessions)

@@ -33,7 +33,6 @@ test "a note isn't filed under a problem whose tap was undone, or that was turne
 
 test "a new problem stays on the screen where it was begun, and is ready for the next person" {
   tab = open_console()
-  expect tab.is_disabled("New problem")
   tab.click("Ride")
   tab.type("New problem", "Timer is hidden")
   wait(2s)

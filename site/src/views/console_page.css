@@ -8,6 +8,7 @@
   width: 100%;
   max-width: 100rem;
   margin-inline: auto;
+  outline: none;
   padding: 0.85rem 1rem;
 }
 

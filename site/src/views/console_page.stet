@@ -9,6 +9,7 @@ import ../state/desk
 import ../state/notepad
 import ../state/shelf
 import ./composer { Composer }
+import ./key_help { KeyHelp }
 import ./log { SessionLog }
 import ./screen_pad { ScreenPad }
 import ./task_pad { TaskPad }
@@ -60,7 +61,8 @@ view NextParticipant() {
 }
 
 view LiveSession(session: Session) {
-  <main class="console">
+  // Escape leaves a field, so that single keys are shortcuts again.
+  <main class="console" id="console" tabindex="-1" on.keydown.escape={Window.focus("console")}>
     <div class="bar">
       <Avatar name={session.participant}/>
       <h1>{session.participant}</h1>
@@ -74,6 +76,7 @@ view LiveSession(session: Session) {
         scale={max(console.elapsed, 300)}
       />
       <div class="row end">
+        <KeyHelp/>
         <button class="pause" on.click={console.pause_or_resume()}>
           if console.is_running {
             <Icon name={icons.pause}/>"Pause"

@@ -49,7 +49,7 @@ view ProblemButton(problem: Problem, screen: Screen, session: Session) {
 view NewProblem() {
   live placeholder: Text = match notepad.problem_screen {
     some(screen) => "New problem on {desk.study.screen_name(screen)}"
-    none => "Tap a screen to name a problem on it"
+    none => "Tap a screen, and then name a problem on it"
   }
 
   <form class="inline-form" on.submit={notepad.save_problem()}>
@@ -58,12 +58,9 @@ view NewProblem() {
       aria-label="New problem"
       placeholder={@placeholder}
       autocomplete="off"
-      disabled={notepad.problem_screen is none}
       value={notepad.new_problem.text}
       on.input={notepad.type_problem(value)}
     />
-    <button disabled={notepad.new_problem.text.is_blank() or notepad.problem_screen is none}>
-      "Add"
-    </button>
+    <button disabled={notepad.new_problem.text.is_blank()}>"Add"</button>
   </form>
 }
