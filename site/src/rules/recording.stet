@@ -46,8 +46,16 @@ pub fn resume(edit study: Study, now: Moment) {
   session.watch.start(now)
 }
 
+const longest_silence: Seconds = 60 * 60
+
+// A session that was forgotten and left running ends at its last entry.
 pub fn end_session(edit study: Study, now: Moment) {
-  pause(edit study, now)
+  edit session = study.live_session() else fail Refusal.no_session
+  if session.elapsed(now) - session.length() > longest_silence {
+    session.watch.running_since = none
+  }
+
+  session.pause(now)
   study.open_session = none
 }
 
@@ -77,10 +85,12 @@ pub fn tap(
   session.add(Entry { id, at: session.elapsed(now), event, text, problem })
 }
 
-// Whoever meets a problem on a screen has reached that screen, even if nobody tapped it.
+// Whoever meets a problem on a screen has reached that screen, even if nobody tapped it. If
+// they've been there already, the tap may just be late, so it doesn't move them back.
 pub fn meet_problem(edit study: Study, problem: ProblemId, screen: ScreenId, now: Moment) {
   if study.problem(problem) is none { fail Refusal.gone }
-  tap(edit study, :visit(screen), now)
+  has_reached = study.live_session()?.has_reached(screen) else fail Refusal.no_session
+  if not has_reached { tap(edit study, :visit(screen), now) }
   tap(edit study, :stumble(:trouble), now, problem: problem)
 }
 

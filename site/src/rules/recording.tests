@@ -74,3 +74,19 @@ test "undoing and redoing the end of a session doesn't count the time between" {
   redone = with_clocks_of(ended, undone, noon + 1h + 10s)
   expect redone.sessions[0].elapsed(noon + 2h) == 70
 }
+
+test "a late tap on a problem doesn't invent a trip back to its screen" {
+  var study = study_with_ann()
+  problem = problem_named(edit study, "Hidden total", basket)
+  tap(edit study, :visit(basket), noon)
+  tap(edit study, :visit(home), noon)
+  meet_problem(edit study, problem, basket, noon)
+  expect events(study) == [:visit(basket), :visit(home), :stumble(:trouble)]
+}
+
+test "a session that's left running overnight ends at its last entry" {
+  var study = study_with_ann()
+  tap(edit study, :visit(home), noon + 90s)
+  end_session(edit study, noon + 20h)
+  expect study.sessions[0].length() == 90
+}
