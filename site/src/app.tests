@@ -1,5 +1,5 @@
 import test_tabs { css, open_tab }
-import ./steps { open_new_study }
+import ./steps { open_console, open_new_study }
 
 with test_tabs
 
@@ -29,4 +29,11 @@ test "a study is deleted only after a yes" {
 
 test "a link to a study that isn't here leads to the first screen" {
   expect open_tab("/?study=missing&show=nothing").is_visible("New study")
+}
+
+test "clicking about at random never breaks the page" {
+  set_time_limit(3m)
+  tab = open_console()
+  tab.click(each("Plan", "Console", "Sessions", "Problems", "Report"))
+  tab.run_random_steps(40)
 }
