@@ -48,6 +48,8 @@ main { overflow-wrap: anywhere }
 .panel > .row { justify-content: space-between }
 .legend li { display: flex; align-items: center; gap: 0.35rem; margin: 0 }
 
+.shell .brand { margin-inline-start: 0 }
+
 .tools { --gap: 0.15rem; flex-wrap: nowrap }
 
 .field { display: grid; gap: 0.4rem }

@@ -1,4 +1,4 @@
-import test_tabs { css, open_tab }
+import test_tabs { css, open_tab, role }
 import ./steps { open_console, open_new_study }
 
 with test_tabs
@@ -36,4 +36,13 @@ test "clicking about at random never breaks the page" {
   tab = open_console()
   tab.click(each("Plan", "Console", "Sessions", "Problems", "Report"))
   tab.run_random_steps(40)
+}
+
+test "every section fits a phone" {
+  tab = open_console()
+  tab.resize(360, 740)
+  for section in ["Plan", "Console", "Sessions", "Problems", "Report", "Session Notes"] {
+    tab.click(role(:link, section))
+    expect not tab.overflows_horizontally(css("html"))
+  }
 }

@@ -2,11 +2,14 @@
 import icons { Icon }
 import locale
 import widgets/dialog
+import ../rules/ranking { ranked }
 import ../rules/study { Study }
 import ../sample/sample { sample_study }
 import ../state/shelf { Section }
 import ./files { OpenBackup }
+import ./findings { FindingLine }
 import ./name_dialog { NameDialog }
+import ./timeline { Timeline }
 
 pub view Home() {
   var is_naming = false
@@ -33,6 +36,7 @@ pub view Home() {
           "There's no account and no server. Your notes stay in this browser."
         </small>
       </div>
+      <Glimpse/>
     </div>
     if shelf.unreadable_count > 0 {
       <p class="alert warning">
@@ -50,6 +54,34 @@ pub view Home() {
       />
     }
   </main>
+}
+
+// A picture of what the page makes, drawn from the sample by the report's own views.
+view Glimpse() {
+  live study = sample_study(Moment.epoch())
+  live findings = ranked(@study)
+  live longest = @study.sessions.map(session => session.length()).max() else 0
+
+  <div class="glimpse" aria-hidden="true">
+    <div class="panel">
+      <p class="eyebrow">"Five sessions with a bike hire app"</p>
+      <div>
+        for session in @study.sessions {
+          <div class="lane">
+            <small>{session.participant}</small>
+            <Timeline study={@study} session={session} length={session.length()} scale={@longest}/>
+          </div>
+        }
+      </div>
+    </div>
+    <div class="panel">
+      <FindingLine study={@study} finding={@findings[0]} place={1}/>
+      <p class="said">
+        "“Anything to do with money is in my account, surely.” "
+        <small class="muted">"Amara, 2:09"</small>
+      </p>
+    </div>
+  </div>
 }
 
 view SavedStudies() {

@@ -8,7 +8,14 @@
 
 .underway { --tone: var(--primary-foreground); --tone-soft: var(--primary) }
 
-.outcomes { grid-template-columns: 1fr 1fr }
+/* These stay in reach when there are too many tasks to fit. */
+.outcomes {
+  position: sticky;
+  bottom: 0;
+  grid-template-columns: 1fr 1fr;
+  padding-block: 0.4rem;
+  background: var(--card);
+}
 
 .outcomes .pad {
   min-height: 3.25rem;

@@ -1,4 +1,6 @@
-.results { display: flex; width: 100%; min-width: 10rem }
+.results { display: flex; width: 100%; min-width: 7.5rem }
+
+.unaided { white-space: nowrap }
 
 .results span {
   border: 1px solid var(--card);
