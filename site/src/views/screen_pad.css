@@ -1,8 +1,8 @@
 .heading { flex-wrap: nowrap; height: 1rem; white-space: nowrap }
 
-.screens { display: grid; grid-template-columns: repeat(auto-fill, minmax(5.4rem, 1fr)); gap: 0.5rem }
+.screens { display: flex; flex-wrap: wrap; gap: 0.5rem }
 
-.pad { padding-inline: 0.35rem }
+.pad { min-width: 5.4rem; padding-inline: 0.6rem }
 
 .detour { border-color: var(--input); border-style: dashed; background: none; color: var(--muted-foreground); box-shadow: none }
 

@@ -10,6 +10,9 @@
 
 .here { border-color: var(--trouble); background: var(--destructive-soft) }
 
+/* Once there are too many to see at once, those of the current screen come first. */
+.problems:has(> :nth-child(9)) .here { order: -1 }
+
 .met { color: var(--destructive) }
 
 .inline-form > * { min-height: 2.6rem }

@@ -20,7 +20,7 @@ pub view TroublePad(session: Session) {
         "Name a problem once, and it's a button here for everyone who comes after."
       </p>
     }
-    // The buttons keep their places as the screen changes, so that a hand can learn them.
+    // A few buttons keep their places as the screen changes, so that a hand can learn them.
     <div class="problems">
       for screen in desk.study.screens {
         for problem in desk.study.problems if problem.screens.has(screen.id) {
