@@ -30,6 +30,7 @@ pub fn result_of(session: Session, task: TaskId) -> TaskResult {
   claim if was_hinted { result != :unaided }
   claim (result == :unaided) == (ends_completed(session.entries, task) and not was_hinted)
   claim (result == :aided) == (ends_completed(session.entries, task) and was_hinted)
+  claim (result == :not_tried) == session.entries.all(entry => entry.event.task() != task)
 
   last_finish = session.entries.find_last_where(entry => is_finish_of(entry, task)) else {
     return if session.has_tried(task) { :unfinished } else { :not_tried }

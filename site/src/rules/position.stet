@@ -28,8 +28,7 @@ pub fn Step.task(self) -> TaskId? {
 }
 
 pub fn steps(session: Session) -> List<Step> {
-  claim result.size == session.entries.size
-  claim every i in 0..result.size { result[i].entry == session.entries[i] }
+  claim result.map(step => step.entry) == session.entries
 
   var position = Position {}, found = List<Step>()
   for entry in session.entries {

@@ -74,6 +74,8 @@ pub fn place_of(findings: [Finding], finding: Finding) -> Int {
 
 // What one participant's log has under a problem, in order of time.
 pub fn evidence(session: Session, problem: Problem) -> List<Step> {
+  claim result.map(step => step.entry) == session.entries.filter(it => it.problem == problem.id)
+
   steps(session).filter(step => step.entry.problem == problem.id)
 }
 
