@@ -104,6 +104,11 @@ main { overflow-wrap: anywhere }
   .panel { padding: 0.9rem }
 }
 
+/* On a tablet, the top bar has room for the sections' names but not their icons. */
+@media (min-width: 48rem) and (max-width: 56rem) {
+  .shell nav svg { display: none }
+}
+
 /* In their usual corner, toasts would cover the console's field for notes. */
 @media (min-width: 64rem) {
   .toasts { --toasts-inset: auto auto 1rem 1rem; max-width: 20rem }

@@ -3,7 +3,7 @@
 .signs { grid-template-columns: repeat(4, 1fr) }
 .signs .pad { padding-inline: 0.15rem; font-size: 0.82rem; white-space: nowrap }
 
-.problems { grid-template-columns: repeat(auto-fill, minmax(13rem, 1fr)) }
+.problems { grid-template-columns: repeat(auto-fill, minmax(11.5rem, 1fr)) }
 
 .problem { flex-direction: column; align-items: start; gap: 0.15rem; padding-inline: 0.65rem; text-align: start }
 .problem small { color: var(--muted-foreground); font-weight: 400 }
