@@ -1,4 +1,4 @@
-import test_tabs { css, open_tab, role }
+import test_tabs { css, open_tab, role, wait }
 import ./steps { open_console, open_new_study }
 
 with test_tabs
@@ -45,4 +45,28 @@ test "every section fits a phone" {
     tab.click(role(:link, section))
     expect not tab.overflows_horizontally(css("html"))
   }
+}
+
+test "Undo doesn't carry over from one study to another" {
+  tab = open_new_study()
+  tab.click("Rename study")
+  tab.type("Title", "Store")
+  tab.click("Save")
+  expect tab.texts(css("h1")) == ["Store"] and not tab.is_disabled("Undo")
+  tab.click("Session Notes")
+  tab.click("Explore a sample")
+  expect tab.is_disabled("Undo")
+}
+
+test "two tabs that take turns at one session keep each other's taps and typing" {
+  tab = open_console()
+  other = open_tab(tab.address())
+  other.type("Note or quote", "How odd")
+  wait(1s)
+  tab.click("Buy a day pass")
+  wait(1s)
+  other.click("Quote")
+  wait(1s)
+  tab.click("Confused")
+  expect tab.texts(css(".log .entry")) == ["“How odd”", "Started: Buy a day pass", "Confused"]
 }

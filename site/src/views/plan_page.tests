@@ -51,3 +51,12 @@ test "undo and redo name the change, and stop at another tab's work" {
   wait(1s)
   expect tab.texts(css(".screen")) == ["Home", "Help"] and tab.is_disabled("Undo")
 }
+
+test "a task that's moved takes its results with it" {
+  tab = open_sample("Plan")
+  tab.focus("Move Find a bike nearby")
+  for key in ["space", "down", "space"] { tab.press(key) }
+  tab.click("Report")
+  expect tab.texts(css("td > strong"))[..2] == ["Buy a day pass", "Find a bike nearby"]
+  expect tab.texts(css(".median"))[..2] == ["2:08", "0:50"]
+}
