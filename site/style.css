@@ -44,7 +44,13 @@ main { overflow-wrap: anywhere }
 
 .bare-list { margin: 0; padding: 0; list-style: none }
 
-.legend { display: flex; flex-wrap: wrap; gap: 0.25rem 1rem; color: var(--muted-foreground); font-size: 0.8rem }
+.legend {
+  display: flex;
+  flex-wrap: wrap;
+  gap: 0.25rem 1rem;
+  color: var(--muted-foreground);
+  font-size: 0.8rem;
+}
 .panel > .row { justify-content: space-between }
 .legend li { display: flex; align-items: center; gap: 0.35rem; margin: 0 }
 
@@ -54,7 +60,13 @@ main { overflow-wrap: anywhere }
 
 .field { display: grid; gap: 0.4rem }
 
-.inline-form { display: flex; flex-direction: row; align-items: center; gap: 0.5rem; max-width: none }
+.inline-form {
+  display: flex;
+  flex-direction: row;
+  align-items: center;
+  gap: 0.5rem;
+  max-width: none;
+}
 .inline-form input { flex: 1; min-width: 0 }
 
 /* A console button is large enough to hit while watching someone else. */
@@ -83,9 +95,21 @@ main { overflow-wrap: anywhere }
 /* A task's result has the same color wherever it's shown. */
 .result-unaided { --tone: var(--success); --tone-soft: var(--success-soft); --tone-mark: #3d9a6b }
 .result-aided { --tone: var(--warning); --tone-soft: var(--warning-soft); --tone-mark: #e5a92f }
-.result-gave_up { --tone: var(--destructive); --tone-soft: var(--destructive-soft); --tone-mark: var(--trouble) }
-.result-unfinished { --tone: var(--foreground); --tone-soft: var(--accent); --tone-mark: var(--input) }
-.result-not_tried { --tone: var(--muted-foreground); --tone-soft: var(--secondary); --tone-mark: var(--border) }
+.result-gave_up {
+  --tone: var(--destructive);
+  --tone-soft: var(--destructive-soft);
+  --tone-mark: var(--trouble);
+}
+.result-unfinished {
+  --tone: var(--foreground);
+  --tone-soft: var(--accent);
+  --tone-mark: var(--input);
+}
+.result-not_tried {
+  --tone: var(--muted-foreground);
+  --tone-soft: var(--secondary);
+  --tone-mark: var(--border);
+}
 
 .result-swatch { width: 0.8rem; height: 0.8rem; border-radius: 3px; background: var(--tone-mark) }
 

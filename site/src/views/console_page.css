@@ -12,7 +12,13 @@
   padding: 0.85rem 1rem;
 }
 
-.bar { display: flex; flex-wrap: wrap; grid-column: 1 / -1; align-items: center; gap: 0.5rem 0.85rem }
+.bar {
+  display: flex;
+  flex-wrap: wrap;
+  grid-column: 1 / -1;
+  align-items: center;
+  gap: 0.5rem 0.85rem;
+}
 
 .bar h1 { margin: 0; font-size: 1.5rem }
 
@@ -25,7 +31,13 @@
   font-variant-numeric: tabular-nums;
 }
 
-.clock::before { content: ""; width: 0.6rem; height: 0.6rem; border-radius: 50%; background: var(--input) }
+.clock::before {
+  content: "";
+  width: 0.6rem;
+  height: 0.6rem;
+  border-radius: 50%;
+  background: var(--input);
+}
 .clock.running { color: var(--foreground) }
 .clock.running::before { background: var(--destructive-fill) }
 

@@ -1,6 +1,23 @@
-.finding { margin: 0; padding: 0; border: 0; border-top: 1px solid var(--border); border-radius: 0; break-inside: avoid }
+.finding {
+  margin: 0;
+  padding: 0;
+  border: 0;
+  border-top: 1px solid var(--border);
+  border-radius: 0;
+  break-inside: avoid;
+}
 
-summary { display: flex; align-items: center; gap: 0.9rem; width: auto; margin: 0; padding: 0.8rem 0; font-weight: 400; list-style: none; cursor: pointer }
+summary {
+  display: flex;
+  align-items: center;
+  gap: 0.9rem;
+  width: auto;
+  margin: 0;
+  padding: 0.8rem 0;
+  font-weight: 400;
+  list-style: none;
+  cursor: pointer;
+}
 summary::before, summary::after { display: none }
 
 .chevron { flex: none; color: var(--muted-foreground) }
@@ -8,7 +25,14 @@ summary::before, summary::after { display: none }
 
 .line { display: flex; flex: 1; align-items: center; gap: 0.4rem 0.9rem }
 
-.place { flex: none; width: 1.6rem; color: var(--muted-foreground); font: 1.6rem var(--font-serif); text-align: center; white-space: nowrap }
+.place {
+  flex: none;
+  width: 1.6rem;
+  color: var(--muted-foreground);
+  font: 1.6rem var(--font-serif);
+  text-align: center;
+  white-space: nowrap;
+}
 
 .about { display: grid; flex: 1; gap: 0.1rem }
 
@@ -40,15 +64,33 @@ summary::before, summary::after { display: none }
 
 .rate { font: 700 1.3rem / 1.15 var(--font-serif) }
 
-.evidence { display: grid; grid-template-columns: repeat(auto-fill, minmax(min(17rem, 100%), 1fr)); gap: 0.6rem; margin: 0; padding: 0 0 1rem 2.5rem }
+.evidence {
+  display: grid;
+  grid-template-columns: repeat(auto-fill, minmax(min(17rem, 100%), 1fr));
+  gap: 0.6rem;
+  margin: 0;
+  padding: 0 0 1rem 2.5rem;
+}
 
-article { display: grid; align-content: start; gap: 0.4rem; padding: 0.8rem; border-radius: var(--radius); background: var(--muted) }
+article {
+  display: grid;
+  align-content: start;
+  gap: 0.4rem;
+  padding: 0.8rem;
+  border-radius: var(--radius);
+  background: var(--muted);
+}
 
 h3 small { font-weight: 400 }
 
 article li { display: flex; align-items: baseline; gap: 0.6rem; padding-block: 0.15rem }
 
-time { flex: none; color: var(--muted-foreground); font-size: 0.78rem; font-variant-numeric: tabular-nums }
+time {
+  flex: none;
+  color: var(--muted-foreground);
+  font-size: 0.78rem;
+  font-variant-numeric: tabular-nums;
+}
 
 @media (max-width: 40rem) {
   .line { flex-wrap: wrap }

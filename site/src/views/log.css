@@ -31,9 +31,17 @@ time {
 
 .started { --tone: var(--primary-foreground); --tone-soft: var(--primary) }
 .started .entry { font-weight: 600 }
-.started:not(:first-child) { margin-top: 0.5rem; padding-top: 0.7rem; border-top: 1px solid var(--border) }
+.started:not(:first-child) {
+  margin-top: 0.5rem;
+  padding-top: 0.7rem;
+  border-top: 1px solid var(--border);
+}
 
-.visited { --tone: var(--muted-foreground); --tone-soft: transparent; color: var(--muted-foreground) }
+.visited {
+  --tone: var(--muted-foreground);
+  --tone-soft: transparent;
+  color: var(--muted-foreground);
+}
 
 .written { --tone: var(--primary-text); --tone-soft: var(--selected) }
 

@@ -1,4 +1,8 @@
-.totals { display: grid; grid-template-columns: repeat(auto-fit, minmax(9.5rem, 1fr)); gap: 0.85rem }
+.totals {
+  display: grid;
+  grid-template-columns: repeat(auto-fit, minmax(9.5rem, 1fr));
+  gap: 0.85rem;
+}
 
 .totals .panel { gap: 0.15rem; padding-block: 1rem }
 

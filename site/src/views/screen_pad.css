@@ -4,7 +4,13 @@
 
 .pad { min-width: 5.4rem; padding-inline: 0.6rem }
 
-.detour { border-color: var(--input); border-style: dashed; background: none; color: var(--muted-foreground); box-shadow: none }
+.detour {
+  border-color: var(--input);
+  border-style: dashed;
+  background: none;
+  color: var(--muted-foreground);
+  box-shadow: none;
+}
 
 .pad[aria-pressed="true"] { background: var(--primary); color: var(--primary-foreground) }
 

@@ -15,12 +15,34 @@
 
 .lanes :global([aria-selected="true"]) { background: var(--selected) }
 
-.name { width: clamp(3rem, 9vw, 6rem); overflow: hidden; text-align: start; text-overflow: ellipsis; white-space: nowrap }
+.name {
+  width: clamp(3rem, 9vw, 6rem);
+  overflow: hidden;
+  text-align: start;
+  text-overflow: ellipsis;
+  white-space: nowrap;
+}
 
-.length { min-width: 3.3rem; text-align: end; color: var(--muted-foreground); font-variant-numeric: tabular-nums; white-space: nowrap }
+.length {
+  min-width: 3.3rem;
+  text-align: end;
+  color: var(--muted-foreground);
+  font-variant-numeric: tabular-nums;
+  white-space: nowrap;
+}
 
-.details { display: grid; grid-template-columns: repeat(auto-fit, minmax(min(22rem, 100%), 1fr)); align-items: start; gap: 1.25rem }
+.details {
+  display: grid;
+  grid-template-columns: repeat(auto-fit, minmax(min(22rem, 100%), 1fr));
+  align-items: start;
+  gap: 1.25rem;
+}
 
 .path { color: var(--muted-foreground); font-size: 0.85rem; line-height: 1.9 }
 
-.detour { padding: 0.1rem 0.35rem; border: 1px dashed var(--trouble); border-radius: 6px; color: var(--destructive) }
+.detour {
+  padding: 0.1rem 0.35rem;
+  border: 1px dashed var(--trouble);
+  border-radius: 6px;
+  color: var(--destructive);
+}

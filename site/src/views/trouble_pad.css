@@ -5,7 +5,13 @@
 
 .problems { grid-template-columns: repeat(auto-fill, minmax(11.5rem, 1fr)) }
 
-.problem { flex-direction: column; align-items: start; gap: 0.15rem; padding-inline: 0.65rem; text-align: start }
+.problem {
+  flex-direction: column;
+  align-items: start;
+  gap: 0.15rem;
+  padding-inline: 0.65rem;
+  text-align: start;
+}
 .problem small { color: var(--muted-foreground); font-weight: 400 }
 
 .here { border-color: var(--trouble); background: var(--destructive-soft) }
