@@ -23,14 +23,26 @@ spec fn ends_completed(entries: [Entry], task: TaskId) -> Bool {
   }
 }
 
+// The events are spelled out, so that a slip in `Event.task` can't change this along with the code.
+spec fn was_tried(entries: [Entry], task: TaskId) -> Bool {
+  any entry in entries {
+    entry.event == :start(task)
+      or entry.event == :hint(task)
+      or entry.event == :finish(task, :completed)
+      or entry.event == :finish(task, :gave_up)
+  }
+}
+
 // A hint counts wherever it is in the log. Starting the task again doesn't clear it, and a note
 // taker who taps Completed before Hint still gets the right answer.
 pub fn result_of(session: Session, task: TaskId) -> TaskResult {
   spec was_hinted = any entry in session.entries { entry.event == :hint(task) }
+  spec has_given_up = any entry in session.entries { entry.event == :finish(task, :gave_up) }
   claim if was_hinted { result != :unaided }
   claim (result == :unaided) == (ends_completed(session.entries, task) and not was_hinted)
   claim (result == :aided) == (ends_completed(session.entries, task) and was_hinted)
-  claim (result == :not_tried) == session.entries.all(entry => entry.event.task() != task)
+  claim (result == :not_tried) == not was_tried(session.entries, task)
+  claim (result == :gave_up) == (has_given_up and not ends_completed(session.entries, task))
 
   last_finish = session.entries.find_last_where(entry => is_finish_of(entry, task)) else {
     return if session.has_tried(task) { :unfinished } else { :not_tried }
@@ -47,7 +59,7 @@ pub fn count_with(sessions: [Session], task: TaskId, wanted: TaskResult) -> Int 
 // Those who completed a task with no hint, out of those who tried it.
 pub fn unaided_rate(sessions: [Session], task: TaskId) -> Rate {
   claim result.count == sessions.count(session => result_of(session, task) == :unaided)
-  claim result.out_of == sessions.count(session => result_of(session, task) != :not_tried)
+  claim result.out_of == sessions.count(session => was_tried(session.entries, task))
 
   // However many finished, nobody who was helped adds to the figure.
   claim result.count <= sessions.count(it => it.entries.all(entry => entry.event != :hint(task)))
