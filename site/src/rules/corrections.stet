@@ -63,6 +63,8 @@ pub fn revise_problem(edit study: Study, id: ProblemId, typed: Str, screen_names
 
 // The problem's notes stay in their logs, unfiled.
 pub fn remove_problem(edit study: Study, id: ProblemId) {
+  claim study == Study { ..old study, problems: study.problems, sessions: study.sessions }
+  claim study.problems == (old study).problems.filter(problem => problem.id != id)
   claim study.sessions.size == old study.sessions.size
   claim every i, session in old study.sessions { is_refiled(session, study.sessions[i], id, none) }
 

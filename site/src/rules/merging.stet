@@ -57,6 +57,9 @@ pub fn merge(edit study: Study, kept: Problem, absorbed: Problem) -> ignorable P
   claim succeeds == (before.open_session is none and kept.id != absorbed.id and are_known)
   claim if fails { study == before }
 
+  // The title and the plan are left alone.
+  claim study == Study { ..before, problems: study.problems, sessions: study.sessions }
+
   // Every note is kept.
   claim study.sessions.size == before.sessions.size
   claim if succeeds {
@@ -76,6 +79,19 @@ pub fn merge(edit study: Study, kept: Problem, absorbed: Problem) -> ignorable P
 
   claim every other in before.problems {
     other.id == kept.id or other.id == absorbed.id or study.problems.has(other)
+  }
+
+  // No problem is added, moved or listed twice.
+  spec rest = before.problems.filter(problem => problem.id != absorbed.id)
+  claim if succeeds {
+    study.problems == rest.map(problem => if problem.id == kept.id { result } else { problem })
+  }
+
+  // No other problem gains or loses a participant.
+  claim every other in before.problems {
+    other.id == kept.id
+      or other.id == absorbed.id
+      or rate_of(study.sessions, other) == rate_of(before.sessions, other)
   }
 
   // Someone who met both is counted once, and nobody who was counted for either is lost.
@@ -105,6 +121,17 @@ pub fn merge(edit study: Study, kept: Problem, absorbed: Problem) -> ignorable P
   refile(edit study.sessions, absorbed.id, kept.id)
   prove every i, session in before.sessions {
     is_affected(study.sessions[i], merged) == met_either(session, kept, absorbed)
+  }
+
+  prove every other in before.problems {
+    if other.id != kept.id and other.id != absorbed.id {
+      rate_of(study.sessions, other) == rate_of(before.sessions, other)
+    }
+  } by {
+    prove every i, session in before.sessions {
+      reached_its_screen(study.sessions[i], other) == reached_its_screen(session, other)
+        and is_affected(study.sessions[i], other) == is_affected(session, other)
+    }
   }
 
   merged

@@ -29,6 +29,12 @@ test "someone who met both problems counts once, and keeps both notes" {
   expect notes.map(entry => entry.text) == ["Note 0", "Note 1"]
 }
 
+test "a screen that both problems are on is listed once" {
+  both = Problem { ..total, screens: [basket, home] }
+  var study = Study { ..shop(), problems: [fee, both] }
+  expect merge(edit study, fee, both).screens == [home, basket]
+}
+
 test "a merge is refused during a session, with itself, or a second time" {
   var study = Study { ..shop(), open_session: SessionId(0) }
   expect merge(edit study, fee, total) fails :session_open
