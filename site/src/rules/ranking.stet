@@ -55,11 +55,17 @@ pub proof fn absence_changes_nothing(
 
 pub data Finding { problem: Problem, rate: Rate }
 
+// More people met it, or as many did and they were a larger share.
+spec fn outranks(a: Rate, b: Rate) -> Bool {
+  a.count > b.count or (a.count == b.count and a.count * b.out_of > b.count * a.out_of)
+}
+
 // Problems that more people met come first, and among those that are level, the higher rate does.
 pub fn ranked(study: Study) -> List<Finding> {
   claim is_permutation(result.map(finding => finding.problem), study.problems)
   claim every finding in result { finding.rate == rate_of(study.sessions, finding.problem) }
   claim every i in 1..result.size { result[i - 1].rate.count >= result[i].rate.count }
+  claim every i in 1..result.size { not outranks(result[i].rate, result[i - 1].rate) }
 
   var findings =
     study.problems.map(it => Finding { problem: it, rate: rate_of(study.sessions, it) })
@@ -67,9 +73,18 @@ pub fn ranked(study: Study) -> List<Finding> {
   findings
 }
 
-// Problems with the same two numbers share a place.
+// Problems that as many people met, at the same rate, share a place.
 pub fn place_of(findings: [Finding], finding: Finding) -> Int {
-  1 + (findings.find_where(other => other.rate == finding.rate) else findings.size)
+  claim result == 1 + findings.count(other => outranks(other.rate, finding.rate))
+
+  1 + findings.count(other => is_ahead(other.rate, finding.rate))
+}
+
+// If nobody met either problem, it doesn't matter how many reached their screens.
+fn is_ahead(a: Rate, b: Rate) -> Bool {
+  claim result == outranks(a, b)
+
+  a.count > b.count or (a.count == b.count and a.count > 0 and a.out_of < b.out_of)
 }
 
 // What one participant's log has under a problem, in order of time.

@@ -35,3 +35,15 @@ test "more people outrank a higher rate, which only breaks a tie" {
   lines = ranked(study).map(finding => "{finding.problem.title} {finding.rate.text()}")
   expect lines == ["Menu 2 of 3", "Total 1 of 1", "Banner 1 of 3"]
 }
+
+test "problems that nobody met share the last place, however many reached their screens" {
+  study = Study {
+    title: "Shop",
+    problems: [banner, total, menu],
+    sessions: [visitor([home, basket], [menu.id]), visitor([home], [])],
+  }
+
+  findings = ranked(study)
+  expect findings.map(finding => "{place_of(findings, finding)}. {finding.rate.text()}")
+    == ["1. 1 of 2", "2. 0 of 1", "2. 0 of 2"]
+}
