@@ -1,7 +1,7 @@
 // A whole study as a file, to keep or to move to another browser.
 import json
 import unicode
-import ./session { Entry, Session }
+import ./session { Session }
 import ./study { Study }
 
 pub fn write(study: Study) -> Text { json.encode(study) }
@@ -38,12 +38,6 @@ fn has_unique_ids(study: Study) -> Bool {
 fn has_sound_log(study: Study, session: Session) -> Bool {
   times = session.entries.map(entry => entry.at)
   times == times.sorted()
-    and session.entries.all(entry => refers_to_known(study, entry))
+    and session.entries.all(entry => study.knows(entry.event, entry.problem))
     and (study.open_session == session.id or not session.watch.is_running())
-}
-
-fn refers_to_known(study: Study, entry: Entry) -> Bool {
-  if entry.problem is some(problem) and study.problem(problem) is none { return false }
-  if entry.event is :visit(screen) { return study.screens.any(it => it.id == screen) }
-  study.task(entry.event.task() else return true) is not none
 }

@@ -78,6 +78,7 @@ pub fn tap(
   problem: ProblemId? = none,
 ) {
   if is_repeat(study.live_session() else fail Refusal.no_session, event) { return }
+  if not study.knows(event, problem) { fail Refusal.gone }
 
   id = EntryId(study.new_id())
   edit session = study.live_session() else fail Refusal.no_session
@@ -88,7 +89,7 @@ pub fn tap(
 // Whoever meets a problem on a screen has reached that screen, even if nobody tapped it. If
 // they've been there already, the tap may just be late, so it doesn't move them back.
 pub fn meet_problem(edit study: Study, problem: ProblemId, screen: ScreenId, now: Moment) {
-  if study.problem(problem) is none { fail Refusal.gone }
+  if not (study.problem(problem)?.screens.has(screen) else false) { fail Refusal.gone }
   has_reached = study.live_session()?.has_reached(screen) else fail Refusal.no_session
   if not has_reached { tap(edit study, :visit(screen), now) }
   tap(edit study, :stumble(:trouble), now, problem: problem)
@@ -98,6 +99,7 @@ pub fn meet_problem(edit study: Study, problem: ProblemId, screen: ScreenId, now
 // happen on this screen.
 pub fn problem_named(edit study: Study, typed: Str, screen: ScreenId) -> ProblemId {
   title = tidy_name(typed)
+  if not study.has_screen(screen) { fail Refusal.gone }
   if edit study.problems.first_where(it => is_same_name(it.title, title)) is some(known) {
     if not known.screens.has(screen) { known.screens.push(screen) }
     return known.id
@@ -110,6 +112,9 @@ pub fn problem_named(edit study: Study, typed: Str, screen: ScreenId) -> Problem
 
 // Logs that the participant met a problem with this title, on a screen that they've reached.
 pub fn name_problem(edit study: Study, title: Str, screen: ScreenId, at: Seconds) {
+  has_reached = study.live_session()?.has_reached(screen) else fail Refusal.no_session
+  if not has_reached { fail Refusal.no_screen }
+
   problem = problem_named(edit study, title, screen)
   id = EntryId(study.new_id())
   edit session = study.live_session() else fail Refusal.no_session
@@ -122,8 +127,10 @@ pub fn write(edit study: Study, note: Note) {
   text = unicode.trim(note.text)
   if text.is_empty() { fail Refusal.blank_note }
 
-  id = EntryId(study.new_id())
   event: Event = if note.is_quote { :quote } else { :note }
+  if not study.knows(event, note.problem) { fail Refusal.gone }
+
+  id = EntryId(study.new_id())
   edit session = study.live_session() else fail Refusal.no_session
   session.add(Entry { id, at: note.at, event, text, problem: note.problem })
 }

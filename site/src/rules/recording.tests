@@ -1,4 +1,5 @@
 import ./ids { TaskId }
+import ./study { Screen, Task }
 
 const noon = Moment.epoch() + 12h
 const pay = TaskId(100)
@@ -6,7 +7,13 @@ const home = ScreenId(101)
 const basket = ScreenId(102)
 
 fn study_with_ann() -> Study {
-  var study = Study { title: "Shop" }
+  var study = Study {
+    title: "Shop",
+    screens: [Screen { id: home, name: "Home" }, Screen { id: basket, name: "Basket" }],
+    tasks: [Task { id: pay, title: "Pay" }],
+    next_id: 200,
+  }
+
   begin_session(edit study, "Ann", noon)
   study
 }
@@ -89,4 +96,21 @@ test "a session that's left running overnight ends at its last entry" {
   tap(edit study, :visit(home), noon + 90s)
   end_session(edit study, noon + 20h)
   expect study.sessions[0].length() == 90
+}
+
+test "nothing is logged about a task, a screen or a problem that the study doesn't have" {
+  var study = study_with_ann()
+  expect tap(edit study, :hint(TaskId(7)), noon) fails :gone
+  expect tap(edit study, :visit(ScreenId(7)), noon) fails :gone
+  expect write(edit study, Note { text: "Oh", at: 0, problem: ProblemId(7) }) fails :gone
+  expect problem_named(edit study, "Hidden total", ScreenId(7)) fails :gone
+  expect study == study_with_ann()
+}
+
+test "a problem isn't logged on a screen that would leave the participant uncounted" {
+  var study = study_with_ann()
+  problem = problem_named(edit study, "Hidden total", basket)
+  expect meet_problem(edit study, problem, home, noon) fails :gone
+  expect name_problem(edit study, "Tiny menu", home, 0) fails :no_screen
+  expect events(study).is_empty()
 }

@@ -1,7 +1,7 @@
 // A study is its plan, the problems found so far, and a session for each participant.
 import json { Json }
 import ./ids { ProblemId, ScreenId, SessionId, TaskId }
-import ./session { Session }
+import ./session { Event, Session }
 
 pub data Screen { key id: ScreenId, name: Text }
 
@@ -38,6 +38,15 @@ pub fn Study.session(self, id: SessionId) -> edit Session? {
 
 // The session that the console is recording, if there is one.
 pub fn Study.live_session(self) -> edit Session? { @session(try @open_session) }
+
+pub fn Study.has_screen(self, id: ScreenId) -> Bool { @screens.any(screen => screen.id == id) }
+
+// Whether the study has the task, the screen and the problem that an entry would name.
+pub fn Study.knows(self, event: Event, problem: ProblemId?) -> Bool {
+  if problem is some(id) and @problem(id) is none { return false }
+  if event is :visit(screen) { return @has_screen(screen) }
+  @task(event.task() else return true) is not none
+}
 
 pub fn Study.screen_name(self, id: ScreenId) -> Str {
   @screens.first_where(screen => screen.id == id)?.name else "a removed screen"
