@@ -3,10 +3,30 @@ import unicode
 import ./ids { ScreenId, TaskId }
 import ./names { is_same_name, tidy_name }
 import ./refusal { Refusal }
+import ./soundness { is_sound, lists_screen, uses_of }
 import ./study { Screen, Study, Task }
+
+// Only the plan differs, so every log and every problem is as it was.
+spec fn keeps_findings(before: Study, after: Study) -> Bool {
+  after == Study { ..before, screens: after.screens, tasks: after.tasks, next_id: after.next_id }
+}
+
+// All that differs is that there may be more screens, which have new ids.
+pub spec fn only_adds_screens(before: Study, after: Study) -> Bool {
+  after == Study { ..before, screens: after.screens, next_id: after.next_id }
+    and before.screens.is_prefix_of(after.screens)
+    and before.next_id <= after.next_id
+    and every id: Int {
+      id >= before.next_id or uses_of(after, id) == uses_of(before, id)
+    }
+}
 
 // Finds the screen that has this name, and adds it if there's none.
 pub fn screen_named(edit study: Study, typed: Str) -> ignorable ScreenId {
+  claim only_adds_screens(old study, study)
+  claim if succeeds { lists_screen(study.screens, result) }
+  claim if succeeds and is_sound(old study) { is_sound(study) }
+
   name = tidy_name(typed)
   if study.screens.first_where(screen => is_same_name(screen.name, name)) is some(known) {
     return known.id
@@ -18,12 +38,20 @@ pub fn screen_named(edit study: Study, typed: Str) -> ignorable ScreenId {
 }
 
 pub fn screens_named(edit study: Study, typed: [Text]) -> List<ScreenId> {
+  claim only_adds_screens(old study, study)
+  claim if succeeds { result.all(id => lists_screen(study.screens, id)) }
+  claim if succeeds { result.is_empty() == typed.is_empty() }
+  claim if succeeds and is_sound(old study) { is_sound(study) }
+
   var screens = Set<ScreenId>()
   for name in typed { screens.add(screen_named(edit study, name)) }
   screens.into_list()
 }
 
 pub fn rename_screen(edit study: Study, id: ScreenId, typed: Str) {
+  claim keeps_findings(old study, study)
+  claim if succeeds and is_sound(old study) { is_sound(study) }
+
   name = tidy_name(typed)
   if study.screens.any(other => other.id != id and is_same_name(other.name, name)) {
     fail Refusal.screen_taken
@@ -34,6 +62,9 @@ pub fn rename_screen(edit study: Study, id: ScreenId, typed: Str) {
 }
 
 pub fn remove_screen(edit study: Study, id: ScreenId) {
+  claim keeps_findings(old study, study)
+  claim if succeeds and is_sound(old study) { is_sound(study) }
+
   was_reached = study.sessions.any(session => session.has_reached(id))
   if was_reached or study.problems.any(problem => problem.screens.has(id)) {
     fail Refusal.screen_in_use
@@ -47,6 +78,9 @@ pub fn remove_screen(edit study: Study, id: ScreenId) {
 pub data TaskForm { title: Text, prompt: Text = "", route: List<Text> = [] }
 
 pub fn add_task(edit study: Study, form: TaskForm) -> ignorable TaskId {
+  claim keeps_findings(old study, study)
+  claim if succeeds and is_sound(old study) { is_sound(study) }
+
   id = TaskId(study.new_id())
   task = task_from(edit study, id, form)
   study.tasks.push(task)
@@ -54,12 +88,22 @@ pub fn add_task(edit study: Study, form: TaskForm) -> ignorable TaskId {
 }
 
 pub fn revise_task(edit study: Study, id: TaskId, form: TaskForm) {
+  claim keeps_findings(old study, study)
+  claim if succeeds and is_sound(old study) { is_sound(study) }
+
   position = study.tasks.find_where(task => task.id == id) else fail Refusal.gone
   revised = task_from(edit study, id, form)
   study.tasks[position] = revised
 }
 
 fn task_from(edit study: Study, id: TaskId, form: TaskForm) -> Task {
+  claim only_adds_screens(old study, study)
+  claim if succeeds {
+    result.id == id and result.route.all(it => lists_screen(study.screens, it))
+  }
+
+  claim if succeeds and is_sound(old study) { is_sound(study) }
+
   title = tidy_name(form.title)
   if study.tasks.any(other => other.id != id and is_same_name(other.title, title)) {
     fail Refusal.task_taken
@@ -70,6 +114,9 @@ fn task_from(edit study: Study, id: TaskId, form: TaskForm) -> Task {
 }
 
 pub fn remove_task(edit study: Study, id: TaskId) {
+  claim keeps_findings(old study, study)
+  claim if succeeds and is_sound(old study) { is_sound(study) }
+
   if study.sessions.any(session => session.has_tried(id)) { fail Refusal.task_in_use }
   study.tasks.retain(task => task.id != id)
 }

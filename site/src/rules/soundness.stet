@@ -1,0 +1,83 @@
+// What's true of every study that the page makes. The figures count sessions and follow ids, so
+// they're only right for a sound study. These definitions are for claims, and never run.
+import unicode
+import ./ids { ProblemId, ScreenId, TaskId }
+import ./session { Entry, Event }
+import ./study { Problem, Screen, Study, Task }
+
+pub spec fn is_sound(study: Study) -> Bool {
+  has_unique_names(study)
+    and has_unique_ids(study)
+    and has_sound_plan(study)
+    and has_sound_logs(study)
+    and has_sound_clocks(study)
+}
+
+// Nobody has two sessions, and no two problems have one title.
+pub spec fn has_unique_names(study: Study) -> Bool {
+  study.sessions.all_distinct(session => unicode.name_key(session.participant))
+    and study.problems.all_distinct(problem => unicode.name_key(problem.title))
+}
+
+pub spec fn uses_of(study: Study, id: Int) -> Int {
+  study.screens.count(it => Int(it.id) == id)
+    + study.tasks.count(it => Int(it.id) == id)
+    + study.problems.count(it => Int(it.id) == id)
+    + study.sessions.count(it => Int(it.id) == id)
+    + study.sessions.sum(session => session.entries.count(it => Int(it.id) == id))
+}
+
+// No id is used twice, or before it has been given out.
+pub spec fn has_unique_ids(study: Study) -> Bool {
+  every id: Int {
+    uses_of(study, id) <= if id < study.next_id { 1 } else { 0 }
+  }
+}
+
+pub spec fn lists_screen(screens: [Screen], id: ScreenId) -> Bool {
+  any screen in screens { screen.id == id }
+}
+
+pub spec fn lists_task(tasks: [Task], id: TaskId) -> Bool {
+  any task in tasks { task.id == id }
+}
+
+pub spec fn lists_problem(problems: [Problem], id: ProblemId) -> Bool {
+  any problem in problems { problem.id == id }
+}
+
+// Every problem has a screen, and no problem or route names one that's missing.
+pub spec fn has_sound_plan(study: Study) -> Bool {
+  study.tasks.all(task => task.route.all(id => lists_screen(study.screens, id)))
+    and study.problems.all(problem => problem.screens.all(id => lists_screen(study.screens, id)))
+    and study.problems.all(problem => problem.screens.size > 0)
+}
+
+pub spec fn are_known(study: Study, event: Event, problem: ProblemId?) -> Bool {
+  if problem is some(id) and not lists_problem(study.problems, id) { return false }
+  match event {
+    :start(task) | :hint(task) | :finish(task, _) => lists_task(study.tasks, task)
+    :visit(screen) => lists_screen(study.screens, screen)
+    :stumble(_) | :note | :quote => true
+  }
+}
+
+pub spec fn is_in_order(entries: [Entry]) -> Bool {
+  every later in 0..entries.size {
+    every earlier in 0..later { entries[earlier].at <= entries[later].at }
+  }
+}
+
+// Each log is in order of time, and names only what the study has.
+pub spec fn has_sound_logs(study: Study) -> Bool {
+  every session in study.sessions {
+    is_in_order(session.entries)
+      and every entry in session.entries { are_known(study, entry.event, entry.problem) }
+  }
+}
+
+// The open session exists, and no other's clock is running.
+pub spec fn has_sound_clocks(study: Study) -> Bool {
+  (study.open_session is none or study.sessions.any(it => study.open_session == it.id))
+    and study.sessions.all(it => study.open_session == it.id or it.watch.running_since is none)
+}
