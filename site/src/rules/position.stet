@@ -39,7 +39,19 @@ pub fn steps(session: Session) -> List<Step> {
   found
 }
 
+spec fn last_start(entries: [Entry]) -> Event? {
+  entries.last_where(it => it.event is :start(_))?.event
+}
+
+spec fn last_visit(entries: [Entry]) -> Event? {
+  entries.last_where(it => it.event is :visit(_))?.event
+}
+
+// The console gives a hint or an outcome to this position's task.
 pub fn latest_position(session: Session) -> Position {
+  claim result.task.map(it => Event.start(it)) == last_start(session.entries)
+  claim result.screen.map(it => Event.visit(it)) == last_visit(session.entries)
+
   var position = Position {}
   for entry in session.entries { position.follow(entry.event) }
   position

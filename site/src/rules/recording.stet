@@ -1,10 +1,13 @@
 // What the console's buttons do to a study.
 import unicode
+import ./completion { result_of }
 import ./ids { EntryId, ProblemId, ScreenId, SessionId }
 import ./names { is_same_name, tidy_name }
 import ./position { latest_position }
+import ./ranking { is_affected }
 import ./refusal { Refusal }
-import ./session { Entry, Event, Session }
+import ./session { Entry, Event, Session, gains, is_in_order }
+import ./soundness { are_known }
 import ./stopwatch { Seconds }
 import ./study { Problem, Study }
 
@@ -59,6 +62,28 @@ pub fn end_session(edit study: Study, now: Moment) {
   study.open_session = none
 }
 
+spec fn live_log(study: Study) -> [Entry] { study.live_session()?.entries else [] }
+
+// Of all the sessions, only the open one's log and clock may differ.
+spec fn keeps_other_sessions(before: Study, after: Study) -> Bool {
+  after.open_session == before.open_session
+    and after.sessions.size == before.sessions.size
+    and every i, session in before.sessions {
+      later = after.sessions[i]
+      later
+        == if before.open_session == session.id {
+          Session { ..session, watch: later.watch, entries: later.entries }
+        } else {
+          session
+        }
+    }
+}
+
+// The participant who's in session adds to this problem's count.
+spec fn is_counted(study: Study, problem: Problem) -> Bool {
+  study.live_session() is some(session) and is_affected(session, problem)
+}
+
 // Whether a tap only says what the log says already, as the second half of a double tap does.
 fn is_repeat(session: Session, event: Event) -> Bool {
   match event {
@@ -77,6 +102,26 @@ pub fn tap(
   text: Str = "",
   problem: ProblemId? = none,
 ) {
+  spec before = old study
+  claim if before.live_session() is not none and are_known(before, event, problem) { succeeds }
+  claim if fails { study == before }
+  claim study == Study { ..before, sessions: study.sessions, next_id: study.next_id }
+  claim keeps_other_sessions(before, study)
+
+  // The tap goes at the end of the log, unless the log has that task, screen or outcome already.
+  claim if succeeds and before.live_session() is some(session) and is_in_order(session.entries) {
+    entry = Entry { id: EntryId(before.next_id), at: session.elapsed(now), event, text, problem }
+    live_log(study) == session.entries + [entry]
+      or (study == before and event is :start(_) | :visit(_) | :finish(_, _))
+  }
+
+  claim if succeeds { live_log(study).any(entry => entry.event == event) }
+
+  // Whatever came before it, a hint leaves its task not unaided.
+  claim if succeeds and event is :hint(task) {
+    study.live_session() is some(session) and result_of(session, task) != :unaided
+  }
+
   if is_repeat(study.live_session() else fail Refusal.no_session, event) { return }
   if not study.knows(event, problem) { fail Refusal.gone }
 
@@ -89,15 +134,41 @@ pub fn tap(
 // Whoever meets a problem on a screen has reached that screen, even if nobody tapped it. If
 // they've been there already, the tap may just be late, so it doesn't move them back.
 pub fn meet_problem(edit study: Study, problem: ProblemId, screen: ScreenId, now: Moment) {
+  spec before = old study
+  spec has_button = before.problem(problem) is some(known) and known.screens.has(screen)
+  claim if before.live_session() is not none and has_button and before.has_screen(screen) {
+    succeeds
+  }
+
+  claim if succeeds {
+    study.problem(problem) is some(met) and is_counted(study, met)
+  }
+
+  claim study == Study { ..before, sessions: study.sessions, next_id: study.next_id }
+  claim keeps_other_sessions(before, study)
+  claim if is_in_order(live_log(before)) { live_log(before).is_prefix_of(live_log(study)) }
+
   if not (study.problem(problem)?.screens.has(screen) else false) { fail Refusal.gone }
   has_reached = study.live_session()?.has_reached(screen) else fail Refusal.no_session
   if not has_reached { tap(edit study, :visit(screen), now) }
   tap(edit study, :stumble(:trouble), now, problem: problem)
 }
 
+spec fn has_title(problem: Problem, title: Str) -> Bool {
+  problem.title == title or is_same_name(problem.title, title)
+}
+
 // Finds the problem that has this title, and adds it if there's none. Either way it's now known to
 // happen on this screen.
 pub fn problem_named(edit study: Study, typed: Str, screen: ScreenId) -> ProblemId {
+  claim study == Study { ..old study, problems: study.problems, next_id: study.next_id }
+  claim succeeds == (tidy_name(typed) succeeds and (old study).has_screen(screen))
+  claim if succeeds {
+    any named in study.problems {
+      named.id == result and named.screens.has(screen) and has_title(named, tidy_name(typed))
+    }
+  }
+
   title = tidy_name(typed)
   if not study.has_screen(screen) { fail Refusal.gone }
   if edit study.problems.first_where(it => is_same_name(it.title, title)) is some(known) {
@@ -112,6 +183,24 @@ pub fn problem_named(edit study: Study, typed: Str, screen: ScreenId) -> Problem
 
 // Logs that the participant met a problem with this title, on a screen that they've reached.
 pub fn name_problem(edit study: Study, title: Str, screen: ScreenId, at: Seconds) {
+  spec was_reached = live_log(old study).any(entry => entry.event == :visit(screen))
+  claim succeeds == (tidy_name(title) succeeds and was_reached and (old study).has_screen(screen))
+  claim keeps_other_sessions(old study, study)
+  claim if succeeds {
+    any named in study.problems {
+      entry = Entry {
+        id: EntryId(study.next_id - 1),
+        at,
+        event: :stumble(:trouble),
+        problem: named.id,
+      }
+
+      has_title(named, tidy_name(title))
+        and gains(live_log(old study), live_log(study), entry)
+        and is_counted(study, named)
+    }
+  }
+
   has_reached = study.live_session()?.has_reached(screen) else fail Refusal.no_session
   if not has_reached { fail Refusal.no_screen }
 
@@ -124,6 +213,24 @@ pub fn name_problem(edit study: Study, title: Str, screen: ScreenId, at: Seconds
 pub data Note { text: Text, is_quote: Bool = false, at: Seconds, problem: ProblemId? = none }
 
 pub fn write(edit study: Study, note: Note) {
+  spec before = old study
+  spec words = unicode.trim(note.text)
+  claim succeeds
+    == (before.live_session() is not none
+      and words != ""
+      and are_known(before, :note, note.problem))
+  claim study == Study { ..before, sessions: study.sessions, next_id: study.next_id }
+  claim keeps_other_sessions(before, study)
+  claim if succeeds {
+    gains(live_log(before), live_log(study), Entry {
+      id: EntryId(before.next_id),
+      at: note.at,
+      event: if note.is_quote { :quote } else { :note },
+      text: words,
+      problem: note.problem,
+    })
+  }
+
   text = unicode.trim(note.text)
   if text.is_empty() { fail Refusal.blank_note }
 

@@ -70,8 +70,23 @@ pub fn Session.length(self) -> Seconds { max(@watch.banked, @entries.last()?.at 
 
 pub fn Session.pause(edit self, now: Moment) { @watch = Stopwatch { banked: @elapsed(now) } }
 
+pub spec fn is_in_order(entries: [Entry]) -> Bool {
+  every later in 0..entries.size {
+    every earlier in 0..later { entries[earlier].at <= entries[later].at }
+  }
+}
+
+// `after` has one more entry than `before`, and the others are as they were.
+pub spec fn gains(before: [Entry], after: [Entry], entry: Entry) -> Bool {
+  any at in 0..after.size { after[at] == entry and after.without(at) == before }
+}
+
 // Adds an entry in order of time. A note is timed from its first letter, so it may not be the last.
 pub fn Session.add(edit self, entry: Entry) {
+  claim self == Session { ..old self, entries: @entries }
+  claim gains(old @entries, @entries, entry)
+  claim if is_in_order(old @entries) { is_in_order(@entries) }
+
   position = @entries.find_where(other => other.at > entry.at) else @entries.size
   @entries.insert(position, entry)
 }

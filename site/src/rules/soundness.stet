@@ -2,7 +2,7 @@
 // they're only right for a sound study. These definitions are for claims, and never run.
 import unicode
 import ./ids { ProblemId, ScreenId, TaskId }
-import ./session { Entry, Event }
+import ./session { Event, is_in_order }
 import ./study { Problem, Screen, Study, Task }
 
 pub spec fn is_sound(study: Study) -> Bool {
@@ -59,12 +59,6 @@ pub spec fn are_known(study: Study, event: Event, problem: ProblemId?) -> Bool {
     :start(task) | :hint(task) | :finish(task, _) => lists_task(study.tasks, task)
     :visit(screen) => lists_screen(study.screens, screen)
     :stumble(_) | :note | :quote => true
-  }
-}
-
-pub spec fn is_in_order(entries: [Entry]) -> Bool {
-  every later in 0..entries.size {
-    every earlier in 0..later { entries[earlier].at <= entries[later].at }
   }
 }
 
