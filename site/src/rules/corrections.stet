@@ -5,13 +5,52 @@ import ./merging { is_refiled, refile }
 import ./names { is_same_name, tidy_name }
 import ./plan { screens_named }
 import ./position { steps }
-import ./recording { problem_named }
+import ./recording { has_title, problem_named }
 import ./refusal { Refusal }
+import ./session { Entry, Session, has_same_logs }
 import ./study { Problem, Study }
+
+spec fn log_of(study: Study, owner: SessionId) -> [Entry] { study.session(owner)?.entries else [] }
+
+// Of all the sessions, only this one's log may differ.
+spec fn keeps_other_logs(before: Study, after: Study, owner: SessionId) -> Bool {
+  after.sessions.size == before.sessions.size and every i, session in before.sessions {
+    later = after.sessions[i]
+    later
+      == if session.id == owner { Session { ..session, entries: later.entries } } else { session }
+  }
+}
+
+// `filed` is the problem that has this title, or none if the title is blank.
+spec fn is_filed_as(study: Study, filed: ProblemId?, title: Str) -> Bool {
+  if unicode.trim(title).is_empty() { return filed is none }
+  tidy_name(title) returns name
+    and any it in study.problems { filed == it.id and has_title(it, name) }
+}
 
 // Rewrites an entry's words, and files it under the problem with this title, or none if that's
 // blank.
 pub fn revise_entry(edit study: Study, owner: SessionId, id: EntryId, typed: Str, title: Str) {
+  spec before = old study
+  claim keeps_other_logs(before, study, owner)
+  claim before.problems.is_prefix_of(study.problems)
+
+  // Any entry can be given some words, and left unfiled.
+  spec is_logged = log_of(before, owner).any(entry => entry.id == id)
+  claim if is_logged and unicode.trim(typed) != "" and unicode.trim(title) == "" { succeeds }
+
+  // One entry gets the new words and the new problem, and keeps its time, its event and its place.
+  claim if succeeds {
+    log = log_of(study, owner)
+    any at, entry in log_of(before, owner) {
+      entry.id == id
+        and at < log.size
+        and is_filed_as(study, log[at].problem, title)
+        and log == log_of(before, owner)
+          .with_item_at(at, Entry { ..entry, text: unicode.trim(typed), problem: log[at].problem })
+    }
+  }
+
   logged = steps(study.session(owner) else fail Refusal.gone)
   index = logged.find_where(step => step.entry.id == id) else fail Refusal.gone
   step = logged[index]
@@ -26,30 +65,61 @@ pub fn revise_entry(edit study: Study, owner: SessionId, id: EntryId, typed: Str
 
 // A known problem keeps its screens, since people often talk about one after they've moved on.
 fn problem_to_file_under(edit study: Study, typed: Str, screen: ScreenId?) -> ProblemId? {
+  claim study == Study { ..old study, problems: study.problems, next_id: study.next_id }
+  claim (old study).problems.is_prefix_of(study.problems)
+  claim if succeeds { is_filed_as(study, result, typed) }
+
   if unicode.trim(typed).is_empty() { return none }
   title = tidy_name(typed)
   if study.problems.first_where(it => is_same_name(it.title, title)) is some(known) {
     return known.id
   }
 
-  problem_named(edit study, title, screen else fail Refusal.before_any_screen)
+  problem_named(edit study, typed, screen else fail Refusal.before_any_screen)
 }
 
 pub fn remove_entry(edit study: Study, owner: SessionId, id: EntryId) {
+  claim succeeds == ((old study).session(owner) is not none)
+  claim study == Study { ..old study, sessions: study.sessions }
+  claim keeps_other_logs(old study, study, owner)
+  claim log_of(study, owner) == log_of(old study, owner).filter(entry => entry.id != id)
+
   edit session = study.session(owner) else fail Refusal.gone
   session.entries.retain(entry => entry.id != id)
 }
 
 // A hint goes to the current task, which is the wrong one if the next hadn't been tapped yet.
 pub fn move_hint(edit study: Study, owner: SessionId, id: EntryId, task: TaskId) {
+  spec before = old study
+  claim succeeds == (before.session(owner) is not none and before.task(task) is not none)
+  claim study == Study { ..before, sessions: study.sessions }
+  claim keeps_other_logs(before, study, owner)
+  claim if succeeds {
+    log_of(study, owner) == log_of(before, owner).map(entry => {
+      if entry.id == id and entry.event is :hint(_) {
+        Entry { ..entry, event: :hint(task) }
+      } else {
+        entry
+      }
+    })
+  }
+
   if study.task(task) is none { fail Refusal.gone }
   edit session = study.session(owner) else fail Refusal.gone
-  for edit entry in session.entries {
-    if entry.id == id and entry.event is :hint(_) { entry.event = :hint(task) }
-  }
+  session.entries = session.entries.map(entry => {
+    if entry.id == id and entry.event is :hint(_) {
+      Entry { ..entry, event: :hint(task) }
+    } else {
+      entry
+    }
+  })
 }
 
 pub fn revise_problem(edit study: Study, id: ProblemId, typed: Str, screen_names: [Text]) {
+  claim study.sessions == old study.sessions
+  claim study.problems.size == old study.problems.size
+  claim every i, other in old study.problems { other.id == id or study.problems[i] == other }
+
   title = tidy_name(typed)
   if screen_names.is_empty() { fail Refusal.no_screen }
   if study.problems.any(other => other.id != id and is_same_name(other.title, title)) {
@@ -73,6 +143,9 @@ pub fn remove_problem(edit study: Study, id: ProblemId) {
 }
 
 pub fn rename_participant(edit study: Study, id: SessionId, typed: Str) {
+  claim study == Study { ..old study, sessions: study.sessions }
+  claim has_same_logs(old study.sessions, study.sessions)
+
   name = tidy_name(typed)
   if study.sessions.any(other => other.id != id and is_same_name(other.participant, name)) {
     fail Refusal.participant_taken
@@ -83,6 +156,9 @@ pub fn rename_participant(edit study: Study, id: SessionId, typed: Str) {
 }
 
 pub fn remove_session(edit study: Study, id: SessionId) {
+  claim study.problems == old study.problems
+  claim study.sessions == (old study).sessions.filter(session => session.id != id)
+
   study.sessions.retain(session => session.id != id)
   if study.open_session == id { study.open_session = none }
 }

@@ -6,7 +6,7 @@ import ./names { is_same_name, tidy_name }
 import ./position { latest_position }
 import ./ranking { is_affected }
 import ./refusal { Refusal }
-import ./session { Entry, Event, Session, gains, is_in_order }
+import ./session { Entry, Event, Session, gains, has_same_logs, is_in_order }
 import ./soundness { are_known }
 import ./stopwatch { Seconds }
 import ./study { Problem, Study }
@@ -33,6 +33,8 @@ pub fn begin_session(edit study: Study, typed: Str, now: Moment) {
 }
 
 pub fn open_session(edit study: Study, id: SessionId, now: Moment) {
+  claim has_same_logs(old study.sessions, study.sessions)
+
   if study.open_session is not none { fail Refusal.session_open }
   edit session = study.session(id) else fail Refusal.gone
   session.watch.start(now)
@@ -40,11 +42,15 @@ pub fn open_session(edit study: Study, id: SessionId, now: Moment) {
 }
 
 pub fn pause(edit study: Study, now: Moment) {
+  claim has_same_logs(old study.sessions, study.sessions)
+
   edit session = study.live_session() else fail Refusal.no_session
   session.pause(now)
 }
 
 pub fn resume(edit study: Study, now: Moment) {
+  claim has_same_logs(old study.sessions, study.sessions)
+
   edit session = study.live_session() else fail Refusal.no_session
   session.watch.start(now)
 }
@@ -53,6 +59,8 @@ const longest_silence: Seconds = 60 * 60
 
 // A session that was forgotten and left running ends at its last entry.
 pub fn end_session(edit study: Study, now: Moment) {
+  claim has_same_logs(old study.sessions, study.sessions)
+
   edit session = study.live_session() else fail Refusal.no_session
   if session.elapsed(now) - session.length() > longest_silence {
     session.watch.running_since = none
@@ -154,7 +162,7 @@ pub fn meet_problem(edit study: Study, problem: ProblemId, screen: ScreenId, now
   tap(edit study, :stumble(:trouble), now, problem: problem)
 }
 
-spec fn has_title(problem: Problem, title: Str) -> Bool {
+pub spec fn has_title(problem: Problem, title: Str) -> Bool {
   problem.title == title or is_same_name(problem.title, title)
 }
 
@@ -167,6 +175,12 @@ pub fn problem_named(edit study: Study, typed: Str, screen: ScreenId) -> Problem
     any named in study.problems {
       named.id == result and named.screens.has(screen) and has_title(named, tidy_name(typed))
     }
+  }
+
+  // Every problem that has another title stays as it was.
+  claim study.problems.size >= old study.problems.size
+  claim every i, other in old study.problems {
+    study.problems[i] == other or (succeeds and is_same_name(other.title, tidy_name(typed)))
   }
 
   title = tidy_name(typed)
@@ -245,6 +259,9 @@ pub fn write(edit study: Study, note: Note) {
 // Undo takes back what was logged, but not the time that has passed. Otherwise, undoing the end of
 // a session would add to its clock all the time since then.
 pub fn with_clocks_of(take restored: Study, present: Study, now: Moment) -> Study {
+  claim result == Study { ..old restored, sessions: result.sessions }
+  claim has_same_logs(old restored.sessions, result.sessions)
+
   open = restored.open_session
   for edit session in restored.sessions {
     if present.session(session.id) is some(current) { session.watch = current.watch }

@@ -76,6 +76,13 @@ pub spec fn is_in_order(entries: [Entry]) -> Bool {
   }
 }
 
+// The same sessions have the same entries, though their names and clocks may differ.
+pub spec fn has_same_logs(before: [Session], after: [Session]) -> Bool {
+  after.size == before.size and every i, session in before {
+    after[i].id == session.id and after[i].entries == session.entries
+  }
+}
+
 // `after` has one more entry than `before`, and the others are as they were.
 pub spec fn gains(before: [Entry], after: [Entry], entry: Entry) -> Bool {
   any at in 0..after.size { after[at] == entry and after.without(at) == before }
