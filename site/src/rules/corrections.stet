@@ -8,6 +8,7 @@ import ./position { steps }
 import ./recording { has_title, problem_named }
 import ./refusal { Refusal }
 import ./session { Entry, Session, has_same_logs }
+import ./soundness { ids_tell_apart, is_sound }
 import ./study { Problem, Study }
 
 spec fn log_of(study: Study, owner: SessionId) -> [Entry] { study.session(owner)?.entries else [] }
@@ -32,6 +33,7 @@ spec fn is_filed_as(study: Study, filed: ProblemId?, title: Str) -> Bool {
 // blank.
 pub fn revise_entry(edit study: Study, owner: SessionId, id: EntryId, typed: Str, title: Str) {
   spec before = old study
+  claim if succeeds and is_sound(old study) { is_sound(study) }
   claim keeps_other_logs(before, study, owner)
   claim before.problems.is_prefix_of(study.problems)
 
@@ -65,6 +67,7 @@ pub fn revise_entry(edit study: Study, owner: SessionId, id: EntryId, typed: Str
 
 // A known problem keeps its screens, since people often talk about one after they've moved on.
 fn problem_to_file_under(edit study: Study, typed: Str, screen: ScreenId?) -> ProblemId? {
+  claim if succeeds and is_sound(old study) { is_sound(study) }
   claim study == Study { ..old study, problems: study.problems, next_id: study.next_id }
   claim (old study).problems.is_prefix_of(study.problems)
   claim if succeeds { is_filed_as(study, result, typed) }
@@ -79,6 +82,7 @@ fn problem_to_file_under(edit study: Study, typed: Str, screen: ScreenId?) -> Pr
 }
 
 pub fn remove_entry(edit study: Study, owner: SessionId, id: EntryId) {
+  claim if succeeds and is_sound(old study) { is_sound(study) }
   claim succeeds == ((old study).session(owner) is not none)
   claim study == Study { ..old study, sessions: study.sessions }
   claim keeps_other_logs(old study, study, owner)
@@ -91,6 +95,7 @@ pub fn remove_entry(edit study: Study, owner: SessionId, id: EntryId) {
 // A hint goes to the current task, which is the wrong one if the next hadn't been tapped yet.
 pub fn move_hint(edit study: Study, owner: SessionId, id: EntryId, task: TaskId) {
   spec before = old study
+  claim if succeeds and is_sound(old study) { is_sound(study) }
   claim succeeds == (before.session(owner) is not none and before.task(task) is not none)
   claim study == Study { ..before, sessions: study.sessions }
   claim keeps_other_logs(before, study, owner)
@@ -116,10 +121,12 @@ pub fn move_hint(edit study: Study, owner: SessionId, id: EntryId, task: TaskId)
 }
 
 pub fn revise_problem(edit study: Study, id: ProblemId, typed: Str, screen_names: [Text]) {
+  claim if succeeds and is_sound(old study) { is_sound(study) }
   claim study.sessions == old study.sessions
   claim study.problems.size == old study.problems.size
   claim every i, other in old study.problems { other.id == id or study.problems[i] == other }
 
+  proof if is_sound(study) { ids_tell_apart(study) }
   title = tidy_name(typed)
   if screen_names.is_empty() { fail Refusal.no_screen }
   if study.problems.any(other => other.id != id and is_same_name(other.title, title)) {
@@ -133,6 +140,7 @@ pub fn revise_problem(edit study: Study, id: ProblemId, typed: Str, screen_names
 
 // The problem's notes stay in their logs, unfiled.
 pub fn remove_problem(edit study: Study, id: ProblemId) {
+  claim if is_sound(old study) { is_sound(study) }
   claim study == Study { ..old study, problems: study.problems, sessions: study.sessions }
   claim study.problems == (old study).problems.filter(problem => problem.id != id)
   claim study.sessions.size == old study.sessions.size
@@ -143,9 +151,11 @@ pub fn remove_problem(edit study: Study, id: ProblemId) {
 }
 
 pub fn rename_participant(edit study: Study, id: SessionId, typed: Str) {
+  claim if succeeds and is_sound(old study) { is_sound(study) }
   claim study == Study { ..old study, sessions: study.sessions }
   claim has_same_logs(old study.sessions, study.sessions)
 
+  proof if is_sound(study) { ids_tell_apart(study) }
   name = tidy_name(typed)
   if study.sessions.any(other => other.id != id and is_same_name(other.participant, name)) {
     fail Refusal.participant_taken
@@ -156,6 +166,7 @@ pub fn rename_participant(edit study: Study, id: SessionId, typed: Str) {
 }
 
 pub fn remove_session(edit study: Study, id: SessionId) {
+  claim if is_sound(old study) { is_sound(study) }
   claim study.problems == old study.problems
   claim study.sessions == (old study).sessions.filter(session => session.id != id)
 

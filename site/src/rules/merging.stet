@@ -3,6 +3,7 @@ import ./ids { ProblemId }
 import ./ranking { is_affected, rate_of, reached_its_screen }
 import ./refusal { Refusal }
 import ./session { Entry, Session }
+import ./soundness { ids_tell_apart, is_sound, lists_problem, uses_of }
 import ./study { Problem, Study }
 
 // `after` is `before` with the same entries in the same order, each with its time and its words.
@@ -54,6 +55,7 @@ pub spec fn met_either(session: Session, a: Problem, b: Problem) -> Bool {
 pub fn merge(edit study: Study, kept: Problem, absorbed: Problem) -> ignorable Problem {
   spec before = old study
   spec are_known = before.problems.has(kept) and before.problems.has(absorbed)
+  claim if succeeds and is_sound(old study) { is_sound(study) }
   claim succeeds == (before.open_session is none and kept.id != absorbed.id and are_known)
   claim if fails { study == before }
 
@@ -112,6 +114,7 @@ pub fn merge(edit study: Study, kept: Problem, absorbed: Problem) -> ignorable P
   if kept.id == absorbed.id { fail Refusal.same_problem }
   if not (study.problems.has(kept) and study.problems.has(absorbed)) { fail Refusal.gone }
 
+  proof if is_sound(study) { ids_tell_apart(study) }
   merged = union(kept, absorbed)
   study.problems.retain(problem => problem.id != absorbed.id)
   for edit problem in study.problems {
@@ -134,5 +137,15 @@ pub fn merge(edit study: Study, kept: Problem, absorbed: Problem) -> ignorable P
     }
   }
 
+  prove every id: Int { uses_of(study, id) <= uses_of(before, id) } by {
+    prove study.problems.count(it => Int(it.id) == id)
+      <= before.problems.count(it => Int(it.id) == id)
+    prove every i, session in before.sessions {
+      study.sessions[i].entries.count(it => Int(it.id) == id)
+        == session.entries.count(it => Int(it.id) == id)
+    }
+  }
+
+  prove every it in before.problems { it.id == absorbed.id or lists_problem(study.problems, it.id) }
   merged
 }

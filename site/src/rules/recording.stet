@@ -7,7 +7,7 @@ import ./position { latest_position }
 import ./ranking { is_affected }
 import ./refusal { Refusal }
 import ./session { Entry, Event, Session, gains, has_same_logs, is_in_order }
-import ./soundness { are_known }
+import ./soundness { are_known, ids_tell_apart, is_sound }
 import ./stopwatch { Seconds }
 import ./study { Problem, Study }
 
@@ -23,6 +23,21 @@ pub fn suggested_name(study: Study) -> Text {
 
 // The report counts sessions as people, so nobody gets a second one.
 pub fn begin_session(edit study: Study, typed: Str, now: Moment) {
+  spec before = old study
+  claim succeeds
+    == (before.open_session is none
+      and tidy_name(typed) returns name
+      and not has_participant(before, name))
+  claim before.sessions.is_prefix_of(study.sessions) or not is_sound(before)
+  claim if succeeds and is_sound(before) {
+    study.live_session() is some(session)
+      and session.participant == tidy_name(typed)
+      and session.entries.is_empty()
+  }
+
+  claim if succeeds and is_sound(old study) { is_sound(study) }
+
+  proof if is_sound(study) { ids_tell_apart(study) }
   participant = tidy_name(typed)
   if study.open_session is not none { fail Refusal.session_open }
   if has_participant(study, participant) { fail Refusal.participant_taken }
@@ -33,6 +48,7 @@ pub fn begin_session(edit study: Study, typed: Str, now: Moment) {
 }
 
 pub fn open_session(edit study: Study, id: SessionId, now: Moment) {
+  claim if succeeds and is_sound(old study) { is_sound(study) }
   claim has_same_logs(old study.sessions, study.sessions)
 
   if study.open_session is not none { fail Refusal.session_open }
@@ -42,6 +58,7 @@ pub fn open_session(edit study: Study, id: SessionId, now: Moment) {
 }
 
 pub fn pause(edit study: Study, now: Moment) {
+  claim if succeeds and is_sound(old study) { is_sound(study) }
   claim has_same_logs(old study.sessions, study.sessions)
 
   edit session = study.live_session() else fail Refusal.no_session
@@ -49,6 +66,7 @@ pub fn pause(edit study: Study, now: Moment) {
 }
 
 pub fn resume(edit study: Study, now: Moment) {
+  claim if succeeds and is_sound(old study) { is_sound(study) }
   claim has_same_logs(old study.sessions, study.sessions)
 
   edit session = study.live_session() else fail Refusal.no_session
@@ -59,8 +77,10 @@ const longest_silence: Seconds = 60 * 60
 
 // A session that was forgotten and left running ends at its last entry.
 pub fn end_session(edit study: Study, now: Moment) {
+  claim if succeeds and is_sound(old study) { is_sound(study) }
   claim has_same_logs(old study.sessions, study.sessions)
 
+  proof if is_sound(study) { ids_tell_apart(study) }
   edit session = study.live_session() else fail Refusal.no_session
   if session.elapsed(now) - session.length() > longest_silence {
     session.watch.running_since = none
@@ -111,6 +131,7 @@ pub fn tap(
   problem: ProblemId? = none,
 ) {
   spec before = old study
+  claim if succeeds and is_sound(old study) { is_sound(study) }
   claim if before.live_session() is not none and are_known(before, event, problem) { succeeds }
   claim if fails { study == before }
   claim study == Study { ..before, sessions: study.sessions, next_id: study.next_id }
@@ -144,6 +165,7 @@ pub fn tap(
 pub fn meet_problem(edit study: Study, problem: ProblemId, screen: ScreenId, now: Moment) {
   spec before = old study
   spec has_button = before.problem(problem) is some(known) and known.screens.has(screen)
+  claim if succeeds and is_sound(old study) { is_sound(study) }
   claim if before.live_session() is not none and has_button and before.has_screen(screen) {
     succeeds
   }
@@ -169,6 +191,7 @@ pub spec fn has_title(problem: Problem, title: Str) -> Bool {
 // Finds the problem that has this title, and adds it if there's none. Either way it's now known to
 // happen on this screen.
 pub fn problem_named(edit study: Study, typed: Str, screen: ScreenId) -> ProblemId {
+  claim if succeeds and is_sound(old study) { is_sound(study) }
   claim study == Study { ..old study, problems: study.problems, next_id: study.next_id }
   claim succeeds == (tidy_name(typed) succeeds and (old study).has_screen(screen))
   claim if succeeds {
@@ -198,6 +221,7 @@ pub fn problem_named(edit study: Study, typed: Str, screen: ScreenId) -> Problem
 // Logs that the participant met a problem with this title, on a screen that they've reached.
 pub fn name_problem(edit study: Study, title: Str, screen: ScreenId, at: Seconds) {
   spec was_reached = live_log(old study).any(entry => entry.event == :visit(screen))
+  claim if succeeds and is_sound(old study) { is_sound(study) }
   claim succeeds == (tidy_name(title) succeeds and was_reached and (old study).has_screen(screen))
   claim keeps_other_sessions(old study, study)
   claim if succeeds {
@@ -229,6 +253,7 @@ pub data Note { text: Text, is_quote: Bool = false, at: Seconds, problem: Proble
 pub fn write(edit study: Study, note: Note) {
   spec before = old study
   spec words = unicode.trim(note.text)
+  claim if succeeds and is_sound(old study) { is_sound(study) }
   claim succeeds
     == (before.live_session() is not none
       and words != ""
@@ -259,6 +284,7 @@ pub fn write(edit study: Study, note: Note) {
 // Undo takes back what was logged, but not the time that has passed. Otherwise, undoing the end of
 // a session would add to its clock all the time since then.
 pub fn with_clocks_of(take restored: Study, present: Study, now: Moment) -> Study {
+  claim if is_sound(old restored) { is_sound(result) }
   claim result == Study { ..old restored, sessions: result.sessions }
   claim has_same_logs(old restored.sessions, result.sessions)
 

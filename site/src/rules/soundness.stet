@@ -75,3 +75,20 @@ pub spec fn has_sound_clocks(study: Study) -> Bool {
   (study.open_session is none or study.sessions.any(it => study.open_session == it.id))
     and study.sessions.all(it => study.open_session == it.id or it.watch.running_since is none)
 }
+
+pub proof fn ids_tell_apart(study: Study) {
+  require has_unique_ids(study)
+  claim study.sessions.all_distinct(session => session.id)
+  claim study.problems.all_distinct(problem => problem.id)
+  claim every session in study.sessions { Int(session.id) < study.next_id }
+
+  prove every session in study.sessions { uses_of(study, Int(session.id)) == 1 }
+  prove every problem in study.problems { uses_of(study, Int(problem.id)) == 1 }
+  prove every session in study.sessions {
+    study.sessions.count(it => Int(it.id) == Int(session.id)) <= 1
+  }
+
+  prove every problem in study.problems {
+    study.problems.count(it => Int(it.id) == Int(problem.id)) <= 1
+  }
+}
