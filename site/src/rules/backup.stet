@@ -1,43 +1,117 @@
 // A whole study as a file, to keep or to move to another browser.
 import json
 import unicode
-import ./session { Session }
+import ./session { Entry, Session, is_in_order }
+import ./soundness { is_sound, uses_of }
 import ./study { Study }
 
 pub fn write(study: Study) -> Text { json.encode(study) }
 
 // A file may have been edited by hand, and the figures are only right for a sound study.
 pub fn read_back(text: Str) -> Study? {
+  claim if result is some(study) { is_sound(study) }
+
   study = json.decode_strict<Study>(text) catch _ { return none }
-  if is_sound(study) { study } else { none }
+  if passes_checks(study) { study } else { none }
 }
 
-// Every study that the page can make is sound.
-pub fn is_sound(study: Study) -> Bool {
-  screens = Set.of(study.screens.map(screen => screen.id))
-  has_unique_ids(study)
-    and are_distinct(study.sessions.map(session => unicode.name_key(session.participant)))
+// A sound study's own backup is never refused, and loses nothing.
+pub proof fn reads_back(study: Study) {
+  require is_sound(study)
+  claim read_back(write(study)) == study
+}
+
+pub fn passes_checks(study: Study) -> Bool {
+  claim result == is_sound(study)
+
+  has_unique_names(study)
+    and has_unique_ids(study)
+    and has_sound_plan(study)
+    and has_sound_logs(study)
+    and has_sound_clocks(study)
+}
+
+fn are_distinct<T: Key + Copy>(items: [T]) -> Bool {
+  claim result == items.all_distinct(item => item)
+
+  Set.of(items).size == items.size
+}
+
+fn has_unique_names(study: Study) -> Bool {
+  claim result == soundness.has_unique_names(study)
+
+  are_distinct(study.sessions.map(session => unicode.name_key(session.participant)))
     and are_distinct(study.problems.map(problem => unicode.name_key(problem.title)))
-    and study.tasks.all(task => screens.has_all(Set.of(task.route)))
-    and study.problems.all(it => not it.screens.is_empty() and screens.has_all(Set.of(it.screens)))
-    and study.sessions.all(session => has_sound_log(study, session))
-    and (study.open_session is none or study.live_session() is not none)
 }
-
-fn are_distinct<T: Key + Copy>(items: [T]) -> Bool { Set.of(items).size == items.size }
 
 fn has_unique_ids(study: Study) -> Bool {
-  ids = study.screens.map(it => Int(it.id))
-    + study.tasks.map(it => Int(it.id))
-    + study.problems.map(it => Int(it.id))
-    + study.sessions.map(it => Int(it.id))
-    + study.sessions.flat_map(session => session.entries.map(it => Int(it.id)))
+  claim result == soundness.has_unique_ids(study)
+
+  ids = all_ids(study)
+  proof distinct_by_counts(ids)
+  prove every id in ids { uses_of(study, id) > 0 }
   are_distinct(ids) and ids.all(id => id < study.next_id)
 }
 
-fn has_sound_log(study: Study, session: Session) -> Bool {
-  times = session.entries.map(entry => entry.at)
-  times == times.sorted()
-    and session.entries.all(entry => study.knows(entry.event, entry.problem))
-    and (study.open_session == session.id or not session.watch.is_running())
+fn all_ids(study: Study) -> List<Int> {
+  claim every id: Int { result.count(it => it == id) == uses_of(study, id) }
+
+  study.screens.map(it => Int(it.id))
+    + study.tasks.map(it => Int(it.id))
+    + study.problems.map(it => Int(it.id))
+    + study.sessions.map(it => Int(it.id))
+    + entry_ids(study.sessions)
+}
+
+fn entry_ids(sessions: [Session]) -> List<Int> {
+  claim every id: Int {
+    result.count(it => it == id)
+      == sessions.sum(session => session.entries.count(it => Int(it.id) == id))
+  }
+
+  var ids = List<Int>()
+  for done, session in sessions {
+    invariant every id: Int {
+      ids.count(it => it == id)
+        == sessions[..done].sum(earlier => earlier.entries.count(it => Int(it.id) == id))
+    }
+
+    ids += session.entries.map(it => Int(it.id))
+  }
+
+  ids
+}
+
+proof fn distinct_by_counts(ids: [Int]) {
+  claim ids.all_distinct(id => id) == every id in ids { ids.count(it => it == id) <= 1 }
+}
+
+fn has_sound_plan(study: Study) -> Bool {
+  claim result == soundness.has_sound_plan(study)
+
+  study.tasks.all(task => task.route.all(id => study.has_screen(id)))
+    and study.problems.all(
+      it => not it.screens.is_empty() and it.screens.all(id => study.has_screen(id))
+    )
+}
+
+fn has_sound_logs(study: Study) -> Bool {
+  claim result == soundness.has_sound_logs(study)
+
+  study.sessions.all(session => {
+    runs_forward(session.entries) and session.entries.all(it => study.knows(it.event, it.problem))
+  })
+}
+
+fn runs_forward(entries: [Entry]) -> Bool {
+  claim result == is_in_order(entries)
+
+  every i in 1..entries.size { entries[i - 1].at <= entries[i].at }
+}
+
+fn has_sound_clocks(study: Study) -> Bool {
+  claim result == soundness.has_sound_clocks(study)
+
+  (study.open_session is none or study.live_session() is not none)
+    and study.sessions.all(it => study.open_session == it.id or not it.watch.is_running())
 }
