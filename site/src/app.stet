@@ -3,6 +3,7 @@ import icons { Icon }
 import widgets/dialog
 import widgets/toasts
 import widgets/tooltips
+import ./rules/soundness { is_sound }
 import ./state/desk
 import ./state/keys
 import ./state/shelf { Section }
@@ -15,6 +16,15 @@ import ./views/sessions_page { SessionsPage }
 
 // Deleting a study is the one step that Undo can't take back.
 claim before shelf.remove(_) { dialog.confirm returned true }
+
+// Every study starts out sound, and every handler keeps it so. Nothing else saves one.
+claim before shelf.add(study, _) { is_sound(study) }
+
+claim before desk.save(source, made) {
+  if is_sound(source) { is_sound(made) }
+}
+
+claim never uses shelf.save except [shelf.add, desk.save]
 
 view Page() at "/" {
   <title>

@@ -1,5 +1,6 @@
 // Changes to a study's screens and tasks.
 import unicode
+import extra/sortable { Move }
 import ./ids { ScreenId, TaskId }
 import ./names { is_same_name, tidy_name }
 import ./refusal { Refusal }
@@ -61,6 +62,13 @@ pub fn rename_screen(edit study: Study, id: ScreenId, typed: Str) {
   screen.name = name
 }
 
+pub fn move_screen(edit study: Study, move: Move<ScreenId>) {
+  claim keeps_findings(old study, study)
+  claim if is_sound(old study) { is_sound(study) }
+
+  move.apply(edit study.screens, screen => screen.id)
+}
+
 pub fn remove_screen(edit study: Study, id: ScreenId) {
   claim keeps_findings(old study, study)
   claim if succeeds and is_sound(old study) { is_sound(study) }
@@ -111,6 +119,13 @@ fn task_from(edit study: Study, id: TaskId, form: TaskForm) -> Task {
 
   route = screens_named(edit study, form.route)
   Task { id, title, prompt: unicode.trim(form.prompt), route }
+}
+
+pub fn move_task(edit study: Study, move: Move<TaskId>) {
+  claim keeps_findings(old study, study)
+  claim if is_sound(old study) { is_sound(study) }
+
+  move.apply(edit study.tasks, task => task.id)
 }
 
 pub fn remove_task(edit study: Study, id: TaskId) {

@@ -3,6 +3,7 @@ import ../rules/plan { TaskForm }
 import ../rules/position { latest_position }
 import ../rules/recording { Note }
 import ../rules/session { Sign }
+import ../rules/soundness { is_sound }
 import ../rules/study { Study }
 
 // Each paragraph is a participant's name, and then a line for each tap.
@@ -32,10 +33,14 @@ const tasks = [
 ]
 
 pub fn sample_study(now: Moment) -> Study {
+  claim is_sound(result)
+
   build(now) catch refusal { panic("the sample was refused: {refusal.message}") }
 }
 
 fn build(now: Moment) -> Study {
+  claim if succeeds { is_sound(result) }
+
   var study = Study { title: "Pedal bike hire (sample)" }
   for task in tasks { plan.add_task(edit study, task) }
 
@@ -60,6 +65,8 @@ fn read_cue(line: Str) -> Cue {
 }
 
 fn play(edit study: Study, cue: Cue, began: Moment) {
+  claim if succeeds and is_sound(old study) { is_sound(study) }
+
   now = began + 1s * cue.at
   session = copy (study.live_session() else panic("a cue comes before its session's end"))
   position = latest_position(session)

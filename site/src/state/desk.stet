@@ -1,6 +1,7 @@
 // The study that's open. Every change to it comes through here, and so can be undone.
 import extra/undo { History }
 import widgets/toasts
+import ../rules/backup
 import ../rules/recording
 import ../rules/refusal { Refusal }
 import ../rules/study { Study }
@@ -8,6 +9,9 @@ import ./shelf
 
 pub live has_study = shelf.studies.has(shelf.open_key)
 pub live study: Study = shelf.studies.get(shelf.open_key) else Study { title: "" }
+
+// A proof can't see into storage or Undo's history, so each page test checks this after each event.
+tested claim backup.passes_checks(@study)
 
 // A study as it once was, and the name of the change that made it so.
 data Version { study: Study, cause: Text }
@@ -31,6 +35,7 @@ pub fn change(cause: Str?, make_change: fn(edit Study) fails Refusal) -> ignorab
   if not @has_study { return false }
 
   var changed = copy @study
+  spec source = changed
   make_change(edit changed) catch refusal {
     toasts.show(refusal.message)
     return false
@@ -42,9 +47,12 @@ pub fn change(cause: Str?, make_change: fn(edit Study) fails Refusal) -> ignorab
     @last_cause = name
   }
 
-  shelf.save(shelf.open_key, changed)
+  save(proof_only(source), changed)
   true
 }
+
+// `_source` is the study that this one was made from, which a claim in app.stet compares it with.
+fn save(_source: ProofOnly<Study>, made: Study) { shelf.save(shelf.open_key, made) }
 
 pub fn undo() {
   var version = Version { study: @study, cause: @last_cause }
@@ -62,5 +70,5 @@ pub fn redo() {
 
 fn restore(version: Version) {
   @last_cause = version.cause
-  shelf.save(shelf.open_key, recording.with_clocks_of(version.study, @study, Clock.now()))
+  save(proof_only(version.study), recording.with_clocks_of(version.study, @study, Clock.now()))
 }

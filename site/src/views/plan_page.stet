@@ -62,7 +62,7 @@ view Tasks() {
         id={task => task.id}
         name={task => task.title}
         label="Tasks"
-        on.move={desk.change("move a task", it => value.apply(edit it.tasks, task => task.id))}
+        on.move={desk.change("move a task", it => plan.move_task(edit it, value))}
       >
         view row(task) { <TaskRow task={task} on.edit={@editing = task}/> }
       </Sortable>
@@ -118,10 +118,7 @@ view Screens() {
         id={screen => screen.id}
         name={screen => screen.name}
         label="Screens"
-        on.move={desk.change(
-          "move a screen",
-          it => value.apply(edit it.screens, screen => screen.id),
-        )}
+        on.move={desk.change("move a screen", it => plan.move_screen(edit it, value))}
       >
         view row(screen) {
           <ScreenRow screen={screen} on.rename={@renaming = screen}/>
