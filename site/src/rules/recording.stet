@@ -141,17 +141,22 @@ pub fn tap(
   claim if succeeds and before.live_session() is some(session) and is_in_order(session.entries) {
     entry = Entry { id: EntryId(before.next_id), at: session.elapsed(now), event, text, problem }
     live_log(study) == session.entries + [entry]
-      or (study == before and event is :start(_) | :visit(_) | :finish(_, _))
+      or (live_log(study) == session.entries and event is :start(_) | :visit(_) | :finish(_, _))
   }
 
   claim if succeeds { live_log(study).any(entry => entry.event == event) }
+  claim if succeeds { study.live_session()?.watch.running_since is not none }
 
   // Whatever came before it, a hint leaves its task not unaided.
   claim if succeeds and event is :hint(task) {
     study.live_session() is some(session) and result_of(session, task) != :unaided
   }
 
-  if is_repeat(study.live_session() else fail Refusal.no_session, event) { return }
+  if is_repeat(study.live_session() else fail Refusal.no_session, event) {
+    resume(edit study, now)
+    return
+  }
+
   if not study.knows(event, problem) { fail Refusal.gone }
 
   id = EntryId(study.new_id())

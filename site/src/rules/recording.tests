@@ -49,6 +49,15 @@ test "a pause isn't timed, and a tap ends it" {
   expect study.sessions[0].entries.map(entry => entry.at) == [20, 25]
 }
 
+test "tapping the task that's underway ends a pause too, though it isn't logged again" {
+  var study = study_with_ann()
+  tap(edit study, :start(pay), noon)
+  pause(edit study, noon + 20s)
+  tap(edit study, :start(pay), noon + 10m)
+  tap(edit study, :finish(pay, :completed), noon + 10m + 5s)
+  expect study.sessions[0].entries.map(entry => entry.at) == [0, 25]
+}
+
 test "meeting a problem reaches its screen" {
   var study = study_with_ann()
   problem = problem_named(edit study, "Hidden total", basket)
