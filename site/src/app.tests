@@ -1,5 +1,5 @@
 import test_tabs { css, open_tab, role, wait }
-import ./steps { open_console, open_new_study }
+import ./steps { click_all, open_console, open_new_study, open_sample }
 
 with test_tabs
 
@@ -69,4 +69,36 @@ test "two tabs that take turns at one session keep each other's taps and typing"
   wait(1s)
   tab.click("Confused")
   expect tab.texts(css(".log .entry")) == ["“How odd”", "Started: Buy a day pass", "Confused"]
+}
+
+test "two tabs that are both about to use one name can't give it two sessions" {
+  tab = open_sample("Sessions")
+  other = open_tab(tab.address())
+  click_all(tab, ["Session options", "Rename participant"])
+  tab.type("Name", "femi")
+  other.click("Console")
+  other.type("Participant", "Femi")
+  tab.click("Save")
+  other.click("Start session")
+  wait(1s)
+
+  // Either tab may win.
+  other.click("Sessions")
+  names = tab.texts(css(".lanes .name"))
+  expect names.count(name => name.lower_ascii() == "femi") == 1
+  expect other.texts(css(".lanes .name")) == names
+}
+
+test "Undo brings back a removed hint, and with it the task's result" {
+  tab = open_console()
+  click_all(tab, ["Find a bike nearby", "Hint given", "Completed"])
+  click_all(tab, ["Edit 0:00 Hint: Find a bike nearby", "Remove entry", "End session"])
+  click_all(tab, ["Session options", "Remove session", "Report"])
+  for figures in ["14 of 20", "14 of 20", "13 of 20"] {
+    tab.click("Undo")
+    expect tab.is_visible("{figures} tasks tried")
+  }
+
+  tab.reload()
+  expect tab.is_visible("13 of 20 tasks tried")
 }

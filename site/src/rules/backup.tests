@@ -1,4 +1,5 @@
 import ../sample/sample { sample_study }
+import ./ids { ScreenId, SessionId, TaskId }
 
 fn pedal() -> Study { sample_study(Moment.epoch() + 48h) }
 
@@ -14,4 +15,38 @@ test "a file that would count someone twice, or has lost part of its plan, is re
   expect read_back(write(Study { ..study, tasks: [] })) is none
   expect read_back(write(Study { ..study, problems: [] })) is none
   expect read_back(write(Study { ..study, next_id: 1 })) is none
+}
+
+type Damage =
+  | entry_id_twice
+  | id_of_two_kinds
+  | id_not_given_out
+  | title_twice
+  | problem_on_no_screen
+  | problem_on_lost_screen
+  | route_through_lost_screen
+  | visit_to_lost_screen
+  | hint_for_lost_task
+  | log_out_of_order
+  | open_session_lost
+  | ended_clock_running
+
+test "a file with any one flaw is refused" (damage: Damage) {
+  var study = pedal()
+  match damage {
+    :entry_id_twice => study.sessions[1].entries[0].id = study.sessions[0].entries[0].id
+    :id_of_two_kinds => study.sessions[0].id = SessionId(Int(study.tasks[0].id))
+    :id_not_given_out => study.next_id -= 1
+    :title_twice => study.problems[1].title = study.problems[0].title.upper_ascii()
+    :problem_on_no_screen => study.problems[0].screens = []
+    :problem_on_lost_screen => study.problems[0].screens.push(ScreenId(0))
+    :route_through_lost_screen => study.tasks[0].route.push(ScreenId(0))
+    :visit_to_lost_screen => study.sessions[0].entries[0].event = :visit(ScreenId(0))
+    :hint_for_lost_task => study.sessions[0].entries[0].event = :hint(TaskId(0))
+    :log_out_of_order => study.sessions[0].entries[0].at = 999
+    :open_session_lost => study.open_session = SessionId(0)
+    :ended_clock_running => study.sessions[0].watch.start(Moment.epoch())
+  }
+
+  expect read_back(write(study)) is none
 }

@@ -123,3 +123,19 @@ test "a problem isn't logged on a screen that would leave the participant uncoun
   expect name_problem(edit study, "Tiny menu", home, 0) fails :no_screen
   expect events(study).is_empty()
 }
+
+test "an hour's silence is still timed, and a second more isn't" {
+  (silence, length) = each((3600s, 3690), (3601s, 90))
+  var study = study_with_ann()
+  tap(edit study, :visit(home), noon + 90s)
+  end_session(edit study, noon + 90s + silence)
+  expect study.sessions[0].length() == length
+}
+
+test "undoing a tap leaves a paused clock paused" {
+  before = study_with_ann()
+  var present = copy before
+  tap(edit present, :start(pay), noon + 5s)
+  pause(edit present, noon + 20s)
+  expect with_clocks_of(before, present, noon + 10m).sessions[0].elapsed(noon + 1h) == 20
+}

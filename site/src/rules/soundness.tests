@@ -4,7 +4,6 @@ import extra/sortable { Move, Place }
 import extra/undo { History }
 import ./backup
 import ./corrections
-import ./ids { SessionId }
 import ./merging { merge }
 import ./plan { TaskForm }
 import ./recording { Note }
