@@ -147,7 +147,13 @@ pub fn tap(
   claim if succeeds { live_log(study).any(entry => entry.event == event) }
   claim if succeeds { study.live_session()?.watch.running_since is not none }
 
-  // Whatever came before it, a hint leaves its task not unaided.
+  // The outcome that was tapped last is the one that stands.
+  claim if succeeds and event is :finish(task, outcome) and is_in_order(live_log(before)) {
+    study.live_session() is some(session)
+      and (result_of(session, task) is :unaided | :aided) == (outcome == :completed)
+  }
+
+  // Whatever came before it, a task isn't unaided once a hint for it is tapped.
   claim if succeeds and event is :hint(task) {
     study.live_session() is some(session) and result_of(session, task) != :unaided
   }
