@@ -49,7 +49,6 @@ fn has_unique_ids(study: Study) -> Bool {
 
   ids = all_ids(study)
   proof distinct_by_counts(ids)
-  prove every id in ids { uses_of(study, id) > 0 }
   are_distinct(ids) and ids.all(id => id < study.next_id)
 }
 
@@ -70,14 +69,7 @@ fn entry_ids(sessions: [Session]) -> List<Int> {
   }
 
   var ids = List<Int>()
-  for done, session in sessions {
-    invariant every id: Int {
-      ids.count(it => it == id)
-        == sessions[..done].sum(earlier => earlier.entries.count(it => Int(it.id) == id))
-    }
-
-    ids += session.entries.map(it => Int(it.id))
-  }
+  for session in sessions { ids += session.entries.map(it => Int(it.id)) }
 
   ids
 }

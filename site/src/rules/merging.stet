@@ -126,6 +126,7 @@ pub fn merge(edit study: Study, kept: Problem, absorbed: Problem) -> ignorable P
     is_affected(study.sessions[i], merged) == met_either(session, kept, absorbed)
   }
 
+  // Refiling touches no visit, and no entry that's under another problem.
   prove every other in before.problems {
     if other.id != kept.id and other.id != absorbed.id {
       rate_of(study.sessions, other) == rate_of(before.sessions, other)
@@ -137,9 +138,8 @@ pub fn merge(edit study: Study, kept: Problem, absorbed: Problem) -> ignorable P
     }
   }
 
+  // The study stays sound, since no id gains a use and only the absorbed problem goes.
   prove every id: Int { uses_of(study, id) <= uses_of(before, id) } by {
-    prove study.problems.count(it => Int(it.id) == id)
-      <= before.problems.count(it => Int(it.id) == id)
     prove every i, session in before.sessions {
       study.sessions[i].entries.count(it => Int(it.id) == id)
         == session.entries.count(it => Int(it.id) == id)

@@ -76,6 +76,7 @@ pub spec fn has_sound_clocks(study: Study) -> Bool {
     and study.sessions.all(it => study.open_session == it.id or it.watch.running_since is none)
 }
 
+// What unique ids mean for code that finds a session or a problem by its id.
 pub proof fn ids_tell_apart(study: Study) {
   require has_unique_ids(study)
   claim study.sessions.all_distinct(session => session.id)
@@ -84,11 +85,4 @@ pub proof fn ids_tell_apart(study: Study) {
 
   prove every session in study.sessions { uses_of(study, Int(session.id)) == 1 }
   prove every problem in study.problems { uses_of(study, Int(problem.id)) == 1 }
-  prove every session in study.sessions {
-    study.sessions.count(it => Int(it.id) == Int(session.id)) <= 1
-  }
-
-  prove every problem in study.problems {
-    study.problems.count(it => Int(it.id) == Int(problem.id)) <= 1
-  }
 }
