@@ -29,28 +29,57 @@ Undo takes back the last 100 changes, until you reload, leave the study or save 
 
 **A task finished after a hint never counts as unaided** (`completion.stet`). It's proved that a task
 is unaided just when its last outcome is Completed and the session's log has no hint for it, and that
-the unaided rate is those people out of everyone who tried it.
+the unaided rate is those people out of everyone whose log has a start, a hint or an outcome for it.
 
 **A problem's rate includes only participants who reached its screen** (`ranking.stet`). It's proved
 that the rate is out of just those whose log reaches one of its screens, that it counts each of them
 once if they have anything filed under it, and that nobody else changes either number. It's also
-proved that the ranking has every problem, with those that more people met first, and that a problem's
-evidence is all that's filed under it.
+proved that the ranking has every problem, by how many met it and then by its rate, that equal ones
+share a place, and that a problem's evidence is all that's filed under it.
 
 **Merging keeps every note, and counts each affected participant exactly once** (`merging.stet`). It's
 proved that every entry keeps its time, words and place, that the merged problem counts once each
 person who has evidence of either and reached a screen of either, and that nobody who was counted is
-lost. Between sessions, any two of a study's problems can be merged, and a refused merge changes
-nothing.
+lost. The plan, the other problems and their rates stay as they were, and no problem is added or
+listed twice. Between sessions, any two of a study's problems can be merged, and a refused merge
+changes nothing.
 
-It's also proved that removing a problem keeps its notes, and that the function that deletes a study
-is called only after a yes.
+**The log holds what was tapped** (`recording.stet`). It's proved that during a session a hint for a
+planned task is always logged and leaves that task not unaided, that the latest outcome stands, that
+tapping or naming a problem leaves the participant counted for it, and that a note keeps its words
+and its time. None of these changes an earlier entry or another session.
 
-**The rest is only tested.** That includes that each button logs the right entry, that no name gets
-two sessions, the clock, times on task, detours, percentages, the order of ties, Undo, saving, exports
-and all that's drawn. Page tests compare the sample's figures with ones worked out by hand, and
-generated studies are compared with a plain tally. The layout for paper and for dark mode has only
-been looked at.
+**A correction changes only what it corrects** (`corrections.stet`). It's proved that rewording, filing
+or removing an entry, or moving a hint, leaves every other entry as it was, and that removing a problem
+keeps its notes. Editing the plan or a problem, or pausing, ending, reopening or renaming a session,
+changes no log, and removing a session leaves the others.
+
+**A study stays sound** (`soundness.stet`). That means that no name has two sessions, no two problems
+have one title, no id is used twice, every log is in order of time, every problem has a screen, nothing
+refers to something that's missing, and only the open session's clock runs. It's proved that a new
+study, the sample and an opened backup are sound, and that whatever any handler saves is sound if the
+study that it was made from was (`app.stet`). It's also proved that a sound study's backup reads back
+as the same study (`backup.stet`).
+
+It's proved too that the function that deletes a study is called only after a yes.
+
+### Where the proofs stop
+
+- A person is a name, whatever its case. Someone who's entered under two names counts twice.
+- The proofs about logs begin at the rules' functions. That each button calls the right one, with the
+  right task, screen, problem and time, is only tested. So is which repeated taps are logged only once.
+- That storage and Undo give back what was put in is only tested. Page tests check that the open study
+  is sound after every event. The running page checks that only when it opens a backup.
+- That a valid edit to the plan, a name or a problem is accepted and takes effect is only tested, as is
+  that filing an entry is accepted.
+- The proofs are about calls that return, so not about an overflow or running out of memory. Those about
+  handlers assume Stet's experimental model of a page.
+
+**The rest is only tested:** stray spaces in names, the clock, times on task, detours, percentages, two
+tabs, the other exports and all that's drawn. Page tests compare the sample's figures with ones worked
+out by hand. `study.tests` compares generated, timed studies with a plain tally, and `soundness.tests`
+makes generated runs of taps, corrections and edits, with Undo and a clock that jumps. The layout for
+paper and for dark mode has only been looked at.
 
 ## Where the brief was silent
 
@@ -65,8 +94,8 @@ been looked at.
 - A detour is a move, while a task is underway, to a screen that the task doesn't expect.
 - A note or a new problem is timed from its first letter. Ending the session saves one that's half
   typed, but reloading or leaving the study loses it.
-- A tap restarts a paused clock. A session that's ended after an hour's silence ends at its last entry
-  or pause.
+- A tap restarts a paused clock, even one on the current task or screen, which isn't logged again. A
+  session that's ended after more than an hour's silence ends at its last entry or pause.
 - Tabs follow each other's changes, but if two save one study at the same instant, the later one wins.
 
 ## The code
