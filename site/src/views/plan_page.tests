@@ -60,3 +60,10 @@ test "a task that's moved takes its results with it" {
   expect tab.texts(css("td > strong"))[..2] == ["Buy a day pass", "Find a bike nearby"]
   expect tab.texts(css(".median"))[..2] == ["2:08", "0:50"]
 }
+
+test "a screen can be moved" {
+  tab = open_sample("Plan")
+  tab.focus("Move Map")
+  for key in ["space", "down", "space"] { tab.press(key) }
+  expect tab.texts(css(".screen"))[..3] == ["Station", "Map", "Passes"]
+}

@@ -61,3 +61,16 @@ test "removing a problem leaves its notes to be filed again" {
   click_all(tab, ["Edit {deposit}", "Remove problem"])
   expect not tab.is_visible(deposit) and tab.count(css(".unfiled li")) == 9 + 6
 }
+
+test "a problem keeps its figures under a new name, but can't take another's" {
+  tab = open_sample("Problems")
+  tab.click("Edit {share}")
+  tab.type("Name", deposit.upper_ascii())
+  tab.click("Save")
+  expect tab.is_visible(
+    "There's already a problem with that name. If it's the same one, merge them."
+  )
+  tab.type("Name", "Can't save a receipt")
+  tab.click("Save")
+  expect tab.texts(in_row("Can't save a receipt", css("td")))[2..6] == ["Receipts", "1", "3", "2"]
+}
