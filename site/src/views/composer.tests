@@ -53,3 +53,10 @@ test "ending a session saves what's half typed" {
     == ["Had trouble Timer is hidden", "Was about to Timer is hidden"]
   expect tab.value("Note or quote") == ""
 }
+
+test "a half-typed quote is still there after a reload" {
+  tab = open_console()
+  tab.type("Note or quote", `"I would never`)
+  tab.reload()
+  expect tab.value("Note or quote") == `"I would never`
+}
