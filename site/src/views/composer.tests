@@ -1,4 +1,4 @@
-import test_tabs { css, wait }
+import test_tabs { BrowserTab, css, open_tab, wait }
 import ../steps { click_all, open_console }
 
 with test_tabs
@@ -59,4 +59,44 @@ test "a half-typed quote is still there after a reload" {
   tab.type("Note or quote", `"I would never`)
   tab.reload()
   expect tab.value("Note or quote") == `"I would never`
+}
+
+type Interruption = reload | closed_tab | other_study | undone_start | removed_session | other_tab
+
+// Returns the tab in which the note taker carries on.
+fn interrupt(tab: BrowserTab, interruption: Interruption) -> BrowserTab {
+  address = tab.address()
+  match interruption {
+    :reload => tab.reload()
+    :closed_tab => tab.close()
+    :other_study => {
+      click_all(tab, ["Session Notes", "Explore a sample", "Console", "Start session"])
+      expect tab.value("Note or quote") == ""
+      tab.type("Note or quote", "About someone else")
+      tab.visit(address)
+    }
+    :undone_start => click_all(tab, ["Undo", "Undo", "Redo", "Redo"])
+    :removed_session =>
+      click_all(tab, ["Sessions", "Session options", "Remove session", "Undo", "Console"])
+    :other_tab => {}
+  }
+
+  if interruption is :closed_tab | :other_tab { open_tab(address) } else { tab }
+}
+
+test "whatever interrupts typing, it's logged at its own time and screen" {
+  set_time_limit(3m)
+  first = open_console()
+  first.click("Ride")
+  wait(2s)
+  first.type("New problem", "Timer is hidden")
+  first.type("Note or quote", "Was about to")
+  wait(3s)
+
+  tab = interrupt(first, each(Interruption.all))
+  click_all(tab, ["Help", "End session"])
+  expect tab.texts(css(".log li")).filter(line => line.starts_with("0:02"))
+    == ["0:02 Had trouble Timer is hidden", "0:02 Was about to Timer is hidden"]
+  click_all(tab, ["Console", "Start session"])
+  expect tab.is_visible("Timer is hidden, on Ride") and tab.value("Note or quote") == ""
 }
