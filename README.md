@@ -92,8 +92,8 @@ paper and for dark mode has only been looked at.
 - A merged problem has the screens of both, and its rate is out of those who reached any of them.
 - Among problems that as many people met, the higher rate comes first. Equal ones share a place.
 - A detour is a move, while a task is underway, to a screen that the task doesn't expect.
-- A note or a new problem is timed from its first letter. Ending the session saves one that's half
-  typed, but reloading or leaving the study loses it.
+- A note or a new problem is timed from its first letter. One that's half typed stays with its session,
+  in every tab and through a reload, and ending the session saves it.
 - A tap restarts a paused clock, even one on the current task or screen, which isn't logged again. A
   session that's ended after more than an hour's silence ends at its last entry or pause.
 - Tabs follow each other's changes, but if two save one study at the same instant, the later one wins.

@@ -5,18 +5,13 @@ import ../rules/drafts { likely_topic, quoted_words }
 import ../rules/ids { ProblemId, ScreenId }
 import ../rules/recording { Note }
 import ../rules/refusal { Refusal }
-import ../rules/stopwatch { Seconds }
 import ./console
 import ./desk
+import ./sheets { Jotting, Sheet, Topic }
 import ./shelf
 
-pub data Jotting { text: Text = "", at: Seconds = 0, screen: ScreenId? = none }
-
-pub var note = Jotting {}
-pub var new_problem = Jotting {}
-
-type Topic = guessed | chosen(ProblemId?)
-var choice = Topic.guessed
+pub live note: Jotting = sheets.current.note
+pub live new_problem: Jotting = sheets.current.new_problem
 
 pub live is_quotation = quoted_words(@note.text) is not none
 live words: Text = unicode.trim(quoted_words(@note.text) else @note.text)
@@ -26,8 +21,9 @@ pub live has_note = not @words.is_empty()
 pub live topics =
   desk.study.problems.filter(it => console.current?.has_evidence_of(it.id) else false)
 
-pub live topic: ProblemId? = match @choice {
+pub live topic: ProblemId? = match sheets.current.topic {
   :chosen(wanted) => @topics.first_where(problem => wanted == problem.id)?.id
+  :unfiled => none
   :guessed => guess_topic()
 }
 
@@ -41,29 +37,25 @@ fn guess_topic() -> ProblemId? {
   likely_topic(try console.current, if @note.text.is_empty() { console.elapsed } else { @note.at })
 }
 
-task clear_between_sessions {
-  restart on shelf.open_key, desk.study.open_session
-
-  (@note, @new_problem, @choice) = (Jotting {}, Jotting {}, Topic.guessed)
-}
-
 fn retyped(jotting: Jotting, text: Str) -> Jotting {
   if text.is_empty() { return Jotting {} }
   if not jotting.text.is_empty() { return Jotting { ..jotting, text } }
   Jotting { text, at: console.current?.elapsed(Clock.now()) else 0, screen: console.place.screen }
 }
 
-pub fn type_note(text: Str) { @note = retyped(@note, text) }
+pub fn type_note(text: Str) { sheets.keep(Sheet { ..sheets.current, note: retyped(@note, text) }) }
 
-pub fn type_problem(text: Str) { @new_problem = retyped(@new_problem, text) }
+pub fn type_problem(text: Str) { sheets.keep(Sheet { ..sheets.current, new_problem: retyped(@new_problem, text) }) }
 
-pub fn choose_topic(problem: ProblemId?) { @choice = :chosen(problem) }
+pub fn choose_topic(problem: ProblemId?) {
+  sheets.keep(Sheet { ..sheets.current, topic: problem.map(id => Topic.chosen(id)) else :unfiled })
+}
 
 pub fn save_note(is_quote: Bool) {
   if not @has_note { return }
   written = Note { text: @words, is_quote, at: @note.at, problem: @topic }
   if desk.change("write a note", it => recording.write(edit it, written)) {
-    (@note, @choice) = (Jotting {}, Topic.guessed)
+    sheets.keep(Sheet { new_problem: @new_problem })
   }
 }
 
@@ -75,7 +67,7 @@ pub fn save_problem() -> ignorable Bool {
     recording.name_problem(edit it, @new_problem.text, screen, @new_problem.at)
   })
 
-  if is_saved { @new_problem = Jotting {} }
+  if is_saved { type_problem("") }
   is_saved
 }
 

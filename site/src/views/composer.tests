@@ -100,3 +100,27 @@ test "whatever interrupts typing, it's logged at its own time and screen" {
   click_all(tab, ["Console", "Start session"])
   expect tab.is_visible("Timer is hidden, on Ride") and tab.value("Note or quote") == ""
 }
+
+test "what was typed in an undone session isn't given to the next participant" {
+  tab = open_console()
+  tab.type("Note or quote", "About Femi")
+  wait(1s)
+  click_all(tab, ["Undo", "Start session"])
+  expect tab.value("Note or quote") == ""
+}
+
+test "deleting a study erases what was half typed in it" {
+  tab = open_console()
+  tab.type("Note or quote", "About Femi")
+  expect tab.stored(:unsent, "sheets")?.contains("About Femi") == true
+  click_all(tab, ["Session Notes", "Delete Pedal bike hire (sample)", "Delete"])
+  expect tab.stored(:unsent, "sheets") == "[]"
+}
+
+test "a note can be typed while the browser's storage is full" {
+  tab = open_console()
+  tab.set_storage_full(true)
+  tab.type("Note or quote", "Sighs")
+  tab.press("enter")
+  expect tab.texts(css(".log .entry")) == ["Sighs"] and tab.value("Note or quote") == ""
+}

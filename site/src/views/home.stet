@@ -5,6 +5,7 @@ import widgets/dialog
 import ../rules/ranking { ranked }
 import ../rules/study { Study }
 import ../sample/sample { sample_study }
+import ../state/sheets
 import ../state/shelf { Section }
 import ./files { OpenBackup }
 import ./findings { FindingLine }
@@ -134,5 +135,6 @@ action ask_to_delete(key: Text, title: Text) {
     is_destructive: true,
   ) {
     shelf.remove(key)
+    sheets.erase_for(key)
   }
 }
