@@ -124,3 +124,12 @@ test "a note can be typed while the browser's storage is full" {
   tab.press("enter")
   expect tab.texts(css(".log .entry")) == ["Sighs"] and tab.value("Note or quote") == ""
 }
+
+test "a stray space doesn't put a later problem on the wrong screen" {
+  tab = open_console()
+  tab.click("Map")
+  tab.press_in("New problem", "space")
+  tab.click("Help")
+  tab.press_in("New problem", "x")
+  expect tab.attribute("New problem", "placeholder") == "New problem on Help"
+}
