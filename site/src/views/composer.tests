@@ -133,3 +133,19 @@ test "a stray space doesn't put a later problem on the wrong screen" {
   tab.press_in("New problem", "x")
   expect tab.attribute("New problem", "placeholder") == "New problem on Help"
 }
+
+test "both fields are timed from the first letter, whatever blank came before it" {
+  blank = each(" ", "\u{a0}", "\u{3000} ")
+  tab = open_console()
+  tab.click(deposit)
+  for field in ["Note or quote", "New problem"] { tab.paste(field, blank) }
+  wait(5s)
+  tab.click("Help")
+  for field in ["Note or quote", "New problem"] {
+    tab.press_in(field, "x")
+    tab.press("enter")
+  }
+
+  expect tab.texts(css(".log li"))[2..] == ["0:05 Reached Help", "0:05 x", "0:05 Had trouble x"]
+  expect tab.is_visible("x, on Help")
+}
