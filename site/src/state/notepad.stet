@@ -34,12 +34,12 @@ pub live problem_screen: ScreenId? = match (@new_problem.screen, console.current
 }
 
 fn guess_topic() -> ProblemId? {
-  likely_topic(try console.current, if @note.text.is_empty() { console.elapsed } else { @note.at })
+  likely_topic(try console.current, if @note.is_begun() { @note.at } else { console.elapsed })
 }
 
 fn retyped(jotting: Jotting, text: Str) -> Jotting {
-  if text.is_empty() { return Jotting {} }
-  if not jotting.text.is_empty() { return Jotting { ..jotting, text } }
+  if unicode.trim(text).is_empty() { return Jotting { text } }
+  if jotting.is_begun() { return Jotting { ..jotting, text } }
   Jotting { text, at: console.current?.elapsed(Clock.now()) else 0, screen: console.place.screen }
 }
 
@@ -60,7 +60,7 @@ pub fn save_note(is_quote: Bool) {
 }
 
 pub fn save_problem() -> ignorable Bool {
-  if unicode.trim(@new_problem.text).is_empty() { return true }
+  if not @new_problem.is_begun() { return true }
 
   is_saved = desk.change("name a problem", it => {
     screen = @problem_screen else fail Refusal.no_screen

@@ -2,12 +2,15 @@
 // note taker loses it, and apart from the study, so that Undo leaves it alone.
 import json { Json }
 import storage
+import unicode
 import ../rules/ids { ProblemId, ScreenId, SessionId }
 import ../rules/stopwatch { Seconds }
 import ./console
 import ./shelf
 
 pub data Jotting { text: Text = "", at: Seconds = 0, screen: ScreenId? = none }
+
+pub fn Jotting.is_begun(self) -> Bool { not unicode.trim(@text).is_empty() }
 
 pub type Topic = guessed | unfiled | chosen(ProblemId)
 
