@@ -37,3 +37,9 @@ test "a problem can be typed before any screen is reached, and waits for one" {
   expect tab.value("New problem") == "t" and tab.count(css(".log .entry")) == 0
   expect tab.is_visible("Choose the screen where the problem happens.")
 }
+
+test "a hint that's keyed before any task isn't dropped in silence" {
+  tab = open_console()
+  tab.press("h")
+  expect tab.is_visible("That wasn't logged. Start a task first.")
+}
