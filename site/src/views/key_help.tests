@@ -1,4 +1,4 @@
-import test_tabs { css }
+import test_tabs { css, wait }
 import ../steps { open_console }
 
 with test_tabs
@@ -42,4 +42,19 @@ test "a hint that's keyed before any task isn't dropped in silence" {
   tab = open_console()
   tab.press("h")
   expect tab.is_visible("That wasn't logged. Start a task first.")
+}
+
+test "from a session's first moment, each kind of command logs an entry or says why not" {
+  tab = open_console()
+  for command in [
+    "Hint given", "Completed", "Gave up", "Confused", "Deposit", "Reached Map", "Start: Buy",
+  ] {
+    before = tab.count(css(".log li"))
+    tab.press("/")
+    tab.paste(css("dialog input"), command)
+    tab.press("enter")
+    is_logged = tab.count(css(".log li")) > before
+    expect is_logged != tab.is_visible("That wasn't logged. Start a task first.")
+    wait(10s)
+  }
 }
