@@ -10,6 +10,7 @@ pub table Refusal   | message: Str {
   task_in_use       | "Someone has tried this task, so it can only be edited."
   no_screen         | "Choose the screen where the problem happens."
   before_any_screen | "A new problem needs a screen, and none had been reached by then."
+  no_task           | "That wasn't logged. Start a task first."
   session_open      | "End the current session first."
   no_session        | "That session has ended."
   same_problem      | "Choose two different problems."

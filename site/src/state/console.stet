@@ -3,6 +3,7 @@ import ../rules/ids { ProblemId, ScreenId, TaskId }
 import ../rules/plan
 import ../rules/position { Position, latest_position }
 import ../rules/recording
+import ../rules/refusal { Refusal }
 import ../rules/session { Event, Outcome, Session, Sign }
 import ./desk
 
@@ -44,10 +45,16 @@ pub fn pause_or_resume() {
 
 pub fn start(task: TaskId) { record("start a task", :start(task)) }
 
-pub fn hint() { record("give a hint", :hint(@place.task else return)) }
+fn current_task() -> TaskId { @place.task else fail Refusal.no_task }
+
+pub fn hint() {
+  desk.change("give a hint", it => recording.tap(edit it, :hint(current_task()), Clock.now()))
+}
 
 pub fn finish(outcome: Outcome) {
-  record("finish a task", :finish(@place.task else return, outcome))
+  desk.change("finish a task", it => {
+    recording.tap(edit it, :finish(current_task(), outcome), Clock.now())
+  })
 }
 
 pub fn visit(screen: ScreenId) { record("reach a screen", :visit(screen)) }
