@@ -1,4 +1,4 @@
-import test_tabs { BrowserTab, css, open_tab }
+import test_tabs { BrowserTab, css, in_row, open_tab }
 import ../steps { click_all, open_sample }
 
 with test_tabs
@@ -44,4 +44,14 @@ test "a backup opens in another browser" {
 
 test "a file that isn't a backup is turned away" {
   expect open_file("[1, 2]").is_visible("That file isn't a backup of a study, or it's damaged.")
+}
+
+test "a problem stays on its screen, however a backup that was edited by hand names that" {
+  name = each("Map", "My  receipts")
+  share = "Share icon isn't seen as download"
+  tab = open_file(exported("Backup of the study").replace(`"Receipts"`, "\"{name}\""))
+  click_all(tab, ["Problems", "Edit {share}"])
+  tab.type("Where it happens", "Inbox,")
+  click_all(tab, ["Name", "Save"])
+  expect tab.texts(in_row(share, css("td")))[3..5] == ["1", "3"]
 }

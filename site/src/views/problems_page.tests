@@ -1,4 +1,4 @@
-import test_tabs { BrowserTab, css, in_row, role }
+import test_tabs { BrowserTab, css, in_row, open_tab, role, wait }
 import ../steps { click_all, open_console, open_sample }
 
 with test_tabs
@@ -73,4 +73,17 @@ test "a problem keeps its figures under a new name, but can't take another's" {
   tab.type("Name", "Can't save a receipt")
   tab.click("Save")
   expect tab.texts(in_row("Can't save a receipt", css("td")))[2..6] == ["Receipts", "1", "3", "2"]
+}
+
+test "a problem that's being edited stays on a screen that another tab renames" {
+  tab = open_sample("Problems")
+  other = open_tab(tab.address())
+  tab.click("Edit {deposit}")
+  tab.type("Where it happens", "Help,")
+  click_all(other, ["Plan", "Rename Payment"])
+  other.type("Name", "Checkout")
+  other.click("Save")
+  wait(1s)
+  click_all(tab, ["Name", "Save"])
+  expect tab.texts(in_row(deposit, css("td")))[2..5] == ["Checkout, Help", "3", "5"]
 }
