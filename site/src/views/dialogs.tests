@@ -1,0 +1,49 @@
+// A dialog saves what was edited in it, and never puts back what it showed when it opened.
+import test_tabs { BrowserTab, in_row, open_tab, role, wait }
+import ../steps { click_all, open_sample }
+
+with test_tabs
+
+const code = "Can't find the code on the bike"
+const share = "Share icon isn't seen as download"
+const hint = "4:25 Hint: Unlock the bike"
+
+// A save that changes the study can be undone, so this one changed nothing.
+fn expect_save_to_change_nothing(tab: BrowserTab) {
+  wait(1s)
+  tab.click("Save")
+  expect not tab.is_visible("Save") and tab.is_disabled("Undo")
+}
+
+test "a field that's left alone keeps what another tab has put in it" {
+  set_time_limit(3m)
+  (section, row, field, text) = each(
+    ("Plan", "Unlock the bike", "Short title", "Unlock it"),
+    ("Plan", "Unlock the bike", "What you'll read aloud", "Go on."),
+    ("Plan", "Unlock the bike", "Expected screens", "Help"),
+    ("Problems", code, "Name", "No code"),
+    ("Problems", code, "Where it happens", "Help"),
+    ("Sessions", hint, "Words", "Look up."),
+    ("Sessions", hint, "Filed under", "Lost"),
+    ("Sessions", hint, "Task that it helped with", "Buy a day pass"),
+  )
+  tab = open_sample(section)
+  other = open_tab(tab.address())
+  tab.click("Edit {row}")
+  other.click("Edit {row}")
+  other.type(field, text)
+  other.press_in("Save", "enter")
+  expect not other.is_disabled("Undo")
+  expect_save_to_change_nothing(tab)
+}
+
+test "a dialog that was open during a merge doesn't take any of it back" {
+  set_time_limit(3m)
+  (section, row) = each(("Problems", share), ("Sessions", "3:26 Quote"))
+  tab = open_sample(section)
+  other = open_tab(tab.address())
+  tab.click("Edit {row}")
+  click_all(other, ["Problems", in_row(code, role(:checkbox)), in_row(share, role(:checkbox))])
+  click_all(other, ["Merge…", role(:radio, share), "Merge"])
+  expect_save_to_change_nothing(tab)
+}
