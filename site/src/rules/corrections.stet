@@ -3,7 +3,7 @@ import unicode
 import ./ids { EntryId, ProblemId, ScreenId, SessionId, TaskId }
 import ./merging { is_refiled, refile }
 import ./names { is_same_name, tidy_name }
-import ./plan { screens_named }
+import ./plan { ScreenChoice, screens_chosen }
 import ./position { steps }
 import ./recording { has_title, problem_named }
 import ./refusal { Refusal }
@@ -120,7 +120,7 @@ pub fn move_hint(edit study: Study, owner: SessionId, id: EntryId, task: TaskId)
   })
 }
 
-pub fn revise_problem(edit study: Study, id: ProblemId, typed: Str, screen_names: [Text]) {
+pub fn revise_problem(edit study: Study, id: ProblemId, typed: Str, choices: [ScreenChoice]) {
   claim if succeeds and is_sound(old study) { is_sound(study) }
   claim study.sessions == old study.sessions
   claim study.problems.size == old study.problems.size
@@ -128,12 +128,12 @@ pub fn revise_problem(edit study: Study, id: ProblemId, typed: Str, screen_names
 
   proof if is_sound(study) { ids_tell_apart(study) }
   title = tidy_name(typed)
-  if screen_names.is_empty() { fail Refusal.no_screen }
+  if choices.is_empty() { fail Refusal.no_screen }
   if study.problems.any(other => other.id != id and is_same_name(other.title, title)) {
     fail Refusal.problem_taken
   }
 
-  screens = screens_named(edit study, screen_names)
+  screens = screens_chosen(edit study, choices)
   edit problem = study.problem(id) else fail Refusal.gone
   problem = Problem { id, title, screens }
 }

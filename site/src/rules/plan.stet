@@ -38,14 +38,29 @@ pub fn screen_named(edit study: Study, typed: Str) -> ignorable ScreenId {
   id
 }
 
-pub fn screens_named(edit study: Study, typed: [Text]) -> List<ScreenId> {
+// A screen that's picked is held by its id, since its name may change before the form is saved.
+pub type ScreenChoice = known(ScreenId) | named(Text)
+
+fn screen_chosen(edit study: Study, choice: ScreenChoice) -> ScreenId {
+  claim only_adds_screens(old study, study)
+  claim if succeeds { lists_screen(study.screens, result) }
+  claim if succeeds and choice is :known(id) { result == id }
+  claim if succeeds and is_sound(old study) { is_sound(study) }
+
+  match choice {
+    :known(id) => if study.has_screen(id) { id } else { fail Refusal.gone }
+    :named(name) => screen_named(edit study, name)
+  }
+}
+
+pub fn screens_chosen(edit study: Study, choices: [ScreenChoice]) -> List<ScreenId> {
   claim only_adds_screens(old study, study)
   claim if succeeds { result.all(id => lists_screen(study.screens, id)) }
-  claim if succeeds { result.is_empty() == typed.is_empty() }
+  claim if succeeds { result.is_empty() == choices.is_empty() }
   claim if succeeds and is_sound(old study) { is_sound(study) }
 
   var screens = Set<ScreenId>()
-  for name in typed { screens.add(screen_named(edit study, name)) }
+  for choice in choices { screens.add(screen_chosen(edit study, choice)) }
   screens.into_list()
 }
 
@@ -82,8 +97,8 @@ pub fn remove_screen(edit study: Study, id: ScreenId) {
   for edit task in study.tasks { task.route.retain(screen => screen != id) }
 }
 
-// A task as it's typed. The route is of names, and any that are new become screens.
-pub data TaskForm { title: Text, prompt: Text = "", route: List<Text> = [] }
+// A task as it's typed. Any new names in its route become screens.
+pub data TaskForm { title: Text, prompt: Text = "", route: List<ScreenChoice> = [] }
 
 pub fn add_task(edit study: Study, form: TaskForm) -> ignorable TaskId {
   claim keeps_findings(old study, study)
@@ -117,7 +132,7 @@ fn task_from(edit study: Study, id: TaskId, form: TaskForm) -> Task {
     fail Refusal.task_taken
   }
 
-  route = screens_named(edit study, form.route)
+  route = screens_chosen(edit study, form.route)
   Task { id, title, prompt: unicode.trim(form.prompt), route }
 }
 

@@ -155,7 +155,7 @@ fn make_listed(edit study: Study, change: Listed, words: Str, now: Moment) {
 }
 
 fn form(title: Int, screen: Int) -> TaskForm {
-  TaskForm { title: "Task {title}", route: ["Screen {screen}"] }
+  TaskForm { title: "Task {title}", route: [:named("Screen {screen}")] }
 }
 
 fn to_end<K>(take id: K) -> Move<K> {
@@ -195,7 +195,7 @@ fn make_unlisted(edit study: Study, change: Unlisted, now: Moment) {
     }
     :revise_problem(problem, title, screen) => {
       id = one_of(problems, problem).id
-      corrections.revise_problem(edit study, id, "PROBLEM {title}", ["Screen {screen}"])
+      corrections.revise_problem(edit study, id, "PROBLEM {title}", [:named("Screen {screen}")])
     }
     :remove_problem(problem) => corrections.remove_problem(edit study, one_of(problems, problem).id)
     :merge(kept, absorbed) => merge(edit study, one_of(problems, kept), one_of(problems, absorbed))

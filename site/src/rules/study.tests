@@ -243,7 +243,7 @@ fn compare_problems(study: Study, clipboard: Clipboard) {
 test "a study's figures match a clipboard's, and its backup reads back" (rounds: List<Round>) {
   var study = Study { title: "Shop" }, clipboard = Clipboard {}, now = noon
   for i in 0..3 {
-    plan.add_task(edit study, TaskForm { title: "Task {i}", route: ["Screen {i}"] })
+    plan.add_task(edit study, TaskForm { title: "Task {i}", route: [:named("Screen {i}")] })
   }
 
   for round in rounds {

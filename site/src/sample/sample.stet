@@ -13,22 +13,22 @@ const tasks = [
   TaskForm {
     title: "Find a bike nearby",
     prompt: "You're outside the library and late for lunch. Find the closest bike you could take.",
-    route: ["Map", "Station"],
+    route: [:named("Map"), :named("Station")],
   },
   TaskForm {
     title: "Buy a day pass",
     prompt: "You'll make a few trips today. Pay in whatever way seems best.",
-    route: ["Map", "Passes", "Payment"],
+    route: [:named("Map"), :named("Passes"), :named("Payment")],
   },
   TaskForm {
     title: "Unlock the bike",
     prompt: "You're standing at the bike. Get it ready to ride.",
-    route: ["Station", "Unlock", "Ride"],
+    route: [:named("Station"), :named("Unlock"), :named("Ride")],
   },
   TaskForm {
     title: "Get a receipt for the ride",
     prompt: "That trip was for work. Get something you could send to your boss.",
-    route: ["Map", "Account", "Receipts"],
+    route: [:named("Map"), :named("Account"), :named("Receipts")],
   },
 ]
 

@@ -1,13 +1,14 @@
 import widgets/dialog
 import widgets/toasts
 import ../rules/corrections { remove_problem, revise_problem }
+import ../rules/plan { ScreenChoice }
 import ../rules/study { Problem }
 import ../state/desk
 import ./screen_picker { ScreenPicker }
 
 pub view ProblemDialog(problem: Problem, on.close) {
   var title = problem.title
-  var screens = desk.study.screen_names(problem.screens)
+  var screens = problem.screens.map(id => ScreenChoice.known(id))
 
   fn save() {
     if desk.change("edit a problem", it => revise_problem(edit it, problem.id, @title, @screens)) {
@@ -28,7 +29,8 @@ pub view ProblemDialog(problem: Problem, on.close) {
       <ScreenPicker
         label="Where it happens"
         hint="Its rate is out of those who reached any of these screens."
-        names={edit @screens}
+        chosen={@screens}
+        on.choose={@screens = value}
       />
       <footer>
         <button type="button" class="ghost danger" on.click={remove()}>"Remove problem"</button>

@@ -1,27 +1,39 @@
 import text_search
 import widgets/combobox { MultiSelect, Option }
+import ../rules/ids { ScreenId }
+import ../rules/plan { ScreenChoice }
 import ../state/desk
 
-// A field for the names of several screens, which may be known or new.
-pub view ScreenPicker(label: Str, hint: Str, edit names: List<Text>) {
+// A field for several screens, which may be known or new.
+pub view ScreenPicker(label: Str, hint: Str, chosen: [ScreenChoice], on.choose: List<ScreenChoice>) {
   var search = ""
-  live offered =
-    desk.study.screens.map(it => it.name).filter(name => text_search.contains(name, @search))
+  live offered = desk.study.screens.filter(it => text_search.contains(it.name, @search))
 
   <div class="field">
     <label for="screen-names">{label}</label>
     <MultiSelect
       id="screen-names"
       allows_custom={true}
-      chosen={as_options(@names)}
-      options={as_options(@offered)}
+      chosen={chosen.map(choice => as_option(choice))}
+      options={@offered.map(screen => as_option(:known(screen.id)))}
       on.search={@search = value}
-      on.change={@names = value.map(option => option.value)}
+      on.change={on.choose(value.map(as_choice))}
     />
     <small class="muted">{hint}</small>
   </div>
 }
 
-fn as_options(names: [Text]) -> List<Option> {
-  names.map(name => Option { value: name, label: name })
+// A name that's typed is its own value, and can't have a line break.
+const id_prefix = "id\n"
+
+fn as_option(choice: ScreenChoice) -> Option {
+  match choice {
+    :known(id) => Option { value: "{id_prefix}{Int(id)}", label: desk.study.screen_name(id) }
+    :named(name) => Option { value: name, label: name }
+  }
+}
+
+fn as_choice(option: Option) -> ScreenChoice {
+  id = option.value.strip_prefix(id_prefix)?.to_int() else return :named(option.value)
+  :known(ScreenId(id))
 }

@@ -1,5 +1,5 @@
 import widgets/dialog
-import ../rules/plan { TaskForm }
+import ../rules/plan { ScreenChoice, TaskForm }
 import ../rules/study { Task }
 import ../state/desk
 import ./screen_picker { ScreenPicker }
@@ -8,7 +8,7 @@ import ./screen_picker { ScreenPicker }
 pub view TaskDialog(task: Task?, on.close) {
   var title: Text = task?.title else ""
   var prompt: Text = task?.prompt else ""
-  var route = desk.study.screen_names(task?.route else [])
+  var route = (task?.route else []).map(id => ScreenChoice.known(id))
   live heading = if task is none { "New task" } else { "Edit task" }
 
   fn save() {
@@ -35,7 +35,8 @@ pub view TaskDialog(task: Task?, on.close) {
       <ScreenPicker
         label="Expected screens"
         hint="Press Enter after each one. A visit to any other screen is a detour."
-        names={edit @route}
+        chosen={@route}
+        on.choose={@route = value}
       />
       <footer>
         <button type="button" on.click={on.close()}>"Cancel"</button>
