@@ -97,6 +97,7 @@ paper and for dark mode has only been looked at.
 - A tap restarts a paused clock, even one on the current task or screen, which isn't logged again. A
   session that's ended after more than an hour's silence ends at its last entry or pause.
 - Tabs follow each other's changes, but if two save one study at the same instant, the later one wins.
+  A dialog saves only the fields that were edited in it.
 
 ## The code
 

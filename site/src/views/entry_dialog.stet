@@ -22,9 +22,14 @@ pub view EditEntry(session: Session, entry: Entry) {
 }
 
 view EntryDialog(session: Session, entry: Entry, on.close) {
-  var text = entry.text
-  var hinted_task: Int? = if entry.event is :hint(task) { Int(task) } else { none }
-  var title = entry.problem.map(id => "{desk.study.problem_title(id)}") else ""
+  // Until a field is edited it follows the entry, which another tab may change.
+  var new_text: Text? = none
+  var new_task: Int? = none
+  var new_title: Text? = none
+  live text: Text = @new_text else entry.text
+  live hinted_task: Int? = if entry.event is :hint(task) { @new_task else Int(task) } else { none }
+  live title: Text =
+    @new_title else (entry.problem.map(id => "{desk.study.problem_title(id)}") else "")
   live titles =
     desk.study.problems.map(it => it.title).filter(it => text_search.contains(it, @title))
 
@@ -55,8 +60,8 @@ view EntryDialog(session: Session, entry: Entry, on.close) {
             placeholder="Pick a problem, or name a new one"
             text={@title}
             options={@titles}
-            on.input={@title = value}
-            on.pick={@title = value}
+            on.input={@new_title = value}
+            on.pick={@new_title = value}
           >
             view row(option) { {option} }
           </Combobox>
@@ -66,12 +71,14 @@ view EntryDialog(session: Session, entry: Entry, on.close) {
       if @hinted_task is not none {
         <label>
           "Task that it helped with"
-          <select value={edit @hinted_task}>
+          <select value={@hinted_task} on.change={@new_task = value}>
             for task in desk.study.tasks { <option value="{Int(task.id)}">{task.title}</option> }
           </select>
         </label>
       }
-      <label>"Words" <textarea autofocus value={edit @text}></textarea></label>
+      <label>
+        "Words" <textarea autofocus value={@text} on.input={@new_text = value}></textarea>
+      </label>
       <footer>
         <button type="button" class="ghost danger" on.click={remove()}>"Remove entry"</button>
         <button type="button" class="end" on.click={on.close()}>"Cancel"</button>
