@@ -20,3 +20,8 @@ test "the median is of those who completed the task" {
   expect median_time([slow, quitter, quick], pay) == 25
   expect median_time([slow, quick, slow], pay) == 40
 }
+
+test "a completed task whose start was removed isn't timed as instant" {
+  slow = session_of([:start(pay), :note, :note, :note, done])
+  expect median_time([slow, session_of([:note, done])], pay) == 40
+}
