@@ -36,6 +36,7 @@ type Remark { problem: Int, at: Int, words: Text }
 // task and a screen for each detour.
 type Tally {
   tried: Set<Int> = Set(),
+  started: Set<Int> = Set(),
   hinted: Set<Int> = Set(),
   completed: Set<Int> = Set(),
   reached: Set<Int> = Set(),
@@ -63,6 +64,7 @@ fn Tally.move_to(edit self, screen: Int) {
 
 fn Tally.follow(edit self, tap: Tap, words: Str) {
   if tap is :start(task) | :hint(task) | :finish(task, _) { @tried.add(task) }
+  if tap is :start(task) { @started.add(task) }
   if tap is :finish(task, _) and @underway == task { @underway = none }
   match tap {
     :start(task) => @underway = task
@@ -156,7 +158,8 @@ fn Clipboard.detours(self) -> List<Text> {
 
 // Strikes off the quickest and the slowest until one or two are left.
 fn Clipboard.median(self, task: Int) -> Int? {
-  var times = @people.filter(it => it.completed.has(task)).map(it => it.spent[task]).sorted()
+  timed = @people.filter(it => it.started.has(task) and it.completed.has(task))
+  var times = timed.map(it => it.spent[task]).sorted()
   while times.size > 2 { times = times[1..times.size - 1] }
   if times.is_empty() { none } else { times.sum() / times.size }
 }
