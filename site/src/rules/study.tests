@@ -217,7 +217,7 @@ fn compare_tasks(study: Study, clipboard: Clipboard) {
     unaided = tried.count(it => it.completed.has(i) and not it.hinted.has(i))
     expect unaided_rate(study.sessions, task.id).text() == "{unaided} of {tried.size}"
     expect study.sessions.map(it => time_on_task(it, task.id, it.length()))
-      == clipboard.people.map(it => it.spent[i])
+      == clipboard.people.map(it => if it.started.has(i) { some(it.spent[i]) } else { none })
     expect median_time(study.sessions, task.id) == clipboard.median(i)
   }
 

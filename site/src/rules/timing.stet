@@ -21,14 +21,16 @@ pub fn attempts(session: Session, until: Int) -> List<Attempt> {
   found
 }
 
-pub fn time_on_task(session: Session, task: TaskId, until: Int) -> Int {
-  attempts(session, until).filter(it => it.task == task).sum(it => it.to - it.from)
+// A task whose start isn't in the log has no time, even if it has an outcome.
+pub fn time_on_task(session: Session, task: TaskId, until: Int) -> Int? {
+  made = attempts(session, until).filter(it => it.task == task)
+  if made.is_empty() { none } else { made.sum(it => it.to - it.from) }
 }
 
 // The median time of those who completed a task, with or without a hint.
 pub fn median_time(sessions: [Session], task: TaskId) -> Int? {
   completed = sessions.filter(session => result_of(session, task) is :unaided | :aided)
-  times = completed.map(session => time_on_task(session, task, session.length())).sorted()
+  times = completed.filter_map(session => time_on_task(session, task, session.length())).sorted()
   if times.is_empty() { return none }
   (times[(times.size - 1) / 2] + times[times.size / 2]) / 2
 }

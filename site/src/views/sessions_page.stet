@@ -95,8 +95,8 @@ view Journey(session: Session, task: Task) {
       </p>
     </div>
     <ResultBadge outcome={result_of(session, task.id)}/>
-    if session.has_tried(task.id) {
-      <time class="length">{clock_text(time_on_task(session, task.id, session.length()))}</time>
+    if time_on_task(session, task.id, session.length()) is some(seconds) {
+      <time class="length">{clock_text(seconds)}</time>
     }
   </li>
 }
