@@ -1,5 +1,5 @@
 import test_tabs { css, open_tab, wait }
-import ../steps { open_new_study, open_sample }
+import ../steps { click_all, open_new_study, open_sample }
 
 with test_tabs
 
@@ -66,4 +66,14 @@ test "a screen can be moved" {
   tab.focus("Move Map")
   for key in ["space", "down", "space"] { tab.press(key) }
   expect tab.texts(css(".screen"))[..3] == ["Station", "Map", "Passes"]
+}
+
+test "typing a screen's whole name doesn't choose a longer one" {
+  tab = open_sample("Plan")
+  tab.type("New screen", "Pay")
+  click_all(tab, ["Add", "Edit Find a bike nearby"])
+  tab.type("Expected screens", "Pay")
+  tab.press("enter")
+  tab.press_in("Save", "enter")
+  expect tab.texts(css(".route"))[0] == "Map → Station → Pay"
 }
