@@ -77,3 +77,27 @@ test "typing a screen's whole name doesn't choose a longer one" {
   tab.press_in("Save", "enter")
   expect tab.texts(css(".route"))[0] == "Map → Station → Pay"
 }
+
+test "a route has just the screens that were typed, however their names overlap" {
+  (typed, route) = each(
+    ("cart/My cart", "Cart → My cart"),
+    ("Cart items/Cart ", "Cart items → Cart"),
+    ("Cart/Art/Cart", "Cart → Art"),
+    ("ite", "Cart items"),
+  )
+  tab = open_new_study()
+  for name in ["Cart items", "My cart", "Cart", "Art"] {
+    tab.type("New screen", name)
+    tab.click("Add")
+  }
+
+  tab.click("Add a task")
+  tab.type("Short title", "Buy")
+  for name in typed.split('/') {
+    tab.type("Expected screens", name)
+    tab.press("enter")
+  }
+
+  tab.press_in("Save", "enter")
+  expect tab.texts(css(".route")) == [route]
+}
