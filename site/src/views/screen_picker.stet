@@ -1,13 +1,18 @@
 import text_search
 import widgets/combobox { MultiSelect, Option }
 import ../rules/ids { ScreenId }
+import ../rules/names { is_same_name }
 import ../rules/plan { ScreenChoice }
 import ../state/desk
 
 // A field for several screens, which may be known or new.
 pub view ScreenPicker(label: Str, hint: Str, chosen: [ScreenChoice], on.choose: List<ScreenChoice>) {
   var search = ""
-  live offered = desk.study.screens.filter(it => text_search.contains(it.name, @search))
+  live exact = desk.study.screens.filter(it => is_same_name(it.name, @search))
+  live partial = desk.study.screens.filter(it => text_search.contains(it.name, @search))
+
+  // Enter picks the first that's offered.
+  live offered = if @exact.is_empty() { @partial } else { @exact }
 
   <div class="field">
     <label for="screen-names">{label}</label>
