@@ -67,3 +67,9 @@ test "the log has each tap with its time, and a problem's button reaches its scr
     == ["Deposit looks like the price", "Unsure what will be charged today"]
   expect tab.count(css(".problem .met")) == 1
 }
+
+test "a tap that only restarts the clock takes no step of Undo" {
+  tab = open_console()
+  click_all(tab, ["Buy a day pass", "Hint given", "Pause", "Buy a day pass", "Undo"])
+  expect tab.texts(css(".log .entry")) == ["Started: Buy a day pass"]
+}
