@@ -73,3 +73,17 @@ test "a tap that only restarts the clock takes no step of Undo" {
   click_all(tab, ["Buy a day pass", "Hint given", "Pause", "Buy a day pass", "Undo"])
   expect tab.texts(css(".log .entry")) == ["Started: Buy a day pass"]
 }
+
+test "nothing that changes only the clock touches Undo or Redo" {
+  tab = open_console()
+  click_all(tab, ["Map", "Buy a day pass"])
+  for button in ["Resume", "Map", "Buy a day pass", "Completed"] {
+    if button == "Completed" { tab.click(button) }
+    tab.type("Note or quote", "Before {button}")
+    click_all(tab, ["Note", "Undo", "Pause", button])
+    expect tab.is_visible("Pause") and not tab.is_disabled("Redo")
+    tab.click("Redo")
+    expect tab.is_visible("Before {button}")
+    wait(3s)
+  }
+}
