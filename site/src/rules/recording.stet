@@ -8,7 +8,7 @@ import ./ranking { is_affected }
 import ./refusal { Refusal }
 import ./session { Entry, Event, Session, gains, has_same_logs, is_in_order }
 import ./soundness { are_known, ids_tell_apart, is_sound }
-import ./stopwatch { Seconds }
+import ./stopwatch { Seconds, Stopwatch }
 import ./study { Problem, Study }
 
 fn has_participant(study: Study, name: Str) -> Bool {
@@ -290,6 +290,13 @@ pub fn write(edit study: Study, note: Note) {
   id = EntryId(study.new_id())
   edit session = study.live_session() else fail Refusal.no_session
   session.add(Entry { id, at: note.at, event, text, problem: note.problem })
+}
+
+pub fn differ_only_in_clocks(a: Study, b: Study) -> Bool { without_clocks(a) == without_clocks(b) }
+
+fn without_clocks(take study: Study) -> Study {
+  for edit session in study.sessions { session.watch = Stopwatch {} }
+  study
 }
 
 // Undo takes back what was logged, but not the time that has passed. Otherwise, undoing the end of

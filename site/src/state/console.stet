@@ -37,9 +37,9 @@ pub fn end() {
 
 pub fn pause_or_resume() {
   if @is_running {
-    desk.change(none, it => recording.pause(edit it, Clock.now()))
+    desk.change("pause", it => recording.pause(edit it, Clock.now()))
   } else {
-    desk.change(none, it => recording.resume(edit it, Clock.now()))
+    desk.change("resume", it => recording.resume(edit it, Clock.now()))
   }
 }
 

@@ -30,8 +30,8 @@ task forget_history {
 }
 
 // Makes a change and saves it. One that's refused leaves the study as it was, and says why. `cause`
-// is what Undo calls the change, and none leaves it out of the history.
-pub fn change(cause: Str?, make_change: fn(edit Study) fails Refusal) -> ignorable Bool {
+// is what Undo calls the change. Undo leaves the clocks alone, so a change to only those is no step.
+pub fn change(cause: Str, make_change: fn(edit Study) fails Refusal) -> ignorable Bool {
   if not @has_study { return false }
 
   var changed = copy @study
@@ -42,9 +42,9 @@ pub fn change(cause: Str?, make_change: fn(edit Study) fails Refusal) -> ignorab
   }
 
   if changed == @study { return true }
-  if cause is some(name) {
+  if not recording.differ_only_in_clocks(changed, @study) {
     @history.record(Version { study: @study, cause: @last_cause })
-    @last_cause = name
+    @last_cause = cause
   }
 
   save(proof_only(source), changed)
