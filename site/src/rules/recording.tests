@@ -139,3 +139,19 @@ test "undoing a tap leaves a paused clock paused" {
   pause(edit present, noon + 20s)
   expect with_clocks_of(before, present, noon + 10m).sessions[0].elapsed(noon + 1h) == 20
 }
+
+test "undoing a reopening on the next day doesn't add the night to the session" {
+  var ended = study_with_ann()
+  end_session(edit ended, noon + 60s)
+  var reopened = copy ended
+  open_session(edit reopened, ended.sessions[0].id, noon + 1h)
+  expect with_clocks_of(ended, reopened, noon + 21h).sessions[0].length() == 60
+}
+
+test "undoing the end of a paused session leaves it paused" {
+  var paused = study_with_ann()
+  pause(edit paused, noon + 60s)
+  var ended = copy paused
+  end_session(edit ended, noon + 2m)
+  expect with_clocks_of(paused, ended, noon + 3m).sessions[0].elapsed(noon + 20m) == 60
+}
