@@ -155,3 +155,24 @@ test "undoing the end of a paused session leaves it paused" {
   end_session(edit ended, noon + 2m)
   expect with_clocks_of(paused, ended, noon + 3m).sessions[0].elapsed(noon + 20m) == 60
 }
+
+test "Undo and Redo end and reopen a session with the clock that the buttons would give it" (
+  minutes: [u8; 3],
+  is_paused: Bool,
+) {
+  (before, between, after) = (1m * Int(minutes[0]), 1m * Int(minutes[1]), 1m * Int(minutes[2]))
+  var first = study_with_ann()
+  if is_paused { pause(edit first, noon + before) }
+  var ended = copy first
+  end_session(edit ended, noon + before)
+
+  now = noon + before + between
+  var by_hand = copy ended
+  open_session(edit by_hand, ended.sessions[0].id, now)
+  if is_paused { pause(edit by_hand, now) }
+  undone = with_clocks_of(first, ended, now)
+  expect undone.sessions[0].watch == by_hand.sessions[0].watch
+
+  end_session(edit by_hand, now + after)
+  expect with_clocks_of(ended, undone, now + after) == by_hand
+}
