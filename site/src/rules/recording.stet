@@ -76,17 +76,19 @@ pub fn resume(edit study: Study, now: Moment) {
 const longest_silence: Seconds = 60 * 60
 
 // A session that was forgotten and left running ends at its last entry.
+fn stop_clock(edit session: Session, now: Moment) {
+  was_forgotten = session.elapsed(now) - session.length() > longest_silence
+  if was_forgotten { session.watch.running_since = none }
+  session.pause(now)
+}
+
 pub fn end_session(edit study: Study, now: Moment) {
   claim if succeeds and is_sound(old study) { is_sound(study) }
   claim has_same_logs(old study.sessions, study.sessions)
 
   proof if is_sound(study) { ids_tell_apart(study) }
   edit session = study.live_session() else fail Refusal.no_session
-  if session.elapsed(now) - session.length() > longest_silence {
-    session.watch.running_since = none
-  }
-
-  session.pause(now)
+  stop_clock(edit session, now)
   study.open_session = none
 }
 
@@ -308,10 +310,11 @@ pub fn with_clocks_of(take restored: Study, present: Study, now: Moment) -> Stud
 
   open = restored.open_session
   for edit session in restored.sessions {
+    was_running = session.watch.is_running()
     if present.session(session.id) is some(current) { session.watch = current.watch }
     if open != session.id {
-      if session.watch.is_running() { session.pause(now) }
-    } else if present.open_session != open {
+      if session.watch.is_running() { stop_clock(edit session, now) }
+    } else if present.open_session != open and was_running {
       session.watch.start(now)
     }
   }
