@@ -55,3 +55,11 @@ test "a problem stays on its screen, however a backup that was edited by hand na
   click_all(tab, ["Name", "Save"])
   expect tab.texts(in_row(share, css("td")))[3..5] == ["1", "3"]
 }
+
+test "Excel reads the spreadsheet's accents, and leaves a participant's code alone" {
+  tab = open_file(exported("Backup of the study").replace("Amara", "Zoë").replace("Ben", "3-4"))
+  click_all(tab, ["Export", "Logs as a spreadsheet"])
+  sheet = tab.downloads()[0].body
+  expect sheet.starts_with("\u{feff}Participant,") and sheet.contains("\nZoë,20,")
+  expect sheet.contains("\n'3-4,15,")
+}
