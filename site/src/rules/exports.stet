@@ -70,7 +70,7 @@ fn one_line(study: Study, entry: Entry) -> Text {
 }
 
 pub fn log_csv(study: Study) -> Text {
-  var sheet = csv.Writer.for_people(',')
+  var sheet = csv.Writer.for_people(',', columns: [:words, :general, :words, :words, :words, :words, :words])
   sheet.write_row(["Participant", "Seconds", "Task", "Screen", "Entry", "Problem", "Words"])
   for session in study.sessions {
     for step in steps(session) {
@@ -86,5 +86,6 @@ pub fn log_csv(study: Study) -> Text {
     }
   }
 
-  sheet.take_text()
+  // Excel takes a file for UTF-8 only if it starts with this mark.
+  "\u{feff}" + sheet.take_text()
 }

@@ -61,5 +61,5 @@ test "Excel reads the spreadsheet's accents, and leaves a participant's code alo
   click_all(tab, ["Export", "Logs as a spreadsheet"])
   sheet = tab.downloads()[0].body
   expect sheet.starts_with("\u{feff}Participant,") and sheet.contains("\nZoë,20,")
-  expect sheet.contains("\n'3-4,15,")
+  expect sheet.contains(`"'3-4","15",`)
 }
