@@ -70,7 +70,8 @@ fn one_line(study: Study, entry: Entry) -> Text {
 }
 
 pub fn log_csv(study: Study) -> Text {
-  var sheet = csv.Writer.for_people(',', columns: [:words, :general, :words, :words, :words, :words, :words])
+  var sheet =
+    csv.Writer.for_people(',', columns: [:words, :general, :words, :words, :words, :words, :words])
   sheet.write_row(["Participant", "Seconds", "Task", "Screen", "Entry", "Problem", "Words"])
   for session in study.sessions {
     for step in steps(session) {
