@@ -46,3 +46,27 @@ test "a note's brackets and stars aren't taken for markup" {
   markdown = report_markdown(study_of("Hits <Back>, types *123*"))
   expect markdown.contains(`0:30: Hits \<Back\>, types \*123\*`)
 }
+
+// What a reader is left with, if every mark that may be markup is taken for it.
+fn as_read(line: Str) -> Text {
+  (first, rest) = line.cut(' ')
+  if first is "-" | "+" | "1." | "1)" and rest is some(item) { return as_read(item) }
+
+  var shown = "", is_escaped = false
+  for c in line.chars {
+    if is_escaped or not "\\`*_[]<>&~#$".contains("{c}") { shown.push_char(c) }
+    is_escaped = c == '\\' and not is_escaped
+  }
+
+  shown
+}
+
+const pieces: List<Text> = [
+  "\\", "`", "*", "_", "[", "]", "<", ">", "&", "~", "#", "$", "- a", "+ a", "1. a", "1) a", "é",
+]
+
+test "whatever is typed anywhere reads in the Markdown as it was typed" (picks: [u8; 3]) {
+  words = picks.map(pick => pieces[Int(pick) % pieces.size]).join("")
+  expect report_markdown(study_of(words)).lines().map(as_read)
+    == report_markdown(study_of("WORDS")).lines().map(line => as_read(line).replace("WORDS", words))
+}
