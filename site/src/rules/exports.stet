@@ -2,7 +2,7 @@
 import csv
 import unicode
 import ./completion { overall_unaided_rate, unaided_rate }
-import ./detours { common_detours }
+import ./detours { Detour, common_detours }
 import ./position { steps }
 import ./ranking { Finding, encounter, evidence, place_of, ranked }
 import ./rate { Rate }
@@ -13,43 +13,61 @@ import ./wording { headline }
 
 pub fn report_markdown(study: Study) -> Text {
   var lines: List<Text> = [
-    "# {study.title}",
+    "# {escaped(study.title)}",
     "",
     study.sessions.size.with_noun("participant", "participants"),
   ]
   lines += ["", "## Unaided completion", ""]
   lines += completion_lines(study)
   lines += ["", "## Common detours", ""]
-  lines += common_detours(study)
-    .map(it => "- {it.rate.text()} went to {it.screen.name} during “{it.task.title}”")
+  lines += common_detours(study).map(detour_line)
   lines += ["", "## Problems"]
 
   findings = ranked(study)
   for finding in findings {
-    lines += ["", "### {place_of(findings, finding)}. {finding.problem.title}", ""]
+    lines += ["", "### {place_of(findings, finding)}. {escaped(finding.problem.title)}", ""]
     lines += finding_lines(study, finding)
   }
 
   lines.join("\n") + "\n"
 }
 
+// Keeps what someone typed from being taken for markup.
+fn escaped(typed: Str) -> Text {
+  var text = ""
+  for c in typed.chars {
+    is_mark = c is '\\' | '`' | '*' | '_' | '[' | ']' | '<' | '>' | '&' | '~' | '#' | '$'
+    is_bullet = c is '-' | '+' and text.is_empty()
+    is_numbering = c is '.' | ')' and text.parse_digits(10) is not none
+    if is_mark or is_bullet or is_numbering { text.push('\\') }
+    text.push_char(c)
+  }
+
+  text
+}
+
+fn detour_line(detour: Detour) -> Text {
+  (screen, task) = (escaped(detour.screen.name), escaped(detour.task.title))
+  "- {detour.rate.text()} went to {screen} during “{task}”"
+}
+
 fn figures(rate: Rate) -> Text { "{rate.text()} ({rate.percent()})" }
 
 fn completion_lines(study: Study) -> List<Text> {
   overall = overall_unaided_rate(study.sessions, study.tasks.map(task => task.id))
-  study.tasks.map(task => "- {task.title}: {figures(unaided_rate(study.sessions, task.id))}")
-    + ["- All tasks: {figures(overall)}"]
+  study.tasks.map(
+    task => "- {escaped(task.title)}: {figures(unaided_rate(study.sessions, task.id))}"
+  ) + ["- All tasks: {figures(overall)}"]
 }
 
 fn finding_lines(study: Study, finding: Finding) -> List<Text> {
-  screens = study.screen_names(finding.problem.screens).join(" or ")
+  screens = escaped(study.screen_names(finding.problem.screens).join(" or "))
   var lines: List<Text> = ["Met by {figures(finding.rate)} who reached {screens}.", ""]
   for session in study.sessions {
     caveat = if encounter(session, finding.problem) == :absent { " (not counted)" } else { "" }
     for step in evidence(session, finding.problem) {
-      lines.push(
-        "- {session.participant}{caveat}, {clock_text(step.entry.at)}: {one_line(study, step.entry)}"
-      )
+      words = escaped(one_line(study, step.entry))
+      lines.push("- {escaped(session.participant)}{caveat}, {clock_text(step.entry.at)}: {words}")
     }
   }
 
