@@ -70,3 +70,10 @@ test "whatever is typed anywhere reads in the Markdown as it was typed" (picks: 
   expect report_markdown(study_of(words)).lines().map(as_read)
     == report_markdown(study_of("WORDS")).lines().map(line => as_read(line).replace("WORDS", words))
 }
+
+test "the Markdown says when its figures include a session in progress" {
+  study = study_of("Ann")
+  markdown = report_markdown(Study { ..study, open_session: study.sessions[0].id })
+  expect markdown.contains("Ann is still in session")
+  expect not report_markdown(study).contains("in session")
+}
