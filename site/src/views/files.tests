@@ -1,5 +1,5 @@
 import test_tabs { BrowserTab, css, in_row, open_tab }
-import ../steps { click_all, open_sample }
+import ../steps { click_all, open_console, open_sample }
 
 with test_tabs
 
@@ -62,4 +62,14 @@ test "Excel reads the spreadsheet's accents, and leaves a participant's code alo
   sheet = tab.downloads()[0].body
   expect sheet.starts_with("\u{feff}Participant,") and sheet.contains("\nZoë,20,")
   expect sheet.contains(`"'3-4","15",`)
+}
+
+test "the Markdown has each warning, rate and detour that the page's report shows" {
+  tab = open_console()
+  click_all(tab, ["Buy a day pass", "Help", "Report", "Export", "Report as Markdown"])
+  markdown = tab.downloads()[0].text()
+  for part in [".alert", ".finding .rate", ".went"] {
+    expect tab.count(css(part)) > 0
+    expect tab.texts(css(part)).filter(text => not markdown.contains(text)) == []
+  }
 }
