@@ -9,7 +9,7 @@ import ./rate { Rate }
 import ./session { Entry }
 import ./stopwatch { clock_text }
 import ./study { Study }
-import ./wording { headline }
+import ./wording { headline, in_progress_warning }
 
 pub fn report_markdown(study: Study) -> Text {
   var lines: List<Text> = [
@@ -17,6 +17,7 @@ pub fn report_markdown(study: Study) -> Text {
     "",
     study.sessions.size.with_noun("participant", "participants"),
   ]
+  if in_progress_warning(study) is some(warning) { lines += ["", escaped(warning)] }
   lines += ["", "## Unaided completion", ""]
   lines += completion_lines(study)
   lines += ["", "## Common detours", ""]

@@ -1,4 +1,4 @@
-// How an entry is put into words, on the page and in what it exports.
+// Words that the page shares with what it exports.
 import ./session { Entry }
 import ./study { Study }
 
@@ -13,4 +13,9 @@ pub fn headline(study: Study, entry: Entry) -> Text {
     :note => "Note"
     :quote => "Quote"
   }
+}
+
+pub fn in_progress_warning(study: Study) -> Text? {
+  session = try study.live_session()
+  "{session.participant} is still in session, and is counted in these figures."
 }

@@ -2,6 +2,7 @@
 import ../rules/completion { overall_unaided_rate }
 import ../rules/ranking { ranked }
 import ../rules/study { Study }
+import ../rules/wording { in_progress_warning }
 import ../state/desk
 import ../state/shelf
 import ./detour_list { DetourList }
@@ -21,10 +22,8 @@ pub view ReportPage() {
         <button class="primary" on.click={shelf.show(:console)}>"Go to the console"</button>
       </div>
     } else {
-      if desk.study.live_session() is some(session) {
-        <p class="alert warning">
-          "{session.participant} is still in session, and is counted in these figures."
-        </p>
+      if in_progress_warning(desk.study) is some(warning) {
+        <p class="alert warning">{warning}</p>
       }
       <Totals study={desk.study}/>
       <Findings study={desk.study}/>
