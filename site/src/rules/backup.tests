@@ -50,3 +50,7 @@ test "a file with any one flaw is refused" (damage: Damage) {
 
   expect read_back(write(study)) is none
 }
+
+test "a file whose numbers leave no room to count on is refused" {
+  expect read_back(write(Study { ..pedal(), next_id: Int.max_value() })) is none
+}
