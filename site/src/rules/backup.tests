@@ -1,5 +1,7 @@
 import ../sample/sample { sample_study }
 import ./ids { ScreenId, SessionId, TaskId }
+import ./recording
+import ./timing { median_time }
 
 fn pedal() -> Study { sample_study(Moment.epoch() + 48h) }
 
@@ -53,4 +55,24 @@ test "a file with any one flaw is refused" (damage: Damage) {
 
 test "a file whose numbers leave no room to count on is refused" {
   expect read_back(write(Study { ..pedal(), next_id: Int.max_value() })) is none
+}
+
+test "whatever its numbers, a file that opens can be reported on and added to" {
+  number = each(1_000_000_000, Int.max_value() / 2 + 1000, Int.max_value())
+  var damaged = pedal()
+  damaged.sessions.truncate(1)
+  last = damaged.sessions[0].entries.size - 1
+  match each("id", "entry", "clock") {
+    "id" => damaged.next_id = number
+    "entry" => damaged.sessions[0].entries[last].at = number
+    else => damaged.sessions[0].watch.banked = number
+  }
+
+  opened = read_back(write(damaged))
+  if number == 1_000_000_000 { expect opened == damaged }
+  var study = opened else return
+  (session, task, now) = (study.sessions[0].id, study.tasks[3].id, Moment.epoch() + 48h)
+  expect median_time(study.sessions, task) is not none
+  recording.open_session(edit study, session, now)
+  expect recording.tap(edit study, :hint(task), now + 24h) succeeds
 }
