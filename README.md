@@ -59,7 +59,7 @@ have one title, no id is used twice, every log is in order of time, every proble
 refers to something that's missing, and only the open session's clock runs. It's proved that a new
 study, the sample and an opened backup are sound, and that whatever any handler saves is sound if the
 study that it was made from was (`app.stet`). It's also proved that a sound study's backup reads back
-as the same study (`backup.stet`).
+as the same study, unless its ids or seconds have passed 10^15 (`backup.stet`).
 
 It's proved too that the function that deletes a study is called only after a yes.
 

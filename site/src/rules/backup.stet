@@ -12,12 +12,20 @@ pub fn read_back(text: Str) -> Study? {
   claim if result is some(study) { is_sound(study) }
 
   study = json.decode_strict<Study>(text) catch _ { return none }
-  if passes_checks(study) { study } else { none }
+  if passes_checks(study) and has_plausible_numbers(study) { study } else { none }
+}
+
+// As seconds, this is thirty million years. Only damage gives more, which could overflow a sum.
+const largest_number = 1_000_000_000_000_000
+
+fn has_plausible_numbers(study: Study) -> Bool {
+  study.next_id <= largest_number and study.sessions.all(it => it.length() <= largest_number)
 }
 
 // A sound study's own backup is never refused, and loses nothing.
 pub proof fn reads_back(study: Study) {
-  require is_sound(study)
+  require is_sound(study) and study.next_id <= 1_000_000_000_000_000
+  require every session in study.sessions { session.length() <= 1_000_000_000_000_000 }
   claim read_back(write(study)) == study
 }
 
