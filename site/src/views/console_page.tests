@@ -87,3 +87,12 @@ test "nothing that changes only the clock touches Undo or Redo" {
     wait(3s)
   }
 }
+
+test "at any width, the outcomes' labels stay whole and fit their column" {
+  tab = open_console()
+  for width in [320, 704, 768, 1024, 1100, 1280] {
+    tab.resize(width, 768)
+    expect tab.bounding_box("Completed").height == tab.bounding_box("Hint given").height
+    expect not tab.overflows_horizontally(css(".outcomes, .outcomes .pad"))
+  }
+}
