@@ -23,6 +23,7 @@
   border-color: color-mix(in srgb, var(--tone-mark) 45%, transparent);
   background: var(--tone-soft);
   color: var(--tone);
+  white-space: nowrap;
 }
 
 .hint { grid-column: span 2 }
