@@ -30,7 +30,8 @@ task forget_history {
 }
 
 // Makes a change and saves it. One that's refused leaves the study as it was, and says why. `cause`
-// is what Undo calls the change. Undo leaves the clocks alone, so a change to only those is no step.
+// is what Undo calls the change. Undo leaves the clocks alone, so a change to only those is no
+// step.
 pub fn change(cause: Str, make_change: fn(edit Study) fails Refusal) -> ignorable Bool {
   if not @has_study { return false }
 

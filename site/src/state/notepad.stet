@@ -43,9 +43,13 @@ fn retyped(jotting: Jotting, text: Str) -> Jotting {
   Jotting { text, at: console.current?.elapsed(Clock.now()) else 0, screen: console.place.screen }
 }
 
-pub fn type_note(text: Str) { sheets.keep(Sheet { ..sheets.current, note: retyped(@note, text) }) }
+pub fn type_note(text: Str) {
+  sheets.keep(Sheet { ..sheets.current, note: retyped(@note, text) })
+}
 
-pub fn type_problem(text: Str) { sheets.keep(Sheet { ..sheets.current, new_problem: retyped(@new_problem, text) }) }
+pub fn type_problem(text: Str) {
+  sheets.keep(Sheet { ..sheets.current, new_problem: retyped(@new_problem, text) })
+}
 
 pub fn choose_topic(problem: ProblemId?) {
   sheets.keep(Sheet { ..sheets.current, topic: problem.map(id => Topic.chosen(id)) else :unfiled })

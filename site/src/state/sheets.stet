@@ -31,8 +31,8 @@ live open_owner: Owner? =
   console.current.map(it => Owner { study: shelf.open_key, session: it.id, began: it.began })
 
 // The sheet of the session that's being recorded.
-pub live current: Sheet =
-  @kept.value.first_where(it => @open_owner == it.owner)?.sheet else Sheet {}
+pub live current: Sheet = @kept.value.first_where(it => @open_owner == it.owner)?.sheet
+  else Sheet {}
 
 pub fn keep(sheet: Sheet) {
   owner = copy (@open_owner else return)

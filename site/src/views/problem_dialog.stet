@@ -29,7 +29,9 @@ pub view ProblemDialog(problem: Problem, on.close) {
   <dialog.AlertDialog aria-label="Edit problem" on.close={on.close()}>
     <form on.submit={save()}>
       <h2>"Edit problem"</h2>
-      <label>"Name" <input autofocus autocomplete="off" value={@title} on.input={@new_title = value}/></label>
+      <label>
+        "Name" <input autofocus autocomplete="off" value={@title} on.input={@new_title = value}/>
+      </label>
       <ScreenPicker
         label="Where it happens"
         hint="Its rate is out of those who reached any of these screens."

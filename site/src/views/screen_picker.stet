@@ -6,7 +6,12 @@ import ../rules/plan { ScreenChoice }
 import ../state/desk
 
 // A field for several screens, which may be known or new.
-pub view ScreenPicker(label: Str, hint: Str, chosen: [ScreenChoice], on.choose: List<ScreenChoice>) {
+pub view ScreenPicker(
+  label: Str,
+  hint: Str,
+  chosen: [ScreenChoice],
+  on.choose: List<ScreenChoice>,
+) {
   var search = ""
   live exact = desk.study.screens.filter(it => is_same_name(it.name, @search))
   live partial = desk.study.screens.filter(it => text_search.contains(it.name, @search))

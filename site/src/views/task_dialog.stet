@@ -32,10 +32,17 @@ pub view TaskDialog(task: Task?, on.close) {
       <h2>{@heading}</h2>
       <label>
         "Short title"
-        <input autofocus autocomplete="off" placeholder="Buy a day pass" value={@title} on.input={@new_title = value}/>
+        <input
+          autofocus
+          autocomplete="off"
+          placeholder="Buy a day pass"
+          value={@title}
+          on.input={@new_title = value}
+        />
       </label>
       <label>
-        "What you'll read aloud" <textarea placeholder="Optional" value={@prompt} on.input={@new_prompt = value}></textarea>
+        "What you'll read aloud"
+        <textarea placeholder="Optional" value={@prompt} on.input={@new_prompt = value}></textarea>
       </label>
       <ScreenPicker
         label="Expected screens"
