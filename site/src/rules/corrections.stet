@@ -3,7 +3,7 @@ import unicode
 import ./ids { EntryId, ProblemId, ScreenId, SessionId, TaskId }
 import ./merging { is_refiled, refile }
 import ./names { is_same_name, tidy_name }
-import ./plan { ScreenChoice, screens_chosen }
+import ./plan { ScreenChoice, follows_choices, screens_chosen }
 import ./position { steps }
 import ./recording { has_title, problem_named }
 import ./refusal { Refusal }
@@ -125,6 +125,11 @@ pub fn revise_problem(edit study: Study, id: ProblemId, typed: Str, choices: [Sc
   claim study.sessions == old study.sessions
   claim study.problems.size == old study.problems.size
   claim every i, other in old study.problems { other.id == id or study.problems[i] == other }
+  claim if succeeds {
+    study.problem(id) is some(revised)
+      and revised.title == tidy_name(typed)
+      and follows_choices(revised.screens, choices)
+  }
 
   proof if is_sound(study) { ids_tell_apart(study) }
   title = tidy_name(typed)
@@ -154,6 +159,7 @@ pub fn rename_participant(edit study: Study, id: SessionId, typed: Str) {
   claim if succeeds and is_sound(old study) { is_sound(study) }
   claim study == Study { ..old study, sessions: study.sessions }
   claim has_same_logs(old study.sessions, study.sessions)
+  claim every i, other in old study.sessions { other.id == id or study.sessions[i] == other }
 
   proof if is_sound(study) { ids_tell_apart(study) }
   name = tidy_name(typed)

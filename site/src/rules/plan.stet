@@ -41,6 +41,12 @@ pub fn screen_named(edit study: Study, typed: Str) -> ignorable ScreenId {
 // A screen that's picked is held by its id, since its name may change before the form is saved.
 pub type ScreenChoice = known(ScreenId) | named(Text)
 
+// Every screen that was picked is there, and no other is unless a name was typed.
+pub spec fn follows_choices(screens: [ScreenId], choices: [ScreenChoice]) -> Bool {
+  choices.all(choice => if choice is :known(id) { screens.has(id) } else { true })
+    and screens.all(id => choices.any(choice => choice == :known(id) or choice is :named(_)))
+}
+
 fn screen_chosen(edit study: Study, choice: ScreenChoice) -> ScreenId {
   claim only_adds_screens(old study, study)
   claim if succeeds { lists_screen(study.screens, result) }
@@ -57,10 +63,21 @@ pub fn screens_chosen(edit study: Study, choices: [ScreenChoice]) -> List<Screen
   claim only_adds_screens(old study, study)
   claim if succeeds { result.all(id => lists_screen(study.screens, id)) }
   claim if succeeds { result.is_empty() == choices.is_empty() }
+  claim if succeeds { follows_choices(result, choices) }
   claim if succeeds and is_sound(old study) { is_sound(study) }
 
   var screens = Set<ScreenId>()
-  for choice in choices { screens.add(screen_chosen(edit study, choice)) }
+  for i, choice in choices {
+    invariant every done in choices[..i] {
+      if done is :known(id) { screens.has(id) }
+    }
+
+    invariant every id in screens { choices.any(it => it == :known(id) or it is :named(_)) }
+    invariant screens.is_empty() == (i == 0)
+
+    screens.add(screen_chosen(edit study, choice))
+  }
+
   screens.into_list()
 }
 

@@ -37,6 +37,10 @@ pub fn begin_session(edit study: Study, typed: Str, now: Moment) {
 
   claim if succeeds and is_sound(old study) { is_sound(study) }
 
+  // The next participant gets every button that the last one had.
+  claim (study.screens, study.tasks, study.problems)
+    == (before.screens, before.tasks, before.problems)
+
   proof if is_sound(study) { ids_tell_apart(study) }
   participant = tidy_name(typed)
   if study.open_session is not none { fail Refusal.session_open }
@@ -47,9 +51,18 @@ pub fn begin_session(edit study: Study, typed: Str, now: Moment) {
   open_session(edit study, id, now)
 }
 
+// Only the clocks and which session is open may differ, so every name, log and problem stays.
+spec fn keeps_all_but_clocks(before: Study, after: Study) -> Bool {
+  after == Study { ..before, sessions: after.sessions, open_session: after.open_session }
+    and after.sessions.size == before.sessions.size
+    and every i, session in before.sessions {
+      after.sessions[i] == Session { ..session, watch: after.sessions[i].watch }
+    }
+}
+
 pub fn open_session(edit study: Study, id: SessionId, now: Moment) {
   claim if succeeds and is_sound(old study) { is_sound(study) }
-  claim has_same_logs(old study.sessions, study.sessions)
+  claim keeps_all_but_clocks(old study, study)
 
   if study.open_session is not none { fail Refusal.session_open }
   edit session = study.session(id) else fail Refusal.gone
@@ -59,7 +72,7 @@ pub fn open_session(edit study: Study, id: SessionId, now: Moment) {
 
 pub fn pause(edit study: Study, now: Moment) {
   claim if succeeds and is_sound(old study) { is_sound(study) }
-  claim has_same_logs(old study.sessions, study.sessions)
+  claim keeps_all_but_clocks(old study, study)
 
   edit session = study.live_session() else fail Refusal.no_session
   session.pause(now)
@@ -67,7 +80,7 @@ pub fn pause(edit study: Study, now: Moment) {
 
 pub fn resume(edit study: Study, now: Moment) {
   claim if succeeds and is_sound(old study) { is_sound(study) }
-  claim has_same_logs(old study.sessions, study.sessions)
+  claim keeps_all_but_clocks(old study, study)
 
   edit session = study.live_session() else fail Refusal.no_session
   session.watch.start(now)
@@ -84,7 +97,7 @@ fn stop_clock(edit session: Session, now: Moment) {
 
 pub fn end_session(edit study: Study, now: Moment) {
   claim if succeeds and is_sound(old study) { is_sound(study) }
-  claim has_same_logs(old study.sessions, study.sessions)
+  claim keeps_all_but_clocks(old study, study)
 
   proof if is_sound(study) { ids_tell_apart(study) }
   edit session = study.live_session() else fail Refusal.no_session
@@ -237,6 +250,11 @@ pub fn name_problem(edit study: Study, title: Str, screen: ScreenId, at: Seconds
   claim if succeeds and is_sound(old study) { is_sound(study) }
   claim succeeds == (tidy_name(title) succeeds and was_reached and (old study).has_screen(screen))
   claim keeps_other_sessions(old study, study)
+  claim study.problems.size >= old study.problems.size
+  claim every i, other in old study.problems {
+    study.problems[i] == other or (succeeds and is_same_name(other.title, tidy_name(title)))
+  }
+
   claim if succeeds {
     any named in study.problems {
       entry = Entry {
