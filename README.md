@@ -10,6 +10,22 @@ Chromium.
     stet prove
     stet release        # writes the site to site/dist
 
+## Questions for the owner
+
+1. **Whose is a hint that's tapped between two tasks?** It goes to the finished one, so if it was meant
+   for the next, that counts as unaided until the hint is moved. The console could ask each time.
+2. **Does a task go on after Gave up?** If they carry on and complete it, the time and the detours in
+   between are left out, unless the task is tapped again. It could run on to its last outcome.
+3. **Is the screen that a task starts on part of it?** A tap on the current screen isn't logged, so
+   someone who ends one task on Help and goes there first in the next shows no detour. The first tap
+   of each task could always be logged.
+4. **May a merge count someone whom neither problem counted?** It does if they have a note under one
+   and reached only the other's screen. Each note could keep its own problem's screens instead.
+5. **Should removing a session ask first?** Only Undo brings it back, and a reload or another tab's save,
+   even of another study, empties Undo.
+6. **Should a forgotten clock stop by itself?** Ending the session drops a silence of over an hour, but
+   a tap or Pause on the next morning keeps the whole night, and a time can't be edited.
+
 ## Using it
 
 Choose **Explore a sample** to see a made-up study, or start your own.
@@ -52,7 +68,9 @@ and its time. None of these changes an earlier entry or another session.
 **A correction changes only what it corrects** (`corrections.stet`). It's proved that rewording, filing
 or removing an entry, or moving a hint, leaves every other entry as it was, and that removing a problem
 keeps its notes. Editing the plan or a problem, or pausing, ending, reopening or renaming a session,
-changes no log, and removing a session leaves the others.
+changes no log, and removing a session leaves the others. Starting, pausing, ending or reopening one
+leaves the plan and the problems as they were. An edited problem has the title that was typed and every
+screen that was picked.
 
 **A study stays sound** (`soundness.stet`). That means that no name has two sessions, no two problems
 have one title, no id is used twice, every log is in order of time, every problem has a screen, nothing
@@ -70,30 +88,31 @@ It's proved too that the function that deletes a study is called only after a ye
   right task, screen, problem and time, is only tested. So is which repeated taps are logged only once.
 - That storage and Undo give back what was put in is only tested. Page tests check that the open study
   is sound after every event. The running page checks that only when it opens a backup.
-- That a valid edit to the plan, a name or a problem is accepted and takes effect is only tested, as is
-  that filing an entry is accepted.
+- That a valid edit or filing is accepted is only tested. So is that an edit to the plan or to a
+  participant's name takes effect, and which screen a typed name means.
 - The proofs are about calls that return, so not about an overflow or running out of memory. Those about
   handlers assume Stet's experimental model of a page.
 
-**The rest is only tested:** stray spaces in names, the clock, times on task, detours, percentages, two
-tabs, the other exports and all that's drawn. Page tests compare the sample's figures with ones worked
-out by hand. `study.tests` compares generated, timed studies with a plain tally, and `soundness.tests`
-makes generated runs of taps, corrections and edits, with Undo and a clock that jumps. The layout for
-paper and for dark mode has only been looked at.
+**The rest is only tested:** stray spaces in names, half-typed notes, the clock, times on task, detours,
+percentages, two tabs, the other exports and all that's drawn. Page tests compare the sample's figures
+with ones worked out by hand. `study.tests` compares generated, timed studies with a plain tally, and
+`soundness.tests` makes generated runs of taps, corrections and edits, with Undo and a clock that
+jumps. The layout for paper and for dark mode has only been looked at.
 
 ## Where the brief was silent
 
 - A hint goes to the task that was started last, even one that's finished. It counts wherever it comes
-  in the log, so restarting the task doesn't clear it. A mistaken one can be moved or removed.
+  in the log, so restarting the task doesn't clear it. A mistaken one can be moved or removed. One
+  that comes before any task is refused, with a message.
 - A task that was started and never finished counts as tried. A session in progress is in the report,
-  which says so.
+  which says so. A task whose start was removed keeps its outcome, and has no time.
 - Filing anything under a problem says that the participant met it. If their log never reaches its
   screen, the note is shown and they aren't counted. A problem's button logs its screen if need be.
 - A merged problem has the screens of both, and its rate is out of those who reached any of them.
 - Among problems that as many people met, the higher rate comes first. Equal ones share a place.
 - A detour is a move, while a task is underway, to a screen that the task doesn't expect.
 - A note or a new problem is timed from its first letter. One that's half typed stays with its session,
-  in every tab and through a reload, and ending the session saves it.
+  in every tab and through a reload, and ending the session saves it. Typing in a dialog isn't kept.
 - A tap restarts a paused clock, even one on the current task or screen, which isn't logged again. A
   session that's ended after more than an hour's silence ends at its last entry or pause.
 - Tabs follow each other's changes, but if two save one study at the same instant, the later one wins.
