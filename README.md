@@ -12,15 +12,11 @@ Chromium.
 
 ## Questions for the owner
 
-1. **Whose is a hint that's tapped between two tasks?** It goes to the finished one, so if it was meant
-   for the next, that counts as unaided until the hint is moved. The console could ask each time.
 2. **Does a task go on after Gave up?** If they carry on and complete it, the time and the detours in
    between are left out, unless the task is tapped again. It could run on to its last outcome.
 3. **Is the screen that a task starts on part of it?** A tap on the current screen isn't logged, so
    someone who ends one task on Help and goes there first in the next shows no detour. The first tap
    of each task could always be logged.
-4. **May a merge count someone whom neither problem counted?** It does if they have a note under one
-   and reached only the other's screen. Each note could keep its own problem's screens instead.
 5. **Should removing a session ask first?** Only Undo brings it back, and a reload or another tab's save,
    even of another study, empties Undo.
 6. **Should a forgotten clock stop by itself?** Ending the session drops a silence of over an hour, but
@@ -103,12 +99,14 @@ jumps. The layout for paper and for dark mode has only been looked at.
 
 - A hint goes to the task that was started last, even one that's finished. It counts wherever it comes
   in the log, so restarting the task doesn't clear it. A mistaken one can be moved or removed. One
-  that comes before any task is refused, with a message.
+  that comes before any task is refused, with a message. For one between two tasks the console asks
+  nothing, and a passing message names the finished task and says that the hint can be moved.
 - A task that was started and never finished counts as tried. A session in progress is in the report,
   which says so. A task whose start was removed keeps its outcome, and has no time.
 - Filing anything under a problem says that the participant met it. If their log never reaches its
   screen, the note is shown and they aren't counted. A problem's button logs its screen if need be.
-- A merged problem has the screens of both, and its rate is out of those who reached any of them.
+- A merged problem has the screens of both, and its rate is out of those who reached any of them. It
+  counts someone who has evidence of either and reached a screen of either, even if neither did before.
 - Among problems that as many people met, the higher rate comes first. Equal ones share a place.
 - A detour is a move, while a task is underway, to a screen that the task doesn't expect.
 - A note or a new problem is timed from its first letter. One that's half typed stays with its session,
@@ -117,6 +115,9 @@ jumps. The layout for paper and for dark mode has only been looked at.
   session that's ended after more than an hour's silence ends at its last entry or pause.
 - Tabs follow each other's changes, but if two save one study at the same instant, the later one wins.
   A dialog saves only the fields that were edited in it.
+- In the screen picker, a comma or a semicolon ends a name, so add a screen whose name has one under
+  Screens on the Plan. Enter on a new name that's part of a known one picks the known one. To enter the
+  new name, end it with a comma instead: `Pay,` adds Pay beside Payment.
 
 ## The code
 
