@@ -1,5 +1,5 @@
 // Steps that the page's tests share.
-import test_tabs { BrowserTab, open_tab }
+import test_tabs { BrowserTab, css, open_tab }
 
 pub fn open_new_study() -> BrowserTab {
   tab = open_tab("/")
@@ -26,4 +26,11 @@ pub fn open_console() -> BrowserTab {
 
 pub fn click_all(tab: BrowserTab, labels: [Str]) {
   for label in labels { tab.click(label) }
+}
+
+// Goes to the report, and reads each of its detours.
+pub fn reported_detours(tab: BrowserTab) -> List<Text> {
+  tab.click("Report")
+  (went, during) = (tab.texts(css(".went")), tab.texts(css(".during")))
+  List.filled_by(went.size, i => "{went[i]} {during[i]}")
 }

@@ -1,5 +1,5 @@
-import test_tabs { BrowserTab, css, role }
-import ../steps { click_all, open_console, open_sample }
+import test_tabs { BrowserTab, css, role, wait }
+import ../steps { click_all, open_console, open_sample, reported_detours }
 
 with test_tabs
 
@@ -49,4 +49,27 @@ test "a task that's underway at the end is unfinished, and a removed session lea
   click_all(tab, ["Save", "Session options", "Remove session", "Report"])
   expect tab.is_visible("Removed Pilot's session. Undo brings it back.")
   expect tab.is_visible("13 of 19 tasks tried")
+}
+
+test "a task that goes on after an outcome runs to its last, unless it's started again" {
+  (first, is_restarted, last, shown, time, went) = each(
+    ("Gave up", false, "Completed", "Unaided", "0:40", 2),
+    ("Completed", false, "Gave up", "Gave up", "0:40", 2),
+    ("Gave up", true, "Completed", "Unaided", "0:20", 1),
+  )
+  tab = open_console()
+  tab.click("Buy a day pass")
+  wait(10s)
+  tab.click(role(:button, first))
+  wait(5s)
+  tab.click("Help")
+  wait(15s)
+  if is_restarted { tab.click("Buy a day pass") }
+  wait(10s)
+  click_all(tab, [role(:button, last), "End session"])
+  expect tab.texts(css(".journey .result"))[1] == shown
+  expect tab.texts(css(".journey time")) == [time]
+  expect tab.texts(css(".path .detour")).has("Help") == not is_restarted
+  expect tab.count(css("[aria-selected=true] .attempt")) == if is_restarted { 2 } else { 1 }
+  expect reported_detours(tab).has("{went} of 6 went to Help during “Buy a day pass”")
 }
