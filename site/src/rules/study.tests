@@ -33,7 +33,8 @@ type Round { taps: List<(Tap, Gap)>, afterward: Tidying? }
 type Remark { problem: Int, at: Int, words: Text }
 
 // What someone with a clipboard and a stopwatch would keep for one participant. `strayed` has a
-// task and a screen for each detour.
+// task and a screen for each detour. What follows an outcome is penciled in, and only counts if the
+// latest task gets another before any task starts.
 type Tally {
   tried: Set<Int> = Set(),
   started: Set<Int> = Set(),
@@ -43,7 +44,10 @@ type Tally {
   strayed: Set<(Int, Int)> = Set(),
   remarks: List<Remark> = [],
   spent: List<Int> = [0, 0, 0],
+  latest: Int? = none,
   underway: Int? = none,
+  penciled_screens: List<Int> = [],
+  penciled_seconds: Int = 0,
   screen: Int? = none,
   clock: Int = 0,
 }
@@ -58,16 +62,36 @@ const noon = Moment.epoch() + 12h
 fn Tally.move_to(edit self, screen: Int) {
   if @screen == screen { return }
   if @underway is some(task) and task != screen { @strayed.add((task, screen)) }
+  if @underway is none { @penciled_screens.push(screen) }
   @reached.add(screen)
   @screen = screen
+}
+
+fn Tally.rub_out(edit self) {
+  @penciled_screens = []
+  @penciled_seconds = 0
+}
+
+fn Tally.ink_in(edit self, task: Int) {
+  @spent[task] += @penciled_seconds
+  for screen in @penciled_screens {
+    if task != screen { @strayed.add((task, screen)) }
+  }
+
+  @rub_out()
 }
 
 fn Tally.follow(edit self, tap: Tap, words: Str) {
   if tap is :start(task) | :hint(task) | :finish(task, _) { @tried.add(task) }
   if tap is :start(task) { @started.add(task) }
   if tap is :finish(task, _) and @underway == task { @underway = none }
+  if tap is :finish(task, _) and @latest == task { @ink_in(task) }
   match tap {
-    :start(task) => @underway = task
+    :start(task) => {
+      @latest = task
+      @underway = task
+      @rub_out()
+    }
     :hint(task) => @hinted.add(task)
     :finish(task, :completed) => @completed.add(task)
     :finish(task, :gave_up) => @completed.swap_remove(task)
