@@ -12,8 +12,6 @@ Chromium.
 
 ## Questions for the owner
 
-2. **Does a task go on after Gave up?** If they carry on and complete it, the time and the detours in
-   between are left out, unless the task is tapped again. It could run on to its last outcome.
 3. **Is the screen that a task starts on part of it?** A tap on the current screen isn't logged, so
    someone who ends one task on Help and goes there first in the next shows no detour. The first tap
    of each task could always be logged.
@@ -101,6 +99,9 @@ jumps. The layout for paper and for dark mode has only been looked at.
   in the log, so restarting the task doesn't clear it. A mistaken one can be moved or removed. One
   that comes before any task is refused, with a message. For one between two tasks the console asks
   nothing, and a passing message names the finished task and says that the hint can be moved.
+- For times, paths, detours and timelines, a task runs from its start to the last outcome logged for it
+  before the next start of any task. Tapping the outcome that it has just had logs nothing, so a second
+  Gave up adds no time unless the task was tapped again.
 - A task that was started and never finished counts as tried. A session in progress is in the report,
   which says so. A task whose start was removed keeps its outcome, and has no time.
 - Filing anything under a problem says that the participant met it. If their log never reaches its

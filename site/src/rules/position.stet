@@ -27,12 +27,23 @@ pub fn Step.task(self) -> TaskId? {
   if @entry.event.task() is some(task) { task } else { @position.task }
 }
 
+// An outcome doesn't end its task if that gets another before any task is started.
+fn is_overtaken(event: Event, later: [Entry]) -> Bool {
+  :finish(task, _) = event else return false
+  for entry in later {
+    if entry.event is :start(_) { return false }
+    if entry.event is :finish(other, _) and other == task { return true }
+  }
+
+  false
+}
+
 pub fn steps(session: Session) -> List<Step> {
   claim result.map(step => step.entry) == session.entries
 
   var position = Position {}, found = List<Step>()
-  for entry in session.entries {
-    position.follow(entry.event)
+  for i, entry in session.entries {
+    if not is_overtaken(entry.event, session.entries[i + 1..]) { position.follow(entry.event) }
     found.push(Step { entry, position })
   }
 

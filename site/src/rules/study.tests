@@ -44,6 +44,7 @@ type Tally {
   strayed: Set<(Int, Int)> = Set(),
   remarks: List<Remark> = [],
   spent: List<Int> = [0, 0, 0],
+  last_taps: Map<Int, Tap> = Map(),
   latest: Int? = none,
   underway: Int? = none,
   penciled_screens: List<Int> = [],
@@ -85,7 +86,10 @@ fn Tally.follow(edit self, tap: Tap, words: Str) {
   if tap is :start(task) | :hint(task) | :finish(task, _) { @tried.add(task) }
   if tap is :start(task) { @started.add(task) }
   if tap is :finish(task, _) and @underway == task { @underway = none }
-  if tap is :finish(task, _) and @latest == task { @ink_in(task) }
+
+  // An outcome that the task has only just had is a repeat, and isn't written down.
+  if tap is :finish(task, _) and @latest == task and @last_taps.get(task) != tap { @ink_in(task) }
+  if tap is :start(task) | :hint(task) | :finish(task, _) { @last_taps[task] = tap }
   match tap {
     :start(task) => {
       @latest = task
@@ -107,7 +111,7 @@ fn Tally.follow(edit self, tap: Tap, words: Str) {
 
 fn Tally.wait(edit self, seconds: Int) {
   @clock += seconds
-  if @underway is some(task) { @spent[task] += seconds }
+  if @underway is some(task) { @spent[task] += seconds } else { @penciled_seconds += seconds }
 }
 
 fn Tally.remarks_on(self, problem: Int) -> List<Remark> {
