@@ -73,3 +73,12 @@ test "a task that goes on after an outcome runs to its last, unless it's started
   expect tab.count(css("[aria-selected=true] .attempt")) == if is_restarted { 2 } else { 1 }
   expect reported_detours(tab).has("{went} of 6 went to Help during “Buy a day pass”")
 }
+
+test "a task's first screen is logged, though the last task ended there" {
+  tab = open_console()
+  click_all(tab, ["Find a bike nearby", "Help", "Gave up", "Get a receipt for the ride"])
+  click_all(tab, ["Help", "Help", "Account", "Receipts", "Completed", "End session"])
+  expect tab.texts(css(".log .entry")).count(it => it == "Reached Help") == 2
+  expect tab.texts(css(".path")).last() == "Help → Account → Receipts"
+  expect reported_detours(tab).has("3 of 5 went to Help during “Get a receipt for the ride”")
+}
