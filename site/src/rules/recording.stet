@@ -127,6 +127,14 @@ spec fn is_counted(study: Study, problem: Problem) -> Bool {
   study.live_session() is some(session) and is_affected(session, problem)
 }
 
+// The log reaches this screen, and no task has started and no screen been reached since.
+spec fn has_just_reached(log: [Entry], screen: ScreenId) -> Bool {
+  any i in 0..log.size {
+    log[i].event == :visit(screen)
+      and every later in i + 1..log.size { log[later].event is not :start(_) | :visit(_) }
+  }
+}
+
 // Whether a tap only says what the log says already, as the second half of a double tap does.
 fn is_repeat(session: Session, event: Event) -> Bool {
   match event {
@@ -161,6 +169,11 @@ pub fn tap(
 
   claim if succeeds { live_log(study).any(entry => entry.event == event) }
   claim if succeeds { study.live_session()?.watch.running_since is not none }
+
+  // A task's first screen is always logged, and so is every move after it.
+  claim if succeeds and event is :visit(screen) {
+    (live_log(study) == live_log(before)) == has_just_reached(live_log(before), screen)
+  }
 
   // The outcome that was tapped last is the one that stands.
   claim if succeeds and event is :finish(task, outcome) and is_in_order(live_log(before)) {

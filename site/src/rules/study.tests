@@ -94,6 +94,7 @@ fn Tally.follow(edit self, tap: Tap, words: Str) {
     :start(task) => {
       @latest = task
       @underway = task
+      @screen = none
       @rub_out()
     }
     :hint(task) => @hinted.add(task)
