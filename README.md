@@ -12,9 +12,6 @@ Chromium.
 
 ## Questions for the owner
 
-3. **Is the screen that a task starts on part of it?** A tap on the current screen isn't logged, so
-   someone who ends one task on Help and goes there first in the next shows no detour. The first tap
-   of each task could always be logged.
 5. **Should removing a session ask first?** Only Undo brings it back, and a reload or another tab's save,
    even of another study, empties Undo.
 6. **Should a forgotten clock stop by itself?** Ending the session drops a silence of over an hour, but
@@ -57,7 +54,8 @@ changes nothing.
 **The log holds what was tapped** (`recording.stet`). It's proved that during a session a hint for a
 planned task is always logged and leaves that task not unaided, that the latest outcome stands, that
 tapping or naming a problem leaves the participant counted for it, and that a note keeps its words
-and its time. None of these changes an earlier entry or another session.
+and its time. A tapped screen is logged unless the log has reached it, with no other screen and no
+task's start since. None of these changes an earlier entry or another session.
 
 **A correction changes only what it corrects** (`corrections.stet`). It's proved that rewording, filing
 or removing an entry, or moving a hint, leaves every other entry as it was, and that removing a problem
@@ -79,7 +77,8 @@ It's proved too that the function that deletes a study is called only after a ye
 
 - A person is a name, whatever its case. Someone who's entered under two names counts twice.
 - The proofs about logs begin at the rules' functions. That each button calls the right one, with the
-  right task, screen, problem and time, is only tested. So is which repeated taps are logged only once.
+  right task, screen, problem and time, is only tested. So is which repeated tasks and outcomes are
+  logged only once.
 - That storage and Undo give back what was put in is only tested. Page tests check that the open study
   is sound after every event. The running page checks that only when it opens a backup.
 - That a valid edit or filing is accepted is only tested. So is that an edit to the plan or to a
@@ -109,10 +108,11 @@ jumps. The layout for paper and for dark mode has only been looked at.
 - A merged problem has the screens of both, and its rate is out of those who reached any of them. It
   counts someone who has evidence of either and reached a screen of either, even if neither did before.
 - Among problems that as many people met, the higher rate comes first. Equal ones share a place.
-- A detour is a move, while a task is underway, to a screen that the task doesn't expect.
+- A detour is a move, while a task is underway, to a screen that the task doesn't expect. The first
+  screen tapped after a task starts is always logged, even the current one. Later repeats aren't.
 - A note or a new problem is timed from its first letter. One that's half typed stays with its session,
   in every tab and through a reload, and ending the session saves it. Typing in a dialog isn't kept.
-- A tap restarts a paused clock, even one on the current task or screen, which isn't logged again. A
+- A tap restarts a paused clock, even a repeat that isn't logged. A
   session that's ended after more than an hour's silence ends at its last entry or pause.
 - Tabs follow each other's changes, but if two save one study at the same instant, the later one wins.
   A dialog saves only the fields that were edited in it.

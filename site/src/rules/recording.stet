@@ -139,7 +139,7 @@ spec fn has_just_reached(log: [Entry], screen: ScreenId) -> Bool {
 fn is_repeat(session: Session, event: Event) -> Bool {
   match event {
     :start(task) => latest_position(session).task_underway() == task
-    :visit(screen) => latest_position(session).screen == screen
+    :visit(_) => session.entries.last_where(it => it.event is :start(_) | :visit(_))?.event == event
     :finish(task, _) => session.entries.last_where(it => it.event.task() == task)?.event == event
     :hint(_) | :stumble(_) | :note | :quote => false
   }

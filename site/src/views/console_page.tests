@@ -76,7 +76,7 @@ test "a tap that only restarts the clock takes no step of Undo" {
 
 test "nothing that changes only the clock touches Undo or Redo" {
   tab = open_console()
-  click_all(tab, ["Map", "Buy a day pass"])
+  click_all(tab, ["Buy a day pass", "Map"])
   for button in ["Resume", "Map", "Buy a day pass", "Completed"] {
     if button == "Completed" { tab.click(button) }
     tab.type("Note or quote", "Before {button}")
