@@ -1,4 +1,4 @@
-import test_tabs { css, role, wait }
+import test_tabs { BrowserTab, css, role, wait }
 import ../steps { click_all, open_console, open_new_study, open_sample }
 
 with test_tabs
@@ -95,4 +95,40 @@ test "at any width, the outcomes' labels stay whole and fit their column" {
     expect tab.bounding_box("Completed").height == tab.bounding_box("Hint given").height
     expect not tab.overflows_horizontally(css(".outcomes, .outcomes .pad"))
   }
+}
+
+// The clock runs on while the study is closed, and its ticks would make an hour slow to test.
+fn wait_elsewhere(tab: BrowserTab, time: Duration) {
+  tab.click("Session Notes")
+  wait(time)
+  tab.back()
+}
+
+// Femi reaches Passes at 0:10, and nothing more is logged for a while.
+fn left_running(silence: Duration) -> BrowserTab {
+  tab = open_console()
+  tab.click("Buy a day pass")
+  wait(10s)
+  tab.click("Passes")
+  wait_elsewhere(tab, silence)
+  tab
+}
+
+test "a tap drops a silence of over an hour" {
+  (silence, reached, time) = each((3700s, "0:10", "0:30"), (3600s, "1:00:10", "1:00:30"))
+  tab = left_running(silence)
+  tab.click(role(:button, "Payment"))
+  wait(20s)
+  click_all(tab, ["Completed", "End session"])
+  expect tab.texts(css(".log time")) == ["0:00", "0:10", reached, time]
+  expect tab.texts(css(".journey time")) == [time]
+}
+
+test "Pause drops a silence of over an hour" {
+  tab = left_running(3700s)
+  tab.click("Pause")
+  expect tab.texts(role(:timer)) == ["0:10"]
+  tab.type("Note or quote", "Back again")
+  tab.click("Note")
+  expect tab.texts(css(".log li")).last() == "0:10 Back again"
 }
