@@ -70,9 +70,26 @@ pub fn open_session(edit study: Study, id: SessionId, now: Moment) {
   study.open_session = id
 }
 
+// The time of something that happens now. Over an hour since the last entry or pause counts for
+// nothing.
+spec fn time_of(session: Session, now: Moment) -> Seconds {
+  if session.elapsed(now) > session.length() + 3600 {
+    session.length()
+  } else {
+    session.elapsed(now)
+  }
+}
+
+// The session that was open has its clock stopped at that time.
+spec fn stops_clock(before: Study, after: Study, now: Moment) -> Bool {
+  before.live_session() is some(session)
+    and after.session(session.id)?.watch == Stopwatch { banked: time_of(session, now) }
+}
+
 pub fn pause(edit study: Study, now: Moment) {
   claim if succeeds and is_sound(old study) { is_sound(study) }
   claim keeps_all_but_clocks(old study, study)
+  claim if succeeds { stops_clock(old study, study, now) }
 
   edit session = study.live_session() else fail Refusal.no_session
   session.pause(now)
@@ -98,6 +115,7 @@ fn stop_clock(edit session: Session, now: Moment) {
 pub fn end_session(edit study: Study, now: Moment) {
   claim if succeeds and is_sound(old study) { is_sound(study) }
   claim keeps_all_but_clocks(old study, study)
+  claim if succeeds { stops_clock(old study, study, now) }
 
   proof if is_sound(study) { ids_tell_apart(study) }
   edit session = study.live_session() else fail Refusal.no_session
@@ -162,7 +180,7 @@ pub fn tap(
 
   // The tap goes at the end of the log, unless the log has that task, screen or outcome already.
   claim if succeeds and before.live_session() is some(session) and is_in_order(session.entries) {
-    entry = Entry { id: EntryId(before.next_id), at: session.elapsed(now), event, text, problem }
+    entry = Entry { id: EntryId(before.next_id), at: time_of(session, now), event, text, problem }
     live_log(study) == session.entries + [entry]
       or (live_log(study) == session.entries and event is :start(_) | :visit(_) | :finish(_, _))
   }

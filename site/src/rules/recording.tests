@@ -176,3 +176,48 @@ test "Undo and Redo end and reopen a session with the clock that the buttons wou
   end_session(edit by_hand, now + after)
   expect with_clocks_of(ended, undone, now + after) == by_hand
 }
+
+type Breaker = hint | repeated_screen | pause | resume | end_and_reopen
+
+const silences = [0, 7, 1800, 3600, 3601, 72_000]
+
+test "the clock counts each silence of up to an hour, and none that's longer" (
+  moves: List<(u8, Breaker)>,
+) {
+  var study = study_with_ann(), now = noon
+  tap(edit study, :visit(home), now)
+
+  // `mark` is the time of the last entry or pause.
+  var clock = 0, mark = 0, is_running = true
+  var times: List<Int> = [0]
+  for (pick, breaker) in moves {
+    silence = silences[Int(pick) % silences.size]
+    now += 1s * silence
+    match breaker {
+      :hint => tap(edit study, :hint(pay), now)
+      :repeated_screen => tap(edit study, :visit(home), now)
+      :pause => pause(edit study, now)
+      :resume => resume(edit study, now)
+      :end_and_reopen => {
+        end_session(edit study, now)
+        open_session(edit study, SessionId(200), now)
+      }
+    }
+
+    if is_running { clock += silence }
+    if clock - mark > 3600 { clock = mark }
+    if breaker is :hint | :pause | :end_and_reopen { mark = clock }
+    if breaker == :hint { times.push(clock) }
+    is_running = breaker != :pause
+    expect study.sessions[0].elapsed(now) == clock
+    expect study.sessions[0].entries.map(entry => Int(entry.at)) == times
+  }
+}
+
+test "the clock runs on from an entry that Redo puts back in a dropped silence" {
+  var undone = study_with_ann()
+  var tapped = copy undone
+  tap(edit tapped, :hint(pay), noon + 50m)
+  resume(edit undone, noon + 61m)
+  expect with_clocks_of(tapped, undone, noon + 61m).sessions[0].elapsed(noon + 62m) == 51 * 60
+}

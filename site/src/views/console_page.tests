@@ -132,3 +132,50 @@ test "Pause drops a silence of over an hour" {
   tab.click("Note")
   expect tab.texts(css(".log li")).last() == "0:10 Back again"
 }
+
+test "whatever breaks a long silence, the clock carries on from the last entry" {
+  set_time_limit(3m)
+  control = each(
+    "Unlock the bike",
+    "Buy a day pass",
+    "Passes",
+    "Hint given",
+    "Gave up",
+    "Confused",
+    "Deposit looks like the price, on Payment",
+    "Other screen",
+    "Pause",
+    "Note or quote",
+    "New problem",
+  )
+  tab = left_running(3601s)
+  is_field = control == "Note or quote" or control == "New problem"
+  if is_field { tab.type(control, "Back again") } else { tab.click(role(:button, control)) }
+  if control == "Pause" { tab.click("Resume") }
+  if control == "Other screen" {
+    tab.type("Where have they got to?", "Settings")
+    tab.click("Log it")
+  }
+
+  wait(5s)
+  if is_field { tab.press("enter") }
+  wait(15s)
+  tab.click("Completed")
+  times = tab.texts(css(".log time"))
+  expect Set.of(times).into_list() == ["0:00", "0:10", "0:30"]
+  if is_field { expect times.size == 4 }
+}
+
+test "a silence is measured from the first letter of whatever is half typed" {
+  set_time_limit(3m)
+  field = each("Note or quote", "New problem")
+  is_saved_first = each(true, false)
+  (before, after, times) = each((3590s, 20s, "1:00:00 1:00:25"), (5s, 20h, "0:15 0:20"))
+  tab = left_running(before)
+  tab.type(field, "Was about to")
+  wait_elsewhere(tab, after)
+  if is_saved_first { tab.press_in(field, "enter") } else { tab.click(role(:button, "Passes")) }
+  wait(5s)
+  click_all(tab, ["Completed", "End session"])
+  expect tab.texts(css(".log time"))[2..].join(" ") == times
+}
