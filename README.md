@@ -14,8 +14,6 @@ Chromium.
 
 5. **Should removing a session ask first?** Only Undo brings it back, and a reload or another tab's save,
    even of another study, empties Undo.
-6. **Should a forgotten clock stop by itself?** Ending the session drops a silence of over an hour, but
-   a tap or Pause on the next morning keeps the whole night, and a time can't be edited.
 
 ## Using it
 
@@ -55,7 +53,9 @@ changes nothing.
 planned task is always logged and leaves that task not unaided, that the latest outcome stands, that
 tapping or naming a problem leaves the participant counted for it, and that a note keeps its words
 and its time. A tapped screen is logged unless the log has reached it, with no other screen and no
-task's start since. None of these changes an earlier entry or another session.
+task's start since. None of these changes an earlier entry or another session. A tap, a pause or a
+session's end takes the clock's time, unless that's over an hour past the last entry or pause, and then
+it takes theirs.
 
 **A correction changes only what it corrects** (`corrections.stet`). It's proved that rewording, filing
 or removing an entry, or moving a hint, leaves every other entry as it was, and that removing a problem
@@ -86,7 +86,7 @@ It's proved too that the function that deletes a study is called only after a ye
 - The proofs are about calls that return, so not about an overflow or running out of memory. Those about
   handlers assume Stet's experimental model of a page.
 
-**The rest is only tested:** stray spaces in names, half-typed notes, the clock, times on task, detours,
+**The rest is only tested:** stray spaces in names, half-typed notes, how the clock runs, times on task, detours,
 percentages, two tabs, the other exports and all that's drawn. Page tests compare the sample's figures
 with ones worked out by hand. `study.tests` compares generated, timed studies with a plain tally, and
 `soundness.tests` makes generated runs of taps, corrections and edits, with Undo and a clock that
@@ -112,8 +112,10 @@ jumps. The layout for paper and for dark mode has only been looked at.
   screen tapped after a task starts is always logged, even the current one. Later repeats aren't.
 - A note or a new problem is timed from its first letter. One that's half typed stays with its session,
   in every tab and through a reload, and ending the session saves it. Typing in a dialog isn't kept.
-- A tap restarts a paused clock, even a repeat that isn't logged. A
-  session that's ended after more than an hour's silence ends at its last entry or pause.
+- A tap restarts a paused clock, even a repeat that isn't logged.
+- A silence of over an hour is dropped by whatever breaks it: a tap, Pause, typing a note or a new
+  problem, or ending the session. The clock carries on from the last entry or pause, and logged times
+  stay. Something that's half typed counts as an entry at its first letter.
 - Tabs follow each other's changes, but if two save one study at the same instant, the later one wins.
   A dialog saves only the fields that were edited in it.
 - In the screen picker, a comma or a semicolon ends a name, so add a screen whose name has one under

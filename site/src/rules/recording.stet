@@ -100,16 +100,16 @@ pub fn resume(edit study: Study, now: Moment) {
   claim keeps_all_but_clocks(old study, study)
 
   edit session = study.live_session() else fail Refusal.no_session
-  session.watch.start(now)
+  session.resume(now)
 }
 
-const longest_silence: Seconds = 60 * 60
+// `typed_at` is the time of the latest first letter that isn't in the log yet.
+pub fn break_silence(edit study: Study, now: Moment, typed_at: Seconds) {
+  claim if succeeds and is_sound(old study) { is_sound(study) }
+  claim keeps_all_but_clocks(old study, study)
 
-// A session that was forgotten and left running ends at its last entry.
-fn stop_clock(edit session: Session, now: Moment) {
-  was_forgotten = session.elapsed(now) - session.length() > longest_silence
-  if was_forgotten { session.watch.running_since = none }
-  session.pause(now)
+  edit session = study.live_session() else fail Refusal.no_session
+  session.drop_silence(now, typed_at: typed_at)
 }
 
 pub fn end_session(edit study: Study, now: Moment) {
@@ -119,7 +119,7 @@ pub fn end_session(edit study: Study, now: Moment) {
 
   proof if is_sound(study) { ids_tell_apart(study) }
   edit session = study.live_session() else fail Refusal.no_session
-  stop_clock(edit session, now)
+  session.pause(now)
   study.open_session = none
 }
 
@@ -213,7 +213,7 @@ pub fn tap(
 
   id = EntryId(study.new_id())
   edit session = study.live_session() else fail Refusal.no_session
-  session.watch.start(now)
+  session.resume(now)
   session.add(Entry { id, at: session.elapsed(now), event, text, problem })
 }
 
@@ -362,10 +362,13 @@ pub fn with_clocks_of(take restored: Study, present: Study, now: Moment) -> Stud
     was_running = session.watch.is_running()
     if present.session(session.id) is some(current) { session.watch = current.watch }
     if open != session.id {
-      if session.watch.is_running() { stop_clock(edit session, now) }
+      if session.watch.is_running() { session.pause(now) }
     } else if present.open_session != open and was_running {
       session.watch.start(now)
     }
+
+    // The clock mustn't be behind an entry that's put back in a silence which has been dropped.
+    session.watch.banked += session.elapsed(now) - session.watch.reading(now)
   }
 
   restored

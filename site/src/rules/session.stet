@@ -68,7 +68,30 @@ pub fn Session.elapsed(self, now: Moment) -> Seconds { max(@watch.reading(now), 
 // How long the session had run when its clock last stopped, or at its last entry if that's later.
 pub fn Session.length(self) -> Seconds { max(@watch.banked, @entries.last()?.at else 0) }
 
-pub fn Session.pause(edit self, now: Moment) { @watch = Stopwatch { banked: @elapsed(now) } }
+const longest_silence: Seconds = 60 * 60
+
+pub fn Session.seems_forgotten(self, now: Moment) -> Bool {
+  @elapsed(now) - @length() > longest_silence
+}
+
+// A clock that was forgotten carries on from the last entry or pause. Something that's half typed
+// will be an entry at `typed_at`, so it counts as one here.
+pub fn Session.drop_silence(edit self, now: Moment, typed_at: Seconds = 0) {
+  if not @seems_forgotten(now) { return }
+  last = max(@length(), typed_at)
+  time = if @elapsed(now) - last > longest_silence { last } else { @elapsed(now) }
+  @watch = Stopwatch { banked: time, running_since: now }
+}
+
+pub fn Session.pause(edit self, now: Moment) {
+  @drop_silence(now)
+  @watch = Stopwatch { banked: @elapsed(now) }
+}
+
+pub fn Session.resume(edit self, now: Moment) {
+  @drop_silence(now)
+  @watch.start(now)
+}
 
 pub spec fn is_in_order(entries: [Entry]) -> Bool {
   every later in 0..entries.size {

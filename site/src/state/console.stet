@@ -5,7 +5,9 @@ import ../rules/position { Position, latest_position }
 import ../rules/recording
 import ../rules/refusal { Refusal }
 import ../rules/session { Event, Outcome, Session, Sign }
+import ../rules/study { Study }
 import ./desk
+import ./sheets
 
 pub live current: Session? = desk.study.live_session()
 pub live place = @current.map(latest_position) else Position {}
@@ -23,8 +25,21 @@ task tick {
   }
 }
 
+// Changes the session that's being recorded, which breaks any silence in it.
+pub fn change(cause: Str, make_change: fn(edit Study) fails Refusal) -> ignorable Bool {
+  desk.change(cause, it => {
+    recording.break_silence(edit it, Clock.now(), sheets.current.typed_at())
+    make_change(edit it)
+  })
+}
+
+// Typing breaks a silence too. Asking first saves copying the study at every key.
+pub fn hear_typing() {
+  if @current?.seems_forgotten(Clock.now()) == true { change("type", _ => {}) }
+}
+
 fn record(cause: Str, event: Event) {
-  desk.change(cause, it => recording.tap(edit it, event, Clock.now()))
+  change(cause, it => recording.tap(edit it, event, Clock.now()))
 }
 
 pub fn begin(participant: Str) {
@@ -32,14 +47,14 @@ pub fn begin(participant: Str) {
 }
 
 pub fn end() {
-  desk.change("end the session", it => recording.end_session(edit it, Clock.now()))
+  change("end the session", it => recording.end_session(edit it, Clock.now()))
 }
 
 pub fn pause_or_resume() {
   if @is_running {
-    desk.change("pause", it => recording.pause(edit it, Clock.now()))
+    change("pause", it => recording.pause(edit it, Clock.now()))
   } else {
-    desk.change("resume", it => recording.resume(edit it, Clock.now()))
+    change("resume", it => recording.resume(edit it, Clock.now()))
   }
 }
 
@@ -48,11 +63,11 @@ pub fn start(task: TaskId) { record("start a task", :start(task)) }
 fn current_task() -> TaskId { @place.task else fail Refusal.no_task }
 
 pub fn hint() {
-  desk.change("give a hint", it => recording.tap(edit it, :hint(current_task()), Clock.now()))
+  change("give a hint", it => recording.tap(edit it, :hint(current_task()), Clock.now()))
 }
 
 pub fn finish(outcome: Outcome) {
-  desk.change("finish a task", it => {
+  change("finish a task", it => {
     recording.tap(edit it, :finish(current_task(), outcome), Clock.now())
   })
 }
@@ -60,7 +75,7 @@ pub fn finish(outcome: Outcome) {
 pub fn visit(screen: ScreenId) { record("reach a screen", :visit(screen)) }
 
 pub fn visit_new(name: Str) -> Bool {
-  desk.change("reach a new screen", it => {
+  change("reach a new screen", it => {
     screen = plan.screen_named(edit it, name)
     recording.tap(edit it, :visit(screen), Clock.now())
   })
@@ -69,5 +84,5 @@ pub fn visit_new(name: Str) -> Bool {
 pub fn stumble(sign: Sign) { record("log a stumble", :stumble(sign)) }
 
 pub fn meet(problem: ProblemId, screen: ScreenId) {
-  desk.change("log a problem", it => recording.meet_problem(edit it, problem, screen, Clock.now()))
+  change("log a problem", it => recording.meet_problem(edit it, problem, screen, Clock.now()))
 }

@@ -44,10 +44,12 @@ fn retyped(jotting: Jotting, text: Str) -> Jotting {
 }
 
 pub fn type_note(text: Str) {
+  console.hear_typing()
   sheets.keep(Sheet { ..sheets.current, note: retyped(@note, text) })
 }
 
 pub fn type_problem(text: Str) {
+  console.hear_typing()
   sheets.keep(Sheet { ..sheets.current, new_problem: retyped(@new_problem, text) })
 }
 
@@ -58,7 +60,7 @@ pub fn choose_topic(problem: ProblemId?) {
 pub fn save_note(is_quote: Bool) {
   if not @has_note { return }
   written = Note { text: @words, is_quote, at: @note.at, problem: @topic }
-  if desk.change("write a note", it => recording.write(edit it, written)) {
+  if console.change("write a note", it => recording.write(edit it, written)) {
     sheets.keep(Sheet { new_problem: @new_problem })
   }
 }
@@ -66,7 +68,7 @@ pub fn save_note(is_quote: Bool) {
 pub fn save_problem() -> ignorable Bool {
   if not @new_problem.is_begun() { return true }
 
-  is_saved = desk.change("name a problem", it => {
+  is_saved = console.change("name a problem", it => {
     screen = @problem_screen else fail Refusal.no_screen
     recording.name_problem(edit it, @new_problem.text, screen, @new_problem.at)
   })

@@ -20,6 +20,9 @@ pub data Sheet {
   topic: Topic = :guessed,
 }
 
+// The time of the later first letter, or 0 if nothing is begun.
+pub fn Sheet.typed_at(self) -> Seconds { max(@note.at, @new_problem.at) }
+
 // A session's id is given out again if its start is undone, so `began` tells the two apart.
 data Owner { study: Text, session: SessionId, began: Moment }
 
