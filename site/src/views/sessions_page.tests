@@ -82,3 +82,16 @@ test "a task's first screen is logged, though the last task ended there" {
   expect tab.texts(css(".path")).last() == "Help → Account → Receipts"
   expect reported_detours(tab).has("3 of 5 went to Help during “Get a receipt for the ride”")
 }
+
+test "a session is removed only after a yes, and Undo brings it back" {
+  tab = open_sample("Sessions")
+  click_all(tab, ["Session options", "Remove session"])
+  expect tab.is_visible("Remove Elif's session?")
+  tab.click("Cancel")
+  tab.reload()
+  expect tab.count(css(".lanes .name")) == 5
+  click_all(tab, ["Session options", "Remove session", "Remove"])
+  expect tab.texts(css(".lanes .name")) == ["Amara", "Ben", "Chloe", "Dev"]
+  tab.click("Undo")
+  expect tab.count(css(".lanes .name")) == 5
+}
