@@ -3,6 +3,7 @@ import icons { Icon }
 import widgets/dialog
 import widgets/toasts
 import widgets/tooltips
+import ./rules/corrections
 import ./rules/soundness { is_sound }
 import ./state/desk
 import ./state/keys
@@ -14,8 +15,9 @@ import ./views/problems_page { ProblemsPage }
 import ./views/report_page { ReportPage }
 import ./views/sessions_page { SessionsPage }
 
-// Deleting a study is the one step that Undo can't take back.
+// Undo can't bring back a study, or a session after a reload.
 claim before shelf.remove(_) { dialog.confirm returned true }
+claim before corrections.remove_session(_, _) { dialog.confirm returned true }
 
 // Every study starts out sound, and every handler keeps it so. Nothing else saves one.
 claim before shelf.add(study, _) { is_sound(study) }
