@@ -10,11 +10,6 @@ Chromium.
     stet prove
     stet release        # writes the site to site/dist
 
-## Questions for the owner
-
-5. **Should removing a session ask first?** Only Undo brings it back, and a reload or another tab's save,
-   even of another study, empties Undo.
-
 ## Using it
 
 Choose **Explore a sample** to see a made-up study, or start your own.
@@ -71,7 +66,7 @@ study, the sample and an opened backup are sound, and that whatever any handler 
 study that it was made from was (`app.stet`). It's also proved that a sound study's backup reads back
 as the same study, unless its ids or seconds have passed 10^15 (`backup.stet`).
 
-It's proved too that the function that deletes a study is called only after a yes.
+It's proved too that the functions that delete a study and remove a session are called only after a yes.
 
 ### Where the proofs stop
 
@@ -116,6 +111,7 @@ jumps. The layout for paper and for dark mode has only been looked at.
 - A silence of over an hour is dropped by whatever breaks it: a tap, Pause, typing a note or a new
   problem, or ending the session. The clock carries on from the last entry or pause, and logged times
   stay. Something that's half typed counts as an entry at its first letter.
+- Removing a session asks first, and names the participant. Undo still brings it back.
 - Tabs follow each other's changes, but if two save one study at the same instant, the later one wins.
   A dialog saves only the fields that were edited in it.
 - In the screen picker, a comma or a semicolon ends a name, so add a screen whose name has one under

@@ -93,7 +93,7 @@ test "Undo brings back a removed hint, and with it the task's result" {
   tab = open_console()
   click_all(tab, ["Find a bike nearby", "Hint given", "Completed"])
   click_all(tab, ["Edit 0:00 Hint: Find a bike nearby", "Remove entry", "End session"])
-  click_all(tab, ["Session options", "Remove session", "Report"])
+  click_all(tab, ["Session options", "Remove session", "Remove", "Report"])
   for figures in ["14 of 20", "14 of 20", "13 of 20"] {
     tab.click("Undo")
     expect tab.is_visible("{figures} tasks tried")

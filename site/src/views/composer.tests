@@ -77,7 +77,7 @@ fn interrupt(tab: BrowserTab, interruption: Interruption) -> BrowserTab {
     }
     :undone_start => click_all(tab, ["Undo", "Undo", "Redo", "Redo"])
     :removed_session =>
-      click_all(tab, ["Sessions", "Session options", "Remove session", "Undo", "Console"])
+      click_all(tab, ["Sessions", "Session options", "Remove session", "Remove", "Undo", "Console"])
     :other_tab => {}
   }
 

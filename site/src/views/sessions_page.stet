@@ -1,6 +1,7 @@
 // Every session on one time scale, and the details of one.
 import icons { Icon }
 import locale
+import widgets/dialog
 import widgets/menus { Menu, MenuItem }
 import widgets/tabs
 import widgets/toasts
@@ -116,9 +117,18 @@ view SessionMenu(session: Session) {
     }
   }
 
-  fn remove() {
-    desk.change("remove a session", it => remove_session(edit it, session.id))
-    toasts.show("Removed {session.participant}'s session. Undo brings it back.")
+  action ask_to_remove() {
+    skip if running
+
+    if await dialog.confirm(
+      "Remove {session.participant}'s session?",
+      detail: "Its log goes with it. Undo brings it back, but not after a reload.",
+      accept: "Remove",
+      is_destructive: true,
+    ) {
+      desk.change("remove a session", it => remove_session(edit it, session.id))
+      toasts.show("Removed {session.participant}'s session. Undo brings it back.")
+    }
   }
 
   <Menu class="ghost icon" aria-label="Session options">
@@ -127,7 +137,7 @@ view SessionMenu(session: Session) {
       "Reopen on the console"
     </MenuItem>
     <MenuItem on.click={@is_renaming = true}>"Rename participant"</MenuItem>
-    <MenuItem on.click={remove()}>"Remove session"</MenuItem>
+    <MenuItem on.click={ask_to_remove()}>"Remove session"</MenuItem>
   </Menu>
   if @is_renaming {
     <NameDialog

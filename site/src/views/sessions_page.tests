@@ -1,4 +1,4 @@
-import test_tabs { BrowserTab, css, role, wait }
+import test_tabs { BrowserTab, css, open_tab, role, wait }
 import ../steps { click_all, open_console, open_sample, reported_detours }
 
 with test_tabs
@@ -46,7 +46,7 @@ test "a task that's underway at the end is unfinished, and a removed session lea
   expect tab.texts(css(".journey .result"))[0] == "Unfinished"
   click_all(tab, ["Session options", "Rename participant"])
   tab.type("Name", "Pilot")
-  click_all(tab, ["Save", "Session options", "Remove session", "Report"])
+  click_all(tab, ["Save", "Session options", "Remove session", "Remove", "Report"])
   expect tab.is_visible("Removed Pilot's session. Undo brings it back.")
   expect tab.is_visible("13 of 19 tasks tried")
 }
@@ -94,4 +94,18 @@ test "a session is removed only after a yes, and Undo brings it back" {
   expect tab.texts(css(".lanes .name")) == ["Amara", "Ben", "Chloe", "Dev"]
   tab.click("Undo")
   expect tab.count(css(".lanes .name")) == 5
+}
+
+test "a yes removes only whoever was named, though another tab has changed who's on show" {
+  (steps, names) = each(
+    ("Session options/Remove session/Remove", "Amara Ben Chloe Dev"),
+    ("Console/Start session", "Amara Ben Chloe Dev P6"),
+  )
+  tab = open_sample("Sessions")
+  other = open_tab(tab.address())
+  click_all(tab, ["Session options", "Remove session"])
+  click_all(other, steps.split('/').list())
+  wait(1s)
+  tab.click("Remove")
+  expect tab.texts(css(".lanes .name")).join(" ") == names
 }
