@@ -1,5 +1,5 @@
 // The answers here were worked out by hand from sample/sessions.txt.
-import test_tabs { css }
+import test_tabs { BrowserTab, css, in_row, role }
 import ../steps { click_all, open_console, open_new_study, open_sample }
 
 with test_tabs
@@ -75,4 +75,33 @@ test "detours are listed with who took them" {
   ]
   expect tab.texts(css(".who")) == ["Amara, Chloe, Dev", "Ben, Elif", "Chloe", "Elif"]
   expect tab.texts(css(".during"))[1] == "during “Get a receipt for the ride”"
+}
+
+fn report_with(names: [Str]) -> BrowserTab {
+  tab = open_sample("Report")
+  for name in names {
+    tab.click("Console")
+    tab.paste("Participant", name)
+    click_all(tab, ["Start session", "End session"])
+  }
+
+  tab.click("Report")
+  tab
+}
+
+test "people whose names begin alike have their own dots, in the report and in a merge" {
+  tab = report_with(["Participant 1", "Participant 2", "Participant 12", "Amelia"])
+  labels = tab.texts(css(".finding:first-child .person"))
+  expect Set.of(labels).size == 9 and labels[1] == "Ben" and labels[3] == "Dev"
+  expect tab.texts(css(".finding .person")) == List.filled(6, labels).flat_map(it => it)
+  expect not tab.overflows_horizontally(css(".people .person"))
+
+  tab.click("Problems")
+  for title in ["Deposit looks like the price", "Unsure what will be charged today"] {
+    tab.click(in_row(title, role(:checkbox)))
+  }
+
+  tab.click("Merge…")
+  expect tab.texts(css(".person")) == labels + labels + labels
+  expect not tab.overflows_horizontally(css(".person"))
 }
