@@ -10,6 +10,13 @@ pub fn tidy_name(typed: Str) -> Text {
   name
 }
 
+pub fn short_labels(names: [Text]) -> List<Text> { names.map(name => "{short_name(name)}") }
+
+// A code such as P12 is shown whole.
+fn short_name(name: Str) -> Str {
+  if unicode.grapheme_count(name) <= 3 { name } else { unicode.first_graphemes(name, 2) }
+}
+
 expect is_same_name(tidy_name(" ÉMILE  B"), "émile b")
 expect not is_same_name("P1", "P10")
 expect tidy_name("\u{a0} ") fails :blank_name

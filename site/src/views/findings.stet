@@ -1,6 +1,6 @@
 // The ranked problems, each with its timed notes and quotations.
 import icons { Icon }
-import unicode
+import ../rules/names { short_labels }
 import ../rules/ranking { Encounter, Finding, encounter, evidence, place_of, ranked }
 import ../rules/session { Session }
 import ../rules/stopwatch { clock_text }
@@ -55,27 +55,24 @@ pub view FindingLine(study: Study, finding: Finding, place: Int) {
 
 // A dot for each participant, which shows whether they met the problem.
 pub view People(sessions: [Session], problem: Problem) {
+  live labels = short_labels(sessions.map(session => session.participant))
+
   <span class="people">
-    for session in sessions {
-      <Person name={session.participant} kind={encounter(session, problem)}/>
+    for i, session in sessions {
+      <Person name={session.participant} label={@labels[i]} kind={encounter(session, problem)}/>
     }
   </span>
 }
 
-view Person(name: Str, kind: Encounter) {
+view Person(name: Str, label: Str, kind: Encounter) {
   <span
     role="img"
     class="person person-{kind.name}"
     aria-label="{name}: {kind.label}"
     data-tip="{name}: {kind.label}"
   >
-    {short_name(name)}
+    {label}
   </span>
-}
-
-// A code such as P12 is shown whole.
-fn short_name(name: Str) -> Str {
-  if unicode.grapheme_count(name) <= 3 { name } else { unicode.first_graphemes(name, 2) }
 }
 
 view Evidence(study: Study, session: Session, problem: Problem) {
