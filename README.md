@@ -103,6 +103,9 @@ jumps. The layout for paper and for dark mode has only been looked at.
 - A merged problem has the screens of both, and its rate is out of those who reached any of them. It
   counts someone who has evidence of either and reached a screen of either, even if neither did before.
 - Among problems that as many people met, the higher rate comes first. Equal ones share a place.
+- A dot shows a name of up to three characters whole. A longer name, taken in the order of the sessions,
+  gets its first two characters that aren't spaces, and if another has that label, the lowest number
+  from 2 that makes it its own: Pa, Pa2, Pa3. The report has a key to them.
 - A detour is a move, while a task is underway, to a screen that the task doesn't expect. The first
   screen tapped after a task starts is always logged, even the current one. Later repeats aren't.
 - A note or a new problem is timed from its first letter. One that's half typed stays with its session,

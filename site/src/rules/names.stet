@@ -10,11 +10,26 @@ pub fn tidy_name(typed: Str) -> Text {
   name
 }
 
-pub fn short_labels(names: [Text]) -> List<Text> { names.map(name => "{short_name(name)}") }
+fn is_short(name: Str) -> Bool { unicode.grapheme_count(name) <= 3 }
 
-// A code such as P12 is shown whole.
-fn short_name(name: Str) -> Str {
-  if unicode.grapheme_count(name) <= 3 { name } else { unicode.first_graphemes(name, 2) }
+// A label for each participant that no other has. A code such as P12 is shown whole. A longer name
+// gives its first two characters, and if those are taken, the lowest number from 2 that frees them.
+pub fn short_labels(names: [Text]) -> List<Text> {
+  var taken = Set.of(names.filter(it => is_short(it)).map(it => unicode.name_key(it)))
+  var last_numbers = Map<Text, Int>()
+  names.map(name => {
+    if is_short(name) { return name }
+    stem: Text = unicode.first_graphemes(unicode.words(name).join(""), 2)
+    edit number = last_numbers.get_or_insert(stem, 1)
+    var label = stem
+    while taken.has(unicode.name_key(label)) {
+      number += 1
+      label = "{stem}{number}"
+    }
+
+    taken.add(unicode.name_key(label))
+    label
+  })
 }
 
 expect is_same_name(tidy_name(" ÉMILE  B"), "émile b")

@@ -20,3 +20,6 @@ test "everyone has a short label of their own, and a short name is its own label
     if unicode.grapheme_count(names[i]) <= 3 { expect label == names[i] }
   }
 }
+
+expect short_labels(["Amara", "amelia", "Amir", "Am3", "J Smith", "J"])
+  == ["Am", "am2", "Am4", "Am3", "JS", "J"]

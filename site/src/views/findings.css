@@ -45,16 +45,17 @@ summary::before, summary::after { display: none }
 .person {
   display: grid;
   place-items: center;
-  width: 2rem;
+  min-width: 2rem;
   height: 2rem;
+  padding-inline: 1px;
   border: 1px solid transparent;
-  border-radius: 50%;
+  border-radius: 1rem;
   font-size: 0.7rem;
   font-weight: 700;
   white-space: nowrap;
 }
 
-.swatch { width: 0.8rem; height: 0.8rem }
+.swatch { min-width: 0.8rem; height: 0.8rem }
 
 .person-met { background: #c8432c; color: white }
 .person-passed { border-color: var(--input); background: var(--accent) }

@@ -35,7 +35,19 @@ pub view Findings(study: Study) {
         </details>
       }
     </div>
+    if not @findings.is_empty() { <LabelKey sessions={study.sessions}/> }
   </section>
+}
+
+// Paper has no hovering, so this says whose each label is.
+view LabelKey(sessions: [Session]) {
+  live names = sessions.map(session => session.participant)
+
+  <ul class="bare-list legend label-key">
+    for i, label in short_labels(@names) key i {
+      if label != @names[i] { <li><b>{label}</b>" {@names[i]}"</li> }
+    }
+  </ul>
 }
 
 pub view FindingLine(study: Study, finding: Finding, place: Int) {

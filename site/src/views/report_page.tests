@@ -95,6 +95,8 @@ test "people whose names begin alike have their own dots, in the report and in a
   expect Set.of(labels).size == 9 and labels[1] == "Ben" and labels[3] == "Dev"
   expect tab.texts(css(".finding .person")) == List.filled(6, labels).flat_map(it => it)
   expect not tab.overflows_horizontally(css(".people .person"))
+  expect tab.texts(css(".label-key li"))[2..]
+    == ["El Elif", "Pa Participant 1", "Pa2 Participant 2", "Pa3 Participant 12", "Am2 Amelia"]
 
   tab.click("Problems")
   for title in ["Deposit looks like the price", "Unsure what will be charged today"] {
@@ -104,4 +106,9 @@ test "people whose names begin alike have their own dots, in the report and in a
   tab.click("Merge…")
   expect tab.texts(css(".person")) == labels + labels + labels
   expect not tab.overflows_horizontally(css(".person"))
+}
+
+test "a dot widens for a label that needs it" {
+  tab = report_with(["WWW", "WW One", "WW Two"])
+  expect not tab.overflows_horizontally(css(".people .person"))
 }
