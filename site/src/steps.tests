@@ -24,6 +24,14 @@ pub fn open_console() -> BrowserTab {
   tab
 }
 
+// Opens a backup in a browser of its own.
+pub fn open_file(text: Str) -> BrowserTab {
+  tab = open_tab("/", browser: "another")
+  tab.add_file("study.json", "application/json", text.bytes)
+  tab.type(css("input[type=file]"), "study.json")
+  tab
+}
+
 pub fn click_all(tab: BrowserTab, labels: [Str]) {
   for label in labels { tab.click(label) }
 }

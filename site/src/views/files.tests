@@ -1,5 +1,5 @@
-import test_tabs { BrowserTab, css, in_row, open_tab }
-import ../steps { click_all, open_console, open_sample }
+import test_tabs { BrowserTab, css, in_row }
+import ../steps { click_all, open_console, open_file, open_sample }
 
 with test_tabs
 
@@ -7,13 +7,6 @@ fn exported(item: Str) -> Text {
   tab = open_sample("Report")
   click_all(tab, ["Export", item])
   tab.downloads()[0].text()
-}
-
-fn open_file(text: Str) -> BrowserTab {
-  tab = open_tab("/", browser: "another")
-  tab.add_file("study.json", "application/json", text.bytes)
-  tab.type(css("input[type=file]"), "study.json")
-  tab
 }
 
 test "the Markdown has the report's figures and quotes" {
