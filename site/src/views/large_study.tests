@@ -10,8 +10,8 @@ with test_tabs
 
 const sentence = "You'll make a few trips around town today, so pay in whatever way seems best."
 
-// The last three problems are on the screen whose number is `busy`, and the rest are on the others.
-fn open_large_console(tasks: Int, screens: Int, problems: Int, busy: Int) -> BrowserTab {
+// The last `here` problems are on the screen whose number is `busy`, and the rest on the others.
+fn open_large_console(tasks: Int, screens: Int, problems: Int, busy: Int, here: Int) -> BrowserTab {
   var study = Study { title: "Large" }
   for n in 1..=tasks {
     plan.add_task(edit study, TaskForm { title: "Task number {n}", prompt: sentence })
@@ -21,7 +21,7 @@ fn open_large_console(tasks: Int, screens: Int, problems: Int, busy: Int) -> Bro
   var others = study.screens.map(screen => screen.id)
   busy_screen = others.remove(busy - 1)
   for n in 1..=problems {
-    screen = if n > problems - 3 { busy_screen } else { others[n % others.size] }
+    screen = if n > problems - here { busy_screen } else { others[n % others.size] }
     _ = recording.problem_named(edit study, "Doesn't notice the button, number {n}", screen)
   }
 
@@ -43,8 +43,8 @@ fn is_in_sight(tab: BrowserTab, selector: Str) -> Bool {
   not boxes.is_empty() and boxes.all(box => frames.all(frame => is_within(box, frame)))
 }
 
-fn expect_essentials_in_sight(tab: BrowserTab) {
-  expect tab.count(css(".here")) == 3 and tab.texts(css(".prompt")) == [sentence]
+fn expect_essentials_in_sight(tab: BrowserTab, here: Int) {
+  expect tab.count(css(".here")) == here and tab.texts(css(".prompt")) == [sentence]
   expect is_in_sight(tab, ".here")
   expect is_in_sight(tab, ".prompt")
   expect is_in_sight(tab, ".outcomes")
@@ -52,7 +52,23 @@ fn expect_essentials_in_sight(tab: BrowserTab) {
 }
 
 test "a large study shows the current screen's problems, the words to read and the outcomes" {
-  tab = open_large_console(10, 22, 45, 17)
+  tab = open_large_console(10, 22, 45, 17, 3)
   click_all(tab, ["Task number 2", role(:button, "Screen name 17")])
-  expect_essentials_in_sight(tab)
+  expect_essentials_in_sight(tab, 3)
+}
+
+test "at any size, those stay in sight after the furthest buttons have been reached" {
+  set_time_limit(3m)
+  (tasks, screens, problems, here) =
+    each((10, 22, 45, 6), (30, 60, 100, 4), (3, 22, 8, 1), (7, 12, 9, 3), (6, 4, 45, 5))
+  tab = open_large_console(tasks, screens, problems, screens, here)
+  click_all(tab, ["Task number {tasks}", role(:button, "Screen name 1")])
+  tab.click("Doesn't notice the button, number {problems}, on Screen name {screens}")
+  expect_essentials_in_sight(tab, here)
+
+  tab.click(role(:button, "Screen name 1"))
+  tab.hover("Doesn't notice the button, number {problems}, on Screen name {screens}")
+  tab.click(role(:button, "Screen name {screens}"))
+  expect_essentials_in_sight(tab, here)
+  expect tab.count(css(".log li")) == 6 and tab.count(css(".problem")) == problems
 }
