@@ -114,6 +114,9 @@ jumps. The layout for paper and for dark mode has only been looked at.
 - A silence of over an hour is dropped by whatever breaks it: a tap, Pause, typing a note or a new
   problem, or ending the session. The clock carries on from the last entry or pause, and logged times
   stay. Something that's half typed counts as an entry at its first letter.
+- On a laptop, long lists of tasks, screens and problems scroll by themselves, so that the outcomes, the
+  words to read aloud and the current screen's problems (six or so, at 1280 by 800) stay in sight. Those
+  problems come first once there are more than 8 problem buttons or 12 screens.
 - Removing a session asks first, and names the participant. Undo still brings it back.
 - Tabs follow each other's changes, but if two save one study at the same instant, the later one wins.
   A dialog saves only the fields that were edited in it.

@@ -72,3 +72,11 @@ test "at any size, those stay in sight after the furthest buttons have been reac
   expect_essentials_in_sight(tab, here)
   expect tab.count(css(".log li")) == 6 and tab.count(css(".problem")) == problems
 }
+
+test "a task that's started by its key comes into sight, and moves no outcome's button" {
+  tab = open_large_console(10, 22, 45, 17, 3)
+  before = tab.bounding_box("Completed")
+  tab.press("9")
+  expect is_in_sight(tab, ".task[aria-pressed=true]")
+  expect tab.bounding_box("Completed") == before
+}

@@ -29,3 +29,18 @@
 .hint { grid-column: span 2 }
 
 .prompt { font: 1.1rem / 1.4 var(--font-serif) }
+
+/* On a laptop, many tasks scroll, and leave room for the outcomes and the words to read. */
+@media (min-width: 64rem) {
+  .panel { overflow-y: auto }
+
+  .panel > .tasks {
+    grid-auto-rows: max-content;
+    min-height: 4.25rem;
+    max-height: max(17rem, 100dvh - 30.5rem);
+    margin: -4px;
+    padding: 4px;
+    overflow-y: auto;
+    scroll-padding: 2rem;
+  }
+}

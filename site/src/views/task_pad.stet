@@ -10,6 +10,13 @@ import ./result_badge { ResultBadge }
 pub view TaskPad(session: Session) {
   live current: Task? = desk.study.tasks.first_where(task => console.place.task == task.id)
 
+  // A key can start a task that's scrolled out of sight.
+  task show_current {
+    restart on console.place.task
+
+    if @current is not none { Window.scroll_into_view("current-task") }
+  }
+
   <section class="panel">
     <h2 class="eyebrow">"Task"</h2>
     <div class="tasks">
@@ -40,7 +47,7 @@ pub view TaskPad(session: Session) {
         <Icon name={icons.flag}/>"Gave up"
       </button>
     </div>
-    // This comes last, so that its length never moves a button.
+    // This comes last, so that only a very long one moves a button.
     if @current is some(task) {
       if not task.prompt.is_empty() {
         <h3 class="eyebrow">"Read aloud"</h3>
@@ -56,6 +63,7 @@ view TaskButton(number: Int, task: Task, session: Session) {
   live hints = session.entries.count(entry => entry.event == :hint(task.id))
 
   <button
+    id={if console.place.task == task.id { "current-task" }}
     class="plain pad task"
     aria-label={task.title}
     aria-pressed={console.place.task == task.id}

@@ -16,9 +16,20 @@
 
 .here { border-color: var(--trouble); background: var(--destructive-soft) }
 
-/* Once there are too many to see at once, those of the current screen come first. */
-.problems:has(> :nth-child(9)) .here { order: -1 }
+.problems:has(.problem) + .elsewhere { margin-top: 0.5rem }
 
 .met { color: var(--destructive) }
 
 .inline-form > * { min-height: 2.6rem }
+
+/* The list is always as tall as its first part. The rest scrolls, in whatever room is left. */
+@media (min-width: 64rem) {
+  .panel > .known {
+    flex: 1 0 auto;
+    margin: -4px -4px -1rem;
+    padding: 4px 4px 0;
+    overflow-y: auto;
+  }
+
+  .elsewhere { grid-auto-rows: max-content; height: 0.75rem }
+}

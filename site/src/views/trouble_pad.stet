@@ -20,15 +20,41 @@ pub view TroublePad(session: Session) {
         "Name a problem once, and it's a button here for everyone who comes after."
       </p>
     }
-    // A few buttons keep their places as the screen changes, so that a hand can learn them.
-    <div class="problems">
-      for screen in desk.study.screens {
-        for problem in desk.study.problems if problem.screens.has(screen.id) {
-          <ProblemButton problem={problem} screen={screen} session={session}/>
-        }
-      }
-    </div>
+    <KnownProblems session={session}/>
   </section>
+}
+
+// A few buttons keep their places as the screen changes, so that a hand can learn them. Once there
+// isn't room for them all, those of the current screen come first.
+view KnownProblems(session: Session) {
+  live screens = desk.study.screens
+  live is_crowded = desk.study.problems.sum(it => it.screens.size) > 8 or @screens.size > 12
+  live here = console.place.screen
+
+  task scroll_back {
+    restart on @here
+
+    Window.scroll("known-problems", 0, 0)
+  }
+
+  <div id="known-problems" class="known">
+    <div class="problems">
+      <ProblemButtons screens={@screens.filter(it => not @is_crowded or @here == it.id)} session={session}/>
+    </div>
+    if @is_crowded {
+      <div class="problems elsewhere">
+        <ProblemButtons screens={@screens.filter(it => @here != it.id)} session={session}/>
+      </div>
+    }
+  </div>
+}
+
+view ProblemButtons(screens: [Screen], session: Session) {
+  for screen in screens {
+    for problem in desk.study.problems if problem.screens.has(screen.id) {
+      <ProblemButton problem={problem} screen={screen} session={session}/>
+    }
+  }
 }
 
 view ProblemButton(problem: Problem, screen: Screen, session: Session) {
