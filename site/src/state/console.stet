@@ -1,4 +1,5 @@
 // The session that's being recorded, and what the console's buttons do to it.
+import widgets/toasts
 import ../rules/ids { ProblemId, ScreenId, TaskId }
 import ../rules/plan
 import ../rules/position { Position, latest_position }
@@ -63,7 +64,12 @@ pub fn start(task: TaskId) { record("start a task", :start(task)) }
 fn current_task() -> TaskId { @place.task else fail Refusal.no_task }
 
 pub fn hint() {
-  change("give a hint", it => recording.tap(edit it, :hint(current_task()), Clock.now()))
+  is_logged = change("give a hint", it => recording.tap(edit it, :hint(current_task()), Clock.now()))
+
+  // One that comes between two tasks may have been meant for the next.
+  if is_logged and not @place.is_underway and @place.task is some(task) {
+    toasts.show("The hint went to “{desk.study.task_title(task)}”. It can be moved in the log.")
+  }
 }
 
 pub fn finish(outcome: Outcome) {

@@ -179,3 +179,14 @@ test "a silence is measured from the first letter of whatever is half typed" {
   click_all(tab, ["Completed", "End session"])
   expect tab.texts(css(".log time"))[2..].join(" ") == times
 }
+
+test "only a hint between tasks brings a message, which names its task and passes" {
+  message = "The hint went to “Find a bike nearby”. It can be moved in the log."
+  tab = open_console()
+  click_all(tab, ["Find a bike nearby", "Hint given", each("Completed", "Gave up")])
+  expect not tab.is_visible(message)
+  tab.press("h")
+  expect tab.is_visible(message)
+  wait(10s)
+  expect not tab.is_visible(message)
+}

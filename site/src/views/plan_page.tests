@@ -101,3 +101,23 @@ test "a route has just the screens that were typed, however their names overlap"
   tab.press_in("Save", "enter")
   expect tab.texts(css(".route")) == [route]
 }
+
+test "a comma enters a new name that's part of a known one, where Enter picks the known one" {
+  (typed, added) = each(("Pay", "Payment"), ("Pay,", "Pay"), ("Tips; Pay,", "Tips → Pay"))
+  tab = open_sample("Plan")
+  tab.click("Edit Find a bike nearby")
+  tab.type("Expected screens", typed)
+  if typed == "Pay" { tab.press("enter") }
+  tab.press_in("Save", "enter")
+  expect tab.texts(css(".route"))[0] == "Map → Station → {added}"
+}
+
+test "a screen whose name has a comma can be added on the Plan, and then picked" {
+  tab = open_sample("Plan")
+  tab.type("New screen", "Terms, in full")
+  click_all(tab, ["Add", "Edit Find a bike nearby"])
+  tab.type("Expected screens", "Terms")
+  tab.press("enter")
+  tab.press_in("Save", "enter")
+  expect tab.texts(css(".route"))[0] == "Map → Station → Terms, in full"
+}

@@ -87,3 +87,25 @@ test "a problem that's being edited stays on a screen that another tab renames" 
   click_all(tab, ["Name", "Save"])
   expect tab.texts(in_row(deposit, css("td")))[2..5] == ["Checkout, Help", "3", "5"]
 }
+
+test "a late hint stays with the finished task, and a merge counts someone whom neither did" {
+  tab = open_console()
+  click_all(tab, ["Find a bike nearby", "Completed", "Hint given"])
+  expect tab.is_visible("The hint went to “Find a bike nearby”. It can be moved in the log.")
+  click_all(tab, [
+    "Buy a day pass", role(:button, "Payment"), "Confused", "Completed", "End session",
+  ])
+  expect tab.texts(css(".journey .result"))[..2] == ["With a hint", "Unaided"]
+
+  tab.click("Edit 0:00 Confused")
+  tab.type("Filed under", share)
+  tab.press_in("Save", "enter")
+  tab.click("Problems")
+  expect tab.texts(in_row(share, css("td")))[3..5] == ["1", "3"]
+  tick(tab, [deposit, share])
+  tab.click("Merge…")
+  expect tab.texts(css(".tally"))
+    == ["3 of 6 · 6 entries", "1 of 3 · 3 entries", "5 of 6 · 9 entries"]
+  tab.click("Merge")
+  expect tab.texts(in_row(deposit, css("td")))[3..6] == ["5", "6", "9"]
+}
