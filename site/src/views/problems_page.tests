@@ -109,3 +109,31 @@ test "a late hint stays with the finished task, and a merge counts someone whom 
   tab.click("Merge")
   expect tab.texts(in_row(deposit, css("td")))[3..6] == ["5", "6", "9"]
 }
+
+// Each participant's log, as the times and words of its entries.
+fn all_logs(tab: BrowserTab) -> List<List<Text>> {
+  tab.click("Sessions")
+  tab.texts(css(".lanes .name")).map(name => {
+    tab.click(css(".name", text: name))
+    tab.texts(css(".log li"))
+  })
+}
+
+test "a merge and then a renaming leave every log with all of its entries" {
+  tab = open_sample("Sessions")
+  expected = all_logs(tab).map(log => log.map(line => line.replace(charge, deposit)))
+  expect expected.map(log => log.size) == [26, 28, 29, 23, 23]
+  expect expected[3][3].starts_with("0:50 Picks the pin with the largest number")
+  expect expected[3][22] == "6:10 Had to leave early, so we skipped the last task."
+
+  tab.click("Problems")
+  tick(tab, [deposit, charge])
+  click_all(tab, ["Merge…", "Merge"])
+  expect all_logs(tab) == expected
+
+  click_all(tab, [css(".name", text: "Dev"), "Session options", "Rename participant"])
+  tab.type("Name", "Devi")
+  tab.click("Save")
+  expect tab.texts(css(".lanes .name")) == ["Amara", "Ben", "Chloe", "Devi", "Elif"]
+  expect all_logs(tab) == expected
+}
