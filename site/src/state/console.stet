@@ -36,7 +36,9 @@ pub fn change(cause: Str, make_change: fn(edit Study) fails Refusal) -> ignorabl
 
 // Typing breaks a silence too. Asking first saves copying the study at every key.
 pub fn hear_typing() {
-  if @current?.seems_forgotten(Clock.now()) == true { change("type", _ => {}) }
+  if @current?.seems_forgotten(Clock.now()) == true {
+    change("type", _ => {})
+  }
 }
 
 fn record(cause: Str, event: Event) {
@@ -64,7 +66,8 @@ pub fn start(task: TaskId) { record("start a task", :start(task)) }
 fn current_task() -> TaskId { @place.task else fail Refusal.no_task }
 
 pub fn hint() {
-  is_logged = change("give a hint", it => recording.tap(edit it, :hint(current_task()), Clock.now()))
+  is_logged =
+    change("give a hint", it => recording.tap(edit it, :hint(current_task()), Clock.now()))
 
   // One that comes between two tasks may have been meant for the next.
   if is_logged and not @place.is_underway and @place.task is some(task) {

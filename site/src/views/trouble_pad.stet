@@ -39,7 +39,10 @@ view KnownProblems(session: Session) {
 
   <div id="known-problems" class="known">
     <div class="problems">
-      <ProblemButtons screens={@screens.filter(it => not @is_crowded or @here == it.id)} session={session}/>
+      <ProblemButtons
+        screens={@screens.filter(it => not @is_crowded or @here == it.id)}
+        session={session}
+      />
     </div>
     if @is_crowded {
       <div class="problems elsewhere">
