@@ -66,7 +66,11 @@ study, the sample and an opened backup are sound, and that whatever any handler 
 study that it was made from was (`app.stet`). It's also proved that a sound study's backup reads back
 as the same study, unless its ids or seconds have passed 10^15 (`backup.stet`).
 
-It's proved too that the functions that delete a study and remove a session are called only after a yes.
+**Nothing else loses an entry** (`app.stet`). It's proved that whatever any handler saves has every entry
+of the study that it was made from, in its own session and with its time, event and words. There are
+three exceptions, and the compiler keeps each to its own control: Remove entry drops just its entry,
+Remove session drops just its session, and an entry's dialog may change that entry, but not its time.
+It's proved too that a session is removed, or a study deleted, only after a yes.
 
 ### Where the proofs stop
 
@@ -74,15 +78,18 @@ It's proved too that the functions that delete a study and remove a session are 
 - The proofs about logs begin at the rules' functions. That each button calls the right one, with the
   right task, screen, problem and time, is only tested. So is which repeated tasks and outcomes are
   logged only once.
-- That storage and Undo give back what was put in is only tested. Page tests check that the open study
-  is sound after every event. The running page checks that only when it opens a backup.
+- Undo and Redo start from an earlier or a later version, so they can lose entries. That they and storage
+  give back what was put in is only tested. Page tests check that the open study is sound after every
+  event. The running page checks that only when it opens a backup.
+- That the question before removing a session names the right person is only tested. So is how typing
+  breaks a silence, which sets the clock just before a tap's rule reads it.
 - That a valid edit or filing is accepted is only tested. So is that an edit to the plan or to a
   participant's name takes effect, and which screen a typed name means.
 - The proofs are about calls that return, so not about an overflow or running out of memory. Those about
   handlers assume Stet's experimental model of a page.
 
 **The rest is only tested:** stray spaces in names, half-typed notes, how the clock runs, times on task, detours,
-percentages, two tabs, the other exports and all that's drawn. Page tests compare the sample's figures
+percentages, the dots' labels, two tabs, the other exports and all that's drawn. Page tests compare the sample's figures
 with ones worked out by hand. `study.tests` compares generated, timed studies with a plain tally, and
 `soundness.tests` makes generated runs of taps, corrections and edits, with Undo and a clock that
 jumps. The layout for paper and for dark mode has only been looked at.

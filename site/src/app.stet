@@ -4,6 +4,7 @@ import widgets/dialog
 import widgets/toasts
 import widgets/tooltips
 import ./rules/corrections
+import ./rules/session { still_has_time, still_has }
 import ./rules/soundness { is_sound }
 import ./state/desk
 import ./state/keys
@@ -14,10 +15,12 @@ import ./views/plan_page { PlanPage }
 import ./views/problems_page { ProblemsPage }
 import ./views/report_page { ReportPage }
 import ./views/sessions_page { SessionsPage }
+import ./views/entry_dialog
 
 // Undo can't bring back a study, or a session after a reload.
 claim before shelf.remove(_) { dialog.confirm returned true }
 claim before corrections.remove_session(_, _) { dialog.confirm returned true }
+claim never uses shelf.remove except [home.ask_to_delete]
 
 // Every study starts out sound, and every handler keeps it so. Nothing else saves one.
 claim before shelf.add(study, _) { is_sound(study) }
@@ -27,6 +30,25 @@ claim before desk.save(source, made) {
 }
 
 claim never uses shelf.save except [shelf.add, desk.save]
+
+// No handler loses an entry, unless it removes that entry or its session. Nor does one change an
+// entry's time, or the words or the event of any but the one that it corrects.
+claim before desk.save(source, made) {
+  every session in source.sessions {
+    every entry in session.entries {
+      still_has(made.sessions, session.id, entry)
+        or (still_has_time(made.sessions, session.id, entry)
+          and corrections.revise_entry(_, session.id, entry.id) called)
+        or corrections.remove_entry(_, session.id, entry.id) called
+        or corrections.remove_session(_, session.id) called
+    }
+  }
+}
+
+// Each of those is only done by its own control, which claims to do it to nothing else.
+claim never uses corrections.revise_entry except [entry_dialog.correct]
+claim never uses corrections.remove_entry except [entry_dialog.RemoveEntry]
+claim never uses corrections.remove_session except [sessions_page.remove]
 
 view Page() at "/" {
   <title>

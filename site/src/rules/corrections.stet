@@ -7,7 +7,7 @@ import ./plan { ScreenChoice, follows_choices, screens_chosen }
 import ./position { steps }
 import ./recording { has_title, problem_named }
 import ./refusal { Refusal }
-import ./session { Entry, Session, has_same_logs }
+import ./session { Entry, Session, has_same_logs, keeps_all_but, keeps_times }
 import ./soundness { ids_tell_apart, is_sound }
 import ./study { Problem, Study }
 
@@ -35,6 +35,8 @@ pub fn revise_entry(edit study: Study, owner: SessionId, id: EntryId, typed: Str
   spec before = old study
   claim if succeeds and is_sound(old study) { is_sound(study) }
   claim keeps_other_logs(before, study, owner)
+  claim keeps_all_but(before.sessions, study.sessions, owner, id)
+  claim keeps_times(before.sessions, study.sessions)
   claim before.problems.is_prefix_of(study.problems)
 
   // Any entry can be given some words, and left unfiled.
@@ -86,6 +88,7 @@ pub fn remove_entry(edit study: Study, owner: SessionId, id: EntryId) {
   claim succeeds == ((old study).session(owner) is not none)
   claim study == Study { ..old study, sessions: study.sessions }
   claim keeps_other_logs(old study, study, owner)
+  claim keeps_all_but(old study.sessions, study.sessions, owner, id)
   claim log_of(study, owner) == log_of(old study, owner).filter(entry => entry.id != id)
 
   edit session = study.session(owner) else fail Refusal.gone
@@ -99,6 +102,8 @@ pub fn move_hint(edit study: Study, owner: SessionId, id: EntryId, task: TaskId)
   claim succeeds == (before.session(owner) is not none and before.task(task) is not none)
   claim study == Study { ..before, sessions: study.sessions }
   claim keeps_other_logs(before, study, owner)
+  claim keeps_all_but(before.sessions, study.sessions, owner, id)
+  claim keeps_times(before.sessions, study.sessions)
   claim if succeeds {
     log_of(study, owner) == log_of(before, owner).map(entry => {
       if entry.id == id and entry.event is :hint(_) {

@@ -6,7 +6,7 @@ import ./names { is_same_name, tidy_name }
 import ./position { latest_position }
 import ./ranking { is_affected }
 import ./refusal { Refusal }
-import ./session { Entry, Event, Session, gains, has_same_logs, is_in_order }
+import ./session { Entry, Event, Session, gains, has_same_logs, is_in_order, keeps_entries }
 import ./soundness { are_known, ids_tell_apart, is_sound }
 import ./stopwatch { Seconds, Stopwatch }
 import ./study { Problem, Study }
@@ -177,6 +177,7 @@ pub fn tap(
   claim if fails { study == before }
   claim study == Study { ..before, sessions: study.sessions, next_id: study.next_id }
   claim keeps_other_sessions(before, study)
+  claim keeps_entries(before.sessions, study.sessions)
 
   // The tap goes at the end of the log, unless the log has that task, screen or outcome already.
   claim if succeeds and before.live_session() is some(session) and is_in_order(session.entries) {
@@ -233,6 +234,7 @@ pub fn meet_problem(edit study: Study, problem: ProblemId, screen: ScreenId, now
 
   claim study == Study { ..before, sessions: study.sessions, next_id: study.next_id }
   claim keeps_other_sessions(before, study)
+  claim keeps_entries(before.sessions, study.sessions)
   claim if is_in_order(live_log(before)) { live_log(before).is_prefix_of(live_log(study)) }
 
   if not (study.problem(problem)?.screens.has(screen) else false) { fail Refusal.gone }
@@ -281,6 +283,7 @@ pub fn name_problem(edit study: Study, title: Str, screen: ScreenId, at: Seconds
   claim if succeeds and is_sound(old study) { is_sound(study) }
   claim succeeds == (tidy_name(title) succeeds and was_reached and (old study).has_screen(screen))
   claim keeps_other_sessions(old study, study)
+  claim keeps_entries(old study.sessions, study.sessions)
   claim study.problems.size >= old study.problems.size
   claim every i, other in old study.problems {
     study.problems[i] == other or (succeeds and is_same_name(other.title, tidy_name(title)))
@@ -322,6 +325,7 @@ pub fn write(edit study: Study, note: Note) {
       and are_known(before, :note, note.problem))
   claim study == Study { ..before, sessions: study.sessions, next_id: study.next_id }
   claim keeps_other_sessions(before, study)
+  claim keeps_entries(before.sessions, study.sessions)
   claim if succeeds {
     gains(live_log(before), live_log(study), Entry {
       id: EntryId(before.next_id),

@@ -106,6 +106,46 @@ pub spec fn has_same_logs(before: [Session], after: [Session]) -> Bool {
   }
 }
 
+// The owner's log has this entry with its time, its event and its words, however it's filed.
+pub spec fn still_has(sessions: [Session], owner: SessionId, entry: Entry) -> Bool {
+  any session in sessions {
+    session.id == owner
+      and any it in session.entries { it == Entry { ..entry, problem: it.problem } }
+  }
+}
+
+pub spec fn keeps_entries(before: [Session], after: [Session]) -> Bool {
+  every session in before {
+    every entry in session.entries { still_has(after, session.id, entry) }
+  }
+}
+
+pub spec fn keeps_all_but(
+  before: [Session],
+  after: [Session],
+  owner: SessionId,
+  id: EntryId,
+) -> Bool {
+  every session in before {
+    every entry in session.entries {
+      still_has(after, session.id, entry) or (session.id == owner and entry.id == id)
+    }
+  }
+}
+
+// The owner's log has this entry at its time, though it may say something else.
+pub spec fn still_has_time(sessions: [Session], owner: SessionId, entry: Entry) -> Bool {
+  any session in sessions {
+    session.id == owner and any it in session.entries { it.id == entry.id and it.at == entry.at }
+  }
+}
+
+pub spec fn keeps_times(before: [Session], after: [Session]) -> Bool {
+  every session in before {
+    every entry in session.entries { still_has_time(after, session.id, entry) }
+  }
+}
+
 // `after` has one more entry than `before`, and the others are as they were.
 pub spec fn gains(before: [Entry], after: [Entry], entry: Entry) -> Bool {
   any at in 0..after.size { after[at] == entry and after.without(at) == before }

@@ -3,7 +3,7 @@ import text_search
 import widgets/combobox { Combobox }
 import widgets/dialog
 import ../rules/corrections { move_hint, remove_entry, revise_entry }
-import ../rules/ids { TaskId }
+import ../rules/ids { EntryId, SessionId, TaskId }
 import ../rules/session { Entry, Session }
 import ../rules/stopwatch { clock_text }
 import ../rules/wording { headline }
@@ -34,16 +34,7 @@ view EntryDialog(session: Session, entry: Entry, on.close) {
     desk.study.problems.map(it => it.title).filter(it => text_search.contains(it, @title))
 
   fn save() {
-    is_saved = desk.change("edit an entry", it => {
-      revise_entry(edit it, session.id, entry.id, @text, @title)
-      if @hinted_task is some(task) { move_hint(edit it, session.id, entry.id, TaskId(task)) }
-    })
-
-    if is_saved { on.close() }
-  }
-
-  fn remove() {
-    desk.change("remove an entry", it => remove_entry(edit it, session.id, entry.id))
+    if correct(session.id, entry.id, @text, @title, @hinted_task) { on.close() }
   }
 
   <dialog.AlertDialog aria-label="Edit entry" on.close={on.close()}>
@@ -80,10 +71,30 @@ view EntryDialog(session: Session, entry: Entry, on.close) {
         "Words" <textarea autofocus value={@text} on.input={@new_text = value}></textarea>
       </label>
       <footer>
-        <button type="button" class="ghost danger" on.click={remove()}>"Remove entry"</button>
+        <RemoveEntry session={session} entry={entry}/>
         <button type="button" class="end" on.click={on.close()}>"Cancel"</button>
         <button class="primary">"Save"</button>
       </footer>
     </form>
   </dialog.AlertDialog>
+}
+
+fn correct(owner: SessionId, id: EntryId, text: Str, title: Str, hinted_task: Int?) -> Bool {
+  claim before revise_entry(_, session, entry, _, _) { session == owner and entry == id }
+
+  desk.change("edit an entry", it => {
+    revise_entry(edit it, owner, id, text, title)
+    if hinted_task is some(task) { move_hint(edit it, owner, id, TaskId(task)) }
+  })
+}
+
+// A claim in app.stet lets only this view remove an entry.
+view RemoveEntry(session: Session, entry: Entry) {
+  claim before remove_entry(_, owner, id) { owner == session.id and id == entry.id }
+
+  fn remove() {
+    desk.change("remove an entry", it => remove_entry(edit it, session.id, entry.id))
+  }
+
+  <button type="button" class="ghost danger" on.click={remove()}>"Remove entry"</button>
 }

@@ -126,8 +126,7 @@ view SessionMenu(session: Session) {
       accept: "Remove",
       is_destructive: true,
     ) {
-      desk.change("remove a session", it => remove_session(edit it, session.id))
-      toasts.show("Removed {session.participant}'s session. Undo brings it back.")
+      remove(session)
     }
   }
 
@@ -148,4 +147,11 @@ view SessionMenu(session: Session) {
       on.close={@is_renaming = false}
     />
   }
+}
+
+fn remove(session: Session) {
+  claim before remove_session(_, id) { id == session.id }
+
+  desk.change("remove a session", it => remove_session(edit it, session.id))
+  toasts.show("Removed {session.participant}'s session. Undo brings it back.")
 }
