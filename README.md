@@ -88,11 +88,11 @@ It's proved too that a session is removed, or a study deleted, only after a yes.
 - The proofs are about calls that return, so not about an overflow or running out of memory. Those about
   handlers assume Stet's experimental model of a page.
 
-**The rest is only tested:** stray spaces in names, half-typed notes, how the clock runs, times on task, detours,
-percentages, the dots' labels, two tabs, the other exports and all that's drawn. Page tests compare the sample's figures
-with ones worked out by hand. `study.tests` compares generated, timed studies with a plain tally, and
-`soundness.tests` makes generated runs of taps, corrections and edits, with Undo and a clock that
-jumps. The layout for paper and for dark mode has only been looked at.
+**The rest is only tested:** stray spaces in names, half-typed notes, how the clock runs, times on task,
+detours, percentages, the dots' labels, two tabs, the other exports and all that's drawn. Page tests
+compare the sample's figures with ones worked out by hand. `study.tests` compares generated, timed
+studies with a plain tally, and `soundness.tests` makes generated runs of taps, corrections and edits,
+with Undo and a clock that jumps. The layout for paper and for dark mode has only been looked at.
 
 ## Where the brief was silent
 
@@ -121,7 +121,7 @@ jumps. The layout for paper and for dark mode has only been looked at.
 - A silence of over an hour is dropped by whatever breaks it: a tap, Pause, typing a note or a new
   problem, or ending the session. The clock carries on from the last entry or pause, and logged times
   stay. Something that's half typed counts as an entry at its first letter.
-- On a laptop, long lists of tasks, screens and problems scroll by themselves, so that the outcomes, the
+- On a laptop, long lists of tasks, screens and problems scroll separately, so that the outcomes, the
   words to read aloud and the current screen's problems (six or so, at 1280 by 800) stay in sight. Those
   problems come first once there are more than 8 problem buttons or 12 screens.
 - Removing a session asks first, and names the participant. Undo still brings it back.

@@ -4,18 +4,18 @@ import widgets/dialog
 import widgets/toasts
 import widgets/tooltips
 import ./rules/corrections
-import ./rules/session { still_has_time, still_has }
+import ./rules/session { still_has, still_has_time }
 import ./rules/soundness { is_sound }
 import ./state/desk
 import ./state/keys
 import ./state/shelf { Section }
 import ./views/console_page { ConsolePage }
+import ./views/entry_dialog
 import ./views/home { Home }
 import ./views/plan_page { PlanPage }
 import ./views/problems_page { ProblemsPage }
 import ./views/report_page { ReportPage }
 import ./views/sessions_page { SessionsPage }
-import ./views/entry_dialog
 
 // Undo can't bring back a study, or a session after a reload.
 claim before shelf.remove(_) { dialog.confirm returned true }
