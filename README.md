@@ -94,6 +94,30 @@ compare the sample's figures with ones worked out by hand. `study.tests` compare
 studies with a plain tally, and `soundness.tests` makes generated runs of taps, corrections and edits,
 with Undo and a clock that jumps. The layout for paper and for dark mode has only been looked at.
 
+## Putting a log right
+
+- Every log has **Add entry**, for a start, a hint, an outcome, a screen, a sign, a note, a quote or a
+  problem met. It's logged even if it's a repeat, and nothing is filed unasked. It never reopens a
+  session, or starts or stops a clock.
+- The task that was last started by that time is offered. If none had been, one has to be chosen.
+- A known problem is met on one of its own screens, and a new one on any. If the log never reaches that
+  screen, it's added just before, at the same time.
+- An entry's dialog changes its time, task, screen, outcome or sign, or a note into a quote and back. A
+  hint or an outcome keeps its task when it's retimed. Each save is one step of Undo.
+- A time is m:ss or h:mm:ss, from 0:00 to the session's length or, in the open session, to the time that
+  a tap would get. Anything else is refused with the reason, and the dialog keeps what was typed.
+- An added or retimed entry goes after all others of that second, and so does one whose time is put
+  back. One whose time is unchanged keeps its place. No other entry changes.
+- Moving the last entry earlier doesn't shorten the session, or turn the time before it into a silence.
+- An added entry is marked "added later" for good. Any other is marked "corrected" while its time or what
+  happened differs from what was first logged, and **Put back** restores exactly those. Words and filing
+  don't count, and aren't put back. A task or a screen that Put back needs can't be removed.
+- Marks show wherever an entry does, on paper, in the Markdown and in the spreadsheet's last column.
+  Older studies and backups have none, so a hint that was moved back then counts as logged where it is.
+- A problem's **Look again** lists, in session order, everyone who reached one of its screens and has
+  nothing filed under it. A stay runs from reaching the screen to a different screen, even another of
+  the problem's, or to the session's end. In the open session, that's the time that a tap would get.
+
 ## Where the brief was silent
 
 - A hint goes to the task that was started last, even one that's finished. It counts wherever it comes
@@ -101,8 +125,8 @@ with Undo and a clock that jumps. The layout for paper and for dark mode has onl
   that comes before any task is refused, with a message. For one between two tasks the console asks
   nothing, and a passing message names the finished task and says that the hint can be moved.
 - For times, paths, detours and timelines, a task runs from its start to the last outcome logged for it
-  before the next start of any task. Tapping the outcome that it has just had logs nothing, so a second
-  Gave up adds no time unless the task was tapped again.
+  before the next start of any task. Tapping the outcome that it has just had logs nothing, unless a
+  screen has been reached since.
 - A task that was started and never finished counts as tried. A session in progress is in the report,
   which says so. A task whose start was removed keeps its outcome, and has no time.
 - Filing anything under a problem says that the participant met it. If their log never reaches its
@@ -115,6 +139,8 @@ with Undo and a clock that jumps. The layout for paper and for dark mode has onl
   from 2 that makes it its own: Pa, Pa2, Pa3. The report has a key to them.
 - A detour is a move, while a task is underway, to a screen that the task doesn't expect. The first
   screen tapped after a task starts is always logged, even the current one. Later repeats aren't.
+- With more than eight detours, the report folds those that only one person took behind a line that
+  counts them. Paper and the Markdown keep them all.
 - A note or a new problem is timed from its first letter. One that's half typed stays with its session,
   in every tab and through a reload, and ending the session saves it. Typing in a dialog isn't kept.
 - A tap restarts a paused clock, even a repeat that isn't logged.
