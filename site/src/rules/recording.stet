@@ -1,12 +1,14 @@
 // What the console's buttons do to a study.
 import unicode
 import ./completion { result_of }
-import ./ids { EntryId, ProblemId, ScreenId, SessionId }
+import ./ids { EntryId, ProblemId, ScreenId, SessionId, TaskId }
 import ./names { is_same_name, tidy_name }
 import ./position { latest_position }
 import ./ranking { is_affected }
 import ./refusal { Refusal }
-import ./session { Entry, Event, Session, gains, has_same_logs, is_in_order, keeps_entries }
+import ./session {
+  Entry, Event, Outcome, Session, gains, has_same_logs, is_in_order, keeps_entries,
+}
 import ./soundness { are_known, ids_tell_apart, is_sound }
 import ./stopwatch { Seconds, Stopwatch }
 import ./study { Problem, Study }
@@ -153,12 +155,23 @@ spec fn has_just_reached(log: [Entry], screen: ScreenId) -> Bool {
   }
 }
 
+// The log has this outcome, and since then no screen has been reached and its task has had nothing.
+spec fn has_just_finished(log: [Entry], task: TaskId, outcome: Outcome) -> Bool {
+  any i in 0..log.size {
+    log[i].event == :finish(task, outcome) and every later in i + 1..log.size {
+      log[later].event is not :visit(_) and log[later].event.task() != task
+    }
+  }
+}
+
 // Whether a tap only says what the log says already, as the second half of a double tap does.
 fn is_repeat(session: Session, event: Event) -> Bool {
   match event {
     :start(task) => latest_position(session).task_underway() == task
     :visit(_) => session.entries.last_where(it => it.event is :start(_) | :visit(_))?.event == event
-    :finish(task, _) => session.entries.last_where(it => it.event.task() == task)?.event == event
+    :finish(task, _) => session.entries.last_where(
+      it => it.event.task() == task or it.event is :visit(_)
+    )?.event == event
     :hint(_) | :stumble(_) | :note | :quote => false
   }
 }
@@ -192,6 +205,11 @@ pub fn tap(
   // A task's first screen is always logged, and so is every move after it.
   claim if succeeds and event is :visit(screen) {
     (live_log(study) == live_log(before)) == has_just_reached(live_log(before), screen)
+  }
+
+  // An outcome that's tapped again is logged if a screen has been reached since.
+  claim if succeeds and event is :finish(task, outcome) {
+    (live_log(study) == live_log(before)) == has_just_finished(live_log(before), task, outcome)
   }
 
   // The outcome that was tapped last is the one that stands.

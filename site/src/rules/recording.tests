@@ -1,4 +1,3 @@
-import ./ids { TaskId }
 import ./study { Screen, Task }
 
 const noon = Moment.epoch() + 12h
@@ -39,6 +38,18 @@ test "a double tap on a task, a screen or an outcome is logged once" {
   }
 
   expect events(study) == taps
+}
+
+test "an outcome is logged again after a screen, but not after a stumble or a screen's repeat" {
+  var study = study_with_ann()
+  quit = Event.finish(pay, :gave_up)
+  taps: List<Event> = [
+    :start(pay), :visit(home), quit, :stumble(:confused), quit, :visit(home), quit, :visit(basket),
+    quit, quit,
+  ]
+  for event in taps { tap(edit study, event, noon) }
+  expect events(study)
+    == [:start(pay), :visit(home), quit, :stumble(:confused), :visit(basket), quit]
 }
 
 test "a pause isn't timed, and a tap ends it" {

@@ -65,6 +65,7 @@ fn Tally.move_to(edit self, screen: Int) {
   if @underway is some(task) and task != screen { @strayed.add((task, screen)) }
   if @underway is none { @penciled_screens.push(screen) }
   @reached.add(screen)
+  @last_taps = Map()
   @screen = screen
 }
 
@@ -87,7 +88,8 @@ fn Tally.follow(edit self, tap: Tap, words: Str) {
   if tap is :start(task) { @started.add(task) }
   if tap is :finish(task, _) and @underway == task { @underway = none }
 
-  // An outcome that the task has only just had is a repeat, and isn't written down.
+  // An outcome that the task has just had, with no screen since, is a repeat and isn't written
+  // down.
   if tap is :finish(task, _) and @latest == task and @last_taps.get(task) != tap { @ink_in(task) }
   if tap is :start(task) | :hint(task) | :finish(task, _) { @last_taps[task] = tap }
   match tap {

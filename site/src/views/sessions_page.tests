@@ -74,6 +74,20 @@ test "a task that goes on after an outcome runs to its last, unless it's started
   expect reported_detours(tab).has("{went} of 6 went to Help during “Buy a day pass”")
 }
 
+test "a second Gave up is logged once a screen has been reached, and the task runs to it" {
+  tab = open_console()
+  tab.click("Buy a day pass")
+  for (pause, button) in [(10s, "Gave up"), (5s, "Help"), (25s, "Gave up"), (5s, "Gave up")] {
+    wait(pause)
+    tab.click(role(:button, button))
+  }
+
+  expect tab.texts(css(".log time")) == ["0:00", "0:10", "0:15", "0:40"]
+  tab.click("Sessions")
+  expect tab.texts(css(".journey time")) == ["0:40"]
+  expect reported_detours(tab).has("2 of 6 went to Help during “Buy a day pass”")
+}
+
 test "a task's first screen is logged, though the last task ended there" {
   tab = open_console()
   click_all(tab, ["Find a bike nearby", "Help", "Gave up", "Get a receipt for the ride"])
