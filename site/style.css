@@ -142,6 +142,6 @@ main { overflow-wrap: anywhere }
   body { background: none; print-color-adjust: exact }
   .no-print, .tools { display: none }
 
-  /* On paper, every problem shows its notes. */
+  /* On paper, every problem shows its notes, and no detour is folded. */
   details::details-content { content-visibility: visible; block-size: auto }
 }

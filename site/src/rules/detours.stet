@@ -32,6 +32,12 @@ pub fn common_detours(study: Study) -> List<Detour> {
     .sorted_by(it => (-it.rate.count, it.rate.out_of))
 }
 
+// The detours that the report shows, and those that it folds away so that they don't swamp it.
+pub fn shown_and_folded(detours: [Detour]) -> (List<Detour>, List<Detour>) {
+  if detours.size <= 8 { return (detours, []) }
+  (detours.filter(it => it.rate.count > 1), detours.filter(it => it.rate.count <= 1))
+}
+
 fn detours_in(study: Study, task: Task) -> List<Detour> {
   tried = study.sessions.filter(session => session.has_tried(task.id))
   paths = tried.map(session => (session.participant, path(session, task.id)))

@@ -26,3 +26,18 @@ test "wandering before or after a task isn't a detour" {
     session_of([:visit(help.id), :start(pay.id), :finish(pay.id, :completed), :visit(account.id)])
   expect detours_of(pay, [session]).is_empty()
 }
+
+test "only more than eight detours are folded, and then just those that one person took" (
+  are_common: List<Bool>,
+) {
+  detours = are_common.map(is_common => Detour {
+    task: pay,
+    screen: help,
+    participants: [],
+    rate: Rate { count: if is_common { 2 } else { 1 }, out_of: 2 },
+  })
+
+  (shown, folded) = shown_and_folded(detours)
+  expect shown.size + folded.size == detours.size and folded.all(it => it.rate.count == 1)
+  expect folded.size == if are_common.size >= 9 { are_common.count(it => not it) } else { 0 }
+}

@@ -18,3 +18,5 @@ li {
 strong { font: 700 1.3rem var(--font-serif) }
 
 .during { padding-bottom: 0.4rem }
+
+.folded { border: 0 }

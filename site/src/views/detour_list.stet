@@ -1,4 +1,4 @@
-import ../rules/detours { common_detours }
+import ../rules/detours { Detour, common_detours, shown_and_folded }
 import ../rules/study { Study }
 
 pub view DetourList(study: Study) {
@@ -9,19 +9,28 @@ pub view DetourList(study: Study) {
     if @found.is_empty() {
       <p class="muted">"Nobody has strayed from a task's expected screens."</p>
     }
-    <ol class="bare-list detours">
-      for detour in @found key (detour.task.id, detour.screen.id) {
-        <li>
-          <p class="went">
-            <strong>{detour.rate.text()}</strong>" went to " <b>{detour.screen.name}</b>
-          </p>
-          <p class="during">"during “{detour.task.title}”"</p>
-          <small class="muted">
-            "Expected: {study.screen_names(detour.task.route).join(" → ")}"
-          </small>
-          <small class="muted who">{detour.participants.join(", ")}</small>
-        </li>
-      }
-    </ol>
+    (shown, folded) = shown_and_folded(@found)
+    if not shown.is_empty() { <Detours study={study} detours={shown}/> }
+    if not folded.is_empty() {
+      <details class="folded">
+        <summary>"{folded.size.with_noun("detour", "detours")} that only one person took"</summary>
+        <Detours study={study} detours={folded}/>
+      </details>
+    }
   </section>
+}
+
+view Detours(study: Study, detours: [Detour]) {
+  <ol class="bare-list detours">
+    for detour in detours key (detour.task.id, detour.screen.id) {
+      <li>
+        <p class="went">
+          <strong>{detour.rate.text()}</strong>" went to " <b>{detour.screen.name}</b>
+        </p>
+        <p class="during">"during “{detour.task.title}”"</p>
+        <small class="muted">"Expected: {study.screen_names(detour.task.route).join(" → ")}"</small>
+        <small class="muted who">{detour.participants.join(", ")}</small>
+      </li>
+    }
+  </ol>
 }

@@ -1,6 +1,6 @@
 // The answers here were worked out by hand from sample/sessions.txt.
 import test_tabs { BrowserTab, css, in_row, role }
-import ../steps { click_all, open_console, open_new_study, open_sample }
+import ../steps { click_all, open_console, open_new_study, open_sample, reported_detours }
 
 with test_tabs
 
@@ -75,6 +75,31 @@ test "detours are listed with who took them" {
   ]
   expect tab.texts(css(".who")) == ["Amara, Chloe, Dev", "Ben, Elif", "Chloe", "Elif"]
   expect tab.texts(css(".during"))[1] == "during “Get a receipt for the ride”"
+}
+
+test "with more than eight detours, those of one person are folded, but not on paper or in Markdown" {
+  tab = open_console()
+  click_all(tab, ["Buy a day pass", "Help", "Gave up", "Find a bike nearby"])
+  for screen in ["Passes", "Payment", "Unlock", "Ride"] { tab.click(role(:button, screen)) }
+  expect reported_detours(tab).size == 8 and tab.count(css(".folded")) == 0
+
+  click_all(tab, ["Console", role(:button, "Account")])
+  expect reported_detours(tab) == [
+    "3 of 6 went to Account during “Buy a day pass”",
+    "2 of 4 went to Help during “Get a receipt for the ride”",
+    "2 of 6 went to Help during “Buy a day pass”",
+  ]
+
+  // What's folded takes up room on paper, just as it does once it's opened.
+  tab.set_printing(true)
+  on_paper = tab.bounding_box(css(".folded")).height
+  expect on_paper > tab.bounding_box(css(".folded ol")).height
+  tab.set_printing(false)
+  click_all(tab, ["Export", "Report as Markdown"])
+  expect tab.downloads()[0].text().lines().count(line => line.contains(" went to ")) == 9
+
+  tab.click("6 detours that only one person took")
+  expect tab.texts(css(".who"))[3..] == ["Elif", "Femi", "Femi", "Femi", "Femi", "Femi"]
 }
 
 fn report_with(names: [Str]) -> BrowserTab {
