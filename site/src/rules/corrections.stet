@@ -9,6 +9,7 @@ import ./recording { has_title, problem_named }
 import ./refusal { Refusal }
 import ./session { Entry, Session, has_same_logs, keeps_all_but, keeps_times }
 import ./soundness { ids_tell_apart, is_sound }
+import ./stopwatch { Seconds, read_clock }
 import ./study { Problem, Study }
 
 spec fn log_of(study: Study, owner: SessionId) -> [Entry] { study.session(owner)?.entries else [] }
@@ -20,6 +21,17 @@ spec fn keeps_other_logs(before: Study, after: Study, owner: SessionId) -> Bool 
     later
       == if session.id == owner { Session { ..session, entries: later.entries } } else { session }
   }
+}
+
+// Reads a time that was typed for an entry in this session's log.
+pub fn time_within(session: Session, typed: Str, now: Moment, typed_at: Seconds) -> Seconds {
+  spec meant = read_clock(unicode.trim(typed))
+  claim succeeds == (meant is some(time) and time <= session.tap_time(now, typed_at))
+  claim if succeeds { meant == result }
+
+  time = read_clock(unicode.trim(typed)) else fail Refusal.not_a_time
+  if time > session.tap_time(now, typed_at) { fail Refusal.too_late }
+  time
 }
 
 // `filed` is the problem that has this title, or none if the title is blank.

@@ -2,6 +2,8 @@
 pub table Refusal   | message: Str {
   blank_name        | "Type a name first."
   blank_note        | "A note or a quote needs some words."
+  not_a_time        | "Type the time as m:ss or h:mm:ss, such as 4:05."
+  too_late          | "That time is later than the session has run."
   screen_taken      | "There's already a screen with that name."
   task_taken        | "There's already a task with that name."
   problem_taken     | "There's already a problem with that name. If it's the same one, merge them."

@@ -74,13 +74,20 @@ pub fn Session.seems_forgotten(self, now: Moment) -> Bool {
   @elapsed(now) - @length() > longest_silence
 }
 
-// A clock that was forgotten carries on from the last entry or pause. Something that's half typed
-// will be an entry at `typed_at`, so it counts as one here.
+// The time that a tap would get, which for a session that has ended is its length. Something that's
+// half typed will be an entry at `typed_at`, so it counts as one here.
+pub fn Session.tap_time(self, now: Moment, typed_at: Seconds) -> Seconds {
+  claim result >= @length()
+  claim if not @watch.is_running() { result == @length() }
+
+  last = max(@length(), typed_at)
+  if @elapsed(now) - last > longest_silence { last } else { @elapsed(now) }
+}
+
+// A clock that was forgotten carries on from the last entry or pause.
 pub fn Session.drop_silence(edit self, now: Moment, typed_at: Seconds = 0) {
   if not @seems_forgotten(now) { return }
-  last = max(@length(), typed_at)
-  time = if @elapsed(now) - last > longest_silence { last } else { @elapsed(now) }
-  @watch = Stopwatch { banked: time, running_since: now }
+  @watch = Stopwatch { banked: @tap_time(now, typed_at), running_since: now }
 }
 
 pub fn Session.pause(edit self, now: Moment) {

@@ -24,9 +24,58 @@ pub fn clock_text(seconds: Int) -> Text {
   if hours > 0 { "{hours}:{minutes.zero_pad(2)}:{rest}" } else { "{minutes}:{rest}" }
 }
 
+// Reads m:ss or h:mm:ss. The first number may have any digits, as in 04:05 and 75:00.
+pub fn read_clock(text: Str) -> Seconds? {
+  parts = text.split(':').list()
+  if parts.size != 2 and parts.size != 3 { return none }
+
+  var time = try parts[0].parse_digits(10)
+  for part in parts[1..] {
+    sixtieths = try part.parse_digits(10)
+    if part.size != 2 or sixtieths > 59 { return none }
+    time = try (try time.checked_mul(60)).checked_add(sixtieths)
+  }
+
+  time
+}
+
 expect clock_text(0) == "0:00"
 expect clock_text(3599) == "59:59"
 expect clock_text(3725) == "1:02:05"
+
+test read_clock {
+  "04:05"   => 245
+  "75:00"   => 4500
+  "0:06:25" => 385
+  "1:59:59" => 7199
+}
+
+test "nothing else is read as a time" {
+  expect read_clock(
+    each(
+      "",
+      "90",
+      "1:60",
+      "-0:05",
+      "+0:05",
+      "0:-5",
+      "1:5",
+      "1:005",
+      ":30",
+      "1:",
+      "1:5:00",
+      "0:60:00",
+      "1:00:00:00",
+      "1.5:00",
+      "1: 05",
+      "999999999999999999:00",
+    )
+  ) is none
+}
+
+test "a time reads back as it's written" (seconds: Seconds) {
+  expect read_clock(clock_text(seconds)) == seconds
+}
 
 test "starting a running stopwatch loses no time" {
   var watch = Stopwatch { banked: 5 }
