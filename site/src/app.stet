@@ -4,7 +4,7 @@ import widgets/dialog
 import widgets/toasts
 import widgets/tooltips
 import ./rules/corrections
-import ./rules/session { still_has, still_has_time }
+import ./rules/session { still_has, still_has_origin }
 import ./rules/soundness { is_sound }
 import ./state/desk
 import ./state/keys
@@ -31,14 +31,14 @@ claim before desk.save(source, made) {
 
 claim never uses shelf.save except [shelf.add, desk.save]
 
-// No handler loses an entry, unless it removes that entry or its session. Nor does one change an
-// entry's time, or the words or the event of any but the one that it corrects.
+// No handler loses an entry, unless it removes that entry or its session. Nor does one change
+// what was first logged, or the time, event, words or mark of any but the entry that it corrects.
 claim before desk.save(source, made) {
   every session in source.sessions {
     every entry in session.entries {
       still_has(made.sessions, session.id, entry)
-        or (still_has_time(made.sessions, session.id, entry)
-          and corrections.revise_entry(_, session.id, entry.id) called)
+        or (still_has_origin(made.sessions, session.id, entry)
+          and corrections.correct_entry(_, session.id, entry.id) called)
         or corrections.remove_entry(_, session.id, entry.id) called
         or corrections.remove_session(_, session.id) called
     }
@@ -46,6 +46,7 @@ claim before desk.save(source, made) {
 }
 
 // Each of those is only done by its own control, which claims to do it to nothing else.
+claim never uses corrections.correct_entry except [entry_dialog.correct]
 claim never uses corrections.revise_entry except [entry_dialog.correct]
 claim never uses corrections.remove_entry except [entry_dialog.RemoveEntry]
 claim never uses corrections.remove_session except [sessions_page.remove]

@@ -19,13 +19,20 @@ pub fn read_back(text: Str) -> Study? {
 const largest_number = 1_000_000_000_000_000
 
 fn has_plausible_numbers(study: Study) -> Bool {
-  study.next_id <= largest_number and study.sessions.all(it => it.length() <= largest_number)
+  study.next_id <= largest_number and study.sessions.all(session => {
+    session.length() <= largest_number
+      and session.entries.all(it => (it.first_logged()?.at else 0) <= largest_number)
+  })
 }
 
 // A sound study's own backup is never refused, and loses nothing.
 pub proof fn reads_back(study: Study) {
   require is_sound(study) and study.next_id <= 1_000_000_000_000_000
   require every session in study.sessions { session.length() <= 1_000_000_000_000_000 }
+  require every session in study.sessions {
+    every entry in session.entries { (entry.first_logged()?.at else 0) <= 1_000_000_000_000_000 }
+  }
+
   claim read_back(write(study)) == study
 }
 
@@ -99,8 +106,16 @@ fn has_sound_logs(study: Study) -> Bool {
   claim result == soundness.has_sound_logs(study)
 
   study.sessions.all(session => {
-    runs_forward(session.entries) and session.entries.all(it => study.knows(it.event, it.problem))
+    runs_forward(session.entries)
+      and session.entries.all(it => study.knows(it.event, it.problem) and has_sound_mark(study, it))
   })
+}
+
+fn has_sound_mark(study: Study, entry: Entry) -> Bool {
+  claim result == soundness.has_sound_mark(study, entry)
+
+  some(:corrected(first)) = entry.mark else return true
+  first != entry.logged() and study.knows(first.event, none)
 }
 
 fn runs_forward(entries: [Entry]) -> Bool {

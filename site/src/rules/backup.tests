@@ -1,6 +1,7 @@
 import ../sample/sample { sample_study }
 import ./ids { ScreenId, SessionId, TaskId }
 import ./recording
+import ./session { Logged }
 import ./timing { median_time }
 
 fn pedal() -> Study { sample_study(Moment.epoch() + 48h) }
@@ -8,6 +9,15 @@ fn pedal() -> Study { sample_study(Moment.epoch() + 48h) }
 expect read_back(write(pedal())) == pedal()
 expect read_back("") is none
 expect read_back(`{"title": "Some other program's file", "version": 3}`) is none
+
+test "a backup from before there were marks opens with none" {
+  older =
+    `{"title":"Shop","screens":[],"tasks":[],"problems":[],"sessions":[{"id":1,"participant":"Ann",`
+      + `"began":"2026-12-01T09:00:00Z","watch":{"banked":9},`
+      + `"entries":[{"id":2,"at":5,"event":"note","text":"Oh"}]}],"next_id":3}`
+  expect read_back(older).map(study => study.sessions[0].entries.map(it => it.mark is none))
+    == [true]
+}
 
 test "a file that would count someone twice, or has lost part of its plan, is refused" {
   study = pedal()
@@ -29,12 +39,16 @@ type Damage =
   | route_through_lost_screen
   | visit_to_lost_screen
   | hint_for_lost_task
+  | first_logged_on_lost_screen
+  | corrected_to_itself
+  | first_logged_too_late
   | log_out_of_order
   | open_session_lost
   | ended_clock_running
 
 test "a file with any one flaw is refused" (damage: Damage) {
   var study = pedal()
+  first = study.sessions[0].entries[0].logged()
   match damage {
     :entry_id_twice => study.sessions[1].entries[0].id = study.sessions[0].entries[0].id
     :id_of_two_kinds => study.sessions[0].id = SessionId(Int(study.tasks[0].id))
@@ -45,6 +59,11 @@ test "a file with any one flaw is refused" (damage: Damage) {
     :route_through_lost_screen => study.tasks[0].route.push(ScreenId(0))
     :visit_to_lost_screen => study.sessions[0].entries[0].event = :visit(ScreenId(0))
     :hint_for_lost_task => study.sessions[0].entries[0].event = :hint(TaskId(0))
+    :first_logged_on_lost_screen =>
+      study.sessions[0].entries[0].mark = :corrected(Logged { ..first, event: :visit(ScreenId(0)) })
+    :corrected_to_itself => study.sessions[0].entries[0].mark = :corrected(first)
+    :first_logged_too_late =>
+      study.sessions[0].entries[0].mark = :corrected(Logged { ..first, at: Int.max_value() })
     :log_out_of_order => study.sessions[0].entries[0].at = 999
     :open_session_lost => study.open_session = SessionId(0)
     :ended_clock_running => study.sessions[0].watch.start(Moment.epoch())

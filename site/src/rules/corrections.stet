@@ -7,8 +7,11 @@ import ./plan { ScreenChoice, follows_choices, screens_chosen }
 import ./position { steps }
 import ./recording { has_title, problem_named }
 import ./refusal { Refusal }
-import ./session { Entry, Session, has_same_logs, keeps_all_but, keeps_times }
-import ./soundness { ids_tell_apart, is_sound }
+import ./session {
+  Entry, Event, Logged, Outcome, Session, Sign, has_same_logs, is_amended, keeps_all_but,
+  keeps_origins,
+}
+import ./soundness { are_known, ids_tell_apart, is_sound }
 import ./stopwatch { Seconds, read_clock }
 import ./study { Problem, Study }
 
@@ -48,7 +51,7 @@ pub fn revise_entry(edit study: Study, owner: SessionId, id: EntryId, typed: Str
   claim if succeeds and is_sound(old study) { is_sound(study) }
   claim keeps_other_logs(before, study, owner)
   claim keeps_all_but(before.sessions, study.sessions, owner, id)
-  claim keeps_times(before.sessions, study.sessions)
+  claim keeps_origins(before.sessions, study.sessions)
   claim before.problems.is_prefix_of(study.problems)
 
   // Any entry can be given some words, and left unfiled.
@@ -107,34 +110,117 @@ pub fn remove_entry(edit study: Study, owner: SessionId, id: EntryId) {
   session.entries.retain(entry => entry.id != id)
 }
 
-// A hint goes to the current task, which is the wrong one if the next hadn't been tapped yet.
-pub fn move_hint(edit study: Study, owner: SessionId, id: EntryId, task: TaskId) {
+// What was changed in an entry's dialog. The rest follows the entry, which another tab may change.
+pub data Edits {
+  task: TaskId? = none,
+  screen: ScreenId? = none,
+  outcome: Outcome? = none,
+  sign: Sign? = none,
+  is_quote: Bool? = none,
+}
+
+pub fn Edits.applied_to(self, event: Event) -> Event {
+  claim if self == (Edits {}) { result == event }
+  claim if @task is none { result.task() == event.task() }
+  claim result.can_be_filed() == event.can_be_filed()
+
+  match event {
+    :start(task) => :start(@task else task)
+    :hint(task) => :hint(@task else task)
+    :finish(task, outcome) => :finish(@task else task, @outcome else outcome)
+    :visit(screen) => :visit(@screen else screen)
+    :stumble(sign) => :stumble(@sign else sign)
+    :note | :quote => if @is_quote else (event == :quote) { :quote } else { :note }
+  }
+}
+
+spec fn entry_of(study: Study, owner: SessionId, id: EntryId) -> Entry? {
+  log_of(study, owner).first_where(entry => entry.id == id)
+}
+
+// One entry has this time and event, and every other entry of the study is as it was. No session is
+// opened, no clock starts or stops, and no session gets shorter.
+spec fn amends_only(
+  before: Study,
+  after: Study,
+  owner: SessionId,
+  id: EntryId,
+  wanted: Logged,
+) -> Bool {
+  after == Study { ..before, sessions: after.sessions }
+    and after.sessions.size == before.sessions.size
+    and (any index, entry in log_of(before, owner) {
+      entry.id == id
+        and is_amended(log_of(before, owner), log_of(after, owner), index, entry.amended(wanted))
+    })
+    and every i, session in before.sessions {
+      later = after.sessions[i]
+      later == Session { ..session, entries: later.entries, watch: later.watch }
+        and (session.id == owner or later == session)
+        and later.watch.is_running() == session.watch.is_running()
+        and later.length() >= session.length()
+    }
+}
+
+fn amend(edit study: Study, owner: SessionId, id: EntryId, wanted: Logged) {
   spec before = old study
   claim if succeeds and is_sound(old study) { is_sound(study) }
-  claim succeeds == (before.session(owner) is not none and before.task(task) is not none)
-  claim study == Study { ..before, sessions: study.sessions }
-  claim keeps_other_logs(before, study, owner)
+  claim succeeds
+    == (entry_of(before, owner, id) is not none and are_known(before, wanted.event, none))
+  claim if fails { study == before } else { amends_only(before, study, owner, id, wanted) }
   claim keeps_all_but(before.sessions, study.sessions, owner, id)
-  claim keeps_times(before.sessions, study.sessions)
-  claim if succeeds {
-    log_of(study, owner) == log_of(before, owner).map(entry => {
-      if entry.id == id and entry.event is :hint(_) {
-        Entry { ..entry, event: :hint(task) }
-      } else {
-        entry
-      }
+  claim keeps_origins(before.sessions, study.sessions)
+
+  if not study.knows(wanted.event, none) { fail Refusal.gone }
+  edit session = study.session(owner) else fail Refusal.gone
+  index = session.entries.find_where(entry => entry.id == id) else fail Refusal.gone
+  session.amend(index, wanted)
+}
+
+fn find_entry(study: Study, owner: SessionId, id: EntryId) -> Entry {
+  session = study.session(owner) else fail Refusal.gone
+  session.entries.first_where(entry => entry.id == id) else fail Refusal.gone
+}
+
+// Changes what an entry says happened, and its time unless `at` is none.
+pub fn correct_entry(edit study: Study, owner: SessionId, id: EntryId, at: Seconds?, edits: Edits) {
+  spec before = old study
+  claim if succeeds and is_sound(old study) { is_sound(study) }
+  claim keeps_all_but(before.sessions, study.sessions, owner, id)
+  claim keeps_origins(before.sessions, study.sessions)
+  claim succeeds
+    == (entry_of(before, owner, id) is some(entry)
+      and are_known(before, edits.applied_to(entry.event), none))
+  claim if succeeds and entry_of(before, owner, id) is some(entry) {
+    amends_only(before, study, owner, id, Logged {
+      at: at else entry.at,
+      event: edits.applied_to(entry.event),
     })
   }
 
-  if study.task(task) is none { fail Refusal.gone }
-  edit session = study.session(owner) else fail Refusal.gone
-  session.entries = session.entries.map(entry => {
-    if entry.id == id and entry.event is :hint(_) {
-      Entry { ..entry, event: :hint(task) }
-    } else {
-      entry
-    }
+  entry = find_entry(study, owner, id)
+  amend(edit study, owner, id, Logged {
+    at: at else entry.at,
+    event: edits.applied_to(entry.event),
   })
+}
+
+pub fn put_back(edit study: Study, owner: SessionId, id: EntryId) {
+  spec before = old study
+  spec first_logged = entry_of(before, owner, id)?.first_logged()
+  claim if succeeds and is_sound(old study) { is_sound(study) }
+  claim keeps_all_but(before.sessions, study.sessions, owner, id)
+  claim keeps_origins(before.sessions, study.sessions)
+
+  // Whatever has happened to the study since, an entry that was logged live can be put back.
+  claim if is_sound(before) { succeeds == (first_logged is not none) }
+  claim if succeeds and first_logged is some(first) {
+    amends_only(before, study, owner, id, first)
+      and log_of(study, owner).any(it => it.id == id and it.logged() == first and it.mark is none)
+  }
+
+  first = find_entry(study, owner, id).first_logged() else fail Refusal.gone
+  amend(edit study, owner, id, first)
 }
 
 pub fn revise_problem(edit study: Study, id: ProblemId, typed: Str, choices: [ScreenChoice]) {

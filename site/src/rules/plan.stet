@@ -4,6 +4,7 @@ import extra/sortable { Move }
 import ./ids { ScreenId, TaskId }
 import ./names { is_same_name, tidy_name }
 import ./refusal { Refusal }
+import ./session { Event }
 import ./soundness { is_sound, lists_screen, uses_of }
 import ./study { Screen, Study, Task }
 
@@ -101,6 +102,13 @@ pub fn move_screen(edit study: Study, move: Move<ScreenId>) {
   move.apply(edit study.screens, screen => screen.id)
 }
 
+// Whether putting back some corrected entry would log an event of this sort.
+fn was_first_logged(study: Study, is_wanted: fn(Event) -> Bool) -> Bool {
+  study.sessions.any(session => {
+    session.entries.any(it => it.mark is some(:corrected(first)) and is_wanted(first.event))
+  })
+}
+
 pub fn remove_screen(edit study: Study, id: ScreenId) {
   claim keeps_findings(old study, study)
   claim if succeeds and is_sound(old study) { is_sound(study) }
@@ -110,6 +118,7 @@ pub fn remove_screen(edit study: Study, id: ScreenId) {
     fail Refusal.screen_in_use
   }
 
+  if was_first_logged(study, event => event == :visit(id)) { fail Refusal.first_logged }
   study.screens.retain(screen => screen.id != id)
   for edit task in study.tasks { task.route.retain(screen => screen != id) }
 }
@@ -165,5 +174,6 @@ pub fn remove_task(edit study: Study, id: TaskId) {
   claim if succeeds and is_sound(old study) { is_sound(study) }
 
   if study.sessions.any(session => session.has_tried(id)) { fail Refusal.task_in_use }
+  if was_first_logged(study, event => event.task() == id) { fail Refusal.first_logged }
   study.tasks.retain(task => task.id != id)
 }

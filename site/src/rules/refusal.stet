@@ -10,6 +10,7 @@ pub table Refusal   | message: Str {
   participant_taken | "That participant already has a session. Reopen it, or add an initial."
   screen_in_use     | "A session or a problem refers to this screen, so it can only be renamed."
   task_in_use       | "Someone has tried this task, so it can only be edited."
+  first_logged      | "A corrected entry was first logged with this, and Put back needs it."
   no_screen         | "Choose the screen where the problem happens."
   before_any_screen | "A new problem needs a screen, and none had been reached by then."
   no_task           | "That wasn't logged. Start a task first."

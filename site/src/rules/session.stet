@@ -23,6 +23,12 @@ pub type Event =
   | note
   | quote
 
+// What happened, and when.
+pub data Logged { at: Seconds, event: Event }
+
+// How an entry differs from what was seen live.
+pub type Mark = added_later | corrected(first: Logged)
+
 // An entry that's filed under a problem is evidence that the participant met it.
 pub data Entry {
   key id: EntryId,
@@ -30,6 +36,7 @@ pub data Entry {
   event: Event,
   text: Text = "",
   problem: ProblemId? = none,
+  mark: Mark? = none,
 }
 
 pub data Session is Json {
@@ -48,6 +55,32 @@ pub fn Event.task(self) -> TaskId? {
 }
 
 pub fn Event.can_be_filed(self) -> Bool { self is :hint(_) | :stumble(_) | :note | :quote }
+
+pub fn Entry.logged(self) -> Logged { Logged { at: @at, event: @event } }
+
+// What was logged live, which is nothing for an entry that was added later.
+pub fn Entry.first_logged(self) -> Logged? {
+  match @mark {
+    none => @logged()
+    some(:corrected(first)) => first
+    some(:added_later) => none
+  }
+}
+
+// The same entry with another time or event, marked for as long as those aren't the first.
+pub fn Entry.amended(self, wanted: Logged) -> Entry {
+  claim result == Entry { ..self, at: wanted.at, event: wanted.event, mark: result.mark }
+  claim result.first_logged() == @first_logged()
+  claim (result.mark == some(:added_later)) == (@mark == some(:added_later))
+  claim (result.mark is none) == (@first_logged() == wanted)
+
+  mark: Mark? = match @first_logged() {
+    some(first) => if first == wanted { none } else { :corrected(first) }
+    none => :added_later
+  }
+
+  Entry { ..self, at: wanted.at, event: wanted.event, mark }
+}
 
 pub fn Session.has_reached(self, screen: ScreenId) -> Bool {
   @entries.any(entry => entry.event == :visit(screen))
@@ -113,7 +146,7 @@ pub spec fn has_same_logs(before: [Session], after: [Session]) -> Bool {
   }
 }
 
-// The owner's log has this entry with its time, its event and its words, however it's filed.
+// The owner's log has this entry with its time, event, words and mark, however it's filed.
 pub spec fn still_has(sessions: [Session], owner: SessionId, entry: Entry) -> Bool {
   any session in sessions {
     session.id == owner
@@ -140,16 +173,18 @@ pub spec fn keeps_all_but(
   }
 }
 
-// The owner's log has this entry at its time, though it may say something else.
-pub spec fn still_has_time(sessions: [Session], owner: SessionId, entry: Entry) -> Bool {
+// The owner's log has this entry and what was first logged for it, whatever it says now.
+pub spec fn still_has_origin(sessions: [Session], owner: SessionId, entry: Entry) -> Bool {
   any session in sessions {
-    session.id == owner and any it in session.entries { it.id == entry.id and it.at == entry.at }
+    session.id == owner and any it in session.entries {
+      it.id == entry.id and it.first_logged() == entry.first_logged()
+    }
   }
 }
 
-pub spec fn keeps_times(before: [Session], after: [Session]) -> Bool {
+pub spec fn keeps_origins(before: [Session], after: [Session]) -> Bool {
   every session in before {
-    every entry in session.entries { still_has_time(after, session.id, entry) }
+    every entry in session.entries { still_has_origin(after, session.id, entry) }
   }
 }
 
@@ -158,12 +193,54 @@ pub spec fn gains(before: [Entry], after: [Entry], entry: Entry) -> Bool {
   any at in 0..after.size { after[at] == entry and after.without(at) == before }
 }
 
+// The same, and the entry comes after all the others of its second.
+pub spec fn gains_last(before: [Entry], after: [Entry], entry: Entry) -> Bool {
+  any at in 0..after.size {
+    after[at] == entry
+      and after.without(at) == before
+      and (not is_in_order(before)
+        or every later in at + 1..after.size { after[later].at > entry.at })
+  }
+}
+
 // Adds an entry in order of time. A note is timed from its first letter, so it may not be the last.
 pub fn Session.add(edit self, entry: Entry) {
   claim self == Session { ..old self, entries: @entries }
   claim gains(old @entries, @entries, entry)
+  claim gains_last(old @entries, @entries, entry)
   claim if is_in_order(old @entries) { is_in_order(@entries) }
 
   position = @entries.find_where(other => other.at > entry.at) else @entries.size
   @entries.insert(position, entry)
+}
+
+// The entry at `index` has given way to this one, which keeps its place unless its time differs.
+// The others are as they were, and in the same order.
+pub spec fn is_amended(before: [Entry], after: [Entry], index: Int, entry: Entry) -> Bool {
+  0 <= index < before.size
+    and if entry.at == before[index].at {
+      after == before.with_item_at(index, entry)
+    } else {
+      gains_last(before.without(index), after, entry)
+    }
+}
+
+pub fn Session.amend(edit self, index: Size, wanted: Logged) {
+  require index < @entries.size
+  claim self == Session { ..old self, entries: @entries, watch: @watch }
+  claim is_amended(old @entries, @entries, index, (old @entries)[index].amended(wanted))
+  claim if is_in_order(old @entries) { is_in_order(@entries) }
+  claim @watch.is_running() == old @watch.is_running()
+  claim @length() >= old @length()
+
+  entry = @entries[index].amended(wanted)
+  if entry.at == @entries[index].at {
+    @entries[index] = entry
+    return
+  }
+
+  // Otherwise moving the last entry earlier could make a silence of time that was spent at work.
+  @watch.bank(@length())
+  @entries.remove(index)
+  @add(entry)
 }

@@ -2,7 +2,7 @@
 // they're only right for a sound study. These definitions are for claims, and never run.
 import unicode
 import ./ids { ProblemId, ScreenId, TaskId }
-import ./session { Event, is_in_order }
+import ./session { Entry, Event, is_in_order }
 import ./study { Problem, Screen, Study, Task }
 
 pub spec fn is_sound(study: Study) -> Bool {
@@ -62,11 +62,21 @@ pub spec fn are_known(study: Study, event: Event, problem: ProblemId?) -> Bool {
   }
 }
 
+// An entry that's marked as corrected differs from what was first logged, which can be put back.
+pub spec fn has_sound_mark(study: Study, entry: Entry) -> Bool {
+  if entry.mark is some(:corrected(first)) {
+    first != entry.logged() and are_known(study, first.event, none)
+  } else {
+    true
+  }
+}
+
 // Each log is in order of time, and names only what the study has.
 pub spec fn has_sound_logs(study: Study) -> Bool {
   every session in study.sessions {
-    is_in_order(session.entries)
-      and every entry in session.entries { are_known(study, entry.event, entry.problem) }
+    is_in_order(session.entries) and every entry in session.entries {
+      are_known(study, entry.event, entry.problem) and has_sound_mark(study, entry)
+    }
   }
 }
 

@@ -3,12 +3,13 @@
 import extra/sortable { Move, Place }
 import extra/undo { History }
 import ./backup
-import ./corrections
+import ./corrections { Edits }
 import ./merging { merge }
 import ./plan { TaskForm }
 import ./recording { Note }
 import ./refusal { Refusal }
 import ./session { Entry, Outcome, Session }
+import ./stopwatch { Seconds }
 
 type Pick = Int where 0 <= it <= 3
 type Row = Int where 0 <= it <= 20
@@ -41,6 +42,8 @@ type Unlisted =
   | file(who: Pick, Row, title: Pick)
   | remove_tap(who: Pick, Row)
   | move_hint(who: Pick, Row, task: Pick)
+  | correct(who: Pick, Row, at: Row?, pick: Pick)
+  | put_back(who: Pick, Row)
   | revise_problem(problem: Pick, title: Pick, screen: Pick)
   | remove_problem(problem: Pick)
   | merge(kept: Pick, absorbed: Pick)
@@ -191,7 +194,25 @@ fn make_unlisted(edit study: Study, change: Unlisted, now: Moment) {
     :move_hint(who, row, task) => {
       session = one_of(sessions, who)
       entry = one_of(session.entries.filter(it => it.event is :hint(_)), row)
-      corrections.move_hint(edit study, session.id, entry.id, one_of(tasks, task).id)
+      edits = Edits { task: one_of(tasks, task).id }
+      corrections.correct_entry(edit study, session.id, entry.id, none, edits)
+    }
+    :correct(who, row, at, pick) => {
+      session = one_of(sessions, who)
+      edits = Edits { task: tasks.get(pick)?.id, screen: screens.get(pick)?.id }
+      time: Seconds? = if at is some(seconds) { seconds } else { none }
+      corrections.correct_entry(
+        edit study,
+        session.id,
+        one_of(session.entries, row).id,
+        time,
+        edits,
+      )
+    }
+    :put_back(who, row) => {
+      session = one_of(sessions, who)
+      entry = one_of(session.entries.filter(it => it.mark is some(:corrected(_))), row)
+      expect corrections.put_back(edit study, session.id, entry.id) succeeds
     }
     :revise_problem(problem, title, screen) => {
       id = one_of(problems, problem).id

@@ -18,6 +18,14 @@ pub fn Stopwatch.start(edit self, now: Moment) {
   if not @is_running() { @running_since = now }
 }
 
+// Moves time that has run into the bank, until that holds `seconds`. The reading stays the same.
+pub fn Stopwatch.bank(edit self, seconds: Seconds) {
+  require seconds >= @banked
+
+  if @running_since is some(since) { @running_since = since + 1s * (seconds - @banked) }
+  @banked = seconds
+}
+
 // Writes a time as a video player does, so that a note is easy to find in a recording.
 pub fn clock_text(seconds: Int) -> Text {
   (hours, minutes, rest) = (seconds / 3600, seconds / 60 % 60, (seconds % 60).zero_pad(2))

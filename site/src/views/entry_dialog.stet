@@ -2,7 +2,7 @@ import icons
 import text_search
 import widgets/combobox { Combobox }
 import widgets/dialog
-import ../rules/corrections { move_hint, remove_entry, revise_entry }
+import ../rules/corrections { Edits, correct_entry, remove_entry, revise_entry }
 import ../rules/ids { EntryId, SessionId, TaskId }
 import ../rules/session { Entry, Session }
 import ../rules/stopwatch { clock_text }
@@ -80,11 +80,12 @@ view EntryDialog(session: Session, entry: Entry, on.close) {
 }
 
 fn correct(owner: SessionId, id: EntryId, text: Str, title: Str, hinted_task: Int?) -> Bool {
+  claim before correct_entry(_, session, entry, _, _) { session == owner and entry == id }
   claim before revise_entry(_, session, entry, _, _) { session == owner and entry == id }
 
   desk.change("edit an entry", it => {
+    correct_entry(edit it, owner, id, none, Edits { task: hinted_task.map(task => TaskId(task)) })
     revise_entry(edit it, owner, id, text, title)
-    if hinted_task is some(task) { move_hint(edit it, owner, id, TaskId(task)) }
   })
 }
 
