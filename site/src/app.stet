@@ -38,7 +38,8 @@ claim before desk.save(source, made) {
     every entry in session.entries {
       still_has(made.sessions, session.id, entry)
         or (still_has_origin(made.sessions, session.id, entry)
-          and corrections.correct_entry(_, session.id, entry.id) called)
+          and (corrections.correct_entry(_, session.id, entry.id) called
+            or corrections.put_back(_, session.id, entry.id) called))
         or corrections.remove_entry(_, session.id, entry.id) called
         or corrections.remove_session(_, session.id) called
     }
@@ -48,6 +49,7 @@ claim before desk.save(source, made) {
 // Each of those is only done by its own control, which claims to do it to nothing else.
 claim never uses corrections.correct_entry except [entry_dialog.correct]
 claim never uses corrections.revise_entry except [entry_dialog.correct]
+claim never uses corrections.put_back except [entry_dialog.restore]
 claim never uses corrections.remove_entry except [entry_dialog.RemoveEntry]
 claim never uses corrections.remove_session except [sessions_page.remove]
 

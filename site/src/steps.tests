@@ -36,6 +36,31 @@ pub fn click_all(tab: BrowserTab, labels: [Str]) {
   for label in labels { tab.click(label) }
 }
 
+pub fn open_log(tab: BrowserTab, participant: Str) {
+  click_all(tab, ["Sessions", css(".name", text: participant)])
+}
+
+// Types in each of these fields of the dialog that's open, and saves it.
+pub fn save_with(tab: BrowserTab, fields: [(Str, Str)]) {
+  for (field, text) in fields { tab.type(field, text) }
+  tab.press_in("Save", "enter")
+}
+
+pub fn edit_entry(tab: BrowserTab, entry: Str, fields: [(Str, Str)]) {
+  tab.click("Edit {entry}")
+  save_with(tab, fields)
+}
+
+// The lines of the log on show that have a mark.
+pub fn marked_lines(tab: BrowserTab) -> List<Text> { tab.texts(css(".log li:has(.marked)")) }
+
+// Goes to the report, and reads a problem's rate.
+pub fn reported_rate(tab: BrowserTab, title: Str) -> Text {
+  tab.click("Report")
+  place = tab.texts(css(".finding .title")).find(title) else panic("the report has the problem")
+  tab.texts(css(".finding .rate"))[place]
+}
+
 // Goes to the report, and reads each of its detours.
 pub fn reported_detours(tab: BrowserTab) -> List<Text> {
   tab.click("Report")

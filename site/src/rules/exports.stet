@@ -81,9 +81,9 @@ fn one_line(study: Study, entry: Entry) -> Text {
     :quote => "“{words}”"
     :note => words
     else => if words.is_empty() {
-      headline(study, entry)
+      headline(study, entry.event)
     } else {
-      "{headline(study, entry)}. {words}"
+      "{headline(study, entry.event)}. {words}"
     }
   }
 }
@@ -99,7 +99,7 @@ pub fn log_csv(study: Study) -> Text {
         "{step.entry.at}",
         step.task().map(id => "{study.task_title(id)}") else "",
         step.position.screen.map(id => "{study.screen_name(id)}") else "",
-        headline(study, step.entry),
+        headline(study, step.entry.event),
         step.entry.problem.map(id => "{study.problem_title(id)}") else "",
         step.entry.text,
       ])

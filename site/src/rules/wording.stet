@@ -1,9 +1,9 @@
 // Words that the page shares with what it exports.
-import ./session { Entry }
+import ./session { Event, Mark }
 import ./study { Study }
 
-pub fn headline(study: Study, entry: Entry) -> Text {
-  match entry.event {
+pub fn headline(study: Study, event: Event) -> Text {
+  match event {
     :start(task) => "Started: {study.task_title(task)}"
     :hint(task) => "Hint: {study.task_title(task)}"
     :finish(task, :completed) => "Completed: {study.task_title(task)}"
@@ -13,6 +13,11 @@ pub fn headline(study: Study, entry: Entry) -> Text {
     :note => "Note"
     :quote => "Quote"
   }
+}
+
+pub table mark_label(mark: Mark) -> Str {
+  :added_later => "added later"
+  :corrected(_) => "corrected"
 }
 
 pub fn in_progress_warning(study: Study) -> Text? {

@@ -1,11 +1,13 @@
 // The session that's being recorded, and what the console's buttons do to it.
 import widgets/toasts
+import ../rules/corrections { time_within }
 import ../rules/ids { ProblemId, ScreenId, TaskId }
 import ../rules/plan
 import ../rules/position { Position, latest_position }
 import ../rules/recording
 import ../rules/refusal { Refusal }
 import ../rules/session { Event, Outcome, Session, Sign }
+import ../rules/stopwatch { Seconds }
 import ../rules/study { Study }
 import ./desk
 import ./sheets
@@ -24,6 +26,13 @@ task tick {
     @now = Clock.now()
     await sleep(500ms)
   }
+}
+
+// How late an entry in any session's log can be.
+pub fn latest_time(session: Session) -> Seconds { session.tap_time(@now, sheets.current.typed_at()) }
+
+pub fn read_time(session: Session, typed: Str) -> Seconds {
+  time_within(session, typed, Clock.now(), sheets.current.typed_at())
 }
 
 // Changes the session that's being recorded, which breaks any silence in it.

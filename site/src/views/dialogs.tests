@@ -23,6 +23,8 @@ test "a field that's left alone keeps what another tab has put in it" {
     ("Plan", "Unlock the bike", "Expected screens", "Help"),
     ("Problems", code, "Name", "No code"),
     ("Problems", code, "Where it happens", "Help"),
+    ("Sessions", hint, "Time", "0:30"),
+    ("Sessions", "2:15 Completed: Buy a day pass", "Outcome", "Gave up"),
     ("Sessions", hint, "Words", "Look up."),
     ("Sessions", hint, "Filed under", "Lost"),
     ("Sessions", hint, "Task that it helped with", "Buy a day pass"),

@@ -1,19 +1,19 @@
 import icons
-import text_search
-import widgets/combobox { Combobox }
 import widgets/dialog
-import ../rules/corrections { Edits, correct_entry, remove_entry, revise_entry }
-import ../rules/ids { EntryId, SessionId, TaskId }
-import ../rules/session { Entry, Session }
-import ../rules/stopwatch { clock_text }
+import ../rules/corrections { Edits, correct_entry, put_back, remove_entry, revise_entry }
+import ../rules/ids { EntryId }
+import ../rules/session { Entry, Event, Session }
+import ../rules/stopwatch { Seconds, clock_text }
 import ../rules/wording { headline }
+import ../state/console
 import ../state/desk
+import ./entry_fields { FilingField, ScreenField, SignField, TaskField, TimeField }
 import ./icon_button { IconButton }
 
-// A button that opens an entry, to reword it, file it under a problem or remove it.
+// A button that opens an entry, to correct it, file it under a problem or remove it.
 pub view EditEntry(session: Session, entry: Entry) {
   var is_open = false
-  live name = "{clock_text(entry.at)} {headline(desk.study, entry)}"
+  live name = "{clock_text(entry.at)} {headline(desk.study, entry.event)}"
 
   <IconButton icon={icons.pencil} verb="Edit" object={@name} on.click={@is_open = true}/>
   if @is_open {
@@ -23,49 +23,48 @@ pub view EditEntry(session: Session, entry: Entry) {
 
 view EntryDialog(session: Session, entry: Entry, on.close) {
   // Until a field is edited it follows the entry, which another tab may change.
+  var new_time: Text? = none
+  var edits = Edits {}
   var new_text: Text? = none
-  var new_task: Int? = none
   var new_title: Text? = none
   live text: Text = @new_text else entry.text
-  live hinted_task: Int? = if entry.event is :hint(task) { @new_task else Int(task) } else { none }
   live title: Text =
     @new_title else (entry.problem.map(id => "{desk.study.problem_title(id)}") else "")
-  live titles =
-    desk.study.problems.map(it => it.title).filter(it => text_search.contains(it, @title))
 
   fn save() {
-    if correct(session.id, entry.id, @text, @title, @hinted_task) { on.close() }
+    if correct(session, entry.id, @new_time, @edits, @text, @title) { on.close() }
+  }
+
+  // Put back leaves words and filing alone, so any that were typed are still there to save.
+  fn restore_first() {
+    if not restore(session, entry.id) { return }
+    (@new_time, @edits) = (none, Edits {})
+    if @new_text is none and @new_title is none { on.close() }
   }
 
   <dialog.AlertDialog aria-label="Edit entry" on.close={on.close()}>
     <form on.submit={save()}>
       <hgroup>
-        <h2>{headline(desk.study, entry)}</h2>
+        <h2>{headline(desk.study, entry.event)}</h2>
         <p>"{session.participant}, at {clock_text(entry.at)}"</p>
       </hgroup>
-      if entry.event.can_be_filed() {
-        <div class="field">
-          <label for="filed">"Filed under"</label>
-          <Combobox
-            id="filed"
-            placeholder="Pick a problem, or name a new one"
-            text={@title}
-            options={@titles}
-            on.input={@new_title = value}
-            on.pick={@new_title = value}
-          >
-            view row(option) { {option} }
-          </Combobox>
-          <small class="muted">"Filing it says that {session.participant} met the problem."</small>
+      if entry.mark is some(:corrected(first)) {
+        <div class="first-logged">
+          <p>
+            <small class="muted">"First logged at {clock_text(first.at)}"</small>
+            " {headline(desk.study, first.event)}"
+          </p>
+          <button type="button" on.click={restore_first()}>"Put back"</button>
         </div>
       }
-      if @hinted_task is not none {
-        <label>
-          "Task that it helped with"
-          <select value={@hinted_task} on.change={@new_task = value}>
-            for task in desk.study.tasks { <option value="{Int(task.id)}">{task.title}</option> }
-          </select>
-        </label>
+      <TimeField
+        session={session}
+        text={@new_time else clock_text(entry.at)}
+        on.type={@new_time = value}
+      />
+      <EventFields happened={@edits.applied_to(entry.event)} edits={edit @edits}/>
+      if entry.event.can_be_filed() {
+        <FilingField session={session} title={@title} on.type={@new_title = value}/>
       }
       <label>
         "Words" <textarea autofocus value={@text} on.input={@new_text = value}></textarea>
@@ -79,14 +78,61 @@ view EntryDialog(session: Session, entry: Entry, on.close) {
   </dialog.AlertDialog>
 }
 
-fn correct(owner: SessionId, id: EntryId, text: Str, title: Str, hinted_task: Int?) -> Bool {
-  claim before correct_entry(_, session, entry, _, _) { session == owner and entry == id }
-  claim before revise_entry(_, session, entry, _, _) { session == owner and entry == id }
+view EventFields(happened: Event, edit edits: Edits) {
+  if happened.task() is some(task) {
+    <TaskField is_hint={happened is :hint(_)} chosen={task} on.choose={@edits.task = value}/>
+  }
+  match happened {
+    :start(_) | :hint(_) => {}
+    :finish(_, outcome) => <label>
+      "Outcome"
+      <select value={outcome} on.change={@edits.outcome = value}>
+        <option value="completed">"Completed"</option>
+        <option value="gave_up">"Gave up"</option>
+      </select>
+    </label>
+    :visit(screen) => <ScreenField
+      screens={desk.study.screens.map(it => it.id)}
+      chosen={screen}
+      on.choose={@edits.screen = value}
+    />
+    :stumble(sign) => <SignField chosen={sign} on.choose={@edits.sign = value}/>
+    :note | :quote => <label>
+      "Kind"
+      <select
+        value={if happened == :quote { "quote" } else { "note" }}
+        on.change={@edits.is_quote = value == "quote"}
+      >
+        <option value="note">"Note"</option>
+        <option value="quote">"Quote"</option>
+      </select>
+    </label>
+  }
+}
 
+fn correct(
+  session: Session,
+  id: EntryId,
+  time: Text?,
+  edits: Edits,
+  text: Str,
+  title: Str,
+) -> Bool {
+  claim before correct_entry(_, owner, entry, _, _) { owner == session.id and entry == id }
+  claim before revise_entry(_, owner, entry, _, _) { owner == session.id and entry == id }
+
+  // The entry moves first, so that a new problem gets the screen of its new time.
   desk.change("edit an entry", it => {
-    correct_entry(edit it, owner, id, none, Edits { task: hinted_task.map(task => TaskId(task)) })
-    revise_entry(edit it, owner, id, text, title)
+    at: Seconds? = if time is some(typed) { console.read_time(session, typed) } else { none }
+    correct_entry(edit it, session.id, id, at, edits)
+    revise_entry(edit it, session.id, id, text, title)
   })
+}
+
+fn restore(session: Session, id: EntryId) -> Bool {
+  claim before put_back(_, owner, entry) { owner == session.id and entry == id }
+
+  desk.change("put an entry back", it => put_back(edit it, session.id, id))
 }
 
 // A claim in app.stet lets only this view remove an entry.

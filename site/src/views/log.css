@@ -49,6 +49,16 @@ time {
 
 .filed { color: var(--destructive); font-size: 0.78rem; font-weight: 600 }
 
+.marked {
+  width: fit-content;
+  padding-inline: 0.4rem;
+  border: 1px dashed var(--input);
+  border-radius: 1rem;
+  color: var(--muted-foreground);
+  font-size: 0.72rem;
+  font-weight: 600;
+}
+
 .edit { display: flex; align-items: center; height: 1.5rem }
 
 @media (hover: hover) {

@@ -2,7 +2,7 @@
 import icons { Icon }
 import ../rules/session { Entry, Event, Session }
 import ../rules/stopwatch { clock_text }
-import ../rules/wording { headline }
+import ../rules/wording { headline, mark_label }
 import ../state/desk
 import ./entry_dialog { EditEntry }
 
@@ -32,10 +32,11 @@ pub view EntryWords(entry: Entry) {
     :quote => <p class="quotation">"“{entry.text}”"</p>
     :note => <p>{entry.text}</p>
     else => {
-      <p>{headline(desk.study, entry)}</p>
+      <p>{headline(desk.study, entry.event)}</p>
       if not entry.text.is_empty() { <p class="muted">{entry.text}</p> }
     }
   }
+  if entry.mark is some(mark) { <p class="marked">{mark_label(mark)}</p> }
 }
 
 fn tone(event: Event) -> Literal {

@@ -29,7 +29,7 @@ pub view Timeline(study: Study, session: Session, length: Int, scale: Int) {
     for entry in session.entries if entry.event is :hint(_) | :stumble(_) {
       <span
         class={if entry.event is :hint(_) { "pin hinted" } else { "pin stumbled" }}
-        data-tip="{clock_text(entry.at)} {headline(study, entry)}"
+        data-tip="{clock_text(entry.at)} {headline(study, entry.event)}"
         style.left="{percent(entry.at, scale)}%"
       ></span>
     }
