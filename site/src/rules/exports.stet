@@ -9,7 +9,7 @@ import ./rate { Rate }
 import ./session { Entry }
 import ./stopwatch { clock_text }
 import ./study { Study }
-import ./wording { headline, in_progress_warning }
+import ./wording { headline, in_progress_warning, mark_label }
 
 pub fn report_markdown(study: Study) -> Text {
   var lines: List<Text> = [
@@ -68,7 +68,9 @@ fn finding_lines(study: Study, finding: Finding) -> List<Text> {
     caveat = if encounter(session, finding.problem) == :absent { " (not counted)" } else { "" }
     for step in evidence(session, finding.problem) {
       words = escaped(one_line(study, step.entry))
-      lines.push("- {escaped(session.participant)}{caveat}, {clock_text(step.entry.at)}: {words}")
+      time = clock_text(step.entry.at)
+      mark = step.entry.mark.map(it => " ({mark_label(it)})") else ""
+      lines.push("- {escaped(session.participant)}{caveat}, {time}{mark}: {words}")
     }
   }
 
@@ -89,9 +91,10 @@ fn one_line(study: Study, entry: Entry) -> Text {
 }
 
 pub fn log_csv(study: Study) -> Text {
-  var sheet =
-    csv.Writer.for_people(',', columns: [:words, :general, :words, :words, :words, :words, :words])
-  sheet.write_row(["Participant", "Seconds", "Task", "Screen", "Entry", "Problem", "Words"])
+  var sheet = csv.Writer.for_people(',', columns: [
+    :words, :general, :words, :words, :words, :words, :words, :words,
+  ])
+  sheet.write_row(["Participant", "Seconds", "Task", "Screen", "Entry", "Problem", "Words", "Mark"])
   for session in study.sessions {
     for step in steps(session) {
       sheet.write_row([
@@ -102,6 +105,7 @@ pub fn log_csv(study: Study) -> Text {
         headline(study, step.entry.event),
         step.entry.problem.map(id => "{study.problem_title(id)}") else "",
         step.entry.text,
+        step.entry.mark.map(it => "{mark_label(it)}") else "",
       ])
     }
   }

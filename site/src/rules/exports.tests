@@ -1,6 +1,6 @@
 import ./fixtures { session_of, visitor }
 import ./ids { ProblemId, ScreenId, TaskId }
-import ./session { Session }
+import ./session { Logged, Session }
 import ./study { Problem, Screen, Task }
 
 test "the Markdown marks a note that isn't counted, and gives an untried task no rate" {
@@ -76,4 +76,15 @@ test "the Markdown says when its figures include a session in progress" {
   markdown = report_markdown(Study { ..study, open_session: study.sessions[0].id })
   expect markdown.contains("Ann is still in session")
   expect not report_markdown(study).contains("in session")
+}
+
+test "marks follow the time in the Markdown, and are the spreadsheet's last column" {
+  var study = study_of("Ann")
+  study.sessions[0].entries[3].mark = :added_later
+  study.sessions[0].entries[4].mark = :corrected(Logged { at: 35, event: :quote })
+  expect report_markdown(study).ends_with(
+    "- Ann, 0:20: Hint: Ann. Ann\n- Ann, 0:30 (added later): Ann\n- Ann, 0:40 (corrected): “Ann”\n"
+  )
+  expect log_csv(study).lines().map(line => line.cut_last(',').1 else "no column")
+    == ["Mark", "", "", "", "added later", "corrected"]
 }
