@@ -15,10 +15,10 @@ import ./soundness { are_known, ids_tell_apart, is_sound }
 import ./stopwatch { Seconds, read_clock }
 import ./study { Problem, Study }
 
-spec fn log_of(study: Study, owner: SessionId) -> [Entry] { study.session(owner)?.entries else [] }
+pub spec fn log_of(study: Study, owner: SessionId) -> [Entry] { study.session(owner)?.entries else [] }
 
 // Of all the sessions, only this one's log may differ.
-spec fn keeps_other_logs(before: Study, after: Study, owner: SessionId) -> Bool {
+pub spec fn keeps_other_logs(before: Study, after: Study, owner: SessionId) -> Bool {
   after.sessions.size == before.sessions.size and every i, session in before.sessions {
     later = after.sessions[i]
     later
@@ -38,7 +38,7 @@ pub fn time_within(session: Session, typed: Str, now: Moment, typed_at: Seconds)
 }
 
 // `filed` is the problem that has this title, or none if the title is blank.
-spec fn is_filed_as(study: Study, filed: ProblemId?, title: Str) -> Bool {
+pub spec fn is_filed_as(study: Study, filed: ProblemId?, title: Str) -> Bool {
   if unicode.trim(title).is_empty() { return filed is none }
   tidy_name(title) returns name
     and any it in study.problems { filed == it.id and has_title(it, name) }
@@ -83,7 +83,7 @@ pub fn revise_entry(edit study: Study, owner: SessionId, id: EntryId, typed: Str
 }
 
 // A known problem keeps its screens, since people often talk about one after they've moved on.
-fn problem_to_file_under(edit study: Study, typed: Str, screen: ScreenId?) -> ProblemId? {
+pub fn problem_to_file_under(edit study: Study, typed: Str, screen: ScreenId?) -> ProblemId? {
   claim if succeeds and is_sound(old study) { is_sound(study) }
   claim study == Study { ..old study, problems: study.problems, next_id: study.next_id }
   claim (old study).problems.is_prefix_of(study.problems)

@@ -2,6 +2,7 @@
 // so removing a mistaken tap puts the entries after it right.
 import ./ids { ScreenId, TaskId }
 import ./session { Entry, Event, Session }
+import ./stopwatch { Seconds }
 
 // `task` is the one that was started last. It stays current once it's finished, for a late hint.
 pub data Position { task: TaskId? = none, is_underway: Bool = false, screen: ScreenId? = none }
@@ -66,4 +67,13 @@ pub fn latest_position(session: Session) -> Position {
   var position = Position {}
   for entry in session.entries { position.follow(entry.event) }
   position
+}
+
+// Where the participant was for an entry that's added at this time, after the others of its second.
+pub fn position_at(session: Session, at: Seconds) -> Position {
+  spec so_far = session.entries.filter(it => it.at <= at)
+  claim result.task.map(it => Event.start(it)) == last_start(so_far)
+  claim result.screen.map(it => Event.visit(it)) == last_visit(so_far)
+
+  latest_position(Session { ..session, entries: session.entries.filter(it => it.at <= at) })
 }

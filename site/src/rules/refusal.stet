@@ -12,6 +12,7 @@ pub table Refusal   | message: Str {
   task_in_use       | "Someone has tried this task, so it can only be edited."
   first_logged      | "A corrected entry was first logged with this, and Put back needs it."
   no_screen         | "Choose the screen where the problem happens."
+  wrong_screen      | "That problem doesn't happen on that screen. Choose one of its own."
   before_any_screen | "A new problem needs a screen, and none had been reached by then."
   no_task           | "That wasn't logged. Start a task first."
   session_open      | "End the current session first."

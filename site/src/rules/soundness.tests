@@ -2,13 +2,14 @@
 // about. A register of names and notes says who should be in the study, and with what.
 import extra/sortable { Move, Place }
 import extra/undo { History }
+import ./additions { add_entry, add_meeting }
 import ./backup
 import ./corrections { Edits }
 import ./merging { merge }
 import ./plan { TaskForm }
 import ./recording { Note }
 import ./refusal { Refusal }
-import ./session { Entry, Outcome, Session }
+import ./session { Entry, Logged, Outcome, Session }
 import ./stopwatch { Seconds }
 
 type Pick = Int where 0 <= it <= 3
@@ -44,6 +45,8 @@ type Unlisted =
   | move_hint(who: Pick, Row, task: Pick)
   | correct(who: Pick, Row, at: Row?, pick: Pick)
   | put_back(who: Pick, Row)
+  | add_hint(who: Pick, at: Row, task: Pick, title: Pick)
+  | add_meeting(who: Pick, at: Row, title: Pick, screen: Pick)
   | revise_problem(problem: Pick, title: Pick, screen: Pick)
   | remove_problem(problem: Pick)
   | merge(kept: Pick, absorbed: Pick)
@@ -213,6 +216,14 @@ fn make_unlisted(edit study: Study, change: Unlisted, now: Moment) {
       session = one_of(sessions, who)
       entry = one_of(session.entries.filter(it => it.mark is some(:corrected(_))), row)
       expect corrections.put_back(edit study, session.id, entry.id) succeeds
+    }
+    :add_hint(who, at, task, title) => {
+      logged = Logged { at, event: :hint(one_of(tasks, task).id) }
+      add_entry(edit study, one_of(sessions, who).id, logged, "", "Problem {title}")
+    }
+    :add_meeting(who, at, title, screen) => {
+      (owner, place) = (one_of(sessions, who).id, one_of(screens, screen).id)
+      add_meeting(edit study, owner, at, "Problem {title}", place, "")
     }
     :revise_problem(problem, title, screen) => {
       id = one_of(problems, problem).id
