@@ -51,6 +51,13 @@ pub fn edit_entry(tab: BrowserTab, entry: Str, fields: [(Str, Str)]) {
   save_with(tab, fields)
 }
 
+pub fn add_to_log(tab: BrowserTab, time: Str, kind: Str, fields: [(Str, Str)]) {
+  tab.click("Add entry")
+  tab.type("Time", time)
+  tab.type("What happened", kind)
+  save_with(tab, fields)
+}
+
 // The lines of the log on show that have a mark.
 pub fn marked_lines(tab: BrowserTab) -> List<Text> { tab.texts(css(".log li:has(.marked)")) }
 

@@ -14,6 +14,8 @@ pub table Refusal   | message: Str {
   no_screen         | "Choose the screen where the problem happens."
   wrong_screen      | "That problem doesn't happen on that screen. Choose one of its own."
   before_any_screen | "A new problem needs a screen, and none had been reached by then."
+  unchosen_task     | "Choose the task."
+  unchosen_screen   | "Choose the screen that was reached."
   no_task           | "That wasn't logged. Start a task first."
   session_open      | "End the current session first."
   no_session        | "That session has ended."

@@ -8,6 +8,7 @@ import ../state/console
 import ../state/desk
 import ../state/notepad
 import ../state/shelf
+import ./add_dialog { AddEntry }
 import ./composer { Composer }
 import ./key_help { KeyHelp }
 import ./log { SessionLog }
@@ -90,7 +91,7 @@ view LiveSession(session: Session) {
     <div class="column"><TaskPad session={session}/></div>
     <div class="column"><ScreenPad/><TroublePad session={session}/></div>
     <section class="panel notes">
-      <h2 class="eyebrow">"Log"</h2>
+      <div class="row"><h2 class="eyebrow">"Log"</h2><AddEntry session={session}/></div>
       <div class="scroller" follow={session.entries.size}><SessionLog session={session}/></div>
       <Composer/>
     </section>

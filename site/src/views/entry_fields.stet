@@ -54,12 +54,12 @@ pub view SignField(chosen: Sign, on.choose: Sign) {
   </label>
 }
 
-pub view FilingField(session: Session, title: Str, on.type: Text) {
+pub view FilingField(session: Session, title: Str, label: Str = "Filed under", on.type: Text) {
   live titles =
     desk.study.problems.map(it => it.title).filter(it => text_search.contains(it, title))
 
   <div class="field">
-    <label for="filed">"Filed under"</label>
+    <label for="filed">{label}</label>
     <Combobox
       id="filed"
       placeholder="Pick a problem, or name a new one"

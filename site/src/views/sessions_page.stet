@@ -16,6 +16,7 @@ import ../rules/study { Task }
 import ../rules/timing { time_on_task }
 import ../state/desk
 import ../state/shelf
+import ./add_dialog { AddEntry }
 import ./log { SessionLog }
 import ./name_dialog { NameDialog }
 import ./result_badge { ResultBadge }
@@ -80,7 +81,10 @@ view Details(session: Session) {
         for task in desk.study.tasks { <Journey session={session} task={task}/> }
       </ul>
     </section>
-    <section class="panel"><h2>"Log"</h2><SessionLog session={session}/></section>
+    <section class="panel">
+      <div class="row"><h2>"Log"</h2><AddEntry session={session}/></div>
+      <SessionLog session={session}/>
+    </section>
   </div>
 }
 

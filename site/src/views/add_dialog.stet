@@ -1,0 +1,124 @@
+// Adding to a log what its recording shows.
+import icons { Icon }
+import unicode
+import widgets/dialog
+import ../rules/additions { add_entry, add_meeting, known_problem }
+import ../rules/ids { ScreenId, TaskId }
+import ../rules/position { Position, position_at }
+import ../rules/refusal { Refusal }
+import ../rules/session { Event, Logged, Session, Sign }
+import ../rules/stopwatch { read_clock }
+import ../state/console
+import ../state/desk
+import ./entry_fields { FilingField, ScreenField, SignField, TaskField, TimeField }
+
+table Kind  | label: Str {
+  start     | "Started a task"
+  hint      | "Hint"
+  completed | "Completed a task"
+  gave_up   | "Gave up a task"
+  visit     | "Reached a screen"
+  stumble   | "Sign of trouble"
+  meeting   | "Met a problem"
+  note      | "Note"
+  quote     | "Quote"
+}
+
+pub view AddEntry(session: Session) {
+  var is_open = false
+
+  <button class="ghost small" on.click={@is_open = true}>
+    <Icon name={icons.plus}/>"Add entry"
+  </button>
+  if @is_open {
+    <AddDialog key={session.id} session={session} on.close={@is_open = false}/>
+  }
+}
+
+view AddDialog(session: Session, on.close) {
+  var time = ""
+  var kind = Kind.note
+  var picked_task: TaskId? = none
+  var picked_screen: ScreenId? = none
+  var sign = Sign.hesitated
+  var met_title = ""
+  var filed_title = ""
+  var text = ""
+
+  // Until a task or a problem's screen is picked, it follows the time.
+  live place = read_clock(unicode.trim(@time)).map(at => position_at(session, at)) else Position {}
+  live task: TaskId? = if @picked_task is not none { @picked_task } else { @place.task }
+  live known = if @kind == :meeting { known_problem(desk.study, @met_title) } else { none }
+  live screens: List<ScreenId> = @known?.screens else desk.study.screens.map(it => it.id)
+  live screen: ScreenId? = offer_screen()
+
+  fn offer_screen() -> ScreenId? {
+    if @screens.any(it => @picked_screen == it) { return @picked_screen }
+    if @kind != :meeting { return none }
+    if @known is none or @screens.any(it => @place.screen == it) { return @place.screen }
+    @screens.min_by(it => not session.has_reached(it))
+  }
+
+  fn happened() -> Event {
+    match @kind {
+      :start => :start(@task else fail Refusal.unchosen_task)
+      :hint => :hint(@task else fail Refusal.unchosen_task)
+      :completed => :finish(@task else fail Refusal.unchosen_task, :completed)
+      :gave_up => :finish(@task else fail Refusal.unchosen_task, :gave_up)
+      :visit => :visit(@screen else fail Refusal.unchosen_screen)
+      :stumble => :stumble(@sign)
+      :meeting => :stumble(:trouble)
+      :note => :note
+      :quote => :quote
+    }
+  }
+
+  fn save() {
+    is_saved = desk.change("add an entry", it => {
+      at = console.read_time(session, @time)
+      if @kind == :meeting {
+        add_meeting(edit it, session.id, at, @met_title, @screen else fail Refusal.no_screen, @text)
+      } else {
+        add_entry(edit it, session.id, Logged { at, event: happened() }, @text, @filed_title)
+      }
+    })
+
+    if is_saved { on.close() }
+  }
+
+  <dialog.AlertDialog aria-label="Add to {session.participant}'s log" on.close={on.close()}>
+    <form on.submit={save()}>
+      <hgroup><h2>"Add entry"</h2><p>"To {session.participant}'s log"</p></hgroup>
+      <TimeField autofocus session={session} text={@time} on.type={@time = value}/>
+      <label>
+        "What happened"
+        <select value={edit @kind}>
+          for choice in Kind.all { <option value={choice.name}>{choice.label}</option> }
+        </select>
+      </label>
+      if @kind is :start | :hint | :completed | :gave_up {
+        <TaskField is_hint={@kind == :hint} chosen={@task} on.choose={@picked_task = value}/>
+      }
+      if @kind == :meeting {
+        <FilingField
+          label="Problem"
+          session={session}
+          title={@met_title}
+          on.type={@met_title = value}
+        />
+      }
+      if @kind is :visit | :meeting {
+        <ScreenField screens={@screens} chosen={@screen} on.choose={@picked_screen = value}/>
+      }
+      if @kind == :stumble { <SignField chosen={@sign} on.choose={@sign = value}/> }
+      if @kind is :hint | :stumble | :note | :quote {
+        <FilingField session={session} title={@filed_title} on.type={@filed_title = value}/>
+      }
+      <label>"Words" <textarea value={edit @text}></textarea></label>
+      <footer>
+        <button type="button" on.click={on.close()}>"Cancel"</button>
+        <button class="primary">"Save"</button>
+      </footer>
+    </form>
+  </dialog.AlertDialog>
+}
