@@ -15,7 +15,9 @@ import ./soundness { are_known, ids_tell_apart, is_sound }
 import ./stopwatch { Seconds, read_clock }
 import ./study { Problem, Study }
 
-pub spec fn log_of(study: Study, owner: SessionId) -> [Entry] { study.session(owner)?.entries else [] }
+pub spec fn log_of(study: Study, owner: SessionId) -> [Entry] {
+  study.session(owner)?.entries else []
+}
 
 // Of all the sessions, only this one's log may differ.
 pub spec fn keeps_other_logs(before: Study, after: Study, owner: SessionId) -> Bool {

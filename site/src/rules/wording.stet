@@ -16,7 +16,7 @@ pub fn headline(study: Study, event: Event) -> Text {
 }
 
 pub table mark_label(mark: Mark) -> Str {
-  :added_later => "added later"
+  :added_later  => "added later"
   :corrected(_) => "corrected"
 }
 

@@ -29,7 +29,9 @@ task tick {
 }
 
 // How late an entry in any session's log can be.
-pub fn latest_time(session: Session) -> Seconds { session.tap_time(@now, sheets.current.typed_at()) }
+pub fn latest_time(session: Session) -> Seconds {
+  session.tap_time(@now, sheets.current.typed_at())
+}
 
 pub fn read_time(session: Session, typed: Str) -> Seconds {
   time_within(session, typed, Clock.now(), sheets.current.typed_at())

@@ -7,7 +7,9 @@ import ../rules/ids { ScreenId, TaskId }
 import ../rules/position { Position, position_at }
 import ../rules/refusal { Refusal }
 import ../rules/session { Event, Logged, Session, Sign }
-import ../rules/stopwatch { read_clock }
+import ../rules/stays { Stay }
+import ../rules/stopwatch { clock_text, read_clock }
+import ../rules/study { Problem }
 import ../state/console
 import ../state/desk
 import ./entry_fields { FilingField, ScreenField, SignField, TaskField, TimeField }
@@ -35,15 +37,19 @@ pub view AddEntry(session: Session) {
   }
 }
 
-view AddDialog(session: Session, on.close) {
-  var time = ""
-  var kind = Kind.note
+// From Look again, it starts with a problem and a stay on one of its screens.
+pub view AddDialog(session: Session, suspected: Problem? = none, stay: Stay? = none, on.close) {
+  var time: Text = stay.map(it => clock_text(it.from)) else ""
+  var kind: Kind = if suspected is none { :note } else { :meeting }
   var picked_task: TaskId? = none
-  var picked_screen: ScreenId? = none
+  var picked_screen: ScreenId? = stay?.screen
   var sign = Sign.hesitated
-  var met_title = ""
+  var typed_problem: Text? = none
   var filed_title = ""
   var text = ""
+
+  // Another tab may rename the problem, which mustn't make a new one of its old name.
+  live met_title: Text = @typed_problem else (suspected?.title else "")
 
   // Until a task or a problem's screen is picked, it follows the time.
   live place = read_clock(unicode.trim(@time)).map(at => position_at(session, at)) else Position {}
@@ -104,7 +110,7 @@ view AddDialog(session: Session, on.close) {
           label="Problem"
           session={session}
           title={@met_title}
-          on.type={@met_title = value}
+          on.type={@typed_problem = value}
         />
       }
       if @kind is :visit | :meeting {

@@ -40,7 +40,9 @@ pub view ScreenField(screens: [ScreenId], chosen: ScreenId?, on.choose: ScreenId
     "Screen"
     <select value={chosen.map(id => Int(id))} on.change={on.choose(value.map(it => ScreenId(it)))}>
       if chosen is none { <option value="">"Choose a screen"</option> }
-      for id in screens { <option value="{Int(id)}">{desk.study.screen_name(id)}</option> }
+      for id in screens {
+        <option value="{Int(id)}">{desk.study.screen_name(id)}</option>
+      }
     </select>
   </label>
 }

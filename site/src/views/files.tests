@@ -26,7 +26,8 @@ test "the Markdown has the report's figures and quotes" {
 }
 
 test "the spreadsheet gives each entry its task and its screen" {
-  row = "Dev,225,Buy a day pass,Payment,Quote,Deposit looks like the price,That's more than a taxi.,"
+  row =
+    "Dev,225,Buy a day pass,Payment,Quote,Deposit looks like the price,That's more than a taxi.,"
   expect exported("Logs as a spreadsheet").lines().has(row)
 }
 

@@ -7,6 +7,7 @@ import ../rules/ranking { evidence_count, rate_of }
 import ../rules/study { Problem, Study }
 import ../state/desk
 import ./icon_button { IconButton }
+import ./look_again { LookAgain }
 import ./merge_dialog { MergeDialog }
 import ./problem_dialog { ProblemDialog }
 import ./unfiled { Unfiled }
@@ -42,14 +43,16 @@ pub view ProblemsPage() {
 view ProblemTable() {
   var is_merging = false
   var editing: Problem? = none
+  var looking_at: ProblemId? = none
 
   live rows = desk.study.problems.map(problem => row_for(desk.study, problem))
   live columns = [
     column("title", "Problem", cell_class: "wrap"),
-    column("screens", "Screen", width: 200, cell_class: "wrap"),
+    column("screens", "Screen", width: 130, cell_class: "wrap"),
     column("met", "Met it", width: 100),
     column("reached", "Reached its screen", width: 170),
     column("entries", "Entries", width: 100),
+    column("recordings", "Recordings", width: 116, has_data: false),
     data_table.actions_column("Edit"),
   ]
 
@@ -90,6 +93,13 @@ view ProblemTable() {
       view cell(row, field) {
         match field {
           "title" => <strong>{row.title}</strong>
+          "recordings" => <button
+            class="small"
+            aria-label="Look again for {row.title}"
+            on.click={@looking_at = ProblemId(row.id)}
+          >
+            "Look again"
+          </button>
           "actions" => <IconButton
             icon={icons.pencil}
             verb="Edit"
@@ -102,6 +112,9 @@ view ProblemTable() {
     </data_table.Table>
     if @editing is some(problem) {
       <ProblemDialog key={problem.id} problem={problem} on.close={@editing = none}/>
+    }
+    if @looking_at is some(id) and desk.study.problem(id) is some(problem) {
+      <LookAgain key={id} problem={problem} on.close={@looking_at = none}/>
     }
     if @is_merging and @ticked is [first, second] {
       <MergeDialog
