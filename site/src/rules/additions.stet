@@ -29,6 +29,12 @@ spec fn added(id: Int, logged: Logged, text: Str, problem: ProblemId?) -> Entry 
   Entry { id: EntryId(id), at: logged.at, event: logged.event, text, problem, mark: :added_later }
 }
 
+// These entries have gone in together, just before the first that's later than `at`.
+spec fn is_spliced(before: [Entry], after: [Entry], at: Seconds, entries: [Entry]) -> Bool {
+  place = before.find_where(it => it.at > at) else before.size
+  after == before[..place] + entries + before[place..]
+}
+
 fn insert(edit study: Study, owner: SessionId, logged: Logged, text: Str, problem: ProblemId?) {
   spec before = old study
   claim if succeeds and is_sound(old study) { is_sound(study) }
@@ -36,6 +42,12 @@ fn insert(edit study: Study, owner: SessionId, logged: Logged, text: Str, proble
   claim study == Study { ..before, sessions: study.sessions, next_id: study.next_id }
   claim keeps_other_logs(before, study, owner)
   claim keeps_entries(before.sessions, study.sessions)
+  claim if succeeds {
+    is_spliced(log_of(before, owner), log_of(study, owner), logged.at, [
+      added(before.next_id, logged, text, problem),
+    ])
+  }
+
   claim if succeeds {
     study.next_id == before.next_id + 1
       and gains_last(
@@ -95,6 +107,30 @@ pub fn known_problem(study: Study, typed: Str) -> Problem? {
   study.problems.first_where(it => is_same_name(it.title, title))
 }
 
+// The log gains the trouble, and just before it the screen if that was never reached.
+spec fn gains_meeting(
+  before: [Entry],
+  after: [Entry],
+  at: Seconds,
+  screen: ScreenId,
+  text: Str,
+  problem: ProblemId,
+) -> Bool {
+  place = before.find_where(it => it.at > at) else before.size
+  (trouble, visit) =
+    (Logged { at, event: :stumble(:trouble) }, Logged { at, event: :visit(screen) })
+  was_reached = before.any(entry => entry.event == :visit(screen))
+  after.size == before.size + (if was_reached { 1 } else { 2 })
+    and if was_reached {
+      is_spliced(before, after, at, [added(Int(after[place].id), trouble, text, problem)])
+    } else {
+      is_spliced(before, after, at, [
+        added(Int(after[place].id), visit, "", none),
+        added(Int(after[place + 1].id), trouble, text, problem),
+      ])
+    }
+}
+
 // Adds that the participant met a known problem on one of its screens, or a new one on any. They
 // have then reached that screen, even if nobody tapped it.
 pub fn add_meeting(
@@ -104,9 +140,8 @@ pub fn add_meeting(
   title: Str,
   screen: ScreenId,
   typed: Str,
-) {
+) -> ignorable ProblemId {
   spec before = old study
-  spec was_reached = log_of(before, owner).any(entry => entry.event == :visit(screen))
   claim if succeeds and is_sound(old study) { is_sound(study) }
   claim only_adds_to(before, study, owner)
   claim keeps_entries(before.sessions, study.sessions)
@@ -115,14 +150,21 @@ pub fn add_meeting(
       and before.has_screen(screen)
       and tidy_name(title) succeeds
       and (known_problem(before, title)?.screens.has(screen) else true))
-  claim if succeeds {
-    log_of(study, owner).size == log_of(before, owner).size + if was_reached { 1 } else { 2 }
-  }
-
   claim if succeeds and study.session(owner) is some(session) {
     any met in study.problems {
-      has_title(met, tidy_name(title)) and is_affected(session, met)
+      met.id == result and has_title(met, tidy_name(title)) and is_affected(session, met)
     }
+  }
+
+  claim if succeeds {
+    gains_meeting(
+      log_of(before, owner),
+      log_of(study, owner),
+      at,
+      screen,
+      unicode.trim(typed),
+      result,
+    )
   }
 
   has_reached = study.session(owner)?.has_reached(screen) else fail Refusal.gone
@@ -131,9 +173,38 @@ pub fn add_meeting(
   }
 
   problem = problem_named(edit study, title, screen)
-  if not has_reached {
-    insert(edit study, owner, Logged { at, event: :visit(screen) }, "", none)
+  (visit, trouble) =
+    (Logged { at, event: :visit(screen) }, Logged { at, event: :stumble(:trouble) })
+  spec named = study
+  if not has_reached { insert(edit study, owner, visit, "", none) }
+  spec reached = study
+  insert(edit study, owner, trouble, unicode.trim(typed), problem)
+  spec last = added(reached.next_id, trouble, unicode.trim(typed), problem)
+  proof if not has_reached {
+    splices_join(
+      log_of(before, owner),
+      log_of(reached, owner),
+      log_of(study, owner),
+      added(named.next_id, visit, "", none),
+      last,
+    )
   }
 
-  insert(edit study, owner, Logged { at, event: :stumble(:trouble) }, unicode.trim(typed), problem)
+  problem
+}
+
+// Two entries that go in at one time end up side by side.
+proof fn splices_join(
+  before: [Entry],
+  between: [Entry],
+  after: [Entry],
+  first: Entry,
+  second: Entry,
+) {
+  require is_spliced(before, between, first.at, [first])
+  require is_spliced(between, after, first.at, [second])
+  claim is_spliced(before, after, first.at, [first, second])
+
+  place = before.find_where(it => it.at > first.at) else before.size
+  prove (between.find_where(it => it.at > first.at) else between.size) == place + 1
 }

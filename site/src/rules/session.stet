@@ -233,6 +233,15 @@ pub fn Session.amend(edit self, index: Size, wanted: Logged) {
   claim @watch.is_running() == old @watch.is_running()
   claim @length() >= old @length()
 
+  // No entry is lost or doubled.
+  claim every id: Int {
+    @entries.count(it => Int(it.id) == id) == (old @entries).count(it => Int(it.id) == id)
+  }
+
+  claim every i, before in old @entries {
+    @entries.has(if i == index { before.amended(wanted) } else { before })
+  }
+
   entry = @entries[index].amended(wanted)
   if entry.at == @entries[index].at {
     @entries[index] = entry
