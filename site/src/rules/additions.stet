@@ -204,7 +204,4 @@ proof fn splices_join(
   require is_spliced(before, between, first.at, [first])
   require is_spliced(between, after, first.at, [second])
   claim is_spliced(before, after, first.at, [first, second])
-
-  place = before.find_where(it => it.at > first.at) else before.size
-  prove (between.find_where(it => it.at > first.at) else between.size) == place + 1
 }
