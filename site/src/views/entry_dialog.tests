@@ -128,14 +128,28 @@ test "a refused correction saves none of its fields, and one that's accepted is 
   expect tab.texts(css(".log li")) == before and tab.is_disabled("Undo")
 }
 
-test "Put back keeps words that were being typed, for Save" {
+test "Put back keeps words that were being typed, for Save, whichever way the entry moves" {
+  set_time_limit(3m)
+  time = each("0:20", "6:50")
   tab = open_sample("Sessions")
-  edit_entry(tab, "3:26 Quote", [("Time", "0:20")])
-  tab.click("Edit 0:20 Quote")
+  edit_entry(tab, "3:26 Quote", [("Time", time)])
+  tab.click("Edit {time} Quote")
   tab.type("Words", "Is this stealing?")
   tab.type("Time", "0:21")
   tab.click("Put back")
   expect tab.value("Time") == "3:26" and tab.count(css("dialog:modal")) == 1
   tab.click("Save")
   expect tab.is_visible("“Is this stealing?”") and marked_lines(tab) == []
+}
+
+test "two tabs that correct one entry keep both changes, and what was first logged" {
+  set_time_limit(3m)
+  tab = open_sample("Sessions")
+  other = open_tab(tab.address())
+  tab.click("Edit 2:15 Completed: Buy a day pass")
+  tab.type("Outcome", "Gave up")
+  edit_entry(other, "2:15 Completed: Buy a day pass", [("Time", "1:15")])
+  wait(1s)
+  click_all(tab, ["Save", "Edit 1:15 Gave up: Buy a day pass"])
+  expect tab.texts(css(".first-logged p")) == ["First logged at 2:15 Completed: Buy a day pass"]
 }
