@@ -111,3 +111,13 @@ test "marks last through a merge, into each export and a backup, where Put back 
   click_all(opened, ["Edit 3:50 Quote", "Put back"])
   expect opened.texts(css(".log li")).has("3:45 “That's more than a taxi.” {deposit}")
 }
+
+test "Look again's button is whole, on a laptop and on a phone" {
+  tab = open_sample("Problems")
+  for width in [1280, 1024, 360] {
+    tab.resize(width, 800)
+    button = tab.bounding_box("Look again for {docks}")
+    expect button.x + button.width <= F64(width)
+    expect not tab.overflows_horizontally(css("td:has([aria-label^=Look])"))
+  }
+}

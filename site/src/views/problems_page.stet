@@ -48,11 +48,11 @@ view ProblemTable() {
   live rows = desk.study.problems.map(problem => row_for(desk.study, problem))
   live columns = [
     column("title", "Problem", cell_class: "wrap"),
-    column("screens", "Screen", width: 130, cell_class: "wrap"),
+    column("screens", "Screen", width: 150, cell_class: "wrap"),
     column("met", "Met it", width: 100),
     column("reached", "Reached its screen", width: 170),
     column("entries", "Entries", width: 100),
-    column("recordings", "Recordings", width: 116, has_data: false),
+    column("recordings", "Recordings", width: 144, has_data: false),
     data_table.actions_column("Edit"),
   ]
 
@@ -94,7 +94,7 @@ view ProblemTable() {
         match field {
           "title" => <strong>{row.title}</strong>
           "recordings" => <button
-            class="small"
+            class="link"
             aria-label="Look again for {row.title}"
             on.click={@looking_at = ProblemId(row.id)}
           >
