@@ -17,9 +17,10 @@ Choose **Explore a sample** to see a made-up study, or start your own.
 1. **Plan** the tasks, and the screens that you expect each to pass through.
 2. On the **Console**, tap the task, the screen reached, each hint and each sign of trouble, and type
    notes and quotes. A problem that you name becomes a button for everyone after. `?` lists the keys.
-3. **Sessions** shows everyone on one time scale, and lets you correct or reopen a log.
-4. Between sessions, merge duplicates and file loose notes under **Problems**. The sample's two
-   problems on Payment are worth merging.
+3. **Sessions** shows everyone on one time scale, and lets you reopen a log, or put it right from
+   the recording.
+4. Between sessions, merge duplicates and file loose notes under **Problems**, where Look again says
+   which recordings to check for each. The sample's two problems on Payment are worth merging.
 5. The **Report** has the ranked problems with their timed notes, unaided completion and common
    detours. It exports to paper, Markdown, a spreadsheet and a backup file.
 
@@ -38,7 +39,7 @@ proved that the ranking has every problem, by how many met it and then by its ra
 share a place, and that a problem's evidence is all that's filed under it.
 
 **Merging keeps every note, and counts each affected participant exactly once** (`merging.stet`). It's
-proved that every entry keeps its time, words and place, that the merged problem counts once each
+proved that every entry keeps its time, words, mark and place, that the merged problem counts once each
 person who has evidence of either and reached a screen of either, and that nobody who was counted is
 lost. The plan, the other problems and their rates stay as they were, and no problem is added or
 listed twice. Between sessions, any two of a study's problems can be merged, and a refused merge
@@ -48,36 +49,57 @@ changes nothing.
 planned task is always logged and leaves that task not unaided, that the latest outcome stands, that
 tapping or naming a problem leaves the participant counted for it, and that a note keeps its words
 and its time. A tapped screen is logged unless the log has reached it, with no other screen and no
-task's start since. None of these changes an earlier entry or another session. A tap, a pause or a
+task's start since. A tapped outcome is logged unless the log has it, with no screen and nothing else
+for its task since. None of these changes an earlier entry or another session. A tap, a pause or a
 session's end takes the clock's time, unless that's over an hour past the last entry or pause, and then
 it takes theirs.
 
-**A correction changes only what it corrects** (`corrections.stet`). It's proved that rewording, filing
-or removing an entry, or moving a hint, leaves every other entry as it was, and that removing a problem
-keeps its notes. Editing the plan or a problem, or pausing, ending, reopening or renaming a session,
-changes no log, and removing a session leaves the others. Starting, pausing, ending or reopening one
-leaves the plan and the problems as they were. An edited problem has the title that was typed and every
-screen that was picked.
+**A correction changes only what it corrects** (`corrections.stet`). It's proved that retiming,
+changing, rewording, filing or removing an entry leaves every other entry as it was, and that removing a
+problem keeps its notes. A retimed entry goes after the others of its second, and any other keeps its
+place. Changing one never opens or shortens a session, or starts or stops a clock. Editing the plan or a
+problem, or pausing, ending, reopening or renaming a session, changes no log, and removing a session
+leaves the others. Starting, pausing, ending or reopening one leaves the plan and the problems as they
+were. An edited problem has the title that was typed and every screen that was picked.
+
+**Put back restores what was first logged** (`corrections.stet`). It's proved that no correction changes
+what was first logged for an entry, and that one that was logged live is unmarked just when it has that
+time and event. In a sound study, Put back always succeeds for it, and gives it exactly those. An added
+entry stays marked through any correction.
+
+**Adding an entry changes no other** (`additions.stet`). It's proved that the log gains just that entry,
+marked, after the others of its second, and filed only under the title that was given. Anything in the
+plan can be added unfiled, even a repeat, though a note or a quote needs words. A problem met leaves the
+participant counted, and brings its screen just when the log never reaches that. No clock, no other log
+and no known problem changes.
+
+**Look again lists just those** who reached one of a problem's screens and have nothing filed under it,
+in session order (`stays.stet`). That's proved, and the times of their stays are only tested.
 
 **A study stays sound** (`soundness.stet`). That means that no name has two sessions, no two problems
 have one title, no id is used twice, every log is in order of time, every problem has a screen, nothing
-refers to something that's missing, and only the open session's clock runs. It's proved that a new
-study, the sample and an opened backup are sound, and that whatever any handler saves is sound if the
-study that it was made from was (`app.stet`). It's also proved that a sound study's backup reads back
-as the same study, unless its ids or seconds have passed 10^15 (`backup.stet`).
+refers to something that's missing (even as first logged), an entry that's marked "corrected" differs
+from what was first logged, and only the open session's clock runs. It's proved that a new study, the
+sample and an opened backup are sound, and that whatever any handler saves is sound if the study that it
+was made from was (`app.stet`). It's also proved that a sound study's backup reads back as the same
+study, unless its ids or seconds have passed 10^15 (`backup.stet`).
 
-**Nothing else loses an entry** (`app.stet`). It's proved that whatever any handler saves has every entry
-of the study that it was made from, in its own session and with its time, event and words. There are
-three exceptions, and the compiler keeps each to its own control: Remove entry drops just its entry,
-Remove session drops just its session, and an entry's dialog may change that entry, but not its time.
-It's proved too that a session is removed, or a study deleted, only after a yes.
+**Nothing else loses an entry** (`app.stet`). It's proved that whatever any handler saves has every
+entry of the study that it was made from, in its own session and with its time, event, words and mark.
+There are three exceptions, and the compiler keeps each to its own control: Remove entry drops just its
+entry, Remove session drops just its session, and an entry's dialog may change that entry, but not what
+was first logged for it. It's proved too that a session is removed, or a study deleted, only after a
+yes.
 
 ### Where the proofs stop
 
 - A person is a name, whatever its case. Someone who's entered under two names counts twice.
 - The proofs about logs begin at the rules' functions. That each button calls the right one, with the
-  right task, screen, problem and time, is only tested. So is which repeated tasks and outcomes are
-  logged only once.
+  right task, screen, problem and time, is only tested. So is which repeated tasks are logged only once.
+- It's proved that a typed time is refused just when it can't be read or is past the session's limit,
+  which for an ended one is its length. Reading it, that the open session's limit is a tap's time, and
+  that both dialogs use this check are only tested. So are which event a dialog's fields make, and that
+  retiming leaves a running clock's reading alone.
 - Undo and Redo start from an earlier or a later version, so they can lose entries. That they and storage
   give back what was put in is only tested. Page tests check that the open study is sound after every
   event. The running page checks that only when it opens a backup.
@@ -89,10 +111,12 @@ It's proved too that a session is removed, or a study deleted, only after a yes.
   handlers assume Stet's experimental model of a page.
 
 **The rest is only tested:** stray spaces in names, half-typed notes, how the clock runs, times on task,
-detours, percentages, the dots' labels, two tabs, the other exports and all that's drawn. Page tests
-compare the sample's figures with ones worked out by hand. `study.tests` compares generated, timed
-studies with a plain tally, and `soundness.tests` makes generated runs of taps, corrections and edits,
-with Undo and a clock that jumps. The layout for paper and for dark mode has only been looked at.
+detours and their folding, percentages, the dots' labels, two tabs, the other exports and all that's
+drawn. Page tests compare the sample's figures with ones worked out by hand. `study.tests` compares
+generated, timed studies with a plain tally, and `soundness.tests` makes generated runs of taps,
+additions, corrections and edits, with Undo and a clock that jumps. `corrections.tests` compares
+generated corrections with a list on paper. The layout for paper and for dark mode has only been looked
+at.
 
 ## Putting a log right
 
@@ -108,10 +132,11 @@ with Undo and a clock that jumps. The layout for paper and for dark mode has onl
   a tap would get. Anything else is refused with the reason, and the dialog keeps what was typed.
 - An added or retimed entry goes after all others of that second, and so does one whose time is put
   back. One whose time is unchanged keeps its place. No other entry changes.
-- Moving the last entry earlier doesn't shorten the session, or turn the time before it into a silence.
-- An added entry is marked "added later" for good. Any other is marked "corrected" while its time or what
-  happened differs from what was first logged, and **Put back** restores exactly those. Words and filing
-  don't count, and aren't put back. A task or a screen that Put back needs can't be removed.
+- Retiming never shortens a session. A silence is still measured from as far as its log had got.
+- An added entry is marked "added later" for good. Any other is marked "corrected" while its time or
+  what happened differs from what was first logged, and **Put back** restores exactly those. Words and
+  filing don't count, and aren't put back. If some are being typed, the dialog stays open to save them.
+  A task or a screen that Put back needs can't be removed.
 - Marks show wherever an entry does, on paper, in the Markdown and in the spreadsheet's last column.
   Older studies and backups have none, so a hint that was moved back then counts as logged where it is.
 - A problem's **Look again** lists, in session order, everyone who reached one of its screens and has
