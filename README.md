@@ -10,6 +10,13 @@ Chromium.
     stet prove
     stet release        # writes the site to site/dist
 
+## An open question
+
+**Should Start over clear a hint?** Its ticket says that the result is worked out as if the task had
+first been begun then. The brief says that a task finished after a hint never counts as unaided, and
+resetting a prototype doesn't make someone forget one. So the hint still counts, and the task is "With a
+hint". A hint that was only about the crash can be removed from the log.
+
 ## Using it
 
 Choose **Explore a sample** to see a made-up study, or start your own.
@@ -118,11 +125,24 @@ additions, corrections and edits, with Undo and a clock that jumps. `corrections
 generated corrections with a list on paper. The layout for paper and for dark mode has only been looked
 at.
 
+## Starting a task over
+
+- The console's **Start over** is for the task that was last started, underway or finished, and is
+  disabled before any. Every tap is logged, even a repeat, and works as a start does.
+- That participant's result, time, path, detours and timeline bar for the task are worked out from its
+  last Start over on. The log's order decides within a second. Until a new outcome the task is
+  unfinished, and counts as tried. Sessions says "started over" beside its result.
+- An earlier hint still counts. A task's own button gives no clean slate.
+- Earlier entries stay in the log, and their screens and problems still count for problems and in Look
+  again. No other entry, other task's result or problem's rate changes. Like any start, one that's added
+  in the middle of another task ends that one's time and path there.
+- It's added, corrected, marked, put back, removed and exported as a start is.
+
 ## Putting a log right
 
-- Every log has **Add entry**, for a start, a hint, an outcome, a screen, a sign, a note, a quote or a
-  problem met. It's logged even if it's a repeat, and nothing is filed unasked. It never reopens a
-  session, or starts or stops a clock.
+- Every log has **Add entry**, for a start, a Start over, a hint, an outcome, a screen, a sign, a note, a
+  quote or a problem met. It's logged even if it's a repeat, and nothing is filed unasked. It never
+  reopens a session, or starts or stops a clock.
 - The task that was last started by that time is offered. If none had been, one has to be chosen.
 - A known problem is met on one of its own screens, and a new one on any. If the log never reaches that
   screen, it's added just before, at the same time.
@@ -175,6 +195,8 @@ at.
 - On a laptop, long lists of tasks, screens and problems scroll separately, so that the outcomes, the
   words to read aloud and the current screen's problems (six or so, at 1280 by 800) stay in sight. Those
   problems come first once there are more than 8 problem buttons or 12 screens.
+- On Problems, each problem's Look again and Edit are in sight from 360 pixels up, with no sideways
+  scroll.
 - Removing a session asks first, and names the participant. Undo still brings it back.
 - Tabs follow each other's changes, but if two save one study at the same instant, the later one wins.
   A dialog saves only the fields that were edited in it.
