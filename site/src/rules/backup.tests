@@ -39,6 +39,7 @@ type Damage =
   | route_through_lost_screen
   | visit_to_lost_screen
   | hint_for_lost_task
+  | start_over_of_lost_task
   | first_logged_on_lost_screen
   | corrected_to_itself
   | first_logged_too_late
@@ -59,6 +60,7 @@ test "a file with any one flaw is refused" (damage: Damage) {
     :route_through_lost_screen => study.tasks[0].route.push(ScreenId(0))
     :visit_to_lost_screen => study.sessions[0].entries[0].event = :visit(ScreenId(0))
     :hint_for_lost_task => study.sessions[0].entries[0].event = :hint(TaskId(0))
+    :start_over_of_lost_task => study.sessions[0].entries[0].event = :start_over(TaskId(0))
     :first_logged_on_lost_screen =>
       study.sessions[0].entries[0].mark = :corrected(Logged { ..first, event: :visit(ScreenId(0)) })
     :corrected_to_itself => study.sessions[0].entries[0].mark = :corrected(first)

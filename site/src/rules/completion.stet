@@ -1,7 +1,7 @@
 // How each participant did at a task.
 import ./ids { TaskId }
 import ./rate { Rate }
-import ./session { Entry, Session }
+import ./session { Entry, Outcome, Session }
 
 pub table TaskResult | label: Str {
   unaided            | "Unaided"
@@ -11,15 +11,19 @@ pub table TaskResult | label: Str {
   not_tried          | "Not tried"
 }
 
-fn is_finish_of(entry: Entry, task: TaskId) -> Bool {
-  entry.event == :finish(task, :completed) or entry.event == :finish(task, :gave_up)
+fn sets_outcome_of(entry: Entry, task: TaskId) -> Bool {
+  entry.event == :finish(task, :completed)
+    or entry.event == :finish(task, :gave_up)
+    or entry.event == :start_over(task)
 }
 
-// The task was marked as completed, and wasn't marked as given up afterward.
-spec fn ends_completed(entries: [Entry], task: TaskId) -> Bool {
+// The task was given this outcome, and afterward wasn't given the other or started over.
+spec fn ends_with(entries: [Entry], task: TaskId, outcome: Outcome) -> Bool {
+  other: Outcome = if outcome == :completed { :gave_up } else { :completed }
   any i in 0..entries.size {
-    entries[i].event == :finish(task, :completed)
-      and every later in i + 1..entries.size { entries[later].event != :finish(task, :gave_up) }
+    entries[i].event == :finish(task, outcome) and every later in i + 1..entries.size {
+      entries[later].event != :finish(task, other) and entries[later].event != :start_over(task)
+    }
   }
 }
 
@@ -27,28 +31,30 @@ spec fn ends_completed(entries: [Entry], task: TaskId) -> Bool {
 spec fn was_tried(entries: [Entry], task: TaskId) -> Bool {
   any entry in entries {
     entry.event == :start(task)
+      or entry.event == :start_over(task)
       or entry.event == :hint(task)
       or entry.event == :finish(task, :completed)
       or entry.event == :finish(task, :gave_up)
   }
 }
 
-// A hint counts wherever it is in the log. Starting the task again doesn't clear it, and a note
-// taker who taps Completed before Hint still gets the right answer.
+// A hint counts wherever it is in the log. Starting the task again or over doesn't clear it, since
+// it has still been heard, and a note taker who taps Completed before Hint gets the right answer.
 pub fn result_of(session: Session, task: TaskId) -> TaskResult {
   spec was_hinted = any entry in session.entries { entry.event == :hint(task) }
-  spec has_given_up = any entry in session.entries { entry.event == :finish(task, :gave_up) }
+  spec is_completed = ends_with(session.entries, task, :completed)
   claim if was_hinted { result != :unaided }
-  claim (result == :unaided) == (ends_completed(session.entries, task) and not was_hinted)
-  claim (result == :aided) == (ends_completed(session.entries, task) and was_hinted)
+  claim (result == :unaided) == (is_completed and not was_hinted)
+  claim (result == :aided) == (is_completed and was_hinted)
   claim (result == :not_tried) == not was_tried(session.entries, task)
-  claim (result == :gave_up) == (has_given_up and not ends_completed(session.entries, task))
+  claim (result == :gave_up) == ends_with(session.entries, task, :gave_up)
 
-  last_finish = session.entries.find_last_where(entry => is_finish_of(entry, task)) else {
+  last = session.entries.find_last_where(entry => sets_outcome_of(entry, task)) else {
     return if session.has_tried(task) { :unfinished } else { :not_tried }
   }
 
-  if session.entries[last_finish].event == :finish(task, :gave_up) { return :gave_up }
+  if session.entries[last].event == :start_over(task) { return :unfinished }
+  if session.entries[last].event == :finish(task, :gave_up) { return :gave_up }
   if session.entries.any(entry => entry.event == :hint(task)) { :aided } else { :unaided }
 }
 

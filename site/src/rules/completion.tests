@@ -31,6 +31,18 @@ test "the last outcome stands" {
   expect result_after([:start(pay), quit, done]) == :unaided
 }
 
+test "starting over clears that task's outcome, and it counts as tried" {
+  expect result_after([:start_over(pay)]) == :unfinished
+  expect result_after([:start(pay), each(done, quit), :start_over(pay)]) == :unfinished
+  expect result_after([:start(pay), quit, :start_over(pay), done]) == :unaided
+  expect result_after([:start_over(pay), done, :start_over(pay), quit]) == :gave_up
+  expect result_after([:start(pay), done, :start_over(search), :start(pay)]) == :unaided
+}
+
+test "a hint outlasts starting over" {
+  expect result_after([:start(pay), :hint(pay), :start_over(pay), done]) == :aided
+}
+
 test "the rate leaves out only those who never tried" {
   sessions = [
     session_of([:start(pay), done, done]),

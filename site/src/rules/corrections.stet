@@ -128,6 +128,7 @@ pub fn Edits.applied_to(self, event: Event) -> Event {
 
   match event {
     :start(task) => :start(@task else task)
+    :start_over(task) => :start_over(@task else task)
     :hint(task) => :hint(@task else task)
     :finish(task, outcome) => :finish(@task else task, @outcome else outcome)
     :visit(screen) => :visit(@screen else screen)

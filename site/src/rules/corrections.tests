@@ -43,7 +43,7 @@ fn study_of(events: [Event]) -> Study {
   }
 }
 
-type Which = Int where 0 <= it <= 5
+type Which = Int where 0 <= it <= 6
 type Pick = Int where 0 <= it <= 1
 type Change = retime(tens: Which) | choose(Pick) | put_back
 
@@ -55,6 +55,7 @@ fn event_of(which: Int, pick: Int) -> Event {
     2 => :finish(tasks[pick], Outcome.all[pick])
     3 => :visit(screens[pick])
     4 => :stumble(Sign.all[pick])
+    5 => :start_over(tasks[pick])
     else => if pick == 1 { :quote } else { :note }
   }
 }
@@ -65,8 +66,8 @@ type Line { which: Int, at: Seconds, pick: Int = 0, timed_at_step: Int = -1 }
 test "after any corrections, a log's order and marks match a list on paper" (
   changes: List<(Which, Change)>,
 ) {
-  var study = study_of(List.filled_by(6, i => event_of(i, 0)))
-  var lines = List.filled_by(6, i => Line { which: i, at: i * 10 })
+  var study = study_of(List.filled_by(7, i => event_of(i, 0)))
+  var lines = List.filled_by(7, i => Line { which: i, at: i * 10 })
   live = copy study.sessions[0].entries
   for step, (which, change) in changes {
     edit line = lines[which]

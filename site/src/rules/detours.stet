@@ -10,10 +10,12 @@ pub fn is_off_route(task: Task, screen: ScreenId) -> Bool {
   not task.route.is_empty() and not task.route.has(screen)
 }
 
-// The screens that a participant moved to while a task was underway, in order.
+// The screens that a participant moved to while a task was underway, in order, since it was last
+// started over.
 pub fn path(session: Session, task: TaskId) -> List<ScreenId> {
   var screens = List<ScreenId>()
   for step in steps(session) {
+    if step.entry.event == :start_over(task) { screens.clear() }
     if step.entry.event is :visit(screen) and step.position.task_underway() == task {
       screens.push(screen)
     }

@@ -14,7 +14,7 @@ pub fn quoted_words(typed: Str) -> Str? {
 }
 
 fn sets_topic(entry: Entry) -> Bool {
-  entry.event is :start(_) | :finish(_, _) | :visit(_) | :stumble(_)
+  entry.event.is_start() or entry.event is :finish(_, _) | :visit(_) | :stumble(_)
 }
 
 // The problem that a note begun at this time is likely to be about. That's the one that had just

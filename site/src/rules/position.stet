@@ -13,7 +13,7 @@ pub fn Position.task_underway(self) -> TaskId? {
 
 fn Position.follow(edit self, event: Event) {
   match event {
-    :start(task) => (@task, @is_underway) = (some(task), true)
+    :start(task) | :start_over(task) => (@task, @is_underway) = (some(task), true)
     :finish(task, _) => if @task == task { @is_underway = false }
     :visit(screen) => @screen = screen
     :hint(_) | :stumble(_) | :note | :quote => {}
@@ -32,7 +32,7 @@ pub fn Step.task(self) -> TaskId? {
 fn is_overtaken(event: Event, later: [Entry]) -> Bool {
   :finish(task, _) = event else return false
   for entry in later {
-    if entry.event is :start(_) { return false }
+    if entry.event.is_start() { return false }
     if entry.event is :finish(other, _) and other == task { return true }
   }
 
@@ -51,17 +51,20 @@ pub fn steps(session: Session) -> List<Step> {
   found
 }
 
-spec fn last_start(entries: [Entry]) -> Event? {
-  entries.last_where(it => it.event is :start(_))?.event
+spec fn last_started(entries: [Entry]) -> TaskId? {
+  match entries.last_where(it => it.event is :start(_) | :start_over(_))?.event {
+    some(:start(task)) | some(:start_over(task)) => task
+    else => none
+  }
 }
 
 spec fn last_visit(entries: [Entry]) -> Event? {
   entries.last_where(it => it.event is :visit(_))?.event
 }
 
-// The console gives a hint or an outcome to this position's task.
+// The console gives a hint, an outcome or a Start over to this position's task.
 pub fn latest_position(session: Session) -> Position {
-  claim result.task.map(it => Event.start(it)) == last_start(session.entries)
+  claim result.task == last_started(session.entries)
   claim result.screen.map(it => Event.visit(it)) == last_visit(session.entries)
 
   var position = Position {}
@@ -72,7 +75,7 @@ pub fn latest_position(session: Session) -> Position {
 // Where the participant was for an entry that's added at this time, after the others of its second.
 pub fn position_at(session: Session, at: Seconds) -> Position {
   spec so_far = session.entries.filter(it => it.at <= at)
-  claim result.task.map(it => Event.start(it)) == last_start(so_far)
+  claim result.task == last_started(so_far)
   claim result.screen.map(it => Event.visit(it)) == last_visit(so_far)
 
   latest_position(Session { ..session, entries: session.entries.filter(it => it.at <= at) })

@@ -150,8 +150,9 @@ spec fn is_counted(study: Study, problem: Problem) -> Bool {
 // The log reaches this screen, and no task has started and no screen been reached since.
 spec fn has_just_reached(log: [Entry], screen: ScreenId) -> Bool {
   any i in 0..log.size {
-    log[i].event == :visit(screen)
-      and every later in i + 1..log.size { log[later].event is not :start(_) | :visit(_) }
+    log[i].event == :visit(screen) and every later in i + 1..log.size {
+      log[later].event is not :start(_) | :start_over(_) | :visit(_)
+    }
   }
 }
 
@@ -168,11 +169,12 @@ spec fn has_just_finished(log: [Entry], task: TaskId, outcome: Outcome) -> Bool 
 fn is_repeat(session: Session, event: Event) -> Bool {
   match event {
     :start(task) => latest_position(session).task_underway() == task
-    :visit(_) => session.entries.last_where(it => it.event is :start(_) | :visit(_))?.event == event
+    :visit(_) =>
+      session.entries.last_where(it => it.event.is_start() or it.event is :visit(_))?.event == event
     :finish(task, _) => session.entries.last_where(
       it => it.event.task() == task or it.event is :visit(_)
     )?.event == event
-    :hint(_) | :stumble(_) | :note | :quote => false
+    :start_over(_) | :hint(_) | :stumble(_) | :note | :quote => false
   }
 }
 

@@ -52,6 +52,18 @@ test "an outcome is logged again after a screen, but not after a stumble or a sc
     == [:start(pay), :visit(home), quit, :stumble(:confused), :visit(basket), quit]
 }
 
+test "every Start over is logged, and so are the same screen and outcome after it" {
+  var study = study_with_ann()
+  done = Event.finish(pay, :completed)
+  taps: List<Event> = [
+    :start(pay), :visit(home), :start_over(pay), :visit(home), done, :start_over(pay),
+    :start_over(pay), done, :start_over(pay),
+  ]
+  for event in taps { tap(edit study, event, noon) }
+  tap(edit study, :start(pay), noon)
+  expect events(study) == taps
+}
+
 test "a pause isn't timed, and a tap ends it" {
   var study = study_with_ann()
   pause(edit study, noon + 20s)

@@ -16,6 +16,7 @@ pub table Sign | label: Str {
 
 pub type Event =
   | start(task: TaskId)
+  | start_over(task: TaskId)
   | hint(task: TaskId)
   | finish(task: TaskId, outcome: Outcome)
   | visit(screen: ScreenId)
@@ -49,10 +50,12 @@ pub data Session is Json {
 
 pub fn Event.task(self) -> TaskId? {
   match self {
-    :start(task) | :hint(task) | :finish(task, _) => task
+    :start(task) | :start_over(task) | :hint(task) | :finish(task, _) => task
     :visit(_) | :stumble(_) | :note | :quote => none
   }
 }
+
+pub fn Event.is_start(self) -> Bool { self is :start(_) | :start_over(_) }
 
 pub fn Event.can_be_filed(self) -> Bool { self is :hint(_) | :stumble(_) | :note | :quote }
 
@@ -88,6 +91,10 @@ pub fn Session.has_reached(self, screen: ScreenId) -> Bool {
 
 pub fn Session.has_tried(self, task: TaskId) -> Bool {
   @entries.any(entry => entry.event.task() == task)
+}
+
+pub fn Session.has_started_over(self, task: TaskId) -> Bool {
+  @entries.any(entry => entry.event == :start_over(task))
 }
 
 pub fn Session.has_evidence_of(self, problem: ProblemId) -> Bool {

@@ -56,7 +56,8 @@ pub spec fn has_sound_plan(study: Study) -> Bool {
 pub spec fn are_known(study: Study, event: Event, problem: ProblemId?) -> Bool {
   if problem is some(id) and not lists_problem(study.problems, id) { return false }
   match event {
-    :start(task) | :hint(task) | :finish(task, _) => lists_task(study.tasks, task)
+    :start(task) | :start_over(task) | :hint(task) | :finish(task, _) =>
+      lists_task(study.tasks, task)
     :visit(screen) => lists_screen(study.screens, screen)
     :stumble(_) | :note | :quote => true
   }

@@ -33,6 +33,7 @@ type Listed =
 // The changes that must leave the register as it is. Each may be refused.
 type Unlisted =
   | start(task: Pick)
+  | start_over(task: Pick)
   | hint(task: Pick)
   | finish(task: Pick, Outcome)
   | visit(screen: Pick)
@@ -172,6 +173,7 @@ fn make_unlisted(edit study: Study, change: Unlisted, now: Moment) {
   Study { tasks, screens, problems, sessions, .. } = copy study
   match change {
     :start(task) => recording.tap(edit study, :start(one_of(tasks, task).id), now)
+    :start_over(task) => recording.tap(edit study, :start_over(one_of(tasks, task).id), now)
     :hint(task) => recording.tap(edit study, :hint(one_of(tasks, task).id), now)
     :finish(task, outcome) =>
       recording.tap(edit study, :finish(one_of(tasks, task).id, outcome), now)

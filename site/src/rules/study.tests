@@ -19,6 +19,7 @@ type Gap = Int where 0 <= it <= 9
 // Meeting a problem comes with a note, which was begun `typing` seconds earlier.
 type Tap =
   | start(Pick)
+  | start_over(Pick)
   | hint(Pick)
   | finish(Pick, Outcome)
   | visit(Pick)
@@ -83,21 +84,37 @@ fn Tally.ink_in(edit self, task: Int) {
   @rub_out()
 }
 
+fn Tally.begin(edit self, task: Int) {
+  @started.add(task)
+  @latest = task
+  @underway = task
+  @screen = none
+  @rub_out()
+}
+
+// Everything about the task is struck out, except that there was a hint.
+fn Tally.wipe(edit self, task: Int) {
+  @spent[task] = 0
+  @completed.swap_remove(task)
+  for screen in 0..3 { @strayed.swap_remove((task, screen)) }
+}
+
 fn Tally.follow(edit self, tap: Tap, words: Str) {
-  if tap is :start(task) | :hint(task) | :finish(task, _) { @tried.add(task) }
-  if tap is :start(task) { @started.add(task) }
+  if tap is :start(task) | :start_over(task) | :hint(task) | :finish(task, _) { @tried.add(task) }
   if tap is :finish(task, _) and @underway == task { @underway = none }
 
   // An outcome that the task has just had, with no screen since, is a repeat and isn't written
   // down.
   if tap is :finish(task, _) and @latest == task and @last_taps.get(task) != tap { @ink_in(task) }
-  if tap is :start(task) | :hint(task) | :finish(task, _) { @last_taps[task] = tap }
+  if tap is :start(task) | :start_over(task) | :hint(task) | :finish(task, _) {
+    @last_taps[task] = tap
+  }
+
   match tap {
-    :start(task) => {
-      @latest = task
-      @underway = task
-      @screen = none
-      @rub_out()
+    :start(task) => @begin(task)
+    :start_over(task) => {
+      @wipe(task)
+      @begin(task)
     }
     :hint(task) => @hinted.add(task)
     :finish(task, :completed) => @completed.add(task)
@@ -206,6 +223,7 @@ fn play(edit study: Study, round: Round, edit now: Moment) {
   for i, (tap, gap) in round.taps {
     match tap {
       :start(task) => recording.tap(edit study, :start(tasks[task]), now)
+      :start_over(task) => recording.tap(edit study, :start_over(tasks[task]), now)
       :hint(task) => recording.tap(edit study, :hint(tasks[task]), now)
       :finish(task, outcome) => recording.tap(edit study, :finish(tasks[task], outcome), now)
       :visit(screen) => recording.tap(edit study, :visit(screens[screen]), now)

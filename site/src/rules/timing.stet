@@ -8,12 +8,14 @@ import ./session { Session }
 pub data Attempt { task: TaskId, from: Int, to: Int }
 
 // An attempt ends when its task is finished or another is started, and otherwise at `until`.
+// Starting a task over drops its earlier attempts.
 pub fn attempts(session: Session, until: Int) -> List<Attempt> {
   var found = List<Attempt>(), underway: TaskId? = none
   for step in steps(session) {
     next = step.position.task_underway()
-    if next == underway { continue }
+    if next == underway and step.entry.event is not :start_over(_) { continue }
     if underway is not none { found[found.size - 1].to = step.entry.at }
+    if step.entry.event is :start_over(task) { found.retain(it => it.task != task) }
     if next is some(task) { found.push(Attempt { task, from: step.entry.at, to: until }) }
     underway = next
   }

@@ -1,7 +1,7 @@
 import ./detours { path }
 import ./fixtures { session_of }
 import ./ids { ScreenId }
-import ./session { Event }
+import ./session { Entry, Event }
 
 const pay = TaskId(1)
 const search = TaskId(2)
@@ -54,4 +54,40 @@ test "in any log, a task runs from each start to its last outcome before the nex
   expect time_on_task(session, pay, 140)
     == if events.has(:start(pay)) { some(seconds) } else { none }
   expect path(session, pay) == screens
+}
+
+const with_starts_over: List<Event> = all_kinds + [:start_over(pay), :start_over(search)]
+
+// The same log, as if the task had first been begun at its last Start over.
+fn with_plain_starts(session: Session, task: TaskId) -> Session {
+  last = session.entries.find_last_where(it => it.event == :start_over(task)) else 0
+  var entries: List<Entry> = session.entries[last..]
+  for edit entry in entries {
+    if entry.event is :start_over(started) { entry.event = :start(started) }
+  }
+
+  Session { ..session, entries }
+}
+
+test "in any log, a task's figures are those of a first start at its last Start over" (
+  picks: [(u8, Bool); 14],
+) {
+  var session = session_of(picks.map(it => with_starts_over[Int(it.0) % with_starts_over.size]))
+  for i in 1..picks.size {
+    if picks[i].1 { session.entries[i].at = session.entries[i - 1].at }
+  }
+
+  for task in [pay, search] {
+    plain = with_plain_starts(session, task)
+    expect attempts(session, 140).filter(it => it.task == task)
+      == attempts(plain, 140).filter(it => it.task == task)
+    expect time_on_task(session, task, 140) == time_on_task(plain, task, 140)
+    expect path(session, task) == path(plain, task)
+
+    // All but a hint, which is never forgotten.
+    was_hinted = session.entries.any(it => it.event == :hint(task))
+    afresh = result_of(plain, task)
+    expect result_of(session, task)
+      == if afresh == :unaided and was_hinted { :aided } else { afresh }
+  }
 }

@@ -5,6 +5,7 @@ import ./study { Study }
 pub fn headline(study: Study, event: Event) -> Text {
   match event {
     :start(task) => "Started: {study.task_title(task)}"
+    :start_over(task) => "Started over: {study.task_title(task)}"
     :hint(task) => "Hint: {study.task_title(task)}"
     :finish(task, :completed) => "Completed: {study.task_title(task)}"
     :finish(task, :gave_up) => "Gave up: {study.task_title(task)}"

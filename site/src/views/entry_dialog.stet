@@ -83,7 +83,7 @@ view EventFields(happened: Event, edit edits: Edits) {
     <TaskField is_hint={happened is :hint(_)} chosen={task} on.choose={@edits.task = value}/>
   }
   match happened {
-    :start(_) | :hint(_) => {}
+    :start(_) | :start_over(_) | :hint(_) => {}
     :finish(_, outcome) => <label>
       "Outcome"
       <select value={outcome} on.change={@edits.outcome = value}>

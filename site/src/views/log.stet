@@ -41,7 +41,7 @@ pub view EntryWords(entry: Entry) {
 
 fn tone(event: Event) -> Literal {
   match event {
-    :start(_) => "started"
+    :start(_) | :start_over(_) => "started"
     :hint(_) => "result-aided"
     :finish(_, :completed) => "result-unaided"
     :finish(_, :gave_up) | :stumble(_) => "result-gave_up"
@@ -53,6 +53,7 @@ fn tone(event: Event) -> Literal {
 fn icon_for(event: Event) -> icons.Drawing {
   match event {
     :start(_) => icons.play
+    :start_over(_) => icons.rotate_ccw
     :hint(_) => icons.lightbulb
     :finish(_, :completed) => icons.check
     :finish(_, :gave_up) => icons.flag
