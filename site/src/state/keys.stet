@@ -9,6 +9,7 @@ import ./shelf
 
 pub type Action =
   | start(TaskId)
+  | start_over
   | hint
   | finish(Outcome)
   | visit(ScreenId)
@@ -39,6 +40,7 @@ const everywhere: List<Command<Action>> = [
 ]
 
 const in_every_session: List<Command<Action>> = [
+  Command { id: Action.start_over, label: "Start over" },
   Command { id: Action.hint, label: "Hint given", keys: "h" },
   Command { id: Action.finish(:completed), label: "Completed", keys: "c" },
   Command { id: Action.finish(:gave_up), label: "Gave up", keys: "g" },
@@ -82,6 +84,7 @@ pub fn close_overlay() { @overlay = none }
 pub fn run(wanted: Action) {
   match wanted {
     :start(task) => console.start(task)
+    :start_over => console.start_over()
     :hint => console.hint()
     :finish(outcome) => console.finish(outcome)
     :visit(screen) => console.visit(screen)

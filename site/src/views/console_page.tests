@@ -139,6 +139,7 @@ test "whatever breaks a long silence, the clock carries on from the last entry" 
     "Unlock the bike",
     "Buy a day pass",
     "Passes",
+    "Start over",
     "Hint given",
     "Gave up",
     "Confused",

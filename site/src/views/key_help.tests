@@ -47,7 +47,8 @@ test "a hint that's keyed before any task isn't dropped in silence" {
 test "from a session's first moment, each kind of command logs an entry or says why not" {
   tab = open_console()
   for command in [
-    "Hint given", "Completed", "Gave up", "Confused", "Deposit", "Reached Map", "Start: Buy",
+    "Hint given", "Completed", "Gave up", "Confused", "Deposit", "Reached Map", "Start over",
+    "Start: Buy", "Start over",
   ] {
     before = tab.count(css(".log li"))
     tab.press("/")

@@ -38,6 +38,8 @@
   gap: 1.25rem;
 }
 
+.standing { display: grid; flex: none; justify-items: end; gap: 0.15rem }
+
 .path { color: var(--muted-foreground); font-size: 0.85rem; line-height: 1.9 }
 
 .detour {

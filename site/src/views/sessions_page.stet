@@ -99,7 +99,10 @@ view Journey(session: Session, task: Task) {
         }
       </p>
     </div>
-    <ResultBadge outcome={result_of(session, task.id)}/>
+    <span class="standing">
+      <ResultBadge outcome={result_of(session, task.id)}/>
+      if session.has_started_over(task.id) { <small class="muted">"started over"</small> }
+    </span>
     if time_on_task(session, task.id, session.length()) is some(seconds) {
       <time class="length">{clock_text(seconds)}</time>
     }

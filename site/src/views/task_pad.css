@@ -1,3 +1,6 @@
+/* Start over overhangs its line, so that it doesn't push the tasks down. */
+.heading { flex: none; flex-wrap: nowrap; height: 1rem }
+
 .tasks, .outcomes { display: grid; gap: 0.5rem }
 
 .task { display: grid; grid-template-columns: auto 1fr; gap: 0.2rem 0.75rem; text-align: start }

@@ -18,7 +18,12 @@ pub view TaskPad(session: Session) {
   }
 
   <section class="panel">
-    <h2 class="eyebrow">"Task"</h2>
+    <div class="row heading">
+      <h2 class="eyebrow">"Task"</h2>
+      <button class="ghost small" disabled={@current is none} on.click={console.start_over()}>
+        <Icon name={icons.rotate_ccw}/>"Start over"
+      </button>
+    </div>
     <div class="tasks">
       for index, task in desk.study.tasks {
         <TaskButton number={index + 1} task={task} session={session}/>
