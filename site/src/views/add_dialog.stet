@@ -14,16 +14,17 @@ import ../state/console
 import ../state/desk
 import ./entry_fields { FilingField, ScreenField, SignField, TaskField, TimeField }
 
-table Kind  | label: Str {
-  start     | "Started a task"
-  hint      | "Hint"
-  completed | "Completed a task"
-  gave_up   | "Gave up a task"
-  visit     | "Reached a screen"
-  stumble   | "Sign of trouble"
-  meeting   | "Met a problem"
-  note      | "Note"
-  quote     | "Quote"
+table Kind   | label: Str {
+  start      | "Started a task"
+  start_over | "Started a task over"
+  hint       | "Hint"
+  completed  | "Completed a task"
+  gave_up    | "Gave up a task"
+  visit      | "Reached a screen"
+  stumble    | "Sign of trouble"
+  meeting    | "Met a problem"
+  note       | "Note"
+  quote      | "Quote"
 }
 
 pub view AddEntry(session: Session) {
@@ -68,6 +69,7 @@ pub view AddDialog(session: Session, suspected: Problem? = none, stay: Stay? = n
   fn happened() -> Event {
     match @kind {
       :start => :start(@task else fail Refusal.unchosen_task)
+      :start_over => :start_over(@task else fail Refusal.unchosen_task)
       :hint => :hint(@task else fail Refusal.unchosen_task)
       :completed => :finish(@task else fail Refusal.unchosen_task, :completed)
       :gave_up => :finish(@task else fail Refusal.unchosen_task, :gave_up)
@@ -102,7 +104,7 @@ pub view AddDialog(session: Session, suspected: Problem? = none, stay: Stay? = n
           for choice in Kind.all { <option value={choice.name}>{choice.label}</option> }
         </select>
       </label>
-      if @kind is :start | :hint | :completed | :gave_up {
+      if @kind is :start | :start_over | :hint | :completed | :gave_up {
         <TaskField is_hint={@kind == :hint} chosen={@task} on.choose={@picked_task = value}/>
       }
       if @kind == :meeting {
