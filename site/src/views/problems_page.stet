@@ -48,11 +48,11 @@ view ProblemTable() {
   live rows = desk.study.problems.map(problem => row_for(desk.study, problem))
   live columns = [
     column("title", "Problem", cell_class: "wrap"),
-    column("screens", "Screen", width: 150, cell_class: "wrap"),
-    column("met", "Met it", width: 100),
-    column("reached", "Reached its screen", width: 170),
-    column("entries", "Entries", width: 100),
-    column("recordings", "Recordings", width: 144, has_data: false),
+    column("screens", "Screen", width: 116, cell_class: "wrap"),
+    column("met", "Met it", width: 84),
+    column("reached", "Reached its screen", width: 156),
+    column("entries", "Entries", width: 90),
+    column("recordings", "Recordings", width: 136, has_data: false),
     data_table.actions_column("Edit"),
   ]
 
@@ -85,9 +85,11 @@ view ProblemTable() {
         <Icon name={icons.merge}/>"Merge…"
       </button>
     </div>
+    // With `in-pane`, the rows become cards on a tablet too, where the columns wouldn't fit.
     <data_table.Table
       table={@table}
       label="Problems"
+      class="in-pane"
       empty="Problems that you name during a session are listed here."
     >
       view cell(row, field) {

@@ -137,3 +137,29 @@ test "a merge and then a renaming leave every log with all of its entries" {
   expect tab.texts(css(".lanes .name")) == ["Amara", "Ben", "Chloe", "Devi", "Elif"]
   expect all_logs(tab) == expected
 }
+
+// Every problem's Look again and Edit are whole inside the table's box, and nothing scrolls
+// sideways.
+fn expect_buttons_in_sight(tab: BrowserTab, width: Int) {
+  tab.resize(width, 800)
+  frame = tab.bounding_box(css(".data-table"))
+  buttons = tab.bounding_boxes(css(".data-table td :is([aria-label^=Look], [aria-label^=Edit])"))
+  expect buttons.size == 12 and frame.x >= 0.0 and frame.x + frame.width <= F64(width)
+  expect buttons.all(it => it.x >= frame.x and it.x + it.width <= frame.x + frame.width)
+  expect not tab.overflows_horizontally(css("html, .data-table, td:has([aria-label^=Look])"))
+}
+
+test "Look again and Edit are in sight at any width, however long a name is" {
+  set_time_limit(3m)
+  tab = open_sample("Problems")
+  for width in [360, 768, 820, 960, 1280] { expect_buttons_in_sight(tab, width) }
+
+  tab.click("Edit {deposit}")
+  tab.type("Where it happens", "{"Screen".repeat(12)},")
+  tab.type("Name", "Deposit".repeat(12))
+  click_all(tab, ["Name", "Save"])
+  expect tab.is_visible("Deposit".repeat(12))
+
+  // The rows are cards up to 890.
+  for width in [360, 480, 640, 641, 769, 890, 891, 1024] { expect_buttons_in_sight(tab, width) }
+}
