@@ -24,7 +24,8 @@ fn study_of(events: [Event]) -> Study {
 fn events(study: Study) -> List<Event> { study.sessions[0].entries.map(entry => entry.event) }
 
 test "a repeat is added, after the others of its second, and stays marked whatever is done to it" {
-  event = each(Event.start(pay), Event.visit(home), Event.finish(pay, :gave_up))
+  event =
+    each(Event.start(pay), Event.start_over(pay), Event.visit(home), Event.finish(pay, :gave_up))
   var study = study_of([event, :note])
   add_entry(edit study, ann, Logged { at: 0, event }, "", "Tiny menu")
   expect events(study) == [event, event, :note]

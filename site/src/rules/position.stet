@@ -41,6 +41,9 @@ fn is_overtaken(event: Event, later: [Entry]) -> Bool {
 
 pub fn steps(session: Session) -> List<Step> {
   claim result.map(step => step.entry) == session.entries
+  claim every step in result {
+    if step.entry.event is :start_over(task) { step.position.task_underway() == task }
+  }
 
   var position = Position {}, found = List<Step>()
   for i, entry in session.entries {

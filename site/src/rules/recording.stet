@@ -201,8 +201,18 @@ pub fn tap(
       or (live_log(study) == session.entries and event is :start(_) | :visit(_) | :finish(_, _))
   }
 
-  claim if succeeds { live_log(study).any(entry => entry.event == event) }
+  // The log has what was tapped, though a task that's underway may have begun with a Start over.
+  claim if succeeds {
+    live_log(study)
+      .any(it => it.event == event or (event is :start(task) and it.event == :start_over(task)))
+  }
+
   claim if succeeds { study.live_session()?.watch.running_since is not none }
+
+  // During a session, Start over leaves its task unfinished, whatever had become of it.
+  claim if succeeds and event is :start_over(task) and is_in_order(live_log(before)) {
+    study.live_session() is some(session) and result_of(session, task) == :unfinished
+  }
 
   // A task's first screen is always logged, and so is every move after it.
   claim if succeeds and event is :visit(screen) {

@@ -77,7 +77,10 @@ pub fn start(task: TaskId) { record("start a task", :start(task)) }
 fn current_task() -> TaskId { @place.task else fail Refusal.no_task }
 
 pub fn start_over() {
-  change("start a task over", it => recording.tap(edit it, :start_over(current_task()), Clock.now()))
+  change(
+    "start a task over",
+    it => recording.tap(edit it, :start_over(current_task()), Clock.now()),
+  )
 }
 
 pub fn hint() {
