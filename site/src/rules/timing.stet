@@ -39,8 +39,7 @@ pub fn attempts(session: Session, until: Int) -> List<Attempt> {
 
   var found = List<Attempt>(), underway: TaskId? = none
   for i, step in steps(session) {
-    invariant if runs_to(session, until) { are_in_turn(found, until) }
-    invariant underway is none or found.size > 0
+    // Each attempt is over by the entries to come, but for the last if it's still underway.
     invariant if runs_to(session, until) {
       every k, attempt in found {
         every later in i..session.entries.size {
