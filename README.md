@@ -24,6 +24,7 @@ Choose **Explore a sample** to see a made-up study, or start your own.
 1. **Plan** the tasks, and the screens that you expect each to pass through.
 2. On the **Console**, tap the task, the screen reached, each hint and each sign of trouble, and type
    notes and quotes. A problem that you name becomes a button for everyone after. `?` lists the keys.
+   If the prototype crashes, tap **Start over** as the task begins again.
 3. **Sessions** shows everyone on one time scale, and lets you reopen a log, or put it right from
    the recording.
 4. Between sessions, merge duplicates and file loose notes under **Problems**, where Look again says
@@ -36,8 +37,9 @@ Undo takes back the last 100 changes, until you reload, leave the study or save 
 ## The rules, and what's proved
 
 **A task finished after a hint never counts as unaided** (`completion.stet`). It's proved that a task
-is unaided just when its last outcome is Completed and the session's log has no hint for it, and that
-the unaided rate is those people out of everyone whose log has a start, a hint or an outcome for it.
+is unaided just when its last outcome is Completed, with no Start over since, and the session's log has
+no hint for it anywhere, and that the unaided rate is those people out of everyone whose log has a
+start, a Start over, a hint or an outcome for it.
 
 **A problem's rate includes only participants who reached its screen** (`ranking.stet`). It's proved
 that the rate is out of just those whose log reaches one of its screens, that it counts each of them
@@ -56,10 +58,21 @@ changes nothing.
 planned task is always logged and leaves that task not unaided, that the latest outcome stands, that
 tapping or naming a problem leaves the participant counted for it, and that a note keeps its words
 and its time. A tapped screen is logged unless the log has reached it, with no other screen and no
-task's start since. A tapped outcome is logged unless the log has it, with no screen and nothing else
-for its task since. None of these changes an earlier entry or another session. A tap, a pause or a
-session's end takes the clock's time, unless that's over an hour past the last entry or pause, and then
-it takes theirs.
+task's start or Start over since. A tapped outcome is logged unless the log has it, with no screen and
+nothing else for its task since. A Start over of a planned task is always logged, and leaves that task
+unfinished. None of these changes an earlier entry or another session. A tap, a pause or a session's end
+takes the clock's time, unless that's over an hour past the last entry or pause, and then it takes
+theirs.
+
+**Start over changes no other entry, no other task's result and no problem's rate**
+(`starting_over.stet`). It's proved that those results and rates are the same with an unfiled Start over
+anywhere in a log as without it. The entries are covered by the proofs about taps, corrections and
+additions. That the page never files one under a problem is only tested.
+
+**A task's time never includes anything before its last Start over** (`timing.stet`). It's proved that
+in a sound study a task that was started over has a time, that none of its stretches begins before that
+Start over, and that the time is no more than the session has run since. The exact time, the path and
+the detours are only tested.
 
 **A correction changes only what it corrects** (`corrections.stet`). It's proved that retiming,
 changing, rewording, filing or removing an entry leaves every other entry as it was, and that removing a
@@ -122,13 +135,14 @@ detours and their folding, percentages, the dots' labels, two tabs, the other ex
 drawn. Page tests compare the sample's figures with ones worked out by hand. `study.tests` compares
 generated, timed studies with a plain tally, and `soundness.tests` makes generated runs of taps,
 additions, corrections and edits, with Undo and a clock that jumps. `corrections.tests` compares
-generated corrections with a list on paper. The layout for paper and for dark mode has only been looked
-at.
+generated corrections with a list on paper, and `timing.tests` compares a task that was started over
+with one that was first begun then. The layout for paper and for dark mode has only been looked at.
 
 ## Starting a task over
 
 - The console's **Start over** is for the task that was last started, underway or finished, and is
-  disabled before any. Every tap is logged, even a repeat, and works as a start does.
+  disabled before any. Every tap is logged, even a repeat, and works as a start does. It has no key of
+  its own, but `/` finds it.
 - That participant's result, time, path, detours and timeline bar for the task are worked out from its
   last Start over on. The log's order decides within a second. Until a new outcome the task is
   unfinished, and counts as tried. Sessions says "started over" beside its result.
@@ -166,9 +180,10 @@ at.
 ## Where the brief was silent
 
 - A hint goes to the task that was started last, even one that's finished. It counts wherever it comes
-  in the log, so restarting the task doesn't clear it. A mistaken one can be moved or removed. One
-  that comes before any task is refused, with a message. For one between two tasks the console asks
-  nothing, and a passing message names the finished task and says that the hint can be moved.
+  in the log, so starting the task again or over doesn't clear it. A mistaken one can be moved or
+  removed. One that comes before any task is refused, with a message. For one between two tasks the
+  console asks nothing, and a passing message names the finished task and says that the hint can be
+  moved.
 - For times, paths, detours and timelines, a task runs from its start to the last outcome logged for it
   before the next start of any task. Tapping the outcome that it has just had logs nothing, unless a
   screen has been reached since.
@@ -196,7 +211,7 @@ at.
   words to read aloud and the current screen's problems (six or so, at 1280 by 800) stay in sight. Those
   problems come first once there are more than 8 problem buttons or 12 screens.
 - On Problems, each problem's Look again and Edit are in sight from 360 pixels up, with no sideways
-  scroll.
+  scroll. Under about 890 pixels the table's rows are cards.
 - Removing a session asks first, and names the participant. Undo still brings it back.
 - Tabs follow each other's changes, but if two save one study at the same instant, the later one wins.
   A dialog saves only the fields that were edited in it.
