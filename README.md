@@ -36,107 +36,118 @@ Undo takes back the last 100 changes, until you reload, leave the study or save 
 
 ## The rules, and what's proved
 
-**A task finished after a hint never counts as unaided** (`completion.stet`). It's proved that a task
-is unaided just when its last outcome is Completed, with no Start over since, and the session's log has
-no hint for it anywhere, and that the unaided rate is those people out of everyone whose log has a
-start, a Start over, a hint or an outcome for it.
+Each rule is in bold. What's listed under it is proved, unless it says "only tested".
 
-**A problem's rate includes only participants who reached its screen** (`ranking.stet`). It's proved
-that the rate is out of just those whose log reaches one of its screens, that it counts each of them
-once if they have anything filed under it, and that nobody else changes either number. It's also
-proved that the ranking has every problem, by how many met it and then by its rate, that equal ones
-share a place, and that a problem's evidence is all that's filed under it.
+**A task finished after a hint never counts as unaided** (`completion.stet`).
+- A task is unaided just when its last outcome is Completed, with no Start over since, and the log has no
+  hint for it anywhere.
+- The unaided rate is out of everyone whose log has a start, a Start over, a hint or an outcome for it.
 
-**Merging keeps every note, and counts each affected participant exactly once** (`merging.stet`). It's
-proved that every entry keeps its time, words, mark and place, that the merged problem counts once each
-person who has evidence of either and reached a screen of either, and that nobody who was counted is
-lost. The plan, the other problems and their rates stay as they were, and no problem is added or
-listed twice. Between sessions, any two of a study's problems can be merged, and a refused merge
-changes nothing.
+**A problem's rate includes only participants who reached its screen** (`ranking.stet`).
+- The rate is out of just those whose log reaches one of its screens. Each of them counts once if they have
+  anything filed under it, and nobody else changes either number.
+- The ranking has every problem, by how many met it and then by its rate. Equal ones share a place.
+- A problem's evidence is all that's filed under it.
 
-**The log holds what was tapped** (`recording.stet`). It's proved that during a session a hint for a
-planned task is always logged and leaves that task not unaided, that the latest outcome stands, that
-tapping or naming a problem leaves the participant counted for it, and that a note keeps its words
-and its time. A tapped screen is logged unless the log has reached it, with no other screen and no
-task's start or Start over since. A tapped outcome is logged unless the log has it, with no screen and
-nothing else for its task since. A Start over of a planned task is always logged, and leaves that task
-unfinished. None of these changes an earlier entry or another session. A tap, a pause or a session's end
-takes the clock's time, unless that's over an hour past the last entry or pause, and then it takes
-theirs.
+**Merging keeps every note, and counts each affected participant exactly once** (`merging.stet`).
+- Every entry keeps its time, words, mark and place.
+- The merged problem counts once each person who has evidence of either problem and reached a screen of
+  either. Nobody who was counted is lost.
+- The plan, the other problems and their rates stay as they were. No problem is added or listed twice.
+- Between sessions, any two problems can be merged. A refused merge changes nothing.
 
-**Start over changes no other entry, no other task's result and no problem's rate**
-(`starting_over.stet`). It's proved that those results and rates are the same with an unfiled Start over
-anywhere in a log as without it. The entries are covered by the proofs about taps, corrections and
-additions. That the page never files one under a problem is only tested.
+**The log holds what was tapped** (`recording.stet`).
+- During a session, a hint or a Start over for a planned task is always logged. After a hint the task
+  isn't unaided, and after a Start over it's unfinished. The outcome that was tapped last stands.
+- A screen is logged, unless it was the last one reached and no task has been started, or started over,
+  since. An outcome is logged, unless it's that task's latest entry and no screen has been reached since.
+  That going back to a task logs another start is only tested.
+- Tapping or naming a problem leaves the participant counted for it. That a problem's button logs the
+  right time, and nothing but the problem and its screen, is only tested.
+- Any other tap, a pause or a session's end gets the clock's time. After a silence of over an hour, it gets
+  the time of the last entry or pause.
+- A note is saved with the words and the time that the console gives it. How the console works those out,
+  tells a quote from a note and guesses which problem to file it under is only tested.
+- None of these changes an earlier entry or another session.
 
-**A task's time never includes anything before its last Start over** (`timing.stet`). It's proved that
-in a sound study a task that was started over has a time, that none of its stretches begins before that
-Start over, and that the time is no more than the session has run since. The exact time, the path and
-the detours are only tested.
+**Start over changes no other entry, no other task's result and no problem's rate** (`starting_over.stet`).
+- Those are the same with a Start over anywhere in a log as without it, so long as it isn't filed under a
+  problem. That the page never files one is only tested.
+- A result here is only the word, such as Unaided or Gave up. A Start over that's added in the middle of
+  another task does change that task's time, path and detours.
 
-**A correction changes only what it corrects** (`corrections.stet`). It's proved that retiming,
-changing, rewording, filing or removing an entry leaves every other entry as it was, and that removing a
-problem keeps its notes. A retimed entry goes after the others of its second, and any other keeps its
-place. Changing one never opens or shortens a session, or starts or stops a clock. Editing the plan or a
-problem, or pausing, ending, reopening or renaming a session, changes no log, and removing a session
-leaves the others. Starting, pausing, ending or reopening one leaves the plan and the problems as they
-were. An edited problem has the title that was typed and every screen that was picked.
+**A task's time never includes anything before its last Start over** (`timing.stet`).
+- A task that was started over has a time, which is no more than the session has run since.
+- None of its stretches on the timeline begins before that Start over. That its time is the sum of those
+  stretches is only tested.
 
-**Put back restores what was first logged** (`corrections.stet`). It's proved that no correction changes
-what was first logged for an entry, and that one that was logged live is unmarked just when it has that
-time and event. In a sound study, Put back always succeeds for it, and gives it exactly those. An added
-entry stays marked through any correction.
+**A correction changes only what it corrects** (`corrections.stet`).
+- Retiming, changing, rewording, filing or removing an entry leaves every other entry as it was. A retimed
+  entry goes after the others of its second, and any other keeps its place.
+- Changing an entry's time or what happened never opens or shortens a session, or starts or stops a clock.
+  Removing the open session's last entry isn't covered, and can set its clock back (see REVIEWS.md).
+- Removing a problem keeps its notes, and removing a session leaves the others.
+- Editing the plan or a problem, or renaming a participant, changes no log. An edited problem has the title
+  that was typed and every screen that was picked.
+- Starting, pausing, ending or reopening a session changes no log, no problem and nothing in the plan,
+  though End session first saves a note or a problem that's half typed.
 
-**Adding an entry changes no other** (`additions.stet`). It's proved that the log gains just that entry,
-marked, after the others of its second, and filed only under the title that was given. Anything in the
-plan can be added unfiled, even a repeat, though a note or a quote needs words. A problem met leaves the
-participant counted, and brings its screen just when the log never reaches that. No clock, no other log
-and no known problem changes.
+**Put back restores what was first logged** (`corrections.stet`).
+- No correction changes the record of an entry's first time and event. If it was logged live, Put back
+  always restores exactly those.
+- Such an entry is marked just while it differs from them. An added entry stays marked for good.
 
-**Look again lists just those** who reached one of a problem's screens and have nothing filed under it,
-in session order (`stays.stet`). That's proved, and the times of their stays are only tested.
+**Adding an entry changes no other** (`additions.stet`).
+- The log gains just that entry, marked, after the others of its second, and filed only under the title
+  that was given. No clock, no other log and no known problem changes.
+- Anything in the plan can be added unfiled, even a repeat, though a note or a quote needs words.
+- Adding a problem met leaves the participant counted. It adds the screen too, just when their log never
+  reaches it.
 
-**A study stays sound** (`soundness.stet`). That means that no name has two sessions, no two problems
-have one title, no id is used twice, every log is in order of time, every problem has a screen, nothing
-refers to something that's missing (even as first logged), an entry that's marked "corrected" differs
-from what was first logged, and only the open session's clock runs. It's proved that a new study, the
-sample and an opened backup are sound, and that whatever any handler saves is sound if the study that it
-was made from was (`app.stet`). It's also proved that a sound study's backup reads back as the same
-study, unless its ids or seconds have passed 10^15 (`backup.stet`).
+**Look again lists just those who reached one of a problem's screens and have nothing filed under it**
+(`stays.stet`).
+- They're in session order. The times of their stays are only tested.
 
-**Nothing else loses an entry** (`app.stet`). It's proved that whatever any handler saves has every
-entry of the study that it was made from, in its own session and with its time, event, words and mark.
-There are three exceptions, and the compiler keeps each to its own control: Remove entry drops just its
-entry, Remove session drops just its session, and an entry's dialog may change that entry, but not what
-was first logged for it. It's proved too that a session is removed, or a study deleted, only after a
-yes.
+**A study stays sound** (`soundness.stet`, `app.stet`, `backup.stet`). Several proofs above rely on this.
+- Sound means that no name has two sessions, no two problems have one title, no id is used twice, every
+  log is in order of time, every problem has a screen, nothing refers to something that's missing (even
+  as first logged), an entry that's marked "corrected" differs from what was first logged, and only the
+  open session's clock runs.
+- A new study, the sample and an opened backup are sound, and every change on the page keeps a study so.
+- A sound study's backup reads back as the same study, unless its ids or seconds have passed 10^15.
+
+**Nothing else loses an entry** (`app.stet`).
+- Every change on the page keeps every entry in its session, with its time, event, words and mark. This
+  proof doesn't cover what an entry is filed under.
+- There are three exceptions. Remove entry drops just its entry, Remove session drops just its session,
+  and an entry's dialog may change that entry, but not what was first logged for it.
+- A session is removed, or a study deleted, only after a yes.
 
 ### Where the proofs stop
 
 - A person is a name, whatever its case. Someone who's entered under two names counts twice.
 - The proofs about logs begin at the rules' functions. That each button calls the right one, with the
-  right task, screen, problem and time, is only tested. So is which repeated tasks are logged only once.
-- It's proved that a typed time is refused just when it can't be read or is past the session's limit,
-  which for an ended one is its length. Reading it, that the open session's limit is a tap's time, and
-  that both dialogs use this check are only tested. So are which event a dialog's fields make, and that
-  retiming leaves a running clock's reading alone.
-- Undo and Redo start from an earlier or a later version, so they can lose entries. That they and storage
-  give back what was put in is only tested. Page tests check that the open study is sound after every
-  event. The running page checks that only when it opens a backup.
-- That the question before removing a session names the right person is only tested. So is how typing
-  breaks a silence, which sets the clock just before a tap's rule reads it.
+  right task, screen, problem and time, is only tested.
+- What the clock reads is only tested, and so is how something half typed affects a silence.
+- A typed time is proved to be refused just when it can't be read or is past the session's limit, which
+  for an ended session is its length. Reading the time, the open session's limit, and that the dialogs use
+  this check are only tested.
+- Undo and Redo go to another version of the study, so they can drop entries or a session without asking.
+  That they and the browser's storage give back what was put in is only tested. The running page checks
+  that a study is sound only when it opens a backup, though page tests do after every event.
 - That a valid edit or filing is accepted is only tested. So is that an edit to the plan or to a
-  participant's name takes effect, and which screen a typed name means.
-- The proofs are about calls that return, so not about an overflow or running out of memory. Those about
-  handlers assume Stet's experimental model of a page.
+  participant's name takes effect, which screen a typed name means, which event a dialog's fields make,
+  that retiming leaves a running clock alone, and that Remove session asks about the right person.
+- The proofs don't cover an overflow or running out of memory. Those about every change on the page
+  assume Stet's experimental model of a page.
 
-**The rest is only tested:** stray spaces in names, half-typed notes, how the clock runs, times on task,
-detours and their folding, percentages, the dots' labels, two tabs, the other exports and all that's
-drawn. Page tests compare the sample's figures with ones worked out by hand. `study.tests` compares
-generated, timed studies with a plain tally, and `soundness.tests` makes generated runs of taps,
-additions, corrections and edits, with Undo and a clock that jumps. `corrections.tests` compares
-generated corrections with a list on paper, and `timing.tests` compares a task that was started over
-with one that was first begun then. The layout for paper and for dark mode has only been looked at.
+**The rest is only tested:** exact times on task and their medians, paths, detours and their folding,
+percentages, stray spaces in names, half-typed notes, the dots' labels, two tabs, the Markdown, the
+spreadsheet and all that's drawn. Page tests compare the sample's figures with ones worked out by hand.
+`study.tests` compares generated, timed studies with a plain tally, and `soundness.tests` makes generated
+runs of taps, additions, corrections and edits, with Undo and a clock that jumps. `corrections.tests`
+compares generated corrections with a list on paper, and `timing.tests` compares a task that was started
+over with one that was first begun then. The layout for paper and for dark mode has only been looked at.
 
 ## Starting a task over
 
