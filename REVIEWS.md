@@ -60,3 +60,74 @@ These follow README.md, or could be meant, but each can put a misleading figure 
 
 Smaller: a backup leaves out a half-typed note. In the screen picker, Enter on the new name "Cc" picks
 Account, as README.md warns.
+
+## 2027-01-08, at a5351fc
+
+A second review of the same code, which looked where the first didn't. It found two more bugs, and five
+more things for the owner to decide. Each was seen in the built page, in Chromium. The Rename bug above is
+still there.
+
+### What was tried
+
+- The `/` finder with every screen's name, shortcuts after a dialog or a button has gone, Ctrl+Z in a
+  field, and names that are half typed or pasted in the pickers.
+- The browser's own storage filling up and recovering, in one tab and in two. A study deleted in another
+  tab during a session, a backup opened beside its study, and the page served without HTTPS.
+- Hebrew, Arabic and Turkish names. Double taps on problem buttons that move, dragging a task during a
+  session, sorting tables, a refused time on a phone, and 40 tasks printed from dark mode.
+- Recording into a study of 18,000 entries. A tap showed in under 0.1 seconds, and none of 110 quick ones
+  was lost. All of 120 problems could be scrolled to, at three widths.
+
+No proved rule was seen to fail. Both bugs are in parts that README.md calls only tested.
+
+### Bugs
+
+**1. After a save has failed, a tab's next tap erases what another tab has saved since.**
+
+- Input: start Femi's session and a task in one tab, and open Sessions in a second. With storage full, tap
+  Map in the first, which says "Your changes couldn't be saved on this device". Make room again. (DevTools'
+  quota override did both.) In the second tab, add a note to Dev's log at 1:00, and reload to see that it's
+  saved. Twenty seconds later, log Completed in the first tab.
+- Right answer: Dev's note stays, or the page warns that it's about to go. README.md says that tabs follow
+  each other's changes, and that one wins only if both save "at the same instant".
+- What it did: Dev's note is gone from the second tab at once, and after a reload. The first tab's warning
+  clears, neither tab says anything, and Undo doesn't bring the note back. Without the failed save, the
+  same steps keep it.
+
+**2. Paths and expected routes point backwards when screens have Hebrew or Arabic names.**
+
+- Input: on the sample's Plan, rename Map to خريطة and Station to محطة. Look at Elif's "Find a bike nearby"
+  in Sessions.
+- Right answer: the arrow points from Map's name to Station's. Her log has Map at 0:15 and Station at 0:33.
+- What it did: Station's name is on the left and Map's on the right, and the arrow still points right, so
+  it says that she went from Station to Map. With every screen named in Hebrew, every path is backwards, and
+  so are the routes on the Plan and each detour's "Expected" in the report. The figures are right.
+
+### For the owner to decide
+
+The numbers go on from the first review's.
+
+8. **Should a screen's whole name come first in the `/` finder?** For four of the sample's nine screens,
+   the name and Enter log something else, which is listed above the screen. "Passes" and "Account" log
+   the problem "Looks for passes under Account", so for Femi it goes from 3 of 5 to 4 of 6. "Unlock" and
+   "Ride" start a task. If Femi begins "Unlock the bike", and `/`, Ride, Enter and `c` follow, that task is
+   Unfinished and she's Unaided at "Get a receipt for the ride", which she never tried.
+9. **Should the keys work again once a note is saved?** Enter leaves the cursor in the note field, so `h`
+   types a letter and logs no hint. Tap Completed and End session, and Femi is Unaided, with a note "h".
+   The list of keys does say to press Escape first. The stray letter also sets the next note's time: select
+   it ten minutes later and type over it, and that note is logged at 0:01, under the problem of that moment.
+10. **Should part of a known name make a new screen or problem unasked?** Edit "Share icon isn't seen as
+    download", take Receipts off, type "Acc" and click Save. It's now on a new screen, Acc, and is 0 of 0,
+    though Enter in that field picks a known screen. In Add entry it's Enter that does this: Met a problem,
+    "Deposit" and Enter make a new problem, while the list offers "Deposit looks like the price".
+11. **Should Remove session say what else ends its Undo?** It says "Undo brings it back, but not after a
+    reload". Remove Elif's, click the logo and go Back, and it's gone for good. The same happens if another
+    tab so much as opens a new sample. README.md gives these limits, but the question doesn't.
+12. **Should an opened backup be told apart from its study?** Back up the sample, correct a log, and open
+    the backup. Your studies has two rows that read the same, with no date, and Delete asks by title alone.
+    Deleting the wrong one loses the corrections for good.
+
+Smaller: the spreadsheet's Screen for a problem's tap is the last screen reached, so Payment, Help and then
+"Deposit looks like the price, on Payment" gives Help. Reopen Elif's session by mistake and Undo ten minutes
+later, and its length stays 16:55, not 6:55. Işık and IŞIK are taken for two people, though README.md says
+that a name's case doesn't matter.
