@@ -121,7 +121,7 @@ Each rule is in bold. What's listed under it is proved, unless it says "only tes
   proof doesn't cover what an entry is filed under.
 - There are three exceptions. Remove entry drops just its entry, Remove session drops just its session,
   and an entry's dialog may change that entry, but not what was first logged for it.
-- A session is removed, or a study deleted, only after a yes.
+- A session is removed, a study deleted, or just one of two tabs' versions kept, only after a yes.
 
 ### Where the proofs stop
 
@@ -135,6 +135,8 @@ Each rule is in bold. What's listed under it is proved, unless it says "only tes
 - Undo and Redo go to another version of the study, so they can drop entries or a session without asking.
   That they and the browser's storage give back what was put in is only tested. The running page checks
   that a study is sound only when it opens a backup, though page tests do after every event.
+- A choice between two tabs' versions also goes to another version. That it keeps the one that was chosen,
+  and that no tab erases another's work unasked, is only tested.
 - That a valid edit or filing is accepted is only tested. So is that an edit to the plan or to a
   participant's name takes effect, which screen a typed name means, which event a dialog's fields make,
   that retiming leaves a running clock alone, and that Remove session asks about the right person.
@@ -188,6 +190,20 @@ over with one that was first begun then. The layout for paper and for dark mode 
   nothing filed under it. A stay runs from reaching the screen to a different screen, even another of
   the problem's, or to the session's end. In the open session, that's the time that a tap would get.
 
+## Two tabs, and full storage
+
+- Tabs follow each other's changes, and no tab erases what another has saved unless you've chosen that.
+  The limit is that if two save one study at the same instant, the later one wins.
+- A save that fails says so, and the tab keeps its changes. The next change saves them all unasked, if no
+  other tab has changed that study.
+- If another tab has changed or deleted it, the first says that the two differ, and asks which to keep.
+  The page doesn't combine them. **Keep both** makes this tab's version a study of its own, with "(copy)"
+  after its title, and this tab goes on there. Keeping only one takes a yes, and can't be undone.
+- Until you choose, taps are still logged in that tab, and other studies are still saved. But that study's
+  changes are only in the tab, so closing or reloading it loses them. The browser asks first.
+- If a half-typed note couldn't be stored, and another tab has typed one since, the first tab keeps its
+  warning and stores no more half-typed notes until it's reloaded. Finished ones are saved as usual.
+
 ## Where the brief was silent
 
 - A hint goes to the task that was started last, even one that's finished. It counts wherever it comes
@@ -224,8 +240,7 @@ over with one that was first begun then. The layout for paper and for dark mode 
 - On Problems, each problem's Look again and Edit are in sight from 360 pixels up, with no sideways
   scroll. Under about 890 pixels the table's rows are cards.
 - Removing a session asks first, and names the participant. Undo still brings it back.
-- Tabs follow each other's changes, but if two save one study at the same instant, the later one wins.
-  A dialog saves only the fields that were edited in it.
+- A dialog saves only the fields that were edited in it.
 - In the screen picker, a comma or a semicolon ends a name, so add a screen whose name has one under
   Screens on the Plan. Enter on a new name that's part of a known one picks the known one. To enter the
   new name, end it with a comma instead: `Pay,` adds Pay beside Payment.

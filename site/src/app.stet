@@ -10,6 +10,7 @@ import ./state/desk
 import ./state/keys
 import ./state/shelf { Section }
 import ./views/console_page { ConsolePage }
+import ./views/disputes { Disputes }
 import ./views/entry_dialog
 import ./views/home { Home }
 import ./views/plan_page { PlanPage }
@@ -21,6 +22,10 @@ import ./views/sessions_page { SessionsPage }
 claim before shelf.remove(_) { dialog.confirm returned true }
 claim before corrections.remove_session(_, _) { dialog.confirm returned true }
 claim never uses shelf.remove except [home.ask_to_delete]
+
+// Where two tabs differ, neither version is given up without a yes.
+claim before shelf.keep_only(_, _) { dialog.confirm returned true }
+claim never uses shelf.settle except [shelf.keep_only, shelf.keep_both]
 
 // Every study starts out sound, and every handler keeps it so. Nothing else saves one.
 claim before shelf.add(study, _) { is_sound(study) }
@@ -71,6 +76,7 @@ view Page() at "/" {
         <Tools/>
       }
     </header>
+    <Disputes/>
     if desk.has_study {
       <OpenSection key={shelf.open_key}/>
     } else if not shelf.is_loading {

@@ -6,6 +6,8 @@ import ../steps { add_to_log, click_all, open_console, open_log, open_new_study 
 with test_tabs
 
 const warning = "Your changes couldn't be saved on this device."
+const sample = "Pedal bike hire (sample)"
+const question = "“{sample}” differs between two tabs. Which should be kept?"
 const squints = "Squints at the pin"
 
 const femis_three: List<Text> = [
@@ -38,16 +40,19 @@ fn log_of(tab: BrowserTab, participant: Str) -> List<Text> {
 }
 
 test "after a failed save, the next tap is logged and leaves another tab's note alone" {
+  set_time_limit(3m)
   (tab, other) = fail_to_save()
+  if each(false, true) { tab.click("Dismiss") }
   add_devs_note(other)
   wait(20s)
   tab.click("Completed")
   expect tab.texts(css(".log .entry")) == femis_three
   other.reload()
-  expect log_of(other, "Dev").has("{squints} added later")
+  expect log_of(other, "Dev").has("{squints} added later") and tab.is_visible(question)
 }
 
 test "the next tap saves everything unasked, if no other tab has changed that study" {
+  set_time_limit(3m)
   changes_another = each(false, true)
   (tab, other) = fail_to_save()
   if changes_another {
@@ -64,6 +69,137 @@ test "the next tap saves everything unasked, if no other tab has changed that st
     either.reload()
     expect log_of(either, "Femi") == femis_three
   }
+}
+
+// The first tab has Femi's three entries, the second has Dev's note, and the first is asking.
+fn differ() -> (BrowserTab, BrowserTab) {
+  (tab, other) = fail_to_save()
+  add_devs_note(other)
+  wait(1s)
+  expect tab.is_visible(question)
+  tab.click("Completed")
+  (tab, other)
+}
+
+// How many of Femi's entries the tab has, and whether it has Dev's note.
+fn work_in(tab: BrowserTab) -> (Int, Bool) {
+  (log_of(tab, "Femi").size, log_of(tab, "Dev").has("{squints} added later"))
+}
+
+test "Keep both makes this tab's version a study of its own, where its session goes on" {
+  set_time_limit(3m)
+  (tab, other) = differ()
+  tab.paste("Note or quote", "Half a thou")
+  tab.click("Keep both")
+  expect tab.count(role(:alert)) == 0 and tab.value("Note or quote") == "Half a thou"
+  tab.click("Confused")
+  for either in [tab, other] { either.reload() }
+  expect work_in(tab) == (4, false) and work_in(other) == (1, true)
+  other.click("Session Notes")
+  expect other.texts(css(".list a")) == [sample, "{sample} (copy)"]
+}
+
+test "one version is kept alone only after a yes, and Undo doesn't bring the other back" {
+  set_time_limit(3m)
+  (choice, kept) = each(("Keep this tab's", (3, false)), ("Keep the other tab's", (1, true)))
+  (tab, other) = differ()
+  click_all(tab, [choice, "Cancel"])
+  expect work_in(tab) == (3, false) and work_in(other) == (1, true)
+  click_all(tab, [choice, "Keep only that"])
+  wait(1s)
+  expect tab.count(role(:alert)) == 0
+  expect (if kept.1 { tab } else { other }).is_disabled("Undo")
+  expect work_in(tab) == kept
+  other.reload()
+  expect work_in(other) == kept
+}
+
+test "a yes doesn't cover what the other tab saves while it's being asked for" {
+  set_time_limit(3m)
+  (tab, other) = differ()
+  tab.click("Keep this tab's")
+  add_to_log(other, "1:10", "Note", [("Words", "Zooms in")])
+  tab.click("Keep only that")
+  other.reload()
+  expect log_of(other, "Dev").has("Zooms in added later") and tab.is_visible(question)
+}
+
+test "a choice that's made while storage is full is saved by the next tap" {
+  set_time_limit(3m)
+  (tab, other) = differ()
+  tab.set_storage_full(true)
+  tab.click("Keep both")
+  expect tab.is_visible(warning)
+  tab.set_storage_full(false)
+  tab.click("Confused")
+  for either in [tab, other] { either.reload() }
+  expect work_in(tab) == (4, false) and work_in(other) == (1, true)
+}
+
+test "nothing else that the first tab does before choosing erases the other's note" {
+  set_time_limit(3m)
+  (steps, listed) = each(
+    ("Confused", 1),
+    ("Undo", 1),
+    ("Session Notes/Explore a sample", 2),
+    ("Session Notes/Delete {sample}/Delete", 1),
+  )
+  (tab, other) = differ()
+  click_all(tab, steps.split('/').list())
+  wait(1s)
+  expect tab.is_visible(question)
+  tab.reload()
+  expect tab.browser_messages() == ["Leave site?"]
+  other.reload()
+  expect work_in(other) == (1, true)
+  other.click("Session Notes")
+  expect other.count(css(".list a")) == listed
+}
+
+test "a study that another tab has deleted comes back only if that's chosen" {
+  set_time_limit(3m)
+  (choice, listed) = each(("Keep this tab's", 1), ("Keep the other tab's", 0))
+  (tab, other) = fail_to_save()
+  click_all(other, ["Session Notes", "Delete {sample}", "Delete"])
+  tab.click("Completed")
+  wait(1s)
+  expect tab.texts(css(".log .entry")) == femis_three and other.count(css(".list a")) == 0
+  expect tab.is_visible(question) and not tab.is_visible("Keep both")
+  click_all(tab, [choice, "Keep only that"])
+  other.reload()
+  expect other.count(css(".list a")) == listed
+}
+
+test "the question goes if the other tab undoes its change" {
+  set_time_limit(3m)
+  (tab, other) = differ()
+  other.click("Undo")
+  wait(1s)
+  expect tab.count(role(:alert)) == 0 and work_in(other) == (3, false)
+}
+
+test "a study that can't be read from the device isn't written over" {
+  set_time_limit(3m)
+  (tab, _) = fail_to_save()
+  file = "studies/{study_key(tab)}"
+  tab.store_file(file, "[]".bytes)
+  tab.click("Completed")
+  expect tab.texts(css(".log .entry")) == femis_three and tab.is_visible(warning)
+  expect tab.stored_file(file)?.text() == "[]"
+}
+
+test "the question comes into sight on a phone, and leaves a laptop's console in the window" {
+  set_time_limit(3m)
+  (tab, other) = fail_to_save()
+  tab.resize(360, 740)
+  tab.focus("Note or quote")
+  add_devs_note(other)
+  wait(1s)
+  expect tab.bounding_box(css(".dispute")).y >= 0.0
+  expect not tab.overflows_horizontally(css("html"))
+  tab.resize(1280, 800)
+  console = tab.bounding_box(css(".console"))
+  expect (console.y + console.height).round() == 800.0
 }
 
 // One of two tabs adds a screen to one of two studies, with or without room to save it.
