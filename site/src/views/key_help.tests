@@ -1,5 +1,5 @@
-import test_tabs { css, wait }
-import ../steps { open_console }
+import test_tabs { BrowserTab, css, in_row, role, wait }
+import ../steps { click_all, open_console, reported_rate }
 
 with test_tabs
 
@@ -58,4 +58,57 @@ test "from a session's first moment, each kind of command logs an entry or says 
     expect is_logged != tab.is_visible("That wasn't logged. Start a task first.")
     wait(10s)
   }
+}
+
+fn find(tab: BrowserTab, typed: Str) {
+  tab.press("/")
+  tab.paste(css("dialog input"), typed)
+  tab.press("enter")
+}
+
+fn add_screens(tab: BrowserTab, names: [Str]) {
+  tab.click("Plan")
+  for name in names {
+    tab.paste("New screen", name)
+    tab.press("enter")
+  }
+
+  tab.click("Console")
+}
+
+test "each of the sample's screens is logged by its name, and nothing else is" {
+  set_time_limit(3m)
+  names = ["Map", "Station", "Passes", "Payment", "Unlock", "Ride", "Account", "Receipts", "Help"]
+  tab = open_console()
+  for name in names { find(tab, name) }
+  expect tab.texts(css(".log .entry")) == names.map(name => "Reached {name}")
+  expect reported_rate(tab, "Looks for passes under Account") == "3 of 6"
+  tab.click("Sessions")
+  expect tab.texts(css(".journey .result")) == ["Not tried", "Not tried", "Not tried", "Not tried"]
+
+  add_screens(tab, ["Pay"])
+  for typed in [" pay ", "Deposit", "reached rece"] { find(tab, typed) }
+  expect tab.texts(css(".log .entry"))[9..] == [
+    "Reached Pay",
+    "Reached Payment",
+    "Had trouble Deposit looks like the price",
+    "Reached Receipts",
+  ]
+}
+
+test "a screen's name starts no task that has it in its title" {
+  tab = open_console()
+  tab.click("Unlock the bike")
+  wait(20s)
+  tab.press("/")
+  tab.type(css("dialog input"), "Ride")
+  tab.press("enter")
+  wait(10s)
+  tab.press("c")
+  tab.click("Sessions")
+  expect tab.texts(css(".journey"))[2..]
+    == ["Unlock the bike Ride Unaided 0:30", "Get a receipt for the ride Not tried"]
+  tab.click("Report")
+  expect tab.has_text(in_row("Unlock the bike", css("td")), "4 of 6")
+  expect tab.has_text(in_row("Get a receipt for the ride", css("td")), "3 of 4")
 }
