@@ -1,4 +1,5 @@
 import test_tabs { BrowserTab, css, in_row, role, wait }
+import unicode
 import ../steps { click_all, open_console, reported_rate }
 
 with test_tabs
@@ -66,7 +67,7 @@ fn find(tab: BrowserTab, typed: Str) {
   tab.press("enter")
 }
 
-fn add_screens(tab: BrowserTab, names: [Str]) {
+fn add_screens(tab: BrowserTab, names: [Text]) {
   tab.click("Plan")
   for name in names {
     tab.paste("New screen", name)
@@ -111,4 +112,39 @@ test "a screen's name starts no task that has it in its title" {
   tab.click("Report")
   expect tab.has_text(in_row("Unlock the bike", css("td")), "4 of 6")
   expect tab.has_text(in_row("Get a receipt for the ride", css("td")), "3 of 4")
+}
+
+test "a screen's whole name logs that screen, whatever else has those letters" {
+  set_time_limit(3m)
+  names: List<Text> = [
+    "Start", "Reached", "e", "on Map", "Undo", "Completed", "Hint given", "Deposit", "My cart",
+    "Résumé", "Resume", "Straße", "Çıkış", "خريطة",
+  ]
+  tab = open_console()
+  add_screens(tab, names.map(name => "{name} again") + names)
+  (style, gap, edge) = each((0, " ", ""), (1, "  ", " "), (2, "\u{a0}", "\u{3000}"))
+  for name in names {
+    spelled = [name, unicode.upper(name), unicode.lower(name)][style]
+    find(tab, "{edge}{spelled.replace(" ", gap)}{edge}")
+  }
+
+  expect tab.texts(css(".log .entry")) == names.map(name => "Reached {name}")
+}
+
+test "any other search lists what has its letters, in the console's order" {
+  tab = open_console()
+  tab.press("/")
+  for (typed, listed) in [
+    ("PASSE", "Looks for passes under Account, on Map/Reached Passes"),
+    ("passe ", ""),
+    ("hïnt", "Hint given H"),
+    ("hint  given", ""),
+    ("\u{a0}hint", ""),
+    ("under looks", ""),
+    ("ndo", "Undo Ctrl Z"),
+  ] {
+    tab.type(css("dialog input"), "")
+    tab.paste(css("dialog input"), typed)
+    expect tab.texts(css("dialog [role=option]")).join("/") == listed
+  }
 }
