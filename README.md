@@ -108,6 +108,10 @@ Each rule is in bold. What's listed under it is proved, unless it says "only tes
 (`stays.stet`).
 - They're in session order. The times of their stays are only tested.
 
+**A screen's whole name puts that screen first in the finder** (`keys.stet`).
+- That's so whatever its case or stray spaces, and every command whose label has the typed text is still
+  listed. That Enter runs the first, that nothing else is listed, and Turkish capitals are only tested.
+
 **A study stays sound** (`soundness.stet`, `app.stet`, `backup.stet`). Several proofs above rely on this.
 - Sound means that no name has two sessions, no two problems have one title, no id is used twice, every
   log is in order of time, every problem has a screen, nothing refers to something that's missing (even
@@ -150,6 +154,11 @@ spreadsheet and all that's drawn. Page tests compare the sample's figures with o
 runs of taps, additions, corrections and edits, with Undo and a clock that jumps. `corrections.tests`
 compares generated corrections with a list on paper, and `timing.tests` compares a task that was started
 over with one that was first begun then. The layout for paper and for dark mode has only been looked at.
+
+## The keys
+
+- `/` lists the commands whose labels have what you type. If that's a screen's whole name, whatever its
+  case or stray spaces, the screen comes first, and Enter does just what its button does.
 
 ## Starting a task over
 
@@ -253,5 +262,6 @@ from the logs.
 
 The page uses Stet's look, data tables, sortable lists, uploads, icons, dialogs, toasts, tabs, menus,
 tooltips, shortcuts and comboboxes. It leaves out extra/panes, since the console's columns have to
-stack on a tablet. The ranked problems are a list and not a data table, since their order is the
+stack on a tablet. The finder is a dialog and a combobox, since the shortcuts' own palette can't put a
+screen first. The ranked problems are a list and not a data table, since their order is the
 point and each opens to show its notes.

@@ -1,8 +1,10 @@
 // Keyboard shortcuts. Each of the console's buttons is a command, which can also be found by name.
+import text_search
 import widgets/shortcuts { Command, Keys, Listener }
 import ../rules/ids { ProblemId, ScreenId, TaskId }
+import ../rules/names { find_name, is_whole_name }
 import ../rules/session { Outcome, Sign }
-import ../rules/study { Study }
+import ../rules/study { Screen, Study }
 import ./console
 import ./desk
 import ./shelf
@@ -61,7 +63,7 @@ fn console_commands(study: Study) -> List<Command<Action>> {
   }
 
   for screen in study.screens {
-    found.push(Command { id: Action.visit(screen.id), label: "Reached {screen.name}" })
+    found.push(visit_command(screen))
     for problem in study.problems.filter(it => it.screens.has(screen.id)) {
       label = "{problem.title}, on {screen.name}"
       found.push(Command { id: Action.meet(problem.id, screen.id), label })
@@ -72,6 +74,26 @@ fn console_commands(study: Study) -> List<Command<Action>> {
   found
     + signs.map(sign => Command { id: Action.stumble(sign), label: sign.label })
     + in_every_session
+}
+
+fn visit_command(screen: Screen) -> Command<Action> {
+  Command { id: Action.visit(screen.id), label: "Reached {screen.name}" }
+}
+
+// What the finder lists. Enter runs the first.
+pub fn search(offered: [Command<Action>], screens: [Screen], typed: Str) -> List<Command<Action>> {
+  claim if screens.any(it => is_whole_name(it.name, typed)) {
+    screens.any(it => is_whole_name(it.name, typed) and result.first()?.id == Action.visit(it.id))
+  }
+
+  claim every command in offered {
+    if text_search.contains(command.label, typed) { result.any(it => it.id == command.id) }
+  }
+
+  found = offered.filter(it => text_search.contains(it.label, typed))
+  index = find_name(screens.map(it => it.name), typed) else return found
+  named = visit_command(screens[index])
+  [named] + found.filter(it => it.id != named.id)
 }
 
 pub fn press(key: KeyEvent) {

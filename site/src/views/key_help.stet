@@ -1,6 +1,8 @@
 import icons { Icon }
+import widgets/combobox { Combobox }
 import widgets/dialog
 import widgets/shortcuts
+import ../state/desk
 import ../state/keys
 
 // The button that lists the console's keys, and the dialogs that those keys open.
@@ -15,11 +17,7 @@ pub view KeyHelp() {
     <Icon name={icons.keyboard}/>
   </button>
   if keys.overlay == :palette {
-    <shortcuts.Palette
-      commands={keys.commands}
-      on.run={keys.run(value)}
-      on.close={keys.close_overlay()}
-    />
+    <Finder/>
   } else if keys.overlay == :help {
     <dialog.Dialog aria-label="The console's keys" on.close={keys.close_overlay()}>
       <h2>"The console's keys"</h2>
@@ -28,4 +26,31 @@ pub view KeyHelp() {
       <footer><button on.click={keys.close_overlay()}>"Close"</button></footer>
     </dialog.Dialog>
   }
+}
+
+// shortcuts.Palette looks the same, but can't put a screen first.
+view Finder() {
+  var typed = ""
+
+  <dialog.Dialog class="palette" aria-label="Commands" on.close={keys.close_overlay()}>
+    <Combobox
+      autofocus
+      aria-label="Commands"
+      placeholder="Search commands"
+      popup_label="Commands"
+      mode={:always_open}
+      text={@typed}
+      options={keys.search(keys.commands, desk.study.screens, @typed)}
+      on.input={@typed = value}
+      on.pick={
+        keys.close_overlay()
+        keys.run(value.id)
+      }
+    >
+      view row(command) {
+        {command.label}
+        if not command.keys.is_empty() { " " <shortcuts.KeyCaps keys={command.keys}/> }
+      }
+    </Combobox>
+  </dialog.Dialog>
 }

@@ -89,12 +89,8 @@ test "each of the sample's screens is logged by its name, and nothing else is" {
 
   add_screens(tab, ["Pay"])
   for typed in [" pay ", "Deposit", "reached rece"] { find(tab, typed) }
-  expect tab.texts(css(".log .entry"))[9..] == [
-    "Reached Pay",
-    "Reached Payment",
-    "Had trouble Deposit looks like the price",
-    "Reached Receipts",
-  ]
+  expect tab.texts(css(".log .entry"))[9..]
+    == ["Reached Pay", "Had trouble Deposit looks like the price", "Reached Receipts"]
 }
 
 test "a screen's name starts no task that has it in its title" {
@@ -129,6 +125,33 @@ test "a screen's whole name logs that screen, whatever else has those letters" {
   }
 
   expect tab.texts(css(".log .entry")) == names.map(name => "Reached {name}")
+}
+
+test "the other matches are listed after the screen, and the arrows reach them" {
+  tab = open_console()
+  tab.press("/")
+  tab.type(css("dialog input"), "ride")
+  expect tab.texts(css("dialog [role=option]"))
+    == ["Reached Ride", "Start: Get a receipt for the ride 4"]
+  for key in ["down", "enter", "h"] { tab.press(key) }
+  expect tab.texts(css(".log .entry"))
+    == ["Started: Get a receipt for the ride", "Hint: Get a receipt for the ride"]
+}
+
+test "Enter goes to the screen that's named, though the arrows had moved before it was typed" {
+  tab = open_console()
+  for key in ["/", "r", "down", "down", "i", "d", "down", "e", "enter"] { tab.press(key) }
+  expect tab.texts(css(".log .entry")) == ["Reached Ride"]
+}
+
+test "nor does a pointer that's resting on the list take Enter" {
+  tab = open_console()
+  tab.press("/")
+  tab.hover(css("dialog [role=option]:nth-child(2)"))
+  for key in ["r", "i", "d", "e"] { tab.press(key) }
+  wait(1s)
+  tab.press("enter")
+  expect tab.texts(css(".log .entry")) == ["Reached Ride"]
 }
 
 test "any other search lists what has its letters, in the console's order" {
