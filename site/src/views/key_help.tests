@@ -171,3 +171,37 @@ test "any other search lists what has its letters, in the console's order" {
     expect tab.texts(css("dialog [role=option]")).join("/") == listed
   }
 }
+
+test "a key that follows a note or a problem is a shortcut again, with no Escape" {
+  tab = open_console()
+  for key in ["2", "n"] { tab.press(key) }
+  tab.paste("Note or quote", "Reads the map")
+  for key in ["enter", "h", "c"] { tab.press(key) }
+  expect tab.texts(css(".log .entry")) == [
+    "Started: Buy a day pass",
+    "Reads the map",
+    "Hint: Buy a day pass",
+    "Completed: Buy a day pass",
+  ]
+  expect tab.value("Note or quote") == "" and tab.is_visible("With a hint")
+  tab.click("Report")
+  expect tab.has_text(in_row("Buy a day pass", css("td")), "3 of 6")
+
+  click_all(tab, ["Console", role(:button, "Payment")])
+  tab.press("p")
+  tab.paste("New problem", "Card form is long")
+  for key in ["enter", "g"] { tab.press(key) }
+  expect tab.texts(css(".log .entry"))[4..]
+    == ["Reached Payment", "Had trouble Card form is long", "Gave up: Buy a day pass"]
+}
+
+test "the cursor stays in a field that was clicked, and in one whose text is refused" {
+  tab = open_console()
+  click_all(tab, ["Buy a day pass", "Note or quote"])
+  tab.paste("Note or quote", "Frowns")
+  for key in ["enter", "h", "u", "h", "enter", "escape", "p"] { tab.press(key) }
+  tab.paste("New problem", "Lost")
+  tab.press("enter")
+  expect tab.texts(css(".log .entry")) == ["Started: Buy a day pass", "Frowns", "huh"]
+  expect tab.is_focused("New problem") and tab.value("New problem") == "Lost"
+}
