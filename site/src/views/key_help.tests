@@ -205,3 +205,54 @@ test "the cursor stays in a field that was clicked, and in one whose text is ref
   expect tab.texts(css(".log .entry")) == ["Started: Buy a day pass", "Frowns", "huh"]
   expect tab.is_focused("New problem") and tab.value("New problem") == "Lost"
 }
+
+fn take_step(tab: BrowserTab, step: Str, field: Str, key: Str) {
+  match step {
+    "key" => tab.press(key)
+    "click" => tab.click(field)
+    "tap" => tab.click("Confused")
+    "find" => find(tab, if key == "n" { "Type a note" } else { "Name a new" })
+    "type" => tab.press("y")
+    "back" => {
+      tab.back()
+      tab.forward()
+    }
+    // Going to another window blurs the field, which is still the page's active element.
+    "window" => for event in ["blur", "focus"] { tab.fire_event(field, event) }
+    else => tab.press(step)
+  }
+}
+
+test "Enter hands the keys back just when the field was last reached by its key" {
+  set_time_limit(5m)
+  (field, key, opening) =
+    each(("Note or quote", "n", "x"), ("Note or quote", "n", "\""), ("New problem", "p", "x"))
+  tab = open_console()
+  tab.click(role(:button, "Map"))
+  for (steps, is_by_key) in [
+    ("key", true),
+    ("click", false),
+    ("find", false),
+    ("key enter", true),
+    ("key click", true),
+    ("key window", true),
+    ("click escape key", true),
+    ("key escape click", false),
+    ("key tap click", false),
+    ("key tab shift+tab", false),
+    ("key type enter click", false),
+    ("key back click", false),
+  ] {
+    for step in steps.words() { take_step(tab, step, field, key) }
+    before = tab.count(css(".log li"))
+    for typed in [opening, "x", "enter"] { tab.press(typed) }
+    expect tab.count(css(".log li")) == before + 1
+
+    tab.press("t")
+    outcome = (steps, tab.count(css(".log li")) - before, tab.value(field))
+    expect outcome == if is_by_key { (steps, 2, "") } else { (steps, 1, "t") }
+    if not is_by_key {
+      for typed in ["backspace", "escape"] { tab.press(typed) }
+    }
+  }
+}
