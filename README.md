@@ -159,6 +159,9 @@ over with one that was first begun then. The layout for paper and for dark mode 
 
 - `/` lists the commands whose labels have what you type. If that's a screen's whole name, whatever its
   case or stray spaces, the screen comes first, and Enter does just what its button does.
+- In a field, letters are typed, and Escape hands the keys back. If you went there by `n` or `p`, so does
+  an Enter that saves the note, quote or problem. If you went there any other way, even through `/`, or if
+  nothing is saved, the cursor stays.
 
 ## Starting a task over
 

@@ -1,4 +1,5 @@
 // Keyboard shortcuts. Each of the console's buttons is a command, which can also be found by name.
+import browser
 import text_search
 import widgets/shortcuts { Command, Keys, Listener }
 import ../rules/ids { ProblemId, ScreenId, TaskId }
@@ -27,6 +28,9 @@ pub type Overlay = palette | help
 
 pub var overlay: Overlay? = none
 var listener = Listener()
+
+// Whether the cursor is in the field for a note or a problem because its key was pressed.
+var came_by_key = false
 
 live is_recording = shelf.section == :console and console.current is not none
 
@@ -98,7 +102,27 @@ pub fn search(offered: [Command<Action>], screens: [Screen], typed: Str) -> List
 
 pub fn press(key: KeyEvent) {
   // A key that's held down would fill the log with one hint.
-  if @listener.press(key, @commands) is some(wanted) and not key.repeat { run(wanted) }
+  if @listener.press(key, @commands) is some(wanted) and not key.repeat {
+    if wanted is :write_note | :name_problem { @came_by_key = true }
+    run(wanted)
+  }
+}
+
+// For when Enter has saved what was in a field.
+pub fn hand_back() {
+  if @came_by_key { Window.focus("console") }
+}
+
+// Going to another window blurs a field too, though the cursor is still in it.
+pub fn hear_blur(field: Str) {
+  if document.active_element?.id != field { @came_by_key = false }
+}
+
+// A field that's removed hears no blur.
+task forget_field {
+  restart on @is_recording, shelf.open_key, console.current?.id
+
+  @came_by_key = false
 }
 
 pub fn close_overlay() { @overlay = none }

@@ -57,16 +57,16 @@ pub fn choose_topic(problem: ProblemId?) {
   sheets.keep(Sheet { ..sheets.current, topic: problem.map(id => Topic.chosen(id)) else :unfiled })
 }
 
-pub fn save_note(is_quote: Bool) {
-  if not @has_note { return }
+pub fn save_note(is_quote: Bool) -> ignorable Bool {
+  if not @has_note { return false }
   written = Note { text: @words, is_quote, at: @note.at, problem: @topic }
-  if console.change("write a note", it => recording.write(edit it, written)) {
-    sheets.keep(Sheet { new_problem: @new_problem })
-  }
+  is_saved = console.change("write a note", it => recording.write(edit it, written))
+  if is_saved { sheets.keep(Sheet { new_problem: @new_problem }) }
+  is_saved
 }
 
-pub fn save_problem() -> ignorable Bool {
-  if not @new_problem.is_begun() { return true }
+pub fn save_problem() -> Bool {
+  if not @new_problem.is_begun() { return false }
 
   is_saved = console.change("name a problem", it => {
     screen = @problem_screen else fail Refusal.no_screen
@@ -79,7 +79,7 @@ pub fn save_problem() -> ignorable Bool {
 
 // Whatever is half typed goes in the log first.
 pub fn end_session() {
-  if not save_problem() { return }
+  if @new_problem.is_begun() and not save_problem() { return }
   save_note(@is_quotation)
   console.end()
   shelf.show(:sessions)

@@ -1,5 +1,6 @@
 // The field for notes and quotations.
 import icons { Icon }
+import ../state/keys
 import ../state/notepad
 import ./problem_select { ProblemSelect }
 
@@ -9,7 +10,7 @@ pub view Composer() {
     Window.focus("note")
   }
 
-  <form class="composer" on.submit={notepad.save_note(notepad.is_quotation)}>
+  <form class="composer" on.submit={if notepad.save_note(notepad.is_quotation) { keys.hand_back() }}>
     <input
       id="note"
       aria-label="Note or quote"
@@ -17,6 +18,7 @@ pub view Composer() {
       autocomplete="off"
       value={notepad.note.text}
       on.input={notepad.type_note(value)}
+      on.blur={keys.hear_blur("note")}
     />
     <div class="inline-form">
       <ProblemSelect

@@ -21,7 +21,10 @@ pub view KeyHelp() {
   } else if keys.overlay == :help {
     <dialog.Dialog aria-label="The console's keys" on.close={keys.close_overlay()}>
       <h2>"The console's keys"</h2>
-      <p class="muted">"In a field, press Escape first."</p>
+      <p class="muted">
+        "In a field, press Escape first. If you went there by N or P, an Enter that saves hands the "
+        "keys back, with no Escape. Otherwise the cursor stays, as it does when nothing is saved."
+      </p>
       <shortcuts.Sheet commands={keys.commands}/>
       <footer><button on.click={keys.close_overlay()}>"Close"</button></footer>
     </dialog.Dialog>

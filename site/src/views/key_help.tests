@@ -256,3 +256,9 @@ test "Enter hands the keys back just when the field was last reached by its key"
     }
   }
 }
+
+test "the list of keys says when Enter hands them back" {
+  tab = open_console()
+  tab.press("?")
+  expect tab.has_text(role(:dialog), "by N or P, an Enter that saves hands the keys back")
+}

@@ -3,6 +3,7 @@ import ../rules/session { Session, Sign }
 import ../rules/study { Problem, Screen }
 import ../state/console
 import ../state/desk
+import ../state/keys
 import ../state/notepad
 
 pub view TroublePad(session: Session) {
@@ -81,7 +82,7 @@ view NewProblem() {
     none => "Tap a screen, and then name a problem on it"
   }
 
-  <form class="inline-form" on.submit={notepad.save_problem()}>
+  <form class="inline-form" on.submit={if notepad.save_problem() { keys.hand_back() }}>
     <input
       id="new-problem"
       aria-label="New problem"
@@ -89,6 +90,7 @@ view NewProblem() {
       autocomplete="off"
       value={notepad.new_problem.text}
       on.input={notepad.type_problem(value)}
+      on.blur={keys.hear_blur("new-problem")}
     />
     <button disabled={notepad.new_problem.text.is_blank()}>"Add"</button>
   </form>
