@@ -1,5 +1,6 @@
 // Each arrow points right, so each screen has to be drawn to the right of the one before it.
 import test_tabs { BrowserTab, css }
+import ../rules/backup
 import ../steps { click_all, open_sample }
 
 with test_tabs
@@ -26,4 +27,33 @@ test "an arrow between two Arabic names points from the earlier screen to the la
   rename_screens(tab, [("Map", "خريطة"), ("Station", "محطة")])
   tab.click("Sessions")
   expect_left_to_right(tab, ".journey:first-child .path", ["خريطة", "محطة"])
+}
+
+test "every path and expected route runs forward, whatever the names, which are saved as typed" {
+  set_time_limit(3m)
+  (map, passes, payment) = each(
+    ("خريطة", "כרטיסים", "תשלום"),
+    ("מפה", "2", "3 שלב"),
+    ("Map مصر", "(כרטיס)", "Pay"),
+    // A name that's pasted can bring along half of a pair of direction marks.
+    ("\u{2067}מפה", "\u{2069}\u{202e}abc", "תשלום"),
+  )
+  tab = open_sample("Plan")
+  rename_screens(tab, [("Map", map), ("Passes", passes), ("Payment", payment)])
+  for (section, route) in [
+    ("Sessions", ".journey:nth-child(2) .path"),
+    ("Plan", "li:nth-child(2) .route"),
+    ("Report", ".detours li:first-child small"),
+  ] {
+    tab.click(section)
+    if section == "Sessions" { tab.click(css(".name", text: "Dev")) }
+    for is_on_paper in [true, false] {
+      tab.set_printing(is_on_paper)
+      expect_left_to_right(tab, route, [map, passes, payment])
+    }
+  }
+
+  click_all(tab, ["Export", "Backup of the study"])
+  study = backup.read_back(tab.downloads()[0].text()) else panic("it's a backup")
+  expect study.screen_names(study.tasks[1].route) == [map, passes, payment]
 }
