@@ -238,6 +238,8 @@ over with one that was first begun then. The layout for paper and for dark mode 
   from 2 that makes it its own: Pa, Pa2, Pa3. The report has a key to them.
 - A detour is a move, while a task is underway, to a screen that the task doesn't expect. The first
   screen tapped after a task starts is always logged, even the current one. Later repeats aren't.
+- In a path or an expected route, each arrow points from the earlier screen to the later, even between
+  Hebrew or Arabic names. Names are saved and exported as typed.
 - With more than eight detours, the report folds those that only one person took behind a line that
   counts them. Paper and the Markdown keep them all.
 - A note or a new problem is timed from its first letter. One that's half typed stays with its session,

@@ -1,5 +1,6 @@
 import ../rules/detours { Detour, common_detours, shown_and_folded }
 import ../rules/study { Study }
+import ./route { Route }
 
 pub view DetourList(study: Study) {
   live found = common_detours(study)
@@ -28,7 +29,7 @@ view Detours(study: Study, detours: [Detour]) {
           <strong>{detour.rate.text()}</strong>" went to " <b>{detour.screen.name}</b>
         </p>
         <p class="during">"during “{detour.task.title}”"</p>
-        <small class="muted">"Expected: {study.screen_names(detour.task.route).join(" → ")}"</small>
+        <small class="muted">"Expected: " <Route study={study} screens={detour.task.route}/></small>
         <small class="muted who">{detour.participants.join(", ")}</small>
       </li>
     }

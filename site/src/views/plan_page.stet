@@ -8,6 +8,7 @@ import ../state/desk
 import ../state/shelf
 import ./icon_button { IconButton }
 import ./name_dialog { NameDialog }
+import ./route { Route }
 import ./task_dialog { TaskDialog }
 
 pub view PlanPage() {
@@ -84,7 +85,7 @@ view TaskRow(task: Task, on.edit) {
       if task.route.is_empty() {
         "No expected screens, so no detours"
       } else {
-        {desk.study.screen_names(task.route).join(" → ")}
+        <Route study={desk.study} screens={task.route}/>
       }
     </p>
   </div>

@@ -41,10 +41,3 @@
 .standing { display: grid; flex: none; justify-items: end; gap: 0.15rem }
 
 .path { color: var(--muted-foreground); font-size: 0.85rem; line-height: 1.9 }
-
-.detour {
-  padding: 0.1rem 0.35rem;
-  border: 1px dashed var(--trouble);
-  border-radius: 6px;
-  color: var(--destructive);
-}

@@ -7,7 +7,7 @@ import widgets/tabs
 import widgets/toasts
 import ../rules/completion { result_of }
 import ../rules/corrections { remove_session, rename_participant }
-import ../rules/detours { is_off_route, path }
+import ../rules/detours { path }
 import ../rules/ids { SessionId }
 import ../rules/recording { open_session }
 import ../rules/session { Session }
@@ -20,6 +20,7 @@ import ./add_dialog { AddEntry }
 import ./log { SessionLog }
 import ./name_dialog { NameDialog }
 import ./result_badge { ResultBadge }
+import ./route { Route }
 import ./timeline { Timeline, TimelineLegend }
 
 pub view SessionsPage() {
@@ -93,10 +94,7 @@ view Journey(session: Session, task: Task) {
     <div>
       <strong>{task.title}</strong>
       <p class="path">
-        for index, screen in path(session, task.id) key index {
-          if index > 0 { " → " }
-          <span class.detour={is_off_route(task, screen)}>{desk.study.screen_name(screen)}</span>
-        }
+        <Route study={desk.study} screens={path(session, task.id)} during={copy task}/>
       </p>
     </div>
     <span class="standing">
