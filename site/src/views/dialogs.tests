@@ -1,6 +1,6 @@
 // A dialog saves what was edited in it, and never puts back what it showed when it opened.
-import test_tabs { BrowserTab, in_row, open_tab, role, wait }
-import ../steps { click_all, open_sample }
+import test_tabs { BrowserTab, css, in_row, open_tab, role, wait }
+import ../steps { click_all, open_sample, save_with }
 
 with test_tabs
 
@@ -48,4 +48,14 @@ test "a dialog that was open during a merge doesn't take any of it back" {
   click_all(other, ["Problems", in_row(code, role(:checkbox)), in_row(share, role(:checkbox))])
   click_all(other, ["Merge…", role(:radio, share), "Merge"])
   expect_save_to_change_nothing(tab)
+}
+
+test "an unedited Rename participant leaves another tab's renaming, and its Undo" {
+  tab = open_sample("Sessions")
+  other = open_tab(tab.address())
+  for either in [tab, other] { click_all(either, ["Session options", "Rename participant"]) }
+  save_with(other, [("Name", "P5")])
+  expect_save_to_change_nothing(tab)
+  for either in [tab, other] { expect either.texts(css(".lanes .name")).last() == "P5" }
+  expect not other.is_disabled("Undo")
 }
