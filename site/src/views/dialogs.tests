@@ -59,3 +59,26 @@ test "an unedited Rename participant leaves another tab's renaming, and its Undo
   for either in [tab, other] { expect either.texts(css(".lanes .name")).last() == "P5" }
   expect not other.is_disabled("Undo")
 }
+
+test "each Rename dialog saves what was typed in it, even the old name, and otherwise nothing" {
+  set_time_limit(3m)
+  (section, steps, shown) = each(
+    ("Sessions", "Session options/Rename participant", ".details hgroup h2"),
+    ("Plan", "Rename NAME", "li:first-child .screen"),
+    ("Plan", "Rename study", "h1"),
+  )
+  tab = open_sample(section)
+  other = open_tab(tab.address())
+  field = css("dialog input")
+  for (theirs, typed) in [("Round 2", none), ("Home", some("Round 2")), ("P5", some("Ela"))] {
+    opening = steps.replace("NAME", tab.texts(css(shown))[0])
+    for either in [tab, other] { click_all(either, opening.split('/').list()) }
+    if typed is some(name) { tab.type(field, name) }
+    save_with(other, [(field, theirs)])
+    wait(1s)
+    tab.click("Save")
+    wait(1s)
+    expect not tab.is_visible("Save") and other.is_disabled("Undo") == (typed is not none)
+    for either in [tab, other] { expect either.texts(css(shown)) == [typed else theirs] }
+  }
+}
