@@ -254,7 +254,8 @@ over with one that was first begun then. The layout for paper and for dark mode 
 - On Problems, each problem's Look again and Edit are in sight from 360 pixels up, with no sideways
   scroll. Under about 890 pixels the table's rows are cards.
 - Removing a session asks first, and names the participant. Undo still brings it back.
-- A dialog saves only the fields that were edited in it.
+- A dialog saves only the fields that were edited in it. Until then they follow other tabs, and Save in an
+  unedited Rename dialog just closes it.
 - In the screen picker, a comma or a semicolon ends a name, so add a screen whose name has one under
   Screens on the Plan. Enter on a new name that's part of a known one picks the known one. To enter the
   new name, end it with a comma instead: `Pay,` adds Pay beside Payment.

@@ -76,6 +76,7 @@ test "each Rename dialog saves what was typed in it, even the old name, and othe
     if typed is some(name) { tab.type(field, name) }
     save_with(other, [(field, theirs)])
     wait(1s)
+    expect tab.value(field) == (typed else theirs)
     tab.click("Save")
     wait(1s)
     expect not tab.is_visible("Save") and other.is_disabled("Undo") == (typed is not none)

@@ -36,7 +36,7 @@ pub view PlanPage() {
       <NameDialog
         title="Rename study"
         label="Title"
-        initial={desk.study.title}
+        current={desk.study.title}
         on.submit={rename(value)}
         on.close={@is_renaming = false}
       />
@@ -131,7 +131,7 @@ view Screens() {
       <NameDialog
         title="Rename screen"
         label="Name"
-        initial={screen.name}
+        current={desk.study.screens.first_where(it => it.id == screen.id)?.name else screen.name}
         on.submit={rename(screen, value)}
         on.close={@renaming = none}
       />

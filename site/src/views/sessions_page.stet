@@ -147,7 +147,7 @@ view SessionMenu(session: Session) {
     <NameDialog
       title="Rename participant"
       label="Name"
-      initial={session.participant}
+      current={session.participant}
       on.submit={rename(value)}
       on.close={@is_renaming = false}
     />
