@@ -1,5 +1,5 @@
 import test_tabs { BrowserTab, css, in_row, open_tab, role, wait }
-import ../steps { click_all, open_console, open_sample }
+import ../steps { click_all, open_console, open_sample, save_with }
 
 with test_tabs
 
@@ -162,4 +162,23 @@ test "Look again and Edit are in sight at any width, however long a name is" {
 
   // The rows are cards up to 890.
   for width in [360, 480, 640, 641, 769, 890, 891, 1024] { expect_buttons_in_sight(tab, width) }
+}
+
+test "a problem's long words stay whole at any width" {
+  set_time_limit(3m)
+  title = "Misunderstands authentication requirements"
+  tab = open_sample("Problems")
+
+  // Its longest word is measured on one line first. A title that's as wide has no need to break
+  // one.
+  tab.click("Edit {deposit}")
+  save_with(tab, [("Name", "Misunderstands")])
+  word = tab.bounding_box(css(".data-table strong", text: "Misunderstands"))
+  tab.click("Edit Misunderstands")
+  save_with(tab, [("Name", title)])
+  for width in [360, 480, 641, 768, 890, 891, 900, 920, 960, 1280] {
+    expect_buttons_in_sight(tab, width)
+    drawn = tab.bounding_box(css(".data-table strong", text: title))
+    expect drawn.width >= word.width and drawn.height < word.height * 4.0
+  }
 }
