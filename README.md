@@ -252,7 +252,8 @@ over with one that was first begun then. The layout for paper and for dark mode 
   words to read aloud and the current screen's problems (six or so, at 1280 by 800) stay in sight. Those
   problems come first once there are more than 8 problem buttons or 12 screens.
 - On Problems, each problem's Look again and Edit are in sight from 360 pixels up, with no sideways
-  scroll. Under about 890 pixels the table's rows are cards.
+  scroll, and a word as long as "Misunderstands" stays whole. A much longer one may be broken. Under about
+  890 pixels the table's rows are cards.
 - Removing a session asks first, and names the participant. Undo still brings it back.
 - A dialog saves only the fields that were edited in it. Until then they follow other tabs, and Save in an
   unedited Rename dialog just closes it.

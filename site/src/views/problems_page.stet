@@ -52,8 +52,8 @@ view ProblemTable() {
     column("met", "Met it", width: 84),
     column("reached", "Reached its screen", width: 156),
     column("entries", "Entries", width: 90),
-    column("recordings", "Recordings", width: 136, has_data: false),
-    data_table.actions_column("Edit"),
+    column("recordings", "Recordings", width: 104, has_data: false),
+    data_table.actions_column("Edit", width: 48),
   ]
 
   // Sorting by screen puts likely duplicates side by side.
