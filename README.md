@@ -10,13 +10,6 @@ Chromium.
     stet prove
     stet release        # writes the site to site/dist
 
-## An open question
-
-**Should Start over clear a hint?** Its ticket says that the result is worked out as if the task had
-first been begun then. The brief says that a task finished after a hint never counts as unaided, and
-resetting a prototype doesn't make someone forget one. So the hint still counts, and the task is "With a
-hint". A hint that was only about the crash can be removed from the log.
-
 ## Using it
 
 Choose **Explore a sample** to see a made-up study, or start your own.
@@ -85,7 +78,7 @@ Each rule is in bold. What's listed under it is proved, unless it says "only tes
 - Retiming, changing, rewording, filing or removing an entry leaves every other entry as it was. A retimed
   entry goes after the others of its second, and any other keeps its place.
 - Changing an entry's time or what happened never opens or shortens a session, or starts or stops a clock.
-  Removing the open session's last entry isn't covered, and can set its clock back (see REVIEWS.md).
+  Removing the open session's last entry isn't covered, and can set its clock back (see Limits).
 - Removing a problem keeps its notes, and removing a session leaves the others.
 - Editing the plan or a problem, or renaming a participant, changes no log. An edited problem has the title
   that was typed and every screen that was picked.
@@ -129,7 +122,7 @@ Each rule is in bold. What's listed under it is proved, unless it says "only tes
 
 ### Where the proofs stop
 
-- A person is a name, whatever its case. Someone who's entered under two names counts twice.
+- A person is a name, whatever its case (but see Limits). Someone who's entered under two names counts twice.
 - The proofs about logs begin at the rules' functions. That each button calls the right one, with the
   right task, screen, problem and time, is only tested.
 - What the clock reads is only tested, and so is how something half typed affects a silence.
@@ -148,12 +141,13 @@ Each rule is in bold. What's listed under it is proved, unless it says "only tes
   assume Stet's experimental model of a page.
 
 **The rest is only tested:** exact times on task and their medians, paths, detours and their folding,
-percentages, stray spaces in names, half-typed notes, the dots' labels, two tabs, the Markdown, the
-spreadsheet and all that's drawn. Page tests compare the sample's figures with ones worked out by hand.
+percentages, stray spaces in names, half-typed notes, the dots' labels, two tabs, what a dialog leaves
+alone, where the cursor goes, the Markdown, the spreadsheet and all that's drawn. Page tests compare the sample's figures with ones worked out by hand.
 `study.tests` compares generated, timed studies with a plain tally, and `soundness.tests` makes generated
 runs of taps, additions, corrections and edits, with Undo and a clock that jumps. `corrections.tests`
 compares generated corrections with a list on paper, and `timing.tests` compares a task that was started
-over with one that was first begun then. The layout for paper and for dark mode has only been looked at.
+over with one that was first begun then. `shelf.tests` has two tabs take random turns while storage fills
+and empties. The layout for paper and for dark mode has only been looked at, apart from a route's arrows.
 
 ## The keys
 
@@ -260,6 +254,34 @@ over with one that was first begun then. The layout for paper and for dark mode 
 - In the screen picker, a comma or a semicolon ends a name, so add a screen whose name has one under
   Screens on the Plan. Enter on a new name that's part of a known one picks the known one. To enter the
   new name, end it with a comma instead: `Pay,` adds Pay beside Payment.
+
+## Limits
+
+- After Start over, a problem's button doesn't log a screen that was reached before the crash, so the new
+  path and its detours lack it. Tap the screen first.
+- Nothing warns that a Start over which is added during another task cuts that one short. Give it a time
+  outside that task, or add that task's start again after it.
+- A stray tap on a finished task starts it again, and adds to its time. Undo it, or remove that start.
+- Undoing or removing the open session's last entry can leave a silence of over an hour, and the next tap
+  then sets the clock back without a word. Log the next tap first, and remove the mistake afterwards.
+- A note is filed under the problem that was tapped last, however long ago, unless a task, an outcome, a
+  screen or a sign has come since. It counts even if that tap is removed. Choose "Not filed" before
+  saving it, or unfile it in the log.
+- Typing a known problem's name as a new one on another screen adds that screen to it, which changes its
+  rate for everyone. Use another name, or take the screen off with Edit on Problems.
+- Part of a known name makes a new screen if you leave the screen picker or click Save, and a new problem
+  if you press Enter in Add entry. Pick the known one from the list, or Undo.
+- Remove session's question only says that a reload ends its Undo. So does leaving the study, or any save
+  in another tab. Export a backup first if you're unsure.
+- An opened backup has the same title as its study, and Your studies shows no dates. Rename one on its
+  Plan before you delete either.
+- A backup leaves out a half-typed note or problem. Save it first.
+- The spreadsheet's Screen is the last one reached, even for a problem that happens on another. Tap the
+  problem's screen first, or go by the Problem column.
+- Undo doesn't take back the time that a reopened session's clock has run, and nothing shortens a session.
+  If you reopen one by mistake, Undo at once.
+- For people, problems and the plan, Turkish ı and İ aren't paired with I and i, so Işık and IŞIK are two
+  people. Spell a name the same way each time.
 
 ## The code
 
