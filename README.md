@@ -122,7 +122,8 @@ Each rule is in bold. What's listed under it is proved, unless it says "only tes
 
 ### Where the proofs stop
 
-- A person is a name, whatever its case (but see Limits). Someone who's entered under two names counts twice.
+- A person is a name, whatever its case (but see Limits). Someone who's entered under two names counts
+  twice.
 - The proofs about logs begin at the rules' functions. That each button calls the right one, with the
   right task, screen, problem and time, is only tested.
 - What the clock reads is only tested, and so is how something half typed affects a silence.
@@ -142,12 +143,13 @@ Each rule is in bold. What's listed under it is proved, unless it says "only tes
 
 **The rest is only tested:** exact times on task and their medians, paths, detours and their folding,
 percentages, stray spaces in names, half-typed notes, the dots' labels, two tabs, what a dialog leaves
-alone, where the cursor goes, the Markdown, the spreadsheet and all that's drawn. Page tests compare the sample's figures with ones worked out by hand.
-`study.tests` compares generated, timed studies with a plain tally, and `soundness.tests` makes generated
-runs of taps, additions, corrections and edits, with Undo and a clock that jumps. `corrections.tests`
-compares generated corrections with a list on paper, and `timing.tests` compares a task that was started
-over with one that was first begun then. `shelf.tests` has two tabs take random turns while storage fills
-and empties. The layout for paper and for dark mode has only been looked at, apart from a route's arrows.
+alone, where the cursor goes, the Markdown, the spreadsheet and all that's drawn. Page tests compare the
+sample's figures with ones worked out by hand. `study.tests` compares generated, timed studies with a
+plain tally, and `soundness.tests` makes generated runs of taps, additions, corrections and edits, with
+Undo and a clock that jumps. `corrections.tests` compares generated corrections with a list on paper, and
+`timing.tests` compares a task that was started over with one that was first begun then. `shelf.tests`
+has two tabs take random turns while storage fills and empties. The layout for paper and for dark mode
+has only been looked at, apart from a route's arrows.
 
 ## The keys
 

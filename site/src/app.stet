@@ -27,7 +27,8 @@ claim never uses shelf.remove except [home.ask_to_delete]
 claim before shelf.keep_only(_, _) { dialog.confirm returned true }
 claim never uses shelf.settle except [shelf.keep_only, shelf.keep_both]
 
-// Every study starts out sound, and every handler keeps it so. Nothing else saves one.
+// Every study starts out sound, and every handler keeps it so. Nothing else saves one, apart from a
+// choice between two tabs' versions.
 claim before shelf.add(study, _) { is_sound(study) }
 
 claim before desk.save(source, made) {
@@ -35,6 +36,8 @@ claim before desk.save(source, made) {
 }
 
 claim never uses shelf.save except [shelf.add, desk.save]
+claim never uses shelf.put except [shelf.save, shelf.remove, shelf.keep_both]
+claim never uses shelf.send except [shelf.put, shelf.compare_and_send]
 
 // No handler loses an entry, unless it removes that entry or its session. Nor does one change
 // what was first logged, or the time, event, words or mark of any but the entry that it corrects.

@@ -10,7 +10,10 @@ pub view Composer() {
     Window.focus("note")
   }
 
-  <form class="composer" on.submit={if notepad.save_note(notepad.is_quotation) { keys.hand_back() }}>
+  <form
+    class="composer"
+    on.submit={if notepad.save_note(notepad.is_quotation) { keys.hand_back() }}
+  >
     <input
       id="note"
       aria-label="Note or quote"
