@@ -1,7 +1,7 @@
 // What becomes of two tabs' work after a save has failed.
 import random
 import test_tabs { BrowserTab, css, open_tab, role, wait }
-import ../steps { add_to_log, click_all, open_console, open_log, open_new_study }
+import ../steps { add_to_log, click_all, open_console, open_log, open_new_study, reported_rate }
 
 with test_tabs
 
@@ -99,6 +99,28 @@ test "Keep both makes this tab's version a study of its own, where its session g
   expect other.texts(css(".list a")) == [sample, "{sample} (copy)"]
 }
 
+test "a half-typed problem goes with Keep both, and keeps its time and its screen" {
+  set_time_limit(3m)
+  (tab, other) = fail_to_save()
+  add_devs_note(other)
+  wait(5s)
+  tab.paste("New problem", "Pins overlap")
+  wait(5s)
+  click_all(tab, [role(:button, "Passes"), "Keep both"])
+  expect tab.value("New problem") == "Pins overlap" and tab.is_disabled("Undo")
+  tab.click("End session")
+  expect tab.title() == "Sessions · {sample} (copy)"
+  expect tab.texts(css(".log li"))[1..]
+    == ["0:00 Reached Map", "0:05 Had trouble Pins overlap", "0:10 Reached Passes"]
+  expect reported_rate(tab, "Pins overlap") == "1 of 6"
+  expect tab.texts(css(".finding .about")).has("Pins overlap On Map")
+
+  other.reload()
+  expect log_of(other, "Femi") == ["Started: Buy a day pass"]
+  other.click("Report")
+  expect other.count(css(".finding")) == 6
+}
+
 test "one version is kept alone only after a yes, and Undo doesn't bring the other back" {
   set_time_limit(3m)
   (choice, kept) = each(("Keep this tab's", (3, false)), ("Keep the other tab's", (1, true)))
@@ -168,6 +190,20 @@ test "a study that another tab has deleted comes back only if that's chosen" {
   click_all(tab, [choice, "Keep only that"])
   other.reload()
   expect other.count(css(".list a")) == listed
+}
+
+test "a study that this tab deletes before choosing goes only if that's chosen" {
+  set_time_limit(3m)
+  (choice, listed) = each(("Keep this tab's", 0), ("Keep the other tab's", 1))
+  (tab, other) = differ()
+  click_all(tab, ["Session Notes", "Delete {sample}", "Delete"])
+  expect tab.texts(css(".dispute p"))
+    == ["{question} This tab couldn't delete it, and another has changed it since."]
+  expect tab.count(css(".list a")) == 0 and not tab.is_visible("Keep both")
+  click_all(tab, [choice, "Keep only that"])
+  wait(1s)
+  other.click("Session Notes")
+  for either in [tab, other] { expect either.count(css(".list a")) == listed }
 }
 
 test "the question goes if the other tab undoes its change" {

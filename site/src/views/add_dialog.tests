@@ -1,4 +1,4 @@
-import test_tabs { BrowserTab, css, open_tab, role, wait }
+import test_tabs { BrowserTab, css, in_row, open_tab, role, wait }
 import ../steps {
   add_to_log, click_all, edit_entry, marked_lines, open_console, open_log, open_sample,
   reported_rate, save_with,
@@ -140,4 +140,23 @@ test "an entry that's added in one tab keeps the taps that another made meanwhil
   tab.click("Confused")
   expect tab.texts(css(".log li"))
     == ["0:01 Seen added later", "0:03 Started: Buy a day pass", "0:06 Confused"]
+}
+
+test "a known problem is offered the screen of that time, or else the first of its own reached" {
+  set_time_limit(3m)
+  tab = open_sample("Problems")
+  for title in [share, "Deposit looks like the price"] { tab.click(in_row(title, role(:checkbox))) }
+  click_all(tab, ["Merge…", role(:radio, share), "Merge"])
+  expect tab.texts(in_row(share, css("td")))[2] == "Receipts, Payment"
+  for (name, time, offered) in [
+    ("Elif", "2:00", "Payment"), ("Elif", "0:20", "Receipts"), ("Dev", "0:30", "Payment"),
+  ] {
+    open_log(tab, name)
+    tab.click("Add entry")
+    tab.type("What happened", "Met a problem")
+    tab.type("Problem", share)
+    tab.type("Time", time)
+    expect tab.texts(css("dialog option:checked")) == ["Met a problem", offered]
+    tab.click("Cancel")
+  }
 }

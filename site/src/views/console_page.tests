@@ -191,3 +191,19 @@ test "only a hint between tasks brings a message, which names its task and passe
   wait(10s)
   expect not tab.is_visible(message)
 }
+
+test "undoing a session's end and a hint leaves out the time since it ended" {
+  tab = open_console()
+  tab.click("Buy a day pass")
+  wait(20s)
+  tab.click("Hint given")
+  wait(10s)
+  tab.click("End session")
+  wait(5m)
+  click_all(tab, ["Undo", "Undo", "Console"])
+  wait(10s)
+  tab.click("Completed")
+  expect tab.texts(css(".log li"))
+    == ["0:00 Started: Buy a day pass", "0:40 Completed: Buy a day pass"]
+  expect tab.texts(css(".task .result"))[1] == "Unaided"
+}

@@ -262,3 +262,42 @@ test "the list of keys says when Enter hands them back" {
   tab.press("?")
   expect tab.has_text(role(:dialog), "by N or P, an Enter that saves hands the keys back")
 }
+
+test "Turkish capitals find a screen, though the Plan takes them for another name" {
+  set_time_limit(3m)
+  tab = open_console()
+  add_screens(tab, ["Işık"])
+  find(tab, "IŞIK")
+  expect tab.texts(css(".log .entry")) == ["Reached Işık"]
+
+  add_screens(tab, [" işık ", "IŞIK"])
+  for typed in ["IŞIK", "Işık"] { find(tab, typed) }
+  expect tab.texts(css(".log .entry")) == ["Reached Işık", "Reached IŞIK", "Reached Işık"]
+  tab.click("Plan")
+  expect tab.texts(css(".screen"))[9..] == ["Işık", "IŞIK"]
+}
+
+test "a search that finds nothing logs nothing and stays open, and Undo can be found" {
+  tab = open_console()
+  for key in ["2", "h"] { tab.press(key) }
+  find(tab, "zzz")
+  expect tab.is_visible("No matches") and tab.count(css(".log li")) == 2
+  tab.press("escape")
+  expect tab.count(role(:dialog)) == 0
+
+  find(tab, "undo")
+  tab.press("c")
+  expect tab.texts(css(".log .entry")) == ["Started: Buy a day pass", "Completed: Buy a day pass"]
+  expect tab.texts(css(".task .result"))[1] == "Unaided"
+}
+
+test "Quote puts the cursor back in the field, and Enter then leaves it there" {
+  tab = open_console()
+  for key in ["2", "n"] { tab.press(key) }
+  tab.paste("Note or quote", "Too dear")
+  tab.click("Quote")
+  expect tab.is_focused("Note or quote")
+  for key in ["S", "i", "g", "h", "s", "enter", "h"] { tab.press(key) }
+  expect tab.texts(css(".log .entry")) == ["Started: Buy a day pass", "“Too dear”", "Sighs"]
+  expect tab.value("Note or quote") == "h"
+}

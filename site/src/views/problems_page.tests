@@ -1,5 +1,5 @@
 import test_tabs { BrowserTab, css, in_row, open_tab, role, wait }
-import ../steps { click_all, open_console, open_sample, save_with }
+import ../steps { click_all, edit_entry, open_console, open_sample, save_with }
 
 with test_tabs
 
@@ -181,4 +181,39 @@ test "a problem's long words stay whole at any width" {
     drawn = tab.bounding_box(css(".data-table strong", text: title))
     expect drawn.width >= word.width and drawn.height < word.height * 4.0
   }
+}
+
+test "a known title is that problem wherever it's typed, and only the console gives it a screen" {
+  set_time_limit(3m)
+  (place, figures) = each(
+    ("console", "Receipts, Map/2/6/3"),
+    ("filing", "Receipts/1/3/3"),
+    ("Add entry", "Receipts/2/4/3"),
+  )
+  typed = " SHARE icon  isn't seen as download "
+  tab = open_console()
+  tab.click(role(:button, "Map"))
+  match place {
+    "console" => {
+      tab.type("New problem", typed)
+      tab.press("enter")
+    }
+    "filing" => {
+      tab.click("Confused")
+      edit_entry(tab, "0:00 Confused", [("Filed under", typed)])
+    }
+    else => {
+      tab.click("Add entry")
+      tab.type("What happened", "Met a problem")
+      tab.type("Problem", typed)
+      expect tab.texts(css("dialog select:not(:has([value=meeting])) option")) == ["Receipts"]
+      save_with(tab, [("Time", "0:00")])
+      expect tab.texts(css(".log .entry"))
+        == ["Reached Map", "Reached Receipts added later", "Had trouble added later {share}"]
+    }
+  }
+
+  tab.click("Problems")
+  expect tab.count(css(".data-table td strong")) == 6
+  expect tab.texts(in_row(share, css("td")))[2..6].join("/") == figures
 }
