@@ -6,9 +6,10 @@ import widgets/tooltips
 import ./rules/corrections
 import ./rules/session { still_has, still_has_origin }
 import ./rules/soundness { is_sound }
+import ./state/address { Section }
 import ./state/desk
 import ./state/keys
-import ./state/shelf { Section }
+import ./state/shelf
 import ./views/console_page { ConsolePage }
 import ./views/disputes { Disputes }
 import ./views/entry_dialog
@@ -64,7 +65,7 @@ claim never uses corrections.remove_session except [sessions_page.remove]
 view Page() at "/" {
   <title>
     if desk.has_study {
-      "{shelf.section.label} · {desk.study.title}"
+      "{address.section.label} · {desk.study.title}"
     } else {
       "Usability Session Notes"
     }
@@ -81,7 +82,7 @@ view Page() at "/" {
     </header>
     <Disputes/>
     if desk.has_study {
-      <OpenSection key={shelf.open_key}/>
+      <OpenSection key={address.open_key}/>
     } else if not shelf.is_loading {
       <Home/>
     }
@@ -95,8 +96,8 @@ view Navigation() {
   <nav aria-label="Study">
     for section in Section.all {
       <a
-        href={shelf.address(shelf.open_key, section)}
-        aria-current={if section == shelf.section { "page" }}
+        href={address.link(address.open_key, section)}
+        aria-current={if section == address.section { "page" }}
       >
         match section {
           :plan => <Icon name={icons.clipboard_list}/>
@@ -129,7 +130,7 @@ view Tools() {
 }
 
 view OpenSection() {
-  match shelf.section {
+  match address.section {
     :plan => <PlanPage/>
     :console => <ConsolePage/>
     :sessions => <SessionsPage/>

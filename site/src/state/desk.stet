@@ -5,10 +5,11 @@ import ../rules/backup
 import ../rules/recording
 import ../rules/refusal { Refusal }
 import ../rules/study { Study }
+import ./address
 import ./shelf
 
-pub live has_study = shelf.studies.has(shelf.open_key)
-pub live study: Study = shelf.studies.get(shelf.open_key) else Study { title: "" }
+pub live has_study = shelf.studies.has(address.open_key)
+pub live study: Study = shelf.studies.get(address.open_key) else Study { title: "" }
 
 // A proof can't see into storage or Undo's history, so each page test checks this after each event.
 tested claim backup.passes_checks(@study)
@@ -24,7 +25,7 @@ pub live can_redo = @history.can_redo()
 
 // Undo must never put back a version of another study, or erase another tab's work.
 task forget_history {
-  restart on shelf.open_key, shelf.outside_changes
+  restart on address.open_key, shelf.outside_changes
 
   @history.clear()
 }
@@ -53,7 +54,7 @@ pub fn change(cause: Str, make_change: fn(edit Study) fails Refusal) -> ignorabl
 }
 
 // `_source` is the study that this one was made from, which a claim in app.stet compares it with.
-fn save(_source: ProofOnly<Study>, made: Study) { shelf.save(shelf.open_key, made) }
+fn save(_source: ProofOnly<Study>, made: Study) { shelf.save(address.open_key, made) }
 
 pub fn undo() {
   var version = Version { study: @study, cause: @last_cause }

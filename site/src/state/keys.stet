@@ -6,9 +6,9 @@ import ../rules/ids { ProblemId, ScreenId, TaskId }
 import ../rules/names { find_name, is_whole_name }
 import ../rules/session { Outcome, Sign }
 import ../rules/study { Screen, Study }
+import ./address
 import ./console
 import ./desk
-import ./shelf
 
 pub type Action =
   | start(TaskId)
@@ -32,7 +32,7 @@ var listener = Listener()
 // Whether the cursor is in the field for a note or a problem because its key was pressed.
 var came_by_key = false
 
-live is_recording = shelf.section == :console and console.current is not none
+live is_recording = address.section == :console and console.current is not none
 
 pub live commands = if @is_recording {
   console_commands(desk.study) + everywhere
@@ -120,7 +120,7 @@ pub fn hear_blur(field: Str) {
 
 // A field that's removed hears no blur.
 task forget_field {
-  restart on @is_recording, shelf.open_key, console.current?.id
+  restart on @is_recording, address.open_key, console.current?.id
 
   @came_by_key = false
 }

@@ -5,10 +5,10 @@ import ../rules/drafts { likely_topic, quoted_words }
 import ../rules/ids { ProblemId, ScreenId }
 import ../rules/recording { Note }
 import ../rules/refusal { Refusal }
+import ./address
 import ./console
 import ./desk
 import ./sheets { Jotting, Sheet, Topic }
-import ./shelf
 
 pub live note: Jotting = sheets.current.note
 pub live new_problem: Jotting = sheets.current.new_problem
@@ -82,5 +82,5 @@ pub fn end_session() {
   if @new_problem.is_begun() and not save_problem() { return }
   save_note(@is_quotation)
   console.end()
-  shelf.show(:sessions)
+  address.show(:sessions)
 }

@@ -5,8 +5,8 @@ import storage
 import unicode
 import ../rules/ids { ProblemId, ScreenId, SessionId }
 import ../rules/stopwatch { Seconds }
+import ./address
 import ./console
-import ./shelf
 
 pub data Jotting { text: Text = "", at: Seconds = 0, screen: ScreenId? = none }
 
@@ -31,7 +31,7 @@ data Kept is Json { owner: Owner, sheet: Sheet }
 live kept = storage.slot("sheets", List<Kept>(), area: :unsent)
 
 live open_owner: Owner? =
-  console.current.map(it => Owner { study: shelf.open_key, session: it.id, began: it.began })
+  console.current.map(it => Owner { study: address.open_key, session: it.id, began: it.began })
 
 // The sheet of the session that's being recorded.
 pub live current: Sheet = @kept.value.first_where(it => @open_owner == it.owner)?.sheet

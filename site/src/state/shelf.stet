@@ -1,19 +1,11 @@
-// The studies that this browser has saved, and which of them the address has open.
+// The studies that this browser has saved.
 import browser
 import json
 import page
-import router
 import storage
 import widgets/toasts
 import ../rules/study { Study }
-
-pub table Section | label: Str {
-  plan            | "Plan"
-  console         | "Console"
-  sessions        | "Sessions"
-  problems        | "Problems"
-  report          | "Report"
-}
+import ./address { Section }
 
 // This keeps whatever it has failed to save, and writes all of that with the next change to any
 // study, whatever is on the device by then. So after a failure, changes are held back until
@@ -46,18 +38,10 @@ pub live studies: Map<Text, Study> = {
   shown
 }
 
-// These are in the query string, so that any host of plain files can serve the page.
-pub live open_key = router.query("study") else ""
-pub live section = Section.from_name(router.query("show") else "") else :plan
-
-pub fn address(key: Str, shown: Section) -> Href { "/?study={key}&show={shown.name}" }
-
-pub fn show(shown: Section) { router.push(address(@open_key, shown)) }
-
 pub fn add(study: Study, shown: Section) {
   key = page.uuid()
   save(key, study)
-  router.push(address(key, shown))
+  address.open(key, shown)
 }
 
 pub fn save(key: Str, study: Study) { put(key, study) }
@@ -156,7 +140,7 @@ pub fn keep_both(dispute: Dispute) {
   key = page.uuid()
   put(key, Study { ..mine, title: "{mine.title} (copy)" })
   settle(dispute, :theirs)
-  if @open_key == dispute.key { router.replace(address(key, @section)) }
+  if address.open_key == dispute.key { address.switch_to(key) }
 }
 
 // The choice covers only the version that was asked about, so a later one is disputed again.

@@ -4,10 +4,10 @@ import icons { Icon }
 import ../rules/recording { suggested_name }
 import ../rules/session { Session }
 import ../rules/stopwatch { clock_text }
+import ../state/address
 import ../state/console
 import ../state/desk
 import ../state/notepad
-import ../state/shelf
 import ./add_dialog { AddEntry }
 import ./composer { Composer }
 import ./key_help { KeyHelp }
@@ -41,7 +41,7 @@ view NextParticipant() {
     if desk.study.tasks.is_empty() {
       <p>
         "A session needs at least one task. "
-        <a href={shelf.address(shelf.open_key, :plan)}>"Add one to the plan."</a>
+        <a href={address.link(address.open_key, :plan)}>"Add one to the plan."</a>
       </p>
     } else {
       <form

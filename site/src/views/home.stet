@@ -5,8 +5,9 @@ import widgets/dialog
 import ../rules/ranking { ranked }
 import ../rules/study { Study }
 import ../sample/sample { sample_study }
+import ../state/address { Section }
 import ../state/sheets
-import ../state/shelf { Section }
+import ../state/shelf
 import ./files { OpenBackup }
 import ./findings { FindingLine }
 import ./name_dialog { NameDialog }
@@ -98,7 +99,7 @@ view SavedStudies() {
       for (key, study) in @sorted key key {
         <li>
           <div>
-            <a href={shelf.address(key, first_section(study))}>{study.title}</a>
+            <a href={address.link(key, first_section(study))}>{study.title}</a>
             <small>
               "{study.sessions.size.with_noun("participant", "participants")} · "
               {study.problems.size.with_noun("problem", "problems")}

@@ -4,8 +4,8 @@ import extra/sortable { Sortable }
 import ../rules/names { tidy_name }
 import ../rules/plan
 import ../rules/study { Screen, Task }
+import ../state/address
 import ../state/desk
-import ../state/shelf
 import ./icon_button { IconButton }
 import ./name_dialog { NameDialog }
 import ./route { Route }
@@ -27,7 +27,7 @@ pub view PlanPage() {
       <div class="row">
         <button class="ghost" on.click={@is_renaming = true}>"Rename study"</button>
         if not desk.study.tasks.is_empty() {
-          <button class="primary" on.click={shelf.show(:console)}>"Go to the console"</button>
+          <button class="primary" on.click={address.show(:console)}>"Go to the console"</button>
         }
       </div>
     </header>

@@ -3,8 +3,8 @@ import ../rules/completion { overall_unaided_rate }
 import ../rules/ranking { ranked }
 import ../rules/study { Study }
 import ../rules/wording { in_progress_warning }
+import ../state/address
 import ../state/desk
-import ../state/shelf
 import ./detour_list { DetourList }
 import ./files { ExportMenu }
 import ./findings { Findings }
@@ -19,7 +19,7 @@ pub view ReportPage() {
     if desk.study.sessions.is_empty() {
       <div class="empty">
         <p>"The report fills in as soon as the first session starts."</p>
-        <button class="primary" on.click={shelf.show(:console)}>"Go to the console"</button>
+        <button class="primary" on.click={address.show(:console)}>"Go to the console"</button>
       </div>
     } else {
       if in_progress_warning(desk.study) is some(warning) {

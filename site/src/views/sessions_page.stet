@@ -14,8 +14,8 @@ import ../rules/session { Session }
 import ../rules/stopwatch { clock_text }
 import ../rules/study { Task }
 import ../rules/timing { time_on_task }
+import ../state/address
 import ../state/desk
-import ../state/shelf
 import ./add_dialog { AddEntry }
 import ./log { SessionLog }
 import ./name_dialog { NameDialog }
@@ -35,7 +35,7 @@ pub view SessionsPage() {
       <hgroup>
         <h1>"Sessions"</h1><p>"Choose a participant to read back or correct their log."</p>
       </hgroup>
-      <button class="primary" on.click={shelf.show(:console)}>
+      <button class="primary" on.click={address.show(:console)}>
         if desk.study.open_session is none { "Next participant" } else { "Back to the console" }
       </button>
     </header>
@@ -112,7 +112,7 @@ view SessionMenu(session: Session) {
 
   fn reopen() {
     if desk.change("reopen a session", it => open_session(edit it, session.id, Clock.now())) {
-      shelf.show(:console)
+      address.show(:console)
     }
   }
 
