@@ -8,7 +8,9 @@ import ./rules/session { still_has, still_has_origin }
 import ./rules/soundness { is_sound }
 import ./state/address { Section }
 import ./state/desk
+import ./state/device
 import ./state/keys
+import ./state/recovery
 import ./state/shelf
 import ./views/console_page { ConsolePage }
 import ./views/disputes { Disputes }
@@ -25,8 +27,8 @@ claim before corrections.remove_session(_, _) { dialog.confirm returned true }
 claim never uses shelf.remove except [home.ask_to_delete]
 
 // Where two tabs differ, neither version is given up without a yes.
-claim before shelf.keep_only(_, _) { dialog.confirm returned true }
-claim never uses shelf.settle except [shelf.keep_only, shelf.keep_both]
+claim before recovery.keep_only(_, _) { dialog.confirm returned true }
+claim never uses recovery.settle except [recovery.keep_only, recovery.keep_both]
 
 // Every study starts out sound, and every handler keeps it so. Nothing else saves one, apart from a
 // choice between two tabs' versions.
@@ -37,8 +39,8 @@ claim before desk.save(source, made) {
 }
 
 claim never uses shelf.save except [shelf.add, desk.save]
-claim never uses shelf.put except [shelf.save, shelf.remove, shelf.keep_both]
-claim never uses shelf.send except [shelf.put, shelf.compare_and_send]
+claim never uses recovery.send_or_hold except [shelf.save, shelf.remove, recovery.keep_both]
+claim never uses device.send except [recovery.send_or_hold, recovery.compare_and_send]
 
 // No handler loses an entry, unless it removes that entry or its session. Nor does one change
 // what was first logged, or the time, event, words or mark of any but the entry that it corrects.
@@ -83,7 +85,7 @@ view Page() at "/" {
     <Disputes/>
     if desk.has_study {
       <OpenSection key={address.open_key}/>
-    } else if not shelf.is_loading {
+    } else if not device.is_loading {
       <Home/>
     }
     <dialog.ConfirmDialog/>

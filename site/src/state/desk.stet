@@ -6,6 +6,7 @@ import ../rules/recording
 import ../rules/refusal { Refusal }
 import ../rules/study { Study }
 import ./address
+import ./recovery
 import ./shelf
 
 pub live has_study = shelf.studies.has(address.open_key)
@@ -25,7 +26,7 @@ pub live can_redo = @history.can_redo()
 
 // Undo must never put back a version of another study, or erase another tab's work.
 task forget_history {
-  restart on address.open_key, shelf.outside_changes
+  restart on address.open_key, recovery.outside_changes
 
   @history.clear()
 }

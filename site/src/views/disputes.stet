@@ -1,15 +1,16 @@
 // Asks what to keep when two tabs differ. It isn't a dialog, so that a session can go on meanwhile.
 import widgets/dialog
+import ../state/recovery { Dispute, Side }
 import ../state/sheets
-import ../state/shelf { Dispute, Side }
+import ../state/shelf
 
 pub view Disputes() {
-  for dispute in shelf.disputes key dispute.key { <Question dispute={dispute}/> }
+  for dispute in recovery.disputes key dispute.key { <Question dispute={dispute}/> }
 }
 
 view Question(dispute: Dispute) {
   live mine = shelf.studies.get(dispute.key)
-  live title: Text = @mine?.title else (dispute.theirs?.title else "")
+  live title: Text = @mine?.title else (dispute.theirs.study()?.title else "")
 
   task come_into_sight { Window.scroll("html", 0, 0) }
 
@@ -19,12 +20,12 @@ view Question(dispute: Dispute) {
       if @mine is none {
         " This tab couldn't delete it, and another has changed it since."
       } else {
-        " Another tab has {if dispute.theirs is none { "deleted" } else { "changed" }} it since a "
+        " Another tab has {if dispute.theirs is :absent { "deleted" } else { "changed" }} it since a "
         "save failed here. You can go on, but your changes to it aren't saved until you choose."
       }
     </p>
     <div class="row">
-      if @mine is not none and dispute.theirs is not none {
+      if @mine is not none and dispute.theirs is :present(_) {
         <button class="primary" on.click={keep_both(dispute)}>"Keep both"</button>
       }
       <button on.click={ask_to_keep(dispute, :mine)}>"Keep this tab's"</button>
@@ -33,9 +34,11 @@ view Question(dispute: Dispute) {
   </div>
 }
 
+// A sheet is stored under its study's key, and the copy gets a new key. So what's half typed is
+// stored again once the copy is open, or it would stay behind with the other tab's version.
 fn keep_both(dispute: Dispute) {
   half_typed = copy sheets.current
-  shelf.keep_both(dispute)
+  recovery.keep_both(dispute)
   sheets.keep(half_typed)
 }
 
@@ -54,6 +57,6 @@ action ask_to_keep(dispute: Dispute, side: Side) {
     accept: "Keep only that",
     is_destructive: true,
   ) {
-    shelf.keep_only(dispute, side)
+    recovery.keep_only(dispute, side)
   }
 }

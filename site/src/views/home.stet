@@ -6,6 +6,7 @@ import ../rules/ranking { ranked }
 import ../rules/study { Study }
 import ../sample/sample { sample_study }
 import ../state/address { Section }
+import ../state/device
 import ../state/sheets
 import ../state/shelf
 import ./files { OpenBackup }
@@ -40,9 +41,9 @@ pub view Home() {
       </div>
       <Glimpse/>
     </div>
-    if shelf.unreadable_count > 0 {
+    if device.unreadable_count > 0 {
       <p class="alert warning">
-        "{shelf.unreadable_count.with_noun("saved study", "saved studies")} couldn't be read."
+        "{device.unreadable_count.with_noun("saved study", "saved studies")} couldn't be read."
       </p>
     }
     if not shelf.studies.is_empty() { <SavedStudies/> }
