@@ -1,16 +1,16 @@
 // Putting in what was missed during a session, and seen in its recording.
 import unicode
-import ./corrections { is_filed_as, keeps_other_logs, log_of, problem_to_file_under }
+import ./corrections { keeps_other_logs, log_of }
 import ./ids { EntryId, ProblemId, ScreenId, SessionId }
-import ./names { is_same_name, tidy_name }
+import ./names { tidy_name }
 import ./position { position_at }
+import ./problems { has_title, is_filed_as, known_problem, problem_to_file_under, problem_to_meet }
 import ./ranking { is_affected }
-import ./recording { has_title, problem_named }
 import ./refusal { Refusal }
 import ./session { Entry, Logged, gains_last, keeps_entries }
 import ./soundness { are_known, is_sound }
 import ./stopwatch { Seconds }
-import ./study { Problem, Study }
+import ./study { Study }
 
 // Only this log differs, and perhaps there's a new problem. So no session opens and no clock
 // changes.
@@ -101,12 +101,6 @@ pub fn add_entry(edit study: Study, owner: SessionId, logged: Logged, typed: Str
   insert(edit study, owner, logged, text, problem)
 }
 
-// The problem that a typed title means, if it isn't a new one.
-pub fn known_problem(study: Study, typed: Str) -> Problem? {
-  title = tidy_name(typed) catch _ { return none }
-  study.problems.first_where(it => is_same_name(it.title, title))
-}
-
 // The log gains the trouble, and just before it the screen if that was never reached.
 spec fn gains_meeting(
   before: [Entry],
@@ -168,11 +162,7 @@ pub fn add_meeting(
   }
 
   has_reached = study.session(owner)?.has_reached(screen) else fail Refusal.gone
-  if known_problem(study, title) is some(known) and not known.screens.has(screen) {
-    fail Refusal.wrong_screen
-  }
-
-  problem = problem_named(edit study, title, screen)
+  problem = problem_to_meet(edit study, title, screen)
   (visit, trouble) =
     (Logged { at, event: :visit(screen) }, Logged { at, event: :stumble(:trouble) })
   spec named = study

@@ -2,7 +2,7 @@ import ./corrections { Edits, correct_entry, put_back }
 import ./fixtures { session_of }
 import ./ids { TaskId }
 import ./session { Event }
-import ./study { Screen, Task }
+import ./study { Problem, Screen, Task }
 
 const ann = SessionId(0)
 const pay = TaskId(100)

@@ -1,11 +1,9 @@
 // Putting right what was logged in a hurry.
 import unicode
-import ./ids { EntryId, ProblemId, ScreenId, SessionId, TaskId }
-import ./merging { is_refiled, refile }
+import ./ids { EntryId, ScreenId, SessionId, TaskId }
 import ./names { is_same_name, tidy_name }
-import ./plan { ScreenChoice, follows_choices, screens_chosen }
 import ./position { steps }
-import ./recording { has_title, problem_named }
+import ./problems { is_filed_as, problem_to_file_under }
 import ./refusal { Refusal }
 import ./session {
   Entry, Event, Logged, Outcome, Session, Sign, has_same_logs, is_amended, keeps_all_but,
@@ -13,7 +11,7 @@ import ./session {
 }
 import ./soundness { are_known, ids_tell_apart, is_sound }
 import ./stopwatch { Seconds, read_clock }
-import ./study { Problem, Study }
+import ./study { Study }
 
 pub spec fn log_of(study: Study, owner: SessionId) -> [Entry] {
   study.session(owner)?.entries else []
@@ -37,13 +35,6 @@ pub fn time_within(session: Session, typed: Str, now: Moment, typed_at: Seconds)
   time = read_clock(unicode.trim(typed)) else fail Refusal.not_a_time
   if time > session.tap_time(now, typed_at) { fail Refusal.too_late }
   time
-}
-
-// `filed` is the problem that has this title, or none if the title is blank.
-pub spec fn is_filed_as(study: Study, filed: ProblemId?, title: Str) -> Bool {
-  if unicode.trim(title).is_empty() { return filed is none }
-  tidy_name(title) returns name
-    and any it in study.problems { filed == it.id and has_title(it, name) }
 }
 
 // Rewrites an entry's words, and files it under the problem with this title, or none if that's
@@ -82,22 +73,6 @@ pub fn revise_entry(edit study: Study, owner: SessionId, id: EntryId, typed: Str
   edit session = study.session(owner) else fail Refusal.gone
   session.entries[index].text = text
   session.entries[index].problem = problem
-}
-
-// A known problem keeps its screens, since people often talk about one after they've moved on.
-pub fn problem_to_file_under(edit study: Study, typed: Str, screen: ScreenId?) -> ProblemId? {
-  claim if succeeds and is_sound(old study) { is_sound(study) }
-  claim study == Study { ..old study, problems: study.problems, next_id: study.next_id }
-  claim (old study).problems.is_prefix_of(study.problems)
-  claim if succeeds { is_filed_as(study, result, typed) }
-
-  if unicode.trim(typed).is_empty() { return none }
-  title = tidy_name(typed)
-  if study.problems.first_where(it => is_same_name(it.title, title)) is some(known) {
-    return known.id
-  }
-
-  problem_named(edit study, typed, screen else fail Refusal.before_any_screen)
 }
 
 pub fn remove_entry(edit study: Study, owner: SessionId, id: EntryId) {
@@ -224,41 +199,6 @@ pub fn put_back(edit study: Study, owner: SessionId, id: EntryId) {
 
   first = find_entry(study, owner, id).first_logged() else fail Refusal.gone
   amend(edit study, owner, id, first)
-}
-
-pub fn revise_problem(edit study: Study, id: ProblemId, typed: Str, choices: [ScreenChoice]) {
-  claim if succeeds and is_sound(old study) { is_sound(study) }
-  claim study.sessions == old study.sessions
-  claim study.problems.size == old study.problems.size
-  claim every i, other in old study.problems { other.id == id or study.problems[i] == other }
-  claim if succeeds {
-    study.problem(id) is some(revised)
-      and revised.title == tidy_name(typed)
-      and follows_choices(revised.screens, choices)
-  }
-
-  proof if is_sound(study) { ids_tell_apart(study) }
-  title = tidy_name(typed)
-  if choices.is_empty() { fail Refusal.no_screen }
-  if study.problems.any(other => other.id != id and is_same_name(other.title, title)) {
-    fail Refusal.problem_taken
-  }
-
-  screens = screens_chosen(edit study, choices)
-  edit problem = study.problem(id) else fail Refusal.gone
-  problem = Problem { id, title, screens }
-}
-
-// The problem's notes stay in their logs, unfiled.
-pub fn remove_problem(edit study: Study, id: ProblemId) {
-  claim if is_sound(old study) { is_sound(study) }
-  claim study == Study { ..old study, problems: study.problems, sessions: study.sessions }
-  claim study.problems == (old study).problems.filter(problem => problem.id != id)
-  claim study.sessions.size == old study.sessions.size
-  claim every i, session in old study.sessions { is_refiled(session, study.sessions[i], id, none) }
-
-  study.problems.retain(problem => problem.id != id)
-  refile(edit study.sessions, id, none)
 }
 
 pub fn rename_participant(edit study: Study, id: SessionId, typed: Str) {

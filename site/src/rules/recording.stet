@@ -4,6 +4,7 @@ import ./completion { result_of }
 import ./ids { EntryId, ProblemId, ScreenId, SessionId, TaskId }
 import ./names { is_same_name, tidy_name }
 import ./position { latest_position }
+import ./problems { has_title, problem_named }
 import ./ranking { is_affected }
 import ./refusal { Refusal }
 import ./session {
@@ -271,40 +272,6 @@ pub fn meet_problem(edit study: Study, problem: ProblemId, screen: ScreenId, now
   has_reached = study.live_session()?.has_reached(screen) else fail Refusal.no_session
   if not has_reached { tap(edit study, :visit(screen), now) }
   tap(edit study, :stumble(:trouble), now, problem: problem)
-}
-
-pub spec fn has_title(problem: Problem, title: Str) -> Bool {
-  problem.title == title or is_same_name(problem.title, title)
-}
-
-// Finds the problem that has this title, and adds it if there's none. Either way it's now known to
-// happen on this screen.
-pub fn problem_named(edit study: Study, typed: Str, screen: ScreenId) -> ProblemId {
-  claim if succeeds and is_sound(old study) { is_sound(study) }
-  claim study == Study { ..old study, problems: study.problems, next_id: study.next_id }
-  claim succeeds == (tidy_name(typed) succeeds and (old study).has_screen(screen))
-  claim if succeeds {
-    any named in study.problems {
-      named.id == result and named.screens.has(screen) and has_title(named, tidy_name(typed))
-    }
-  }
-
-  // Every problem that has another title stays as it was.
-  claim study.problems.size >= old study.problems.size
-  claim every i, other in old study.problems {
-    study.problems[i] == other or (succeeds and is_same_name(other.title, tidy_name(typed)))
-  }
-
-  title = tidy_name(typed)
-  if not study.has_screen(screen) { fail Refusal.gone }
-  if edit study.problems.first_where(it => is_same_name(it.title, title)) is some(known) {
-    if not known.screens.has(screen) { known.screens.push(screen) }
-    return known.id
-  }
-
-  id = ProblemId(study.new_id())
-  study.problems.push(Problem { id, title, screens: [screen] })
-  id
 }
 
 // Logs that the participant met a problem with this title, on a screen that they've reached.

@@ -7,6 +7,7 @@ import ./backup
 import ./corrections { Edits }
 import ./merging { merge }
 import ./plan { TaskForm }
+import ./problems { remove_problem, revise_problem }
 import ./recording { Note }
 import ./refusal { Refusal }
 import ./session { Entry, Logged, Outcome, Session }
@@ -229,9 +230,9 @@ fn make_unlisted(edit study: Study, change: Unlisted, now: Moment) {
     }
     :revise_problem(problem, title, screen) => {
       id = one_of(problems, problem).id
-      corrections.revise_problem(edit study, id, "PROBLEM {title}", [:named("Screen {screen}")])
+      revise_problem(edit study, id, "PROBLEM {title}", [:named("Screen {screen}")])
     }
-    :remove_problem(problem) => corrections.remove_problem(edit study, one_of(problems, problem).id)
+    :remove_problem(problem) => remove_problem(edit study, one_of(problems, problem).id)
     :merge(kept, absorbed) => merge(edit study, one_of(problems, kept), one_of(problems, absorbed))
     :add_task(title, screen) => plan.add_task(edit study, form(title, screen))
     :revise_task(task, title, screen) =>

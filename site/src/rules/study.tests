@@ -1,10 +1,10 @@
 // Plays generated studies, and compares their figures with a plain tally that keeps no log.
 import ./backup
 import ./completion { unaided_rate }
-import ./corrections
 import ./detours { common_detours }
 import ./merging { merge }
 import ./plan { TaskForm }
+import ./problems { problem_named, remove_problem }
 import ./ranking { evidence, evidence_count, place_of, ranked, rate_of }
 import ./recording { Note }
 import ./session { Outcome }
@@ -228,7 +228,7 @@ fn play(edit study: Study, round: Round, edit now: Moment) {
       :finish(task, outcome) => recording.tap(edit study, :finish(tasks[task], outcome), now)
       :visit(screen) => recording.tap(edit study, :visit(screens[screen]), now)
       :meet(number, screen, typing) => {
-        problem = recording.problem_named(edit study, "Problem {number}", screens[screen])
+        problem = problem_named(edit study, "Problem {number}", screens[screen])
         recording.meet_problem(edit study, problem, screens[screen], now)
         elapsed = study.live_session()?.elapsed(now) else panic("a session is open")
         recording.write(edit study, Note {
@@ -255,7 +255,7 @@ fn tidy(edit study: Study, tidying: Tidying) {
     }
     :remove(number) => {
       problem = numbered(study, number) else return
-      corrections.remove_problem(edit study, problem.id)
+      remove_problem(edit study, problem.id)
     }
   }
 }

@@ -1,6 +1,7 @@
 // A made-up study of a bike hire app. Its sessions are played through the console's own rules.
 import ../rules/plan { TaskForm }
 import ../rules/position { latest_position }
+import ../rules/problems { problem_named }
 import ../rules/recording { Note }
 import ../rules/session { Sign }
 import ../rules/soundness { is_sound }
@@ -81,7 +82,7 @@ fn play(edit study: Study, cue: Cue, began: Moment) {
       recording.tap(edit study, :visit(screen), now)
     }
     ("problem", _, some(screen)) => {
-      problem = recording.problem_named(edit study, cue.words, screen)
+      problem = problem_named(edit study, cue.words, screen)
       recording.meet_problem(edit study, problem, screen, now)
     }
     ("stumble", _, _) => {

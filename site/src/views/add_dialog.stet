@@ -2,9 +2,10 @@
 import icons { Icon }
 import unicode
 import widgets/dialog
-import ../rules/additions { add_entry, add_meeting, known_problem }
+import ../rules/additions { add_entry, add_meeting }
 import ../rules/ids { ScreenId, TaskId }
 import ../rules/position { Position, position_at }
+import ../rules/problems { known_problem }
 import ../rules/refusal { Refusal }
 import ../rules/session { Event, Logged, Session, Sign }
 import ../rules/stays { Stay }

@@ -2,7 +2,7 @@
 import test_tabs { BoundingBox, BrowserTab, css, role }
 import ../rules/backup
 import ../rules/plan { TaskForm }
-import ../rules/recording
+import ../rules/problems { problem_named }
 import ../rules/study { Study }
 import ../steps { click_all, open_file }
 
@@ -22,7 +22,7 @@ fn open_large_console(tasks: Int, screens: Int, problems: Int, busy: Int, here: 
   busy_screen = others.remove(busy - 1)
   for n in 1..=problems {
     screen = if n > problems - here { busy_screen } else { others[n % others.size] }
-    _ = recording.problem_named(edit study, "Doesn't notice the button, number {n}", screen)
+    _ = problem_named(edit study, "Doesn't notice the button, number {n}", screen)
   }
 
   tab = open_file(backup.write(study))

@@ -1,7 +1,7 @@
 import widgets/dialog
 import widgets/toasts
-import ../rules/corrections { remove_problem, revise_problem }
 import ../rules/plan { ScreenChoice }
+import ../rules/problems { remove_problem, revise_problem }
 import ../rules/study { Problem }
 import ../state/desk
 import ./screen_picker { ScreenPicker }
