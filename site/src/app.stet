@@ -4,6 +4,7 @@ import widgets/dialog
 import widgets/toasts
 import widgets/tooltips
 import ./rules/corrections
+import ./rules/participants
 import ./rules/session { still_has, still_has_origin }
 import ./rules/soundness { is_sound }
 import ./state/address { Section }
@@ -23,7 +24,7 @@ import ./views/sessions_page { SessionsPage }
 
 // Undo can't bring back a study, or a session after a reload.
 claim before shelf.remove(_) { dialog.confirm returned true }
-claim before corrections.remove_session(_, _) { dialog.confirm returned true }
+claim before participants.remove_session(_, _) { dialog.confirm returned true }
 claim never uses shelf.remove except [home.ask_to_delete]
 
 // Where two tabs differ, neither version is given up without a yes.
@@ -52,7 +53,7 @@ claim before desk.save(source, made) {
           and (corrections.correct_entry(_, session.id, entry.id) called
             or corrections.put_back(_, session.id, entry.id) called))
         or corrections.remove_entry(_, session.id, entry.id) called
-        or corrections.remove_session(_, session.id) called
+        or participants.remove_session(_, session.id) called
     }
   }
 }
@@ -62,7 +63,7 @@ claim never uses corrections.correct_entry except [entry_dialog.correct]
 claim never uses corrections.revise_entry except [entry_dialog.correct]
 claim never uses corrections.put_back except [entry_dialog.restore]
 claim never uses corrections.remove_entry except [entry_dialog.RemoveEntry]
-claim never uses corrections.remove_session except [sessions_page.remove]
+claim never uses participants.remove_session except [sessions_page.remove]
 
 view Page() at "/" {
   <title>

@@ -1,32 +1,16 @@
 import ./corrections { Edits, correct_entry, put_back }
-import ./fixtures { session_of }
-import ./ids { TaskId }
+import ./fixtures { ann, basket, events, home, pay, shop_with }
 import ./session { Event }
-import ./study { Problem, Screen, Task }
+import ./study { Problem }
 
-const ann = SessionId(0)
-const pay = TaskId(100)
-const home = ScreenId(101)
-const basket = ScreenId(102)
-const menu = Problem { id: ProblemId(103), title: "Tiny menu", screens: [home] }
+const menu = Problem { id: ProblemId(104), title: "Tiny menu", screens: [home] }
 
-fn study_of(events: [Event]) -> Study {
-  Study {
-    title: "Shop",
-    screens: [Screen { id: home, name: "Home" }, Screen { id: basket, name: "Basket" }],
-    tasks: [Task { id: pay, title: "Pay" }],
-    problems: [menu],
-    sessions: [session_of(events)],
-    next_id: 200,
-  }
-}
-
-fn events(study: Study) -> List<Event> { study.sessions[0].entries.map(entry => entry.event) }
+fn shop_with_menu(logged: [Event]) -> Study { Study { ..shop_with(logged), problems: [menu] } }
 
 test "a repeat is added, after the others of its second, and stays marked whatever is done to it" {
   event =
     each(Event.start(pay), Event.start_over(pay), Event.visit(home), Event.finish(pay, :gave_up))
-  var study = study_of([event, :note])
+  var study = shop_with_menu([event, :note])
   add_entry(edit study, ann, Logged { at: 0, event }, "", "Tiny menu")
   expect events(study) == [event, event, :note]
   expect study.sessions[0].entries[1]
@@ -38,7 +22,7 @@ test "a repeat is added, after the others of its second, and stays marked whatev
 }
 
 test "a note needs words, and a new problem that it's filed under gets the screen of its time" {
-  var study = study_of([:start(pay), :visit(basket), :visit(home)])
+  var study = shop_with_menu([:start(pay), :visit(basket), :visit(home)])
   expect add_entry(edit study, ann, Logged { at: 9, event: :note }, " ", "") fails :blank_note
   expect add_entry(
     edit study,
@@ -54,7 +38,7 @@ test "a note needs words, and a new problem that it's filed under gets the scree
 }
 
 test "a problem's screen is added only if the log never reaches it, even later" {
-  var study = study_of([:start(pay), :visit(home)])
+  var study = shop_with_menu([:start(pay), :visit(home)])
   add_meeting(edit study, ann, 0, "Tiny menu", home, "")
   add_meeting(edit study, ann, 5, "Hidden total", basket, "")
   trouble = Event.stumble(:trouble)
@@ -63,7 +47,7 @@ test "a problem's screen is added only if the log never reaches it, even later" 
 }
 
 test "a known problem isn't met on another screen, which would change everyone's rate" {
-  var study = study_of([:visit(basket)])
+  var study = shop_with_menu([:visit(basket)])
   expect add_meeting(edit study, ann, 0, " TINY menu", basket, "") fails :wrong_screen
-  expect study == study_of([:visit(basket)])
+  expect study == shop_with_menu([:visit(basket)])
 }

@@ -1,15 +1,13 @@
-// Putting right what was logged in a hurry.
+// Putting right an entry that was logged in a hurry.
 import unicode
 import ./ids { EntryId, ScreenId, SessionId, TaskId }
-import ./names { is_same_name, tidy_name }
 import ./position { steps }
 import ./problems { is_filed_as, problem_to_file_under }
 import ./refusal { Refusal }
 import ./session {
-  Entry, Event, Logged, Outcome, Session, Sign, has_same_logs, is_amended, keeps_all_but,
-  keeps_origins,
+  Entry, Event, Logged, Outcome, Session, Sign, is_amended, keeps_all_but, keeps_origins,
 }
-import ./soundness { are_known, ids_tell_apart, is_sound }
+import ./soundness { are_known, is_sound }
 import ./stopwatch { Seconds, read_clock }
 import ./study { Study }
 
@@ -199,29 +197,4 @@ pub fn put_back(edit study: Study, owner: SessionId, id: EntryId) {
 
   first = find_entry(study, owner, id).first_logged() else fail Refusal.gone
   amend(edit study, owner, id, first)
-}
-
-pub fn rename_participant(edit study: Study, id: SessionId, typed: Str) {
-  claim if succeeds and is_sound(old study) { is_sound(study) }
-  claim study == Study { ..old study, sessions: study.sessions }
-  claim has_same_logs(old study.sessions, study.sessions)
-  claim every i, other in old study.sessions { other.id == id or study.sessions[i] == other }
-
-  proof if is_sound(study) { ids_tell_apart(study) }
-  name = tidy_name(typed)
-  if study.sessions.any(other => other.id != id and is_same_name(other.participant, name)) {
-    fail Refusal.participant_taken
-  }
-
-  edit session = study.session(id) else fail Refusal.gone
-  session.participant = name
-}
-
-pub fn remove_session(edit study: Study, id: SessionId) {
-  claim if is_sound(old study) { is_sound(study) }
-  claim study.problems == old study.problems
-  claim study.sessions == (old study).sessions.filter(session => session.id != id)
-
-  study.sessions.retain(session => session.id != id)
-  if study.open_session == id { study.open_session = none }
 }

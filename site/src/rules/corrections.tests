@@ -1,11 +1,8 @@
-import ./fixtures { session_of }
+import ./fixtures { ann, basket, home, noon, pay, search, session_of, shop_with }
 import ./plan
 import ./recording
 import ./session { Mark }
 import ./stopwatch { Stopwatch, clock_text }
-import ./study { Screen, Task }
-
-const noon = Moment.epoch() + 12h
 
 test "a time is from 0:00 to the length of a session that has ended" {
   session = Session { ..session_of([:note]), watch: Stopwatch { banked: 385 } }
@@ -29,19 +26,8 @@ test "in the open session a time can be as late as a tap's, and no later" {
   expect time_within(session, clock_text(tapped + 1), now, typed_at) fails :too_late
 }
 
-const tasks = [TaskId(100), TaskId(101)]
-const screens = [ScreenId(102), ScreenId(103)]
-const ann = SessionId(0)
-
-fn study_of(events: [Event]) -> Study {
-  Study {
-    title: "Shop",
-    tasks: tasks.map(id => Task { id, title: "Task {Int(id)}" }),
-    screens: screens.map(id => Screen { id, name: "Screen {Int(id)}" }),
-    sessions: [session_of(events)],
-    next_id: 200,
-  }
-}
+const tasks = [pay, search]
+const screens = [home, basket]
 
 type Which = Int where 0 <= it <= 6
 type Pick = Int where 0 <= it <= 1
@@ -66,7 +52,7 @@ type Line { which: Int, at: Seconds, pick: Int = 0, timed_at_step: Int = -1 }
 test "after any corrections, a log's order and marks match a list on paper" (
   changes: List<(Which, Change)>,
 ) {
-  var study = study_of(List.filled_by(7, i => event_of(i, 0)))
+  var study = shop_with(List.filled_by(7, i => event_of(i, 0)))
   var lines = List.filled_by(7, i => Line { which: i, at: i * 10 })
   live = copy study.sessions[0].entries
   for step, (which, change) in changes {
@@ -109,7 +95,7 @@ test "after any corrections, a log's order and marks match a list on paper" (
 }
 
 test "a task or a screen stays in the plan for as long as Put back needs it" {
-  var study = study_of([:hint(tasks[0]), :visit(screens[0])])
+  var study = shop_with([:hint(tasks[0]), :visit(screens[0])])
   for id in [EntryId(0), EntryId(1)] {
     correct_entry(edit study, ann, id, none, Edits { task: tasks[1], screen: screens[1] })
   }
@@ -122,7 +108,7 @@ test "a task or a screen stays in the plan for as long as Put back needs it" {
 }
 
 test "moving the last entry over an hour back loses none of a running clock's time" {
-  var study = study_of([:note])
+  var study = shop_with([:note])
   recording.open_session(edit study, ann, noon)
   recording.tap(edit study, :hint(tasks[0]), noon + 50m)
   correct_entry(edit study, ann, study.sessions[0].entries[1].id, 5, Edits {})

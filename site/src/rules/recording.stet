@@ -3,26 +3,15 @@ import unicode
 import ./completion { result_of }
 import ./ids { EntryId, ProblemId, ScreenId, SessionId, TaskId }
 import ./names { is_same_name, tidy_name }
+import ./participants { has_participant }
 import ./position { latest_position }
 import ./problems { has_title, problem_named }
 import ./ranking { is_affected }
 import ./refusal { Refusal }
-import ./session {
-  Entry, Event, Outcome, Session, gains, has_same_logs, is_in_order, keeps_entries,
-}
+import ./session { Entry, Event, Outcome, Session, gains, is_in_order, keeps_entries }
 import ./soundness { are_known, ids_tell_apart, is_sound }
 import ./stopwatch { Seconds, Stopwatch }
 import ./study { Problem, Study }
-
-fn has_participant(study: Study, name: Str) -> Bool {
-  study.sessions.any(session => is_same_name(session.participant, name))
-}
-
-pub fn suggested_name(study: Study) -> Text {
-  var number = study.sessions.size + 1
-  while has_participant(study, "P{number}") { number += 1 }
-  "P{number}"
-}
 
 // The report counts sessions as people, so nobody gets a second one.
 pub fn begin_session(edit study: Study, typed: Str, now: Moment) {
@@ -342,35 +331,4 @@ pub fn write(edit study: Study, note: Note) {
   id = EntryId(study.new_id())
   edit session = study.live_session() else fail Refusal.no_session
   session.add(Entry { id, at: note.at, event, text, problem: note.problem })
-}
-
-pub fn differ_only_in_clocks(a: Study, b: Study) -> Bool { without_clocks(a) == without_clocks(b) }
-
-fn without_clocks(take study: Study) -> Study {
-  for edit session in study.sessions { session.watch = Stopwatch {} }
-  study
-}
-
-// Undo takes back what was logged, but not the time that has passed. Otherwise, undoing the end of
-// a session would add to its clock all the time since then.
-pub fn with_clocks_of(take restored: Study, present: Study, now: Moment) -> Study {
-  claim if is_sound(old restored) { is_sound(result) }
-  claim result == Study { ..old restored, sessions: result.sessions }
-  claim has_same_logs(old restored.sessions, result.sessions)
-
-  open = restored.open_session
-  for edit session in restored.sessions {
-    was_running = session.watch.is_running()
-    if present.session(session.id) is some(current) { session.watch = current.watch }
-    if open != session.id {
-      if session.watch.is_running() { session.pause(now) }
-    } else if present.open_session != open and was_running {
-      session.watch.start(now)
-    }
-
-    // The clock mustn't be behind an entry that's put back in a silence which has been dropped.
-    session.watch.banked += session.elapsed(now) - session.watch.reading(now)
-  }
-
-  restored
 }

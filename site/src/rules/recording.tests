@@ -1,26 +1,8 @@
-import ./study { Screen, Task }
-
-const noon = Moment.epoch() + 12h
-const pay = TaskId(100)
-const home = ScreenId(101)
-const basket = ScreenId(102)
-
-fn study_with_ann() -> Study {
-  var study = Study {
-    title: "Shop",
-    screens: [Screen { id: home, name: "Home" }, Screen { id: basket, name: "Basket" }],
-    tasks: [Task { id: pay, title: "Pay" }],
-    next_id: 200,
-  }
-
-  begin_session(edit study, "Ann", noon)
-  study
-}
-
-fn events(study: Study) -> List<Event> { study.sessions[0].entries.map(entry => entry.event) }
+import ./fixtures { basket, events, home, noon, pay, shop_in_session }
+import ./participants { suggested_name }
 
 test "there's one session at a time, and one for each participant" {
-  var study = study_with_ann()
+  var study = shop_in_session()
   expect begin_session(edit study, "Bo", noon) fails :session_open
   end_session(edit study, noon)
   expect tap(edit study, :start(pay), noon) fails :no_session
@@ -30,7 +12,7 @@ test "there's one session at a time, and one for each participant" {
 }
 
 test "a double tap on a task, a screen or an outcome is logged once" {
-  var study = study_with_ann()
+  var study = shop_in_session()
   taps: List<Event> = [:start(pay), :visit(home), :finish(pay, :completed), :start(pay)]
   for event in taps {
     tap(edit study, event, noon)
@@ -41,7 +23,7 @@ test "a double tap on a task, a screen or an outcome is logged once" {
 }
 
 test "an outcome is logged again after a screen, but not after a stumble or a screen's repeat" {
-  var study = study_with_ann()
+  var study = shop_in_session()
   quit = Event.finish(pay, :gave_up)
   taps: List<Event> = [
     :start(pay), :visit(home), quit, :stumble(:confused), quit, :visit(home), quit, :visit(basket),
@@ -53,7 +35,7 @@ test "an outcome is logged again after a screen, but not after a stumble or a sc
 }
 
 test "every Start over is logged, and so are the same screen and outcome after it" {
-  var study = study_with_ann()
+  var study = shop_in_session()
   done = Event.finish(pay, :completed)
   taps: List<Event> = [
     :start(pay), :visit(home), :start_over(pay), :visit(home), done, :start_over(pay),
@@ -65,7 +47,7 @@ test "every Start over is logged, and so are the same screen and outcome after i
 }
 
 test "a pause isn't timed, and a tap ends it" {
-  var study = study_with_ann()
+  var study = shop_in_session()
   pause(edit study, noon + 20s)
   tap(edit study, :start(pay), noon + 10m)
   tap(edit study, :hint(pay), noon + 10m + 5s)
@@ -73,7 +55,7 @@ test "a pause isn't timed, and a tap ends it" {
 }
 
 test "tapping the task that's underway ends a pause too, though it isn't logged again" {
-  var study = study_with_ann()
+  var study = shop_in_session()
   tap(edit study, :start(pay), noon)
   pause(edit study, noon + 20s)
   tap(edit study, :start(pay), noon + 10m)
@@ -82,40 +64,23 @@ test "tapping the task that's underway ends a pause too, though it isn't logged 
 }
 
 test "meeting a problem reaches its screen" {
-  var study = study_with_ann()
+  var study = shop_in_session()
   problem = problem_named(edit study, "Hidden total", basket)
   meet_problem(edit study, problem, basket, noon)
   meet_problem(edit study, problem, basket, noon)
   expect events(study) == [:visit(basket), :stumble(:trouble), :stumble(:trouble)]
 }
 
-test "a problem that's named again is the same problem" {
-  var study = study_with_ann()
-  first = problem_named(edit study, "Hidden total", basket)
-  expect problem_named(edit study, "hidden  total", home) == first
-  expect study.problems.map(problem => problem.screens) == [[basket, home]]
-}
-
 test "a note takes its place by when it was begun" {
-  var study = study_with_ann()
+  var study = shop_in_session()
   tap(edit study, :visit(home), noon + 30s)
   write(edit study, Note { text: "Where is it?", is_quote: true, at: 25 })
   expect events(study) == [:quote, :visit(home)]
   expect write(edit study, Note { text: " ", at: 40 }) fails :blank_note
 }
 
-test "undoing and redoing the end of a session doesn't count the time between" {
-  running = study_with_ann()
-  var ended = running
-  end_session(edit ended, noon + 60s)
-  undone = with_clocks_of(running, ended, noon + 1h)
-  expect undone.sessions[0].elapsed(noon + 1h + 5s) == 65
-  redone = with_clocks_of(ended, undone, noon + 1h + 10s)
-  expect redone.sessions[0].elapsed(noon + 2h) == 70
-}
-
 test "a late tap on a problem doesn't invent a trip back to its screen" {
-  var study = study_with_ann()
+  var study = shop_in_session()
   problem = problem_named(edit study, "Hidden total", basket)
   tap(edit study, :visit(basket), noon)
   tap(edit study, :visit(home), noon)
@@ -124,23 +89,23 @@ test "a late tap on a problem doesn't invent a trip back to its screen" {
 }
 
 test "a session that's left running overnight ends at its last entry" {
-  var study = study_with_ann()
+  var study = shop_in_session()
   tap(edit study, :visit(home), noon + 90s)
   end_session(edit study, noon + 20h)
   expect study.sessions[0].length() == 90
 }
 
 test "nothing is logged about a task, a screen or a problem that the study doesn't have" {
-  var study = study_with_ann()
+  var study = shop_in_session()
   expect tap(edit study, :hint(TaskId(7)), noon) fails :gone
   expect tap(edit study, :visit(ScreenId(7)), noon) fails :gone
   expect write(edit study, Note { text: "Oh", at: 0, problem: ProblemId(7) }) fails :gone
   expect problem_named(edit study, "Hidden total", ScreenId(7)) fails :gone
-  expect study == study_with_ann()
+  expect study == shop_in_session()
 }
 
 test "a problem isn't logged on a screen that would leave the participant uncounted" {
-  var study = study_with_ann()
+  var study = shop_in_session()
   problem = problem_named(edit study, "Hidden total", basket)
   expect meet_problem(edit study, problem, home, noon) fails :gone
   expect name_problem(edit study, "Tiny menu", home, 0) fails :no_screen
@@ -149,55 +114,10 @@ test "a problem isn't logged on a screen that would leave the participant uncoun
 
 test "an hour's silence is still timed, and a second more isn't" {
   (silence, length) = each((3600s, 3690), (3601s, 90))
-  var study = study_with_ann()
+  var study = shop_in_session()
   tap(edit study, :visit(home), noon + 90s)
   end_session(edit study, noon + 90s + silence)
   expect study.sessions[0].length() == length
-}
-
-test "undoing a tap leaves a paused clock paused" {
-  before = study_with_ann()
-  var present = copy before
-  tap(edit present, :start(pay), noon + 5s)
-  pause(edit present, noon + 20s)
-  expect with_clocks_of(before, present, noon + 10m).sessions[0].elapsed(noon + 1h) == 20
-}
-
-test "undoing a reopening on the next day doesn't add the night to the session" {
-  var ended = study_with_ann()
-  end_session(edit ended, noon + 60s)
-  var reopened = copy ended
-  open_session(edit reopened, ended.sessions[0].id, noon + 1h)
-  expect with_clocks_of(ended, reopened, noon + 21h).sessions[0].length() == 60
-}
-
-test "undoing the end of a paused session leaves it paused" {
-  var paused = study_with_ann()
-  pause(edit paused, noon + 60s)
-  var ended = copy paused
-  end_session(edit ended, noon + 2m)
-  expect with_clocks_of(paused, ended, noon + 3m).sessions[0].elapsed(noon + 20m) == 60
-}
-
-test "Undo and Redo end and reopen a session with the clock that the buttons would give it" (
-  minutes: [u8; 3],
-  is_paused: Bool,
-) {
-  (before, between, after) = (1m * Int(minutes[0]), 1m * Int(minutes[1]), 1m * Int(minutes[2]))
-  var first = study_with_ann()
-  if is_paused { pause(edit first, noon + before) }
-  var ended = copy first
-  end_session(edit ended, noon + before)
-
-  now = noon + before + between
-  var by_hand = copy ended
-  open_session(edit by_hand, ended.sessions[0].id, now)
-  if is_paused { pause(edit by_hand, now) }
-  undone = with_clocks_of(first, ended, now)
-  expect undone.sessions[0].watch == by_hand.sessions[0].watch
-
-  end_session(edit by_hand, now + after)
-  expect with_clocks_of(ended, undone, now + after) == by_hand
 }
 
 type Breaker = hint | repeated_screen | pause | resume | end_and_reopen
@@ -207,7 +127,7 @@ const silences = [0, 7, 1800, 3600, 3601, 72_000]
 test "the clock counts each silence of up to an hour, and none that's longer" (
   moves: List<(u8, Breaker)>,
 ) {
-  var study = study_with_ann(), now = noon
+  var study = shop_in_session(), now = noon
   tap(edit study, :visit(home), now)
 
   // `mark` is the time of the last entry or pause.
@@ -235,12 +155,4 @@ test "the clock counts each silence of up to an hour, and none that's longer" (
     expect study.sessions[0].elapsed(now) == clock
     expect study.sessions[0].entries.map(entry => Int(entry.at)) == times
   }
-}
-
-test "the clock runs on from an entry that Redo puts back in a dropped silence" {
-  var undone = study_with_ann()
-  var tapped = copy undone
-  tap(edit tapped, :hint(pay), noon + 50m)
-  resume(edit undone, noon + 61m)
-  expect with_clocks_of(tapped, undone, noon + 61m).sessions[0].elapsed(noon + 62m) == 51 * 60
 }

@@ -6,12 +6,14 @@ import ./additions { add_entry, add_meeting }
 import ./backup
 import ./corrections { Edits }
 import ./merging { merge }
+import ./participants
 import ./plan { TaskForm }
 import ./problems { remove_problem, revise_problem }
 import ./recording { Note }
 import ./refusal { Refusal }
 import ./session { Entry, Logged, Outcome, Session }
 import ./stopwatch { Seconds }
+import ./undoing { with_clocks_of }
 
 type Pick = Int where 0 <= it <= 3
 type Row = Int where 0 <= it <= 20
@@ -139,8 +141,8 @@ fn make_listed(edit study: Study, change: Listed, words: Str, now: Moment) {
     :end => recording.end_session(edit study, now)
     :reopen(who) => recording.open_session(edit study, one_of(seen.sessions, who).id, now)
     :rename(who, name) =>
-      corrections.rename_participant(edit study, one_of(seen.sessions, who).id, name.typed())
-    :remove_session(who) => corrections.remove_session(edit study, one_of(seen.sessions, who).id)
+      participants.rename_participant(edit study, one_of(seen.sessions, who).id, name.typed())
+    :remove_session(who) => participants.remove_session(edit study, one_of(seen.sessions, who).id)
     :write(at, topic) => {
       problem = if topic is some(pick) { seen.problems.get(pick)?.id } else { none }
       recording.write(edit study, Note { text: words, at, problem })
@@ -290,9 +292,7 @@ test "no run of changes loses a note, counts someone twice or spoils the backup"
       :unlisted(changes) => for change in changes { desk.attempt(change, now) }
       :undo | :redo => {
         has_moved = if step == :undo { history.undo(edit desk) } else { history.redo(edit desk) }
-        if has_moved {
-          desk.study = recording.with_clocks_of(desk.study, present.study, now)
-        }
+        if has_moved { desk.study = with_clocks_of(desk.study, present.study, now) }
       }
     }
 

@@ -3,6 +3,7 @@ import ./backup
 import ./completion { unaided_rate }
 import ./detours { common_detours }
 import ./merging { merge }
+import ./participants { suggested_name }
 import ./plan { TaskForm }
 import ./problems { problem_named, remove_problem }
 import ./ranking { evidence, evidence_count, place_of, ranked, rate_of }
@@ -218,7 +219,7 @@ fn numbered(study: Study, problem: Int) -> Problem? {
 
 fn play(edit study: Study, round: Round, edit now: Moment) {
   (tasks, screens) = (study.tasks.map(it => it.id), study.screens.map(it => it.id))
-  name = recording.suggested_name(study)
+  name = suggested_name(study)
   recording.begin_session(edit study, name, now)
   for i, (tap, gap) in round.taps {
     match tap {

@@ -2,9 +2,9 @@
 import extra/undo { History }
 import widgets/toasts
 import ../rules/backup
-import ../rules/recording
 import ../rules/refusal { Refusal }
 import ../rules/study { Study }
+import ../rules/undoing
 import ./address
 import ./recovery
 import ./shelf
@@ -45,7 +45,7 @@ pub fn change(cause: Str, make_change: fn(edit Study) fails Refusal) -> ignorabl
   }
 
   if changed == @study { return true }
-  if not recording.differ_only_in_clocks(changed, @study) {
+  if not undoing.differ_only_in_clocks(changed, @study) {
     @history.record(Version { study: @study, cause: @last_cause })
     @last_cause = cause
   }
@@ -73,5 +73,5 @@ pub fn redo() {
 
 fn restore(version: Version) {
   @last_cause = version.cause
-  save(proof_only(version.study), recording.with_clocks_of(version.study, @study, Clock.now()))
+  save(proof_only(version.study), undoing.with_clocks_of(version.study, @study, Clock.now()))
 }

@@ -1,7 +1,7 @@
 // Where a session is started and recorded.
 import avatar { Avatar }
 import icons { Icon }
-import ../rules/recording { suggested_name }
+import ../rules/participants { suggested_name }
 import ../rules/session { Session }
 import ../rules/stopwatch { clock_text }
 import ../state/address

@@ -6,9 +6,9 @@ import widgets/menus { Menu, MenuItem }
 import widgets/tabs
 import widgets/toasts
 import ../rules/completion { result_of }
-import ../rules/corrections { remove_session, rename_participant }
 import ../rules/detours { path }
 import ../rules/ids { SessionId }
+import ../rules/participants { remove_session, rename_participant }
 import ../rules/recording { open_session }
 import ../rules/session { Session }
 import ../rules/stopwatch { clock_text }
