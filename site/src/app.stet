@@ -50,7 +50,7 @@ claim before desk.save(source, made) {
     every entry in session.entries {
       still_has(made.sessions, session.id, entry)
         or (still_has_origin(made.sessions, session.id, entry)
-          and (corrections.correct_entry(_, session.id, entry.id) called
+          and (corrections.correct_time_and_event(_, session.id, entry.id) called
             or corrections.put_back(_, session.id, entry.id) called))
         or corrections.remove_entry(_, session.id, entry.id) called
         or participants.remove_session(_, session.id) called
@@ -59,8 +59,8 @@ claim before desk.save(source, made) {
 }
 
 // Each of those is only done by its own control, which claims to do it to nothing else.
-claim never uses corrections.correct_entry except [entry_dialog.correct]
-claim never uses corrections.revise_entry except [entry_dialog.correct]
+claim never uses corrections.correct_time_and_event except [entry_dialog.correct]
+claim never uses corrections.reword_and_file except [entry_dialog.correct]
 claim never uses corrections.put_back except [entry_dialog.restore]
 claim never uses corrections.remove_entry except [entry_dialog.RemoveEntry]
 claim never uses participants.remove_session except [sessions_page.remove]

@@ -1,4 +1,4 @@
-import ./corrections { Edits, correct_entry, put_back }
+import ./corrections { Edits, correct_time_and_event, put_back }
 import ./fixtures { ann, basket, events, home, pay, shop_with }
 import ./session { Event }
 import ./study { Problem }
@@ -16,7 +16,7 @@ test "a repeat is added, after the others of its second, and stays marked whatev
   expect study.sessions[0].entries[1]
     == Entry { id: EntryId(200), at: 0, event, mark: :added_later }
 
-  correct_entry(edit study, ann, EntryId(200), 10, Edits {})
+  correct_time_and_event(edit study, ann, EntryId(200), 10, Edits {})
   expect study.sessions[0].entries[2].mark == some(:added_later)
   expect put_back(edit study, ann, EntryId(200)) fails :gone
 }

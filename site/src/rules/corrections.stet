@@ -1,11 +1,12 @@
-// Putting right an entry that was logged in a hurry.
+// Putting right an entry that was logged in a hurry. Its words and filing change freely, but a
+// change to its time or event is marked, and can be put back.
 import unicode
 import ./ids { EntryId, ScreenId, SessionId, TaskId }
 import ./position { steps }
 import ./problems { is_filed_as, problem_to_file_under }
 import ./refusal { Refusal }
 import ./session {
-  Entry, Event, Logged, Outcome, Session, Sign, is_amended, keeps_all_but, keeps_origins,
+  Entry, Event, Logged, Outcome, Session, Sign, is_replaced, keeps_all_but, keeps_origins,
 }
 import ./soundness { are_known, is_sound }
 import ./stopwatch { Seconds, read_clock }
@@ -37,7 +38,7 @@ pub fn time_within(session: Session, typed: Str, now: Moment, typed_at: Seconds)
 
 // Rewrites an entry's words, and files it under the problem with this title, or none if that's
 // blank.
-pub fn revise_entry(edit study: Study, owner: SessionId, id: EntryId, typed: Str, title: Str) {
+pub fn reword_and_file(edit study: Study, owner: SessionId, id: EntryId, typed: Str, title: Str) {
   spec before = old study
   claim if succeeds and is_sound(old study) { is_sound(study) }
   claim keeps_other_logs(before, study, owner)
@@ -116,7 +117,7 @@ spec fn entry_of(study: Study, owner: SessionId, id: EntryId) -> Entry? {
 
 // One entry has this time and event, and every other entry of the study is as it was. No session is
 // opened, no clock starts or stops, and no session gets shorter.
-spec fn amends_only(
+spec fn sets_only_time_and_event(
   before: Study,
   after: Study,
   owner: SessionId,
@@ -127,7 +128,12 @@ spec fn amends_only(
     and after.sessions.size == before.sessions.size
     and (any index, entry in log_of(before, owner) {
       entry.id == id
-        and is_amended(log_of(before, owner), log_of(after, owner), index, entry.amended(wanted))
+        and is_replaced(
+          log_of(before, owner),
+          log_of(after, owner),
+          index,
+          entry.with_time_and_event(wanted),
+        )
     })
     and every i, session in before.sessions {
       later = after.sessions[i]
@@ -138,19 +144,24 @@ spec fn amends_only(
     }
 }
 
-fn amend(edit study: Study, owner: SessionId, id: EntryId, wanted: Logged) {
+fn set_time_and_event(edit study: Study, owner: SessionId, id: EntryId, wanted: Logged) {
   spec before = old study
   claim if succeeds and is_sound(old study) { is_sound(study) }
   claim succeeds
     == (entry_of(before, owner, id) is not none and are_known(before, wanted.event, none))
-  claim if fails { study == before } else { amends_only(before, study, owner, id, wanted) }
+  claim if fails {
+    study == before
+  } else {
+    sets_only_time_and_event(before, study, owner, id, wanted)
+  }
+
   claim keeps_all_but(before.sessions, study.sessions, owner, id)
   claim keeps_origins(before.sessions, study.sessions)
 
   if not study.knows(wanted.event, none) { fail Refusal.gone }
   edit session = study.session(owner) else fail Refusal.gone
   index = session.entries.find_where(entry => entry.id == id) else fail Refusal.gone
-  session.amend(index, wanted)
+  session.set_time_and_event(index, wanted)
 }
 
 fn find_entry(study: Study, owner: SessionId, id: EntryId) -> Entry {
@@ -159,7 +170,13 @@ fn find_entry(study: Study, owner: SessionId, id: EntryId) -> Entry {
 }
 
 // Changes what an entry says happened, and its time unless `at` is none.
-pub fn correct_entry(edit study: Study, owner: SessionId, id: EntryId, at: Seconds?, edits: Edits) {
+pub fn correct_time_and_event(
+  edit study: Study,
+  owner: SessionId,
+  id: EntryId,
+  at: Seconds?,
+  edits: Edits,
+) {
   spec before = old study
   claim if succeeds and is_sound(old study) { is_sound(study) }
   claim keeps_all_but(before.sessions, study.sessions, owner, id)
@@ -168,14 +185,14 @@ pub fn correct_entry(edit study: Study, owner: SessionId, id: EntryId, at: Secon
     == (entry_of(before, owner, id) is some(entry)
       and are_known(before, edits.applied_to(entry.event), none))
   claim if succeeds and entry_of(before, owner, id) is some(entry) {
-    amends_only(before, study, owner, id, Logged {
+    sets_only_time_and_event(before, study, owner, id, Logged {
       at: at else entry.at,
       event: edits.applied_to(entry.event),
     })
   }
 
   entry = find_entry(study, owner, id)
-  amend(edit study, owner, id, Logged {
+  set_time_and_event(edit study, owner, id, Logged {
     at: at else entry.at,
     event: edits.applied_to(entry.event),
   })
@@ -191,10 +208,10 @@ pub fn put_back(edit study: Study, owner: SessionId, id: EntryId) {
   // Whatever has happened to the study since, an entry that was logged live can be put back.
   claim if is_sound(before) { succeeds == (first_logged is not none) }
   claim if succeeds and first_logged is some(first) {
-    amends_only(before, study, owner, id, first)
+    sets_only_time_and_event(before, study, owner, id, first)
       and log_of(study, owner).any(it => it.id == id and it.logged() == first and it.mark is none)
   }
 
   first = find_entry(study, owner, id).first_logged() else fail Refusal.gone
-  amend(edit study, owner, id, first)
+  set_time_and_event(edit study, owner, id, first)
 }

@@ -60,11 +60,11 @@ test "after any corrections, a log's order and marks match a list on paper" (
     was_at = copy line.at
     match change {
       :retime(tens) => {
-        correct_entry(edit study, ann, EntryId(which), tens * 10, Edits {})
+        correct_time_and_event(edit study, ann, EntryId(which), tens * 10, Edits {})
         line.at = tens * 10
       }
       :choose(pick) => {
-        correct_entry(edit study, ann, EntryId(which), none, Edits {
+        correct_time_and_event(edit study, ann, EntryId(which), none, Edits {
           task: tasks[pick],
           screen: screens[pick],
           outcome: Outcome.all[pick],
@@ -97,7 +97,7 @@ test "after any corrections, a log's order and marks match a list on paper" (
 test "a task or a screen stays in the plan for as long as Put back needs it" {
   var study = shop_with([:hint(tasks[0]), :visit(screens[0])])
   for id in [EntryId(0), EntryId(1)] {
-    correct_entry(edit study, ann, id, none, Edits { task: tasks[1], screen: screens[1] })
+    correct_time_and_event(edit study, ann, id, none, Edits { task: tasks[1], screen: screens[1] })
   }
 
   expect plan.remove_task(edit study, tasks[0]) fails :first_logged
@@ -111,7 +111,7 @@ test "moving the last entry over an hour back loses none of a running clock's ti
   var study = shop_with([:note])
   recording.open_session(edit study, ann, noon)
   recording.tap(edit study, :hint(tasks[0]), noon + 50m)
-  correct_entry(edit study, ann, study.sessions[0].entries[1].id, 5, Edits {})
+  correct_time_and_event(edit study, ann, study.sessions[0].entries[1].id, 5, Edits {})
   recording.tap(edit study, :hint(tasks[0]), noon + 70m)
   expect study.sessions[0].entries.map(it => it.at) == [0, 5, 70 * 60]
 }

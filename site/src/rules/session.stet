@@ -71,7 +71,7 @@ pub fn Entry.first_logged(self) -> Logged? {
 }
 
 // The same entry with another time or event, marked for as long as those aren't the first.
-pub fn Entry.amended(self, wanted: Logged) -> Entry {
+pub fn Entry.with_time_and_event(self, wanted: Logged) -> Entry {
   claim result == Entry { ..self, at: wanted.at, event: wanted.event, mark: result.mark }
   claim result.first_logged() == @first_logged()
   claim (result.mark == some(:added_later)) == (@mark == some(:added_later))
@@ -223,7 +223,7 @@ pub fn Session.add(edit self, entry: Entry) {
 
 // The entry at `index` has given way to this one, which keeps its place unless its time differs.
 // The others are as they were, and in the same order.
-pub spec fn is_amended(before: [Entry], after: [Entry], index: Int, entry: Entry) -> Bool {
+pub spec fn is_replaced(before: [Entry], after: [Entry], index: Int, entry: Entry) -> Bool {
   0 <= index < before.size
     and if entry.at == before[index].at {
       after == before.with_item_at(index, entry)
@@ -232,10 +232,15 @@ pub spec fn is_amended(before: [Entry], after: [Entry], index: Int, entry: Entry
     }
 }
 
-pub fn Session.amend(edit self, index: Size, wanted: Logged) {
+pub fn Session.set_time_and_event(edit self, index: Size, wanted: Logged) {
   require index < @entries.size
   claim self == Session { ..old self, entries: @entries, watch: @watch }
-  claim is_amended(old @entries, @entries, index, (old @entries)[index].amended(wanted))
+  claim is_replaced(
+    old @entries,
+    @entries,
+    index,
+    (old @entries)[index].with_time_and_event(wanted),
+  )
   claim if is_in_order(old @entries) { is_in_order(@entries) }
   claim @watch.is_running() == old @watch.is_running()
   claim @length() >= old @length()
@@ -246,10 +251,10 @@ pub fn Session.amend(edit self, index: Size, wanted: Logged) {
   }
 
   claim every i, before in old @entries {
-    @entries.has(if i == index { before.amended(wanted) } else { before })
+    @entries.has(if i == index { before.with_time_and_event(wanted) } else { before })
   }
 
-  entry = @entries[index].amended(wanted)
+  entry = @entries[index].with_time_and_event(wanted)
   if entry.at == @entries[index].at {
     @entries[index] = entry
     return

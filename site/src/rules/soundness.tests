@@ -149,7 +149,7 @@ fn make_listed(edit study: Study, change: Listed, words: Str, now: Moment) {
     }
     :reword(who, note) => {
       session = one_of(seen.sessions, who)
-      corrections.revise_entry(
+      corrections.reword_and_file(
         edit study,
         session.id,
         one_of(notes_of(session), note).id,
@@ -192,7 +192,7 @@ fn make_unlisted(edit study: Study, change: Unlisted, now: Moment) {
     :file(who, row, title) => {
       session = one_of(sessions, who)
       entry = one_of(session.entries.filter(it => it.event.can_be_filed()), row)
-      corrections.revise_entry(edit study, session.id, entry.id, entry.text, "problem {title}")
+      corrections.reword_and_file(edit study, session.id, entry.id, entry.text, "problem {title}")
     }
     :remove_tap(who, row) => {
       session = one_of(sessions, who)
@@ -203,13 +203,13 @@ fn make_unlisted(edit study: Study, change: Unlisted, now: Moment) {
       session = one_of(sessions, who)
       entry = one_of(session.entries.filter(it => it.event is :hint(_)), row)
       edits = Edits { task: one_of(tasks, task).id }
-      corrections.correct_entry(edit study, session.id, entry.id, none, edits)
+      corrections.correct_time_and_event(edit study, session.id, entry.id, none, edits)
     }
     :correct(who, row, at, pick) => {
       session = one_of(sessions, who)
       edits = Edits { task: tasks.get(pick)?.id, screen: screens.get(pick)?.id }
       time: Seconds? = if at is some(seconds) { seconds } else { none }
-      corrections.correct_entry(
+      corrections.correct_time_and_event(
         edit study,
         session.id,
         one_of(session.entries, row).id,

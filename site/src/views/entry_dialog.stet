@@ -1,6 +1,8 @@
 import icons
 import widgets/dialog
-import ../rules/corrections { Edits, correct_entry, put_back, remove_entry, revise_entry }
+import ../rules/corrections {
+  Edits, correct_time_and_event, put_back, remove_entry, reword_and_file,
+}
 import ../rules/ids { EntryId }
 import ../rules/session { Entry, Event, Session }
 import ../rules/stopwatch { Seconds, clock_text }
@@ -118,14 +120,14 @@ fn correct(
   text: Str,
   title: Str,
 ) -> Bool {
-  claim before correct_entry(_, owner, entry, _, _) { owner == session.id and entry == id }
-  claim before revise_entry(_, owner, entry, _, _) { owner == session.id and entry == id }
+  claim before correct_time_and_event(_, owner, entry, _, _) { owner == session.id and entry == id }
+  claim before reword_and_file(_, owner, entry, _, _) { owner == session.id and entry == id }
 
   // The entry moves first, so that a new problem gets the screen of its new time.
   desk.change("edit an entry", it => {
     at: Seconds? = if time is some(typed) { console.read_time(session, typed) } else { none }
-    correct_entry(edit it, session.id, id, at, edits)
-    revise_entry(edit it, session.id, id, text, title)
+    correct_time_and_event(edit it, session.id, id, at, edits)
+    reword_and_file(edit it, session.id, id, text, title)
   })
 }
 
