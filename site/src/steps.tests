@@ -74,3 +74,9 @@ pub fn reported_detours(tab: BrowserTab) -> List<Text> {
   (went, during) = (tab.texts(css(".went")), tab.texts(css(".during")))
   List.filled_by(went.size, i => "{went[i]} {during[i]}")
 }
+
+pub fn run_in_finder(tab: BrowserTab, typed: Str) {
+  tab.press("/")
+  tab.paste(css("dialog input"), typed)
+  tab.press("enter")
+}

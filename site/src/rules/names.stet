@@ -1,35 +1,18 @@
 // Names that people type are tidied of stray spaces, and then compared without regard to case.
-import text_search
 import unicode
 import ./refusal { Refusal }
 
+// Whether two tidy names are one person, problem, task or screen. This decides what counts as a
+// duplicate. The finder, which stores nothing, is more forgiving (finder.stet).
 pub fn is_same_name(a: Str, b: Str) -> Bool { unicode.name_key(a) == unicode.name_key(b) }
 
-fn single_spaced(typed: Str) -> Text { unicode.words(typed).join(" ") }
+pub fn single_spaced(typed: Str) -> Text { unicode.words(typed).join(" ") }
 
 pub fn tidy_name(typed: Str) -> Text {
   name = single_spaced(typed)
   if name.is_empty() { fail Refusal.blank_name }
   name
 }
-
-// Which of the names was typed, whatever its case or stray spaces. Turkish pairs i and I with other
-// letters, so its capitals are tried second.
-pub fn find_name(names: [Text], typed: Str) -> Size? {
-  claim if result is some(index) { index < names.size }
-  claim if names.any(name => is_whole_name(name, typed)) {
-    result is some(index) and is_whole_name(names[index], typed)
-  }
-
-  names.find_where(name => is_whole_name(name, typed))
-    else names.find_where(name => text_search.equals_no_case(capitals(name), capitals(typed)))
-}
-
-pub fn is_whole_name(name: Str, typed: Str) -> Bool {
-  is_same_name(single_spaced(name), single_spaced(typed))
-}
-
-fn capitals(name: Str) -> Text { unicode.upper(single_spaced(name)) }
 
 fn is_short(name: Str) -> Bool { unicode.grapheme_count(name) <= 3 }
 
@@ -56,5 +39,3 @@ pub fn short_labels(names: [Text]) -> List<Text> {
 expect is_same_name(tidy_name(" ÉMILE  B"), "émile b")
 expect not is_same_name("P1", "P10")
 expect tidy_name("\u{a0} ") fails :blank_name
-expect find_name(["Işık", "IŞIK"], "işik") == 1 and find_name(["Bilet ayarı"], "BİLET AYARI") == 0
-expect find_name(["Résumé", "Payment"], each("resume", "pay", " ")) is none

@@ -7,9 +7,11 @@ import ../rules/stopwatch { clock_text }
 import ../state/address
 import ../state/console
 import ../state/desk
+import ../state/keys
 import ../state/notepad
 import ./add_dialog { AddEntry }
 import ./composer { Composer }
+import ./finder { Finder }
 import ./key_help { KeyHelp }
 import ./log { SessionLog }
 import ./screen_pad { ScreenPad }
@@ -78,6 +80,7 @@ view LiveSession(session: Session) {
       />
       <div class="row end">
         <KeyHelp/>
+        if keys.overlay == :finder { <Finder/> }
         <button class="pause" on.click={console.pause_or_resume()}>
           if console.is_running {
             <Icon name={icons.pause}/>"Pause"
