@@ -9,10 +9,12 @@ import ../rules/refusal { Refusal }
 import ../rules/session { Event, Outcome, Session, Sign }
 import ../rules/stopwatch { Seconds }
 import ../rules/study { Study }
+import ./address
 import ./desk
 import ./sheets
 
 pub live current: Session? = desk.study.live_session()
+pub live is_on_show = address.section == :console and @current is not none
 pub live place = @current.map(latest_position) else Position {}
 pub live is_running = @current?.watch.is_running() else false
 pub live elapsed = @current?.elapsed(@now) else 0

@@ -1,27 +1,27 @@
 // The field for notes and quotations.
 import icons { Icon }
-import ../state/keys
+import ../state/cursor { Spot }
 import ../state/notepad
 import ./problem_select { ProblemSelect }
 
 pub view Composer() {
   fn save(is_quote: Bool) {
     notepad.save_note(is_quote)
-    Window.focus("note")
+    cursor.go_to(:note)
   }
 
   <form
     class="composer"
-    on.submit={if notepad.save_note(notepad.is_quotation) { keys.hand_back() }}
+    on.submit={if notepad.save_note(notepad.is_quotation) { cursor.hand_keys_back() }}
   >
     <input
-      id="note"
+      id={Spot.note.id}
       aria-label="Note or quote"
       placeholder="Type a note, or “ for a quote"
       autocomplete="off"
       value={notepad.note.text}
       on.input={notepad.type_note(value)}
-      on.blur={keys.hear_blur("note")}
+      on.blur={cursor.hear_blur(:note)}
     />
     <div class="inline-form">
       <ProblemSelect

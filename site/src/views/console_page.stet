@@ -6,6 +6,7 @@ import ../rules/session { Session }
 import ../rules/stopwatch { clock_text }
 import ../state/address
 import ../state/console
+import ../state/cursor { Spot }
 import ../state/desk
 import ../state/keys
 import ../state/notepad
@@ -65,7 +66,12 @@ view NextParticipant() {
 
 view LiveSession(session: Session) {
   // Escape leaves a field, so that single keys are shortcuts again.
-  <main class="console" id="console" tabindex="-1" on.keydown.escape={Window.focus("console")}>
+  <main
+    class="console"
+    id={Spot.console.id}
+    tabindex="-1"
+    on.keydown.escape={cursor.go_to(:console)}
+  >
     <div class="bar">
       <Avatar name={session.participant}/>
       <h1>{session.participant}</h1>

@@ -2,8 +2,8 @@
 import ../rules/session { Session, Sign }
 import ../rules/study { Problem, Screen }
 import ../state/console
+import ../state/cursor { Spot }
 import ../state/desk
-import ../state/keys
 import ../state/notepad
 
 pub view TroublePad(session: Session) {
@@ -82,15 +82,15 @@ view NewProblem() {
     none => "Tap a screen, and then name a problem on it"
   }
 
-  <form class="inline-form" on.submit={if notepad.save_problem() { keys.hand_back() }}>
+  <form class="inline-form" on.submit={if notepad.save_problem() { cursor.hand_keys_back() }}>
     <input
-      id="new-problem"
+      id={Spot.new_problem.id}
       aria-label="New problem"
       placeholder={@placeholder}
       autocomplete="off"
       value={notepad.new_problem.text}
       on.input={notepad.type_problem(value)}
-      on.blur={keys.hear_blur("new-problem")}
+      on.blur={cursor.hear_blur(:new_problem)}
     />
     <button disabled={notepad.new_problem.text.is_blank()}>"Add"</button>
   </form>
