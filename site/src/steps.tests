@@ -1,5 +1,12 @@
 // Steps that the page's tests share.
-import test_tabs { BrowserTab, css, open_tab }
+import test_tabs { BrowserTab, css, in_row, open_tab, role }
+
+// Titles of the sample's problems.
+pub const charge = "Unsure what will be charged today"
+pub const code = "Can't find the code on the bike"
+pub const deposit = "Deposit looks like the price"
+pub const docks = "Reads free docks as free bikes"
+pub const share = "Share icon isn't seen as download"
 
 pub fn open_new_study() -> BrowserTab {
   tab = open_tab("/")
@@ -40,6 +47,12 @@ pub fn open_log(tab: BrowserTab, participant: Str) {
   click_all(tab, ["Sessions", css(".name", text: participant)])
 }
 
+// Goes to a participant's log, and reads the time and the words of each entry.
+pub fn log_of(tab: BrowserTab, participant: Str) -> List<Text> {
+  open_log(tab, participant)
+  tab.texts(css(".log li"))
+}
+
 // Types in each of these fields of the dialog that's open, and saves it.
 pub fn save_with(tab: BrowserTab, fields: [(Str, Str)]) {
   for (field, text) in fields { tab.type(field, text) }
@@ -61,11 +74,28 @@ pub fn add_to_log(tab: BrowserTab, time: Str, kind: Str, fields: [(Str, Str)]) {
 // The lines of the log on show that have a mark.
 pub fn marked_lines(tab: BrowserTab) -> List<Text> { tab.texts(css(".log li:has(.marked)")) }
 
+// Goes to Problems, and ticks these.
+pub fn tick(tab: BrowserTab, titles: [Str]) {
+  tab.click("Problems")
+  for title in titles { tab.click(in_row(title, role(:checkbox))) }
+}
+
+pub fn merge_two(tab: BrowserTab, kept: Str, absorbed: Str) {
+  tick(tab, [kept, absorbed])
+  click_all(tab, ["Merge…", role(:radio, kept), "Merge"])
+}
+
 // Goes to the report, and reads a problem's rate.
 pub fn reported_rate(tab: BrowserTab, title: Str) -> Text {
   tab.click("Report")
   place = tab.texts(css(".finding .title")).find(title) else panic("the report has the problem")
   tab.texts(css(".finding .rate"))[place]
+}
+
+// Goes to the report, and reads a task's unaided rate and its median time.
+pub fn reported_task(tab: BrowserTab, task: Int) -> Text {
+  tab.click("Report")
+  "{tab.texts(css(".unaided"))[task]} in {tab.texts(css(".median"))[task]}"
 }
 
 // Goes to the report, and reads each of its detours.

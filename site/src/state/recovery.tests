@@ -1,7 +1,9 @@
 // What becomes of two tabs' work after a save has failed.
 import random
 import test_tabs { BrowserTab, css, open_tab, role, wait }
-import ../steps { add_to_log, click_all, open_console, open_log, open_new_study, reported_rate }
+import ../steps {
+  add_to_log, click_all, log_of, open_console, open_log, open_new_study, reported_rate,
+}
 
 with test_tabs
 
@@ -34,11 +36,6 @@ fn add_devs_note(tab: BrowserTab) {
   add_to_log(tab, "1:00", "Note", [("Words", squints)])
 }
 
-fn log_of(tab: BrowserTab, participant: Str) -> List<Text> {
-  open_log(tab, participant)
-  tab.texts(css(".log .entry"))
-}
-
 test "after a failed save, the next tap is logged and leaves another tab's note alone" {
   set_time_limit(3m)
   (tab, other) = fail_to_save()
@@ -48,7 +45,7 @@ test "after a failed save, the next tap is logged and leaves another tab's note 
   tab.click("Completed")
   expect tab.texts(css(".log .entry")) == femis_three
   other.reload()
-  expect log_of(other, "Dev").has("{squints} added later") and tab.is_visible(question)
+  expect log_of(other, "Dev").has("1:00 {squints} added later") and tab.is_visible(question)
 }
 
 test "the next tap saves everything unasked, if no other tab has changed that study" {
@@ -67,7 +64,8 @@ test "the next tap saves everything unasked, if no other tab has changed that st
   other.visit(tab.address())
   for either in [tab, other] {
     either.reload()
-    expect log_of(either, "Femi") == femis_three
+    open_log(either, "Femi")
+    expect either.texts(css(".log .entry")) == femis_three
   }
 }
 
@@ -83,7 +81,7 @@ fn differ() -> (BrowserTab, BrowserTab) {
 
 // How many of Femi's entries the tab has, and whether it has Dev's note.
 fn work_in(tab: BrowserTab) -> (Int, Bool) {
-  (log_of(tab, "Femi").size, log_of(tab, "Dev").has("{squints} added later"))
+  (log_of(tab, "Femi").size, log_of(tab, "Dev").has("1:00 {squints} added later"))
 }
 
 test "Keep both makes this tab's version a study of its own, where its session goes on" {
@@ -116,7 +114,7 @@ test "a half-typed problem goes with Keep both, and keeps its time and its scree
   expect tab.texts(css(".finding .about")).has("Pins overlap On Map")
 
   other.reload()
-  expect log_of(other, "Femi") == ["Started: Buy a day pass"]
+  expect log_of(other, "Femi") == ["0:00 Started: Buy a day pass"]
   other.click("Report")
   expect other.count(css(".finding")) == 6
 }
@@ -143,7 +141,7 @@ test "a yes doesn't cover what the other tab saves while it's being asked for" {
   add_to_log(other, "1:10", "Note", [("Words", "Zooms in")])
   tab.click("Keep only that")
   other.reload()
-  expect log_of(other, "Dev").has("Zooms in added later") and tab.is_visible(question)
+  expect log_of(other, "Dev").has("1:10 Zooms in added later") and tab.is_visible(question)
 }
 
 test "a choice that's made while storage is full is saved by the next tap" {

@@ -1,17 +1,10 @@
 import test_tabs { BrowserTab, css, in_row, open_tab, role, wait }
 import ../steps {
-  add_to_log, click_all, edit_entry, marked_lines, open_console, open_log, open_sample,
-  reported_rate, save_with,
+  add_to_log, click_all, deposit, edit_entry, marked_lines, merge_two, open_console, open_log,
+  open_sample, reported_rate, reported_task, save_with, share,
 }
 
 with test_tabs
-
-const share = "Share icon isn't seen as download"
-
-fn unaided(tab: BrowserTab, task: Int) -> Text {
-  tab.click("Report")
-  tab.texts(css(".unaided"))[task]
-}
 
 test "a problem met brings its screen in one step of Undo, and a quote that's filed doesn't" {
   set_time_limit(3m)
@@ -34,11 +27,12 @@ test "a problem met brings its screen in one step of Undo, and a quote that's fi
 test "a hint is offered the task of its time, and keeps that and its mark when it's retimed" {
   tab = open_sample("Sessions")
   add_to_log(tab, "1:30", "Hint", [])
-  expect unaided(tab, 1) == "2 of 5 · 40%"
+  expect reported_task(tab, 1) == "2 of 5 · 40% in 2:08"
   tab.click("Sessions")
   edit_entry(tab, "1:30 Hint: Buy a day pass", [("Time", "6:00")])
   expect marked_lines(tab) == ["6:00 Hint: Buy a day pass added later"]
-  expect unaided(tab, 1) == "2 of 5 · 40%" and unaided(tab, 3) == "3 of 4 · 75%"
+  expect reported_task(tab, 1) == "2 of 5 · 40% in 2:08"
+  expect reported_task(tab, 3) == "3 of 4 · 75% in 1:05"
 }
 
 test "an added outcome stands only once it follows the other" {
@@ -51,7 +45,7 @@ test "an added outcome stands only once it follows the other" {
     "7:35 Gave up: Get a receipt for the ride",
     "7:35 Completed: Get a receipt for the ride added later",
   ]
-  expect unaided(tab, 3) == "4 of 4 · 100%" and tab.texts(css(".median"))[3] == "1:12"
+  expect reported_task(tab, 3) == "4 of 4 · 100% in 1:12"
 }
 
 fn paused_at_half_a_minute() -> BrowserTab {
@@ -145,8 +139,7 @@ test "an entry that's added in one tab keeps the taps that another made meanwhil
 test "a known problem is offered the screen of that time, or else the first of its own reached" {
   set_time_limit(3m)
   tab = open_sample("Problems")
-  for title in [share, "Deposit looks like the price"] { tab.click(in_row(title, role(:checkbox))) }
-  click_all(tab, ["Merge…", role(:radio, share), "Merge"])
+  merge_two(tab, share, deposit)
   expect tab.texts(in_row(share, css("td")))[2] == "Receipts, Payment"
   for (name, time, offered) in [
     ("Elif", "2:00", "Payment"), ("Elif", "0:20", "Receipts"), ("Dev", "0:30", "Payment"),

@@ -1,13 +1,13 @@
 import test_tabs { BrowserTab, css, open_tab, wait }
-import ../steps { click_all, open_console }
+import ../steps { click_all, deposit, open_console }
 
 with test_tabs
 
-const deposit = "Deposit looks like the price, on Payment"
+const deposit_button = "{deposit}, on Payment"
 
 test "a quote keeps the time and the problem of its first letter" {
   tab = open_console()
-  tab.click(deposit)
+  tab.click(deposit_button)
   wait(2s)
   tab.type("Note or quote", `"How much?`)
   wait(3s)
@@ -16,15 +16,14 @@ test "a quote keeps the time and the problem of its first letter" {
   tab.type("Note or quote", "Sighs")
   tab.click("Note")
   expect tab.texts(css(".log time"))[2..] == ["0:02", "0:05", "0:05"]
-  expect tab.texts(css(".log .entry"))[2..]
-    == ["“How much?” Deposit looks like the price", "Reached Map", "Sighs"]
+  expect tab.texts(css(".log .entry"))[2..] == ["“How much?” {deposit}", "Reached Map", "Sighs"]
 }
 
 test "a note isn't filed under a problem whose tap was undone, or that was turned down" {
   tab = open_console()
-  tab.click(deposit)
+  tab.click(deposit_button)
   tab.type("Note or quote", "Coughs")
-  click_all(tab, ["Undo", "Note", deposit])
+  click_all(tab, ["Undo", "Note", deposit_button])
   tab.type("Note or quote", "Sneezes")
   tab.type("Problem that it's about", "Not filed")
   tab.click("Note")
@@ -137,7 +136,7 @@ test "a stray space doesn't put a later problem on the wrong screen" {
 test "both fields are timed from the first letter, whatever blank came before it" {
   blank = each(" ", "\u{a0}", "\u{3000} ")
   tab = open_console()
-  tab.click(deposit)
+  tab.click(deposit_button)
   for field in ["Note or quote", "New problem"] { tab.paste(field, blank) }
   wait(5s)
   tab.click("Help")

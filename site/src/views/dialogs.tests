@@ -1,11 +1,9 @@
 // A dialog saves what was edited in it, and never puts back what it showed when it opened.
-import test_tabs { BrowserTab, css, in_row, open_tab, role, wait }
-import ../steps { click_all, open_sample, save_with }
+import test_tabs { BrowserTab, css, open_tab, wait }
+import ../steps { click_all, code, merge_two, open_sample, save_with, share }
 
 with test_tabs
 
-const code = "Can't find the code on the bike"
-const share = "Share icon isn't seen as download"
 const hint = "4:25 Hint: Unlock the bike"
 
 // A save that changes the study can be undone, so this one changed nothing.
@@ -45,8 +43,7 @@ test "a dialog that was open during a merge doesn't take any of it back" {
   tab = open_sample(section)
   other = open_tab(tab.address())
   tab.click("Edit {row}")
-  click_all(other, ["Problems", in_row(code, role(:checkbox)), in_row(share, role(:checkbox))])
-  click_all(other, ["Merge…", role(:radio, share), "Merge"])
+  merge_two(other, share, code)
   expect_save_to_change_nothing(tab)
 }
 

@@ -1,21 +1,19 @@
-import test_tabs { BrowserTab, css, open_tab, role, wait }
+import test_tabs { css, open_tab, wait }
 import ../steps {
-  click_all, edit_entry, marked_lines, open_console, open_log, open_sample, reported_detours,
-  reported_rate, save_with,
+  click_all, deposit, edit_entry, marked_lines, open_console, open_log, open_sample,
+  reported_detours, reported_rate, reported_task, save_with, share,
 }
 
 with test_tabs
 
-fn file(tab: BrowserTab, entry: Str, title: Str) {
-  tab.click("Edit {entry}")
-  tab.type("Filed under", title)
-  tab.click("Save")
-}
-
 test "a stumble can become a new problem, on the screen where it happened" {
   tab = open_sample("Problems")
   expect tab.count(css(".unfiled li")) == 9
-  file(tab, "6:40 Frustrated", "Help has no search")
+
+  // `edit_entry` saves by the keyboard, and this is the test of a click on Save after filing.
+  tab.click("Edit 6:40 Frustrated")
+  tab.type("Filed under", "Help has no search")
+  tab.click("Save")
   expect tab.count(css(".unfiled li")) == 8
   tab.click("Report")
   expect tab.texts(css(".finding:last-child .about")) == ["Help has no search On Help"]
@@ -24,7 +22,7 @@ test "a stumble can become a new problem, on the screen where it happened" {
 
 test "a note from someone who never reached the screen is shown, but not counted" {
   tab = open_sample("Problems")
-  file(tab, "7:42 Quote", "share icon isn't seen as download")
+  edit_entry(tab, "7:42 Quote", [("Filed under", share.lower_ascii())])
   click_all(tab, ["Report", css(".finding:last-child summary")])
   expect tab.texts(css(".finding:last-child .rate")) == ["1 of 3"]
   expect tab.is_visible("“I'd just send a screenshot of my bank statement.”")
@@ -54,8 +52,8 @@ test "an outcome that's corrected twice is put back as it was first logged, afte
   expect tab.texts(css(".journey time"))[1] == "1:20"
   edit_entry(tab, "2:30 Completed: Buy a day pass", [("Time", "1:40"), ("Outcome", "Gave up")])
   expect tab.texts(css(".journey"))[1] == "Buy a day pass Passes Gave up 0:30"
-  expect reported_rate(tab, "Deposit looks like the price") == "3 of 5"
-  expect tab.texts(css(".unaided"))[1] == "2 of 5 · 40%"
+  expect reported_rate(tab, deposit) == "3 of 5"
+  expect reported_task(tab, 1) == "2 of 5 · 40% in 2:22"
 
   tab.reload()
   tab.click("Sessions")
@@ -73,7 +71,7 @@ test "someone whose screen is corrected leaves its problem's rate, and takes a d
   tab = open_sample("Sessions")
   open_log(tab, "Chloe")
   edit_entry(tab, "7:21 Reached Receipts", [("Screen", "Help")])
-  expect reported_rate(tab, "Share icon isn't seen as download") == "0 of 2"
+  expect reported_rate(tab, share) == "0 of 2"
   tab.click(css(".finding:last-child summary"))
   expect tab.texts(css(".finding:last-child time")) == ["7:38", "7:45"]
   expect tab.is_visible("Not counted: their log never reaches this problem's screen.")

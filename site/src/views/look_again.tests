@@ -1,22 +1,12 @@
-import test_tabs { BrowserTab, css, in_row, open_tab, role, wait }
+import test_tabs { BrowserTab, css, open_tab, role, wait }
 import ../steps {
-  add_to_log, click_all, edit_entry, marked_lines, open_console, open_file, open_log, open_sample,
-  reported_rate, save_with,
+  add_to_log, charge, click_all, deposit, docks, marked_lines, merge_two, open_log, open_sample,
+  reported_rate, save_with, share,
 }
 
 with test_tabs
 
-const docks = "Reads free docks as free bikes"
-const deposit = "Deposit looks like the price"
-const charge = "Unsure what will be charged today"
-const share = "Share icon isn't seen as download"
-
 fn listed(tab: BrowserTab) -> List<Text> { tab.texts(css(".candidates li")) }
-
-fn merge_two(tab: BrowserTab, first: Str, second: Str) {
-  click_all(tab, ["Problems", in_row(first, role(:checkbox)), in_row(second, role(:checkbox))])
-  click_all(tab, ["Merge…", "Merge"])
-}
 
 test "a stay opens Add entry, and saving takes that person off the list" {
   set_time_limit(3m)
@@ -67,7 +57,7 @@ test "a problem that another tab renames meanwhile isn't added again under its o
   expect reported_rate(tab, "No download") == "2 of 3" and tab.count(css(".finding")) == 6
 }
 
-test "marks last through a merge, into each export and a backup, where Put back still works" {
+test "nobody is listed once additions and a merge have filed something for everyone" {
   set_time_limit(3m)
   tab = open_sample("Sessions")
   for (name, time) in [("Amara", "3:30"), ("Elif", "2:00")] {
@@ -75,49 +65,9 @@ test "marks last through a merge, into each export and a backup, where Put back 
     add_to_log(tab, time, "Met a problem", [("Problem", charge)])
   }
 
-  expect reported_rate(tab, charge) == "4 of 5"
-  open_log(tab, "Dev")
-  edit_entry(tab, "3:45 Quote", [("Time", "3:50")])
-  open_log(tab, "Ben")
-  edit_entry(tab, "3:06 Note", [("Words", "Reads the small print.")])
   merge_two(tab, deposit, charge)
-  expect tab.texts(in_row(deposit, css("td")))[3..6] == ["5", "5", "12"]
   tab.click("Look again for {deposit}")
   expect tab.is_visible(
     "There's nobody who reached Payment and has nothing filed under this problem."
   )
-  click_all(tab, ["Done", "Report"])
-  for item in ["Report as Markdown", "Logs as a spreadsheet", "Backup of the study"] {
-    click_all(tab, ["Export", item])
-  }
-
-  files = tab.downloads().map(file => file.text())
-  expect files[0].lines().filter(it => it.contains("added later") or it.contains("corrected")) == [
-    "- Amara, 3:30 (added later): Had trouble",
-    "- Dev, 3:50 (corrected): “That's more than a taxi.”",
-    "- Elif, 2:00 (added later): Had trouble",
-  ]
-  expect files[1].lines()[1..].filter(it => not it.ends_with(",")) == [
-    "Amara,210,Buy a day pass,Payment,Had trouble,{deposit},,added later",
-    "Dev,230,Buy a day pass,Payment,Quote,{deposit},That's more than a taxi.,corrected",
-    "Elif,120,Buy a day pass,Payment,Had trouble,{deposit},,added later",
-  ]
-
-  opened = open_file(files[2])
-  opened.set_printing(true)
-  expect opened.texts(css(".marked")) == ["added later", "corrected", "added later"]
-  opened.set_printing(false)
-  open_log(opened, "Dev")
-  click_all(opened, ["Edit 3:50 Quote", "Put back"])
-  expect opened.texts(css(".log li")).has("3:45 “That's more than a taxi.” {deposit}")
-}
-
-test "Look again's button is whole, on a laptop and on a phone" {
-  tab = open_sample("Problems")
-  for width in [1280, 1024, 360] {
-    tab.resize(width, 800)
-    button = tab.bounding_box("Look again for {docks}")
-    expect button.x + button.width <= F64(width)
-    expect not tab.overflows_horizontally(css("td:has([aria-label^=Look])"))
-  }
 }

@@ -1,15 +1,10 @@
 import test_tabs { BrowserTab, css, in_row, open_tab, role, wait }
-import ../steps { click_all, edit_entry, open_console, open_sample, save_with }
+import ../steps {
+  charge, click_all, deposit, edit_entry, log_of, merge_two, open_console, open_log, open_sample,
+  save_with, share, tick,
+}
 
 with test_tabs
-
-const deposit = "Deposit looks like the price"
-const charge = "Unsure what will be charged today"
-const share = "Share icon isn't seen as download"
-
-fn tick(tab: BrowserTab, titles: [Str]) {
-  for title in titles { tab.click(in_row(title, role(:checkbox))) }
-}
 
 test "a merge keeps every note, and counts Ben, who met both, once" {
   tab = open_sample("Problems")
@@ -41,7 +36,6 @@ test "a problem that's merged across screens has a button on each" {
 
 test "merging waits for the session to end" {
   tab = open_console()
-  tab.click("Problems")
   tick(tab, [deposit, charge])
   expect tab.is_disabled("Merge…")
   expect tab.is_visible("Problems can be merged once this session has ended.")
@@ -97,9 +91,7 @@ test "a late hint stays with the finished task, and a merge counts someone whom 
   ])
   expect tab.texts(css(".journey .result"))[..2] == ["With a hint", "Unaided"]
 
-  tab.click("Edit 0:00 Confused")
-  tab.type("Filed under", share)
-  tab.press_in("Save", "enter")
+  edit_entry(tab, "0:00 Confused", [("Filed under", share)])
   tab.click("Problems")
   expect tab.texts(in_row(share, css("td")))[3..5] == ["1", "3"]
   tick(tab, [deposit, share])
@@ -110,13 +102,9 @@ test "a late hint stays with the finished task, and a merge counts someone whom 
   expect tab.texts(in_row(deposit, css("td")))[3..6] == ["5", "6", "9"]
 }
 
-// Each participant's log, as the times and words of its entries.
 fn all_logs(tab: BrowserTab) -> List<List<Text>> {
   tab.click("Sessions")
-  tab.texts(css(".lanes .name")).map(name => {
-    tab.click(css(".name", text: name))
-    tab.texts(css(".log li"))
-  })
+  tab.texts(css(".lanes .name")).map(name => log_of(tab, name))
 }
 
 test "a merge and then a renaming leave every log with all of its entries" {
@@ -126,12 +114,11 @@ test "a merge and then a renaming leave every log with all of its entries" {
   expect expected[3][3].starts_with("0:50 Picks the pin with the largest number")
   expect expected[3][22] == "6:10 Had to leave early, so we skipped the last task."
 
-  tab.click("Problems")
-  tick(tab, [deposit, charge])
-  click_all(tab, ["Merge…", "Merge"])
+  merge_two(tab, deposit, charge)
   expect all_logs(tab) == expected
 
-  click_all(tab, [css(".name", text: "Dev"), "Session options", "Rename participant"])
+  open_log(tab, "Dev")
+  click_all(tab, ["Session options", "Rename participant"])
   tab.type("Name", "Devi")
   tab.click("Save")
   expect tab.texts(css(".lanes .name")) == ["Amara", "Ben", "Chloe", "Devi", "Elif"]
@@ -152,7 +139,7 @@ fn expect_buttons_in_sight(tab: BrowserTab, width: Int) {
 test "Look again and Edit are in sight at any width, however long a name is" {
   set_time_limit(3m)
   tab = open_sample("Problems")
-  for width in [360, 768, 820, 960, 1280] { expect_buttons_in_sight(tab, width) }
+  for width in [360, 768, 820, 960, 1024, 1280] { expect_buttons_in_sight(tab, width) }
 
   tab.click("Edit {deposit}")
   tab.type("Where it happens", "{"Screen".repeat(12)},")

@@ -1,6 +1,9 @@
 // The answers here were worked out by hand from sample/sessions.txt.
-import test_tabs { BrowserTab, css, in_row, role }
-import ../steps { click_all, open_console, open_new_study, open_sample, reported_detours }
+import test_tabs { BrowserTab, css, role }
+import ../steps {
+  charge, click_all, code, deposit, open_console, open_new_study, open_sample, reported_detours,
+  tick,
+}
 
 with test_tabs
 
@@ -40,10 +43,10 @@ test "a problem lists its timed notes and quotes, by participant" {
 
 test "a sixth person counts once, and only on the screens that they reach" {
   tab = open_console()
-  code = "Can't find the code on the bike, on Unlock"
-  click_all(tab, ["Map", code, code, code, "Report"])
+  button = "{code}, on Unlock"
+  click_all(tab, ["Map", button, button, button, "Report"])
   expect tab.is_visible("Femi is still in session, and is counted in these figures.")
-  expect tab.texts(css(".finding .title"))[0] == "Can't find the code on the bike"
+  expect tab.texts(css(".finding .title"))[0] == code
   expect tab.texts(css(".finding .rate"))
     == ["4 of 6", "3 of 5", "3 of 6", "2 of 5", "2 of 6", "1 of 3"]
 }
@@ -123,11 +126,7 @@ test "people whose names begin alike have their own dots, in the report and in a
   expect tab.texts(css(".label-key li"))[2..]
     == ["El Elif", "Pa Participant 1", "Pa2 Participant 2", "Pa3 Participant 12", "Am2 Amelia"]
 
-  tab.click("Problems")
-  for title in ["Deposit looks like the price", "Unsure what will be charged today"] {
-    tab.click(in_row(title, role(:checkbox)))
-  }
-
+  tick(tab, [deposit, charge])
   tab.click("Merge…")
   expect tab.texts(css(".person")) == labels + labels + labels
   expect not tab.overflows_horizontally(css(".person"))

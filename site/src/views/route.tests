@@ -1,7 +1,7 @@
 // Each arrow points right, so each screen has to be drawn to the right of the one before it.
 import test_tabs { BrowserTab, css }
 import ../rules/backup
-import ../steps { click_all, open_sample }
+import ../steps { click_all, open_log, open_sample }
 
 with test_tabs
 
@@ -46,7 +46,7 @@ test "every path and expected route runs forward, whatever the names, which are 
     ("Report", ".detours li:first-child small"),
   ] {
     tab.click(section)
-    if section == "Sessions" { tab.click(css(".name", text: "Dev")) }
+    if section == "Sessions" { open_log(tab, "Dev") }
     for is_on_paper in [true, false] {
       tab.set_printing(is_on_paper)
       expect_left_to_right(tab, route, [map, passes, payment])

@@ -1,14 +1,12 @@
-import test_tabs { BrowserTab, css, open_tab, role, wait }
-import ../steps { click_all, open_console, open_sample, reported_detours }
+import test_tabs { css, open_tab, role, wait }
+import ../steps { click_all, open_console, open_log, open_sample, reported_detours }
 
 with test_tabs
-
-fn choose(tab: BrowserTab, participant: Str) { tab.click(css(".name", text: participant)) }
 
 test "a session shows each task's path, result and time" {
   tab = open_sample("Sessions")
   expect tab.texts(css(".lanes .length")) == ["7:50", "8:05", "8:45", "6:25", "6:55"]
-  choose(tab, "Dev")
+  open_log(tab, "Dev")
   expect tab.texts(css(".journey .result")) == ["With a hint", "Gave up", "Unaided", "Not tried"]
   expect tab.texts(css(".journey time")) == ["1:34", "2:00", "1:00"]
   expect tab.texts(css(".path"))[1] == "Map → Account → Passes → Payment"
@@ -17,7 +15,7 @@ test "a session shows each task's path, result and time" {
 
 test "a timeline is drawn to the scale of the longest session" {
   tab = open_sample("Sessions")
-  choose(tab, "Dev")
+  open_log(tab, "Dev")
   whole = tab.bounding_box(css("[aria-selected=true] .timeline"))
   block = tab.bounding_box(css("[aria-selected=true] .result-gave_up"))
   hint = tab.bounding_box(css("[aria-selected=true] .hinted"))
@@ -33,7 +31,7 @@ test "a timeline is drawn to the scale of the longest session" {
 
 test "a session that's reopened carries on from its own time, as the same person" {
   tab = open_sample("Sessions")
-  choose(tab, "Dev")
+  open_log(tab, "Dev")
   click_all(tab, ["Session options", "Reopen on the console"])
   expect tab.texts(role(:timer)) == ["6:25"]
   click_all(tab, ["Get a receipt for the ride", "Completed", "End session", "Report"])

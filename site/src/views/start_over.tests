@@ -1,8 +1,8 @@
 // Starting a task over, from the console's button or Add entry to the report.
 import test_tabs { BrowserTab, css, open_tab, role, wait }
 import ../steps {
-  add_to_log, click_all, edit_entry, marked_lines, open_console, open_file, open_log, open_sample,
-  reported_detours, reported_rate, save_with,
+  add_to_log, charge, click_all, deposit, edit_entry, marked_lines, open_console, open_file,
+  open_log, open_sample, reported_detours, reported_rate, reported_task, save_with,
 }
 
 with test_tabs
@@ -22,12 +22,6 @@ fn tap_after(tab: BrowserTab, taps: [(Duration, Str)]) {
 fn journey(tab: BrowserTab, task: Int) -> Text {
   tab.click("Sessions")
   tab.texts(css(".journey"))[task]
-}
-
-// Goes to the report, and reads a task's unaided rate and its median time.
-fn reported_task(tab: BrowserTab, task: Int) -> Text {
-  tab.click("Report")
-  "{tab.texts(css(".unaided"))[task]} in {tab.texts(css(".median"))[task]}"
 }
 
 test "what came before Start over isn't timed or a detour, until that's removed" {
@@ -74,14 +68,13 @@ test "a finished task can be started over, again and again" {
 }
 
 test "screens and problems from before Start over still count for problems" {
-  deposit = "Deposit looks like the price"
   tab = open_console()
   tap_after(tab, [(0s, buy), (10s, "Payment"), (5s, "{deposit}, on Payment"), (5s, "Start over")])
   tap_after(tab, [(10s, "End session")])
   expect journey(tab, 1) == "{buy} Unfinished started over 0:10"
   expect reported_task(tab, 1).starts_with("3 of 6 ")
   expect reported_rate(tab, deposit) == "4 of 6"
-  click_all(tab, ["Problems", "Look again for Unsure what will be charged today"])
+  click_all(tab, ["Problems", "Look again for {charge}"])
   expect tab.texts(css(".candidates li")).last() == "Femi 0:10 to 0:30"
 }
 
