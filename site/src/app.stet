@@ -4,8 +4,8 @@ import widgets/dialog
 import widgets/toasts
 import widgets/tooltips
 import ./rules/corrections
+import ./rules/keeping { still_has, still_has_origin }
 import ./rules/participants
-import ./rules/session { still_has, still_has_origin }
 import ./rules/soundness { is_sound }
 import ./state/address { Section }
 import ./state/desk

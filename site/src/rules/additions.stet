@@ -1,13 +1,13 @@
 // Putting in what was missed during a session, and seen in its recording.
 import unicode
-import ./corrections { keeps_other_logs, log_of }
 import ./ids { EntryId, ProblemId, ScreenId, SessionId }
+import ./keeping { changes_only_log_of, keeps_entries, log_of }
 import ./names { tidy_name }
 import ./position { position_at }
 import ./problems { has_title, is_filed_as, known_problem, problem_to_file_under, problem_to_meet }
 import ./ranking { is_affected }
 import ./refusal { Refusal }
-import ./session { Entry, Logged, gains_last, keeps_entries }
+import ./session { Entry, Logged, gains_last }
 import ./soundness { are_known, is_sound }
 import ./stopwatch { Seconds }
 import ./study { Study }
@@ -22,7 +22,7 @@ spec fn only_adds_to(before: Study, after: Study, owner: SessionId) -> Bool {
     next_id: after.next_id,
   }
     and before.problems.is_prefix_of(after.problems)
-    and keeps_other_logs(before, after, owner)
+    and changes_only_log_of(before, after, owner)
 }
 
 spec fn added(id: Int, logged: Logged, text: Str, problem: ProblemId?) -> Entry {
@@ -40,7 +40,7 @@ fn insert(edit study: Study, owner: SessionId, logged: Logged, text: Str, proble
   claim if succeeds and is_sound(old study) { is_sound(study) }
   claim succeeds == (before.session(owner) is not none and are_known(before, logged.event, problem))
   claim study == Study { ..before, sessions: study.sessions, next_id: study.next_id }
-  claim keeps_other_logs(before, study, owner)
+  claim changes_only_log_of(before, study, owner)
   claim keeps_entries(before.sessions, study.sessions)
   claim if succeeds {
     is_spliced(log_of(before, owner), log_of(study, owner), logged.at, [

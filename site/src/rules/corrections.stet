@@ -2,28 +2,14 @@
 // change to its time or event is marked, and can be put back.
 import unicode
 import ./ids { EntryId, ScreenId, SessionId, TaskId }
+import ./keeping { changes_only_log_of, keeps_all_but, keeps_origins, log_of }
 import ./position { steps }
 import ./problems { is_filed_as, problem_to_file_under }
 import ./refusal { Refusal }
-import ./session {
-  Entry, Event, Logged, Outcome, Session, Sign, is_replaced, keeps_all_but, keeps_origins,
-}
+import ./session { Entry, Event, Logged, Outcome, Session, Sign, is_replaced }
 import ./soundness { are_known, is_sound }
 import ./stopwatch { Seconds, read_clock }
 import ./study { Study }
-
-pub spec fn log_of(study: Study, owner: SessionId) -> [Entry] {
-  study.session(owner)?.entries else []
-}
-
-// Of all the sessions, only this one's log may differ.
-pub spec fn keeps_other_logs(before: Study, after: Study, owner: SessionId) -> Bool {
-  after.sessions.size == before.sessions.size and every i, session in before.sessions {
-    later = after.sessions[i]
-    later
-      == if session.id == owner { Session { ..session, entries: later.entries } } else { session }
-  }
-}
 
 // Reads a time that was typed for an entry in this session's log.
 pub fn time_within(session: Session, typed: Str, now: Moment, typed_at: Seconds) -> Seconds {
@@ -41,7 +27,7 @@ pub fn time_within(session: Session, typed: Str, now: Moment, typed_at: Seconds)
 pub fn reword_and_file(edit study: Study, owner: SessionId, id: EntryId, typed: Str, title: Str) {
   spec before = old study
   claim if succeeds and is_sound(old study) { is_sound(study) }
-  claim keeps_other_logs(before, study, owner)
+  claim changes_only_log_of(before, study, owner)
   claim keeps_all_but(before.sessions, study.sessions, owner, id)
   claim keeps_origins(before.sessions, study.sessions)
   claim before.problems.is_prefix_of(study.problems)
@@ -78,7 +64,7 @@ pub fn remove_entry(edit study: Study, owner: SessionId, id: EntryId) {
   claim if succeeds and is_sound(old study) { is_sound(study) }
   claim succeeds == ((old study).session(owner) is not none)
   claim study == Study { ..old study, sessions: study.sessions }
-  claim keeps_other_logs(old study, study, owner)
+  claim changes_only_log_of(old study, study, owner)
   claim keeps_all_but(old study.sessions, study.sessions, owner, id)
   claim log_of(study, owner) == log_of(old study, owner).filter(entry => entry.id != id)
 

@@ -1,8 +1,8 @@
 // Who is in a study. Each participant has one session, which recording.stet begins.
 import ./ids { SessionId }
+import ./keeping { has_same_logs }
 import ./names { is_same_name, tidy_name }
 import ./refusal { Refusal }
-import ./session { has_same_logs }
 import ./soundness { ids_tell_apart, is_sound }
 import ./study { Study }
 

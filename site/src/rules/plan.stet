@@ -9,7 +9,7 @@ import ./soundness { is_sound, lists_screen, uses_of }
 import ./study { Screen, Study, Task }
 
 // Only the plan differs, so every log and every problem is as it was.
-spec fn keeps_findings(before: Study, after: Study) -> Bool {
+spec fn changes_only_plan(before: Study, after: Study) -> Bool {
   after == Study { ..before, screens: after.screens, tasks: after.tasks, next_id: after.next_id }
 }
 
@@ -83,7 +83,7 @@ pub fn screens_chosen(edit study: Study, choices: [ScreenChoice]) -> List<Screen
 }
 
 pub fn rename_screen(edit study: Study, id: ScreenId, typed: Str) {
-  claim keeps_findings(old study, study)
+  claim changes_only_plan(old study, study)
   claim if succeeds and is_sound(old study) { is_sound(study) }
 
   name = tidy_name(typed)
@@ -96,7 +96,7 @@ pub fn rename_screen(edit study: Study, id: ScreenId, typed: Str) {
 }
 
 pub fn move_screen(edit study: Study, move: Move<ScreenId>) {
-  claim keeps_findings(old study, study)
+  claim changes_only_plan(old study, study)
   claim if is_sound(old study) { is_sound(study) }
 
   move.apply(edit study.screens, screen => screen.id)
@@ -110,7 +110,7 @@ fn was_first_logged(study: Study, is_wanted: fn(Event) -> Bool) -> Bool {
 }
 
 pub fn remove_screen(edit study: Study, id: ScreenId) {
-  claim keeps_findings(old study, study)
+  claim changes_only_plan(old study, study)
   claim if succeeds and is_sound(old study) { is_sound(study) }
 
   was_reached = study.sessions.any(session => session.has_reached(id))
@@ -127,7 +127,7 @@ pub fn remove_screen(edit study: Study, id: ScreenId) {
 pub data TaskForm { title: Text, prompt: Text = "", route: List<ScreenChoice> = [] }
 
 pub fn add_task(edit study: Study, form: TaskForm) -> ignorable TaskId {
-  claim keeps_findings(old study, study)
+  claim changes_only_plan(old study, study)
   claim if succeeds and is_sound(old study) { is_sound(study) }
 
   id = TaskId(study.new_id())
@@ -137,7 +137,7 @@ pub fn add_task(edit study: Study, form: TaskForm) -> ignorable TaskId {
 }
 
 pub fn revise_task(edit study: Study, id: TaskId, form: TaskForm) {
-  claim keeps_findings(old study, study)
+  claim changes_only_plan(old study, study)
   claim if succeeds and is_sound(old study) { is_sound(study) }
 
   position = study.tasks.find_where(task => task.id == id) else fail Refusal.gone
@@ -163,14 +163,14 @@ fn task_from(edit study: Study, id: TaskId, form: TaskForm) -> Task {
 }
 
 pub fn move_task(edit study: Study, move: Move<TaskId>) {
-  claim keeps_findings(old study, study)
+  claim changes_only_plan(old study, study)
   claim if is_sound(old study) { is_sound(study) }
 
   move.apply(edit study.tasks, task => task.id)
 }
 
 pub fn remove_task(edit study: Study, id: TaskId) {
-  claim keeps_findings(old study, study)
+  claim changes_only_plan(old study, study)
   claim if succeeds and is_sound(old study) { is_sound(study) }
 
   if study.sessions.any(session => session.has_tried(id)) { fail Refusal.task_in_use }

@@ -2,13 +2,14 @@
 import unicode
 import ./completion { result_of }
 import ./ids { EntryId, ProblemId, ScreenId, SessionId, TaskId }
+import ./keeping { changes_only_live_log_and_clock, keeps_entries, live_log }
 import ./names { is_same_name, tidy_name }
 import ./participants { has_participant }
 import ./position { latest_position }
 import ./problems { has_title, problem_named }
 import ./ranking { is_affected }
 import ./refusal { Refusal }
-import ./session { Entry, Event, Outcome, Session, gains, is_in_order, keeps_entries }
+import ./session { Entry, Event, Outcome, Session, gains, is_in_order }
 import ./soundness { are_known, ids_tell_apart, is_sound }
 import ./stopwatch { Seconds, Stopwatch }
 import ./study { Problem, Study }
@@ -44,7 +45,7 @@ pub fn begin_session(edit study: Study, typed: Str, now: Moment) {
 }
 
 // Only the clocks and which session is open may differ, so every name, log and problem stays.
-spec fn keeps_all_but_clocks(before: Study, after: Study) -> Bool {
+spec fn changes_only_clocks(before: Study, after: Study) -> Bool {
   after == Study { ..before, sessions: after.sessions, open_session: after.open_session }
     and after.sessions.size == before.sessions.size
     and every i, session in before.sessions {
@@ -54,7 +55,7 @@ spec fn keeps_all_but_clocks(before: Study, after: Study) -> Bool {
 
 pub fn open_session(edit study: Study, id: SessionId, now: Moment) {
   claim if succeeds and is_sound(old study) { is_sound(study) }
-  claim keeps_all_but_clocks(old study, study)
+  claim changes_only_clocks(old study, study)
 
   if study.open_session is not none { fail Refusal.session_open }
   edit session = study.session(id) else fail Refusal.gone
@@ -80,7 +81,7 @@ spec fn stops_clock(before: Study, after: Study, now: Moment) -> Bool {
 
 pub fn pause(edit study: Study, now: Moment) {
   claim if succeeds and is_sound(old study) { is_sound(study) }
-  claim keeps_all_but_clocks(old study, study)
+  claim changes_only_clocks(old study, study)
   claim if succeeds { stops_clock(old study, study, now) }
 
   edit session = study.live_session() else fail Refusal.no_session
@@ -89,7 +90,7 @@ pub fn pause(edit study: Study, now: Moment) {
 
 pub fn resume(edit study: Study, now: Moment) {
   claim if succeeds and is_sound(old study) { is_sound(study) }
-  claim keeps_all_but_clocks(old study, study)
+  claim changes_only_clocks(old study, study)
 
   edit session = study.live_session() else fail Refusal.no_session
   session.resume(now)
@@ -98,7 +99,7 @@ pub fn resume(edit study: Study, now: Moment) {
 // `typed_at` is the time of the latest first letter that isn't in the log yet.
 pub fn break_silence(edit study: Study, now: Moment, typed_at: Seconds) {
   claim if succeeds and is_sound(old study) { is_sound(study) }
-  claim keeps_all_but_clocks(old study, study)
+  claim changes_only_clocks(old study, study)
 
   edit session = study.live_session() else fail Refusal.no_session
   session.drop_silence(now, typed_at: typed_at)
@@ -106,30 +107,13 @@ pub fn break_silence(edit study: Study, now: Moment, typed_at: Seconds) {
 
 pub fn end_session(edit study: Study, now: Moment) {
   claim if succeeds and is_sound(old study) { is_sound(study) }
-  claim keeps_all_but_clocks(old study, study)
+  claim changes_only_clocks(old study, study)
   claim if succeeds { stops_clock(old study, study, now) }
 
   proof if is_sound(study) { ids_tell_apart(study) }
   edit session = study.live_session() else fail Refusal.no_session
   session.pause(now)
   study.open_session = none
-}
-
-spec fn live_log(study: Study) -> [Entry] { study.live_session()?.entries else [] }
-
-// Of all the sessions, only the open one's log and clock may differ.
-spec fn keeps_other_sessions(before: Study, after: Study) -> Bool {
-  after.open_session == before.open_session
-    and after.sessions.size == before.sessions.size
-    and every i, session in before.sessions {
-      later = after.sessions[i]
-      later
-        == if before.open_session == session.id {
-          Session { ..session, watch: later.watch, entries: later.entries }
-        } else {
-          session
-        }
-    }
 }
 
 // The participant who's in session adds to this problem's count.
@@ -181,7 +165,7 @@ pub fn tap(
   claim if before.live_session() is not none and are_known(before, event, problem) { succeeds }
   claim if fails { study == before }
   claim study == Study { ..before, sessions: study.sessions, next_id: study.next_id }
-  claim keeps_other_sessions(before, study)
+  claim changes_only_live_log_and_clock(before, study)
   claim keeps_entries(before.sessions, study.sessions)
 
   // The tap goes at the end of the log, unless the log has that task, screen or outcome already.
@@ -253,7 +237,7 @@ pub fn meet_problem(edit study: Study, problem: ProblemId, screen: ScreenId, now
   }
 
   claim study == Study { ..before, sessions: study.sessions, next_id: study.next_id }
-  claim keeps_other_sessions(before, study)
+  claim changes_only_live_log_and_clock(before, study)
   claim keeps_entries(before.sessions, study.sessions)
   claim if is_in_order(live_log(before)) { live_log(before).is_prefix_of(live_log(study)) }
 
@@ -268,7 +252,7 @@ pub fn name_problem(edit study: Study, title: Str, screen: ScreenId, at: Seconds
   spec was_reached = live_log(old study).any(entry => entry.event == :visit(screen))
   claim if succeeds and is_sound(old study) { is_sound(study) }
   claim succeeds == (tidy_name(title) succeeds and was_reached and (old study).has_screen(screen))
-  claim keeps_other_sessions(old study, study)
+  claim changes_only_live_log_and_clock(old study, study)
   claim keeps_entries(old study.sessions, study.sessions)
   claim study.problems.size >= old study.problems.size
   claim every i, other in old study.problems {
@@ -310,7 +294,7 @@ pub fn write(edit study: Study, note: Note) {
       and words != ""
       and are_known(before, :note, note.problem))
   claim study == Study { ..before, sessions: study.sessions, next_id: study.next_id }
-  claim keeps_other_sessions(before, study)
+  claim changes_only_live_log_and_clock(before, study)
   claim keeps_entries(before.sessions, study.sessions)
   claim if succeeds {
     gains(live_log(before), live_log(study), Entry {

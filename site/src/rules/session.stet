@@ -140,76 +140,6 @@ pub fn Session.resume(edit self, now: Moment) {
   @watch.start(now)
 }
 
-pub spec fn is_in_order(entries: [Entry]) -> Bool {
-  every later in 0..entries.size {
-    every earlier in 0..later { entries[earlier].at <= entries[later].at }
-  }
-}
-
-// The same sessions have the same entries, though their names and clocks may differ.
-pub spec fn has_same_logs(before: [Session], after: [Session]) -> Bool {
-  after.size == before.size and every i, session in before {
-    after[i].id == session.id and after[i].entries == session.entries
-  }
-}
-
-// The owner's log has this entry with its time, event, words and mark, however it's filed.
-pub spec fn still_has(sessions: [Session], owner: SessionId, entry: Entry) -> Bool {
-  any session in sessions {
-    session.id == owner
-      and any it in session.entries { it == Entry { ..entry, problem: it.problem } }
-  }
-}
-
-pub spec fn keeps_entries(before: [Session], after: [Session]) -> Bool {
-  every session in before {
-    every entry in session.entries { still_has(after, session.id, entry) }
-  }
-}
-
-pub spec fn keeps_all_but(
-  before: [Session],
-  after: [Session],
-  owner: SessionId,
-  id: EntryId,
-) -> Bool {
-  every session in before {
-    every entry in session.entries {
-      still_has(after, session.id, entry) or (session.id == owner and entry.id == id)
-    }
-  }
-}
-
-// The owner's log has this entry and what was first logged for it, whatever it says now.
-pub spec fn still_has_origin(sessions: [Session], owner: SessionId, entry: Entry) -> Bool {
-  any session in sessions {
-    session.id == owner and any it in session.entries {
-      it.id == entry.id and it.first_logged() == entry.first_logged()
-    }
-  }
-}
-
-pub spec fn keeps_origins(before: [Session], after: [Session]) -> Bool {
-  every session in before {
-    every entry in session.entries { still_has_origin(after, session.id, entry) }
-  }
-}
-
-// `after` has one more entry than `before`, and the others are as they were.
-pub spec fn gains(before: [Entry], after: [Entry], entry: Entry) -> Bool {
-  any at in 0..after.size { after[at] == entry and after.without(at) == before }
-}
-
-// The same, and the entry comes after all the others of its second.
-pub spec fn gains_last(before: [Entry], after: [Entry], entry: Entry) -> Bool {
-  any at in 0..after.size {
-    after[at] == entry
-      and after.without(at) == before
-      and (not is_in_order(before)
-        or every later in at + 1..after.size { after[later].at > entry.at })
-  }
-}
-
 // Adds an entry in order of time. A note is timed from its first letter, so it may not be the last.
 pub fn Session.add(edit self, entry: Entry) {
   claim self == Session { ..old self, entries: @entries }
@@ -219,17 +149,6 @@ pub fn Session.add(edit self, entry: Entry) {
 
   position = @entries.find_where(other => other.at > entry.at) else @entries.size
   @entries.insert(position, entry)
-}
-
-// The entry at `index` has given way to this one, which keeps its place unless its time differs.
-// The others are as they were, and in the same order.
-pub spec fn is_replaced(before: [Entry], after: [Entry], index: Int, entry: Entry) -> Bool {
-  0 <= index < before.size
-    and if entry.at == before[index].at {
-      after == before.with_item_at(index, entry)
-    } else {
-      gains_last(before.without(index), after, entry)
-    }
 }
 
 pub fn Session.set_time_and_event(edit self, index: Size, wanted: Logged) {
@@ -264,4 +183,38 @@ pub fn Session.set_time_and_event(edit self, index: Size, wanted: Logged) {
   @watch.bank(@length())
   @entries.remove(index)
   @add(entry)
+}
+
+// The rest is for claims about one log. Those about a whole study's logs use keeping.stet.
+
+pub spec fn is_in_order(entries: [Entry]) -> Bool {
+  every later in 0..entries.size {
+    every earlier in 0..later { entries[earlier].at <= entries[later].at }
+  }
+}
+
+// `after` has one more entry than `before`, and the others are as they were.
+pub spec fn gains(before: [Entry], after: [Entry], entry: Entry) -> Bool {
+  any at in 0..after.size { after[at] == entry and after.without(at) == before }
+}
+
+// The same, and the entry comes after all the others of its second.
+pub spec fn gains_last(before: [Entry], after: [Entry], entry: Entry) -> Bool {
+  any at in 0..after.size {
+    after[at] == entry
+      and after.without(at) == before
+      and (not is_in_order(before)
+        or every later in at + 1..after.size { after[later].at > entry.at })
+  }
+}
+
+// The entry at `index` has given way to this one, which keeps its place unless its time differs.
+// The others are as they were, and in the same order.
+pub spec fn is_replaced(before: [Entry], after: [Entry], index: Int, entry: Entry) -> Bool {
+  0 <= index < before.size
+    and if entry.at == before[index].at {
+      after == before.with_item_at(index, entry)
+    } else {
+      gains_last(before.without(index), after, entry)
+    }
 }

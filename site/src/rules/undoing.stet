@@ -1,5 +1,5 @@
 // What Undo and Redo do with the sessions' clocks.
-import ./session { has_same_logs }
+import ./keeping { has_same_logs }
 import ./soundness { is_sound }
 import ./stopwatch { Stopwatch }
 import ./study { Study }
