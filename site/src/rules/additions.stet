@@ -7,7 +7,7 @@ import ./position { position_at }
 import ./problems { has_title, is_filed_as, known_problem, problem_to_file_under, problem_to_meet }
 import ./ranking { is_affected }
 import ./refusal { Refusal }
-import ./session { Entry, Logged, gains_last }
+import ./session { Entry, Logged, gains }
 import ./soundness { are_known, is_sound }
 import ./stopwatch { Seconds }
 import ./study { Study }
@@ -29,12 +29,6 @@ spec fn added(id: Int, logged: Logged, text: Str, problem: ProblemId?) -> Entry 
   Entry { id: EntryId(id), at: logged.at, event: logged.event, text, problem, mark: :added_later }
 }
 
-// These entries have gone in together, just before the first that's later than `at`.
-spec fn is_spliced(before: [Entry], after: [Entry], at: Seconds, entries: [Entry]) -> Bool {
-  place = before.find_where(it => it.at > at) else before.size
-  after == before[..place] + entries + before[place..]
-}
-
 fn insert(edit study: Study, owner: SessionId, logged: Logged, text: Str, problem: ProblemId?) {
   spec before = old study
   claim if succeeds and is_sound(old study) { is_sound(study) }
@@ -43,18 +37,9 @@ fn insert(edit study: Study, owner: SessionId, logged: Logged, text: Str, proble
   claim changes_only_log_of(before, study, owner)
   claim keeps_entries(before.sessions, study.sessions)
   claim if succeeds {
-    is_spliced(log_of(before, owner), log_of(study, owner), logged.at, [
-      added(before.next_id, logged, text, problem),
-    ])
-  }
-
-  claim if succeeds {
+    entry = added(before.next_id, logged, text, problem)
     study.next_id == before.next_id + 1
-      and gains_last(
-        log_of(before, owner),
-        log_of(study, owner),
-        added(before.next_id, logged, text, problem),
-      )
+      and gains(log_of(before, owner), log_of(study, owner), entry)
   }
 
   if not study.knows(logged.event, problem) { fail Refusal.gone }
@@ -83,7 +68,7 @@ pub fn add_entry(edit study: Study, owner: SessionId, logged: Logged, typed: Str
   claim if succeeds {
     any entry in log_of(study, owner) {
       entry == added(study.next_id - 1, logged, words, entry.problem)
-        and gains_last(log_of(before, owner), log_of(study, owner), entry)
+        and gains(log_of(before, owner), log_of(study, owner), entry)
         and is_filed_as(study, entry.problem, if logged.event.can_be_filed() { title } else { "" })
     }
   }
@@ -99,30 +84,6 @@ pub fn add_entry(edit study: Study, owner: SessionId, logged: Logged, typed: Str
   }
 
   insert(edit study, owner, logged, text, problem)
-}
-
-// The log gains the trouble, and just before it the screen if that was never reached.
-spec fn gains_meeting(
-  before: [Entry],
-  after: [Entry],
-  at: Seconds,
-  screen: ScreenId,
-  text: Str,
-  problem: ProblemId,
-) -> Bool {
-  place = before.find_where(it => it.at > at) else before.size
-  (trouble, visit) =
-    (Logged { at, event: :stumble(:trouble) }, Logged { at, event: :visit(screen) })
-  was_reached = before.any(entry => entry.event == :visit(screen))
-  after.size == before.size + (if was_reached { 1 } else { 2 })
-    and if was_reached {
-      is_spliced(before, after, at, [added(Int(after[place].id), trouble, text, problem)])
-    } else {
-      is_spliced(before, after, at, [
-        added(Int(after[place].id), visit, "", none),
-        added(Int(after[place + 1].id), trouble, text, problem),
-      ])
-    }
 }
 
 // Adds that the participant met a known problem on one of its screens, or a new one on any. They
@@ -150,48 +111,31 @@ pub fn add_meeting(
     }
   }
 
+  // The log gains the trouble, and just before it the screen if that was never reached.
   claim if succeeds {
-    gains_meeting(
-      log_of(before, owner),
-      log_of(study, owner),
-      at,
-      screen,
+    (log, later) = (log_of(before, owner), log_of(study, owner))
+    met = added(
+      study.next_id - 1,
+      Logged { at, event: :stumble(:trouble) },
       unicode.trim(typed),
       result,
     )
+    if log.any(entry => entry.event == :visit(screen)) {
+      gains(log, later, met)
+    } else {
+      reached = added(study.next_id - 2, Logged { at, event: :visit(screen) }, "", none)
+      any between: List<Entry> { gains(log, between, reached) and gains(between, later, met) }
+    }
   }
 
   has_reached = study.session(owner)?.has_reached(screen) else fail Refusal.gone
   problem = problem_to_meet(edit study, title, screen)
   (visit, trouble) =
     (Logged { at, event: :visit(screen) }, Logged { at, event: :stumble(:trouble) })
-  spec named = study
   if not has_reached { insert(edit study, owner, visit, "", none) }
-  spec reached = study
+  prove log_of(study, owner).any(entry => entry.event == :visit(screen))
   insert(edit study, owner, trouble, unicode.trim(typed), problem)
-  spec last = added(reached.next_id, trouble, unicode.trim(typed), problem)
-  proof if not has_reached {
-    splices_join(
-      log_of(before, owner),
-      log_of(reached, owner),
-      log_of(study, owner),
-      added(named.next_id, visit, "", none),
-      last,
-    )
-  }
-
+  prove log_of(study, owner).any(entry => entry.event == :visit(screen))
+  prove log_of(study, owner).any(entry => entry.problem == problem)
   problem
-}
-
-// Two entries that go in at one time end up side by side.
-proof fn splices_join(
-  before: [Entry],
-  between: [Entry],
-  after: [Entry],
-  first: Entry,
-  second: Entry,
-) {
-  require is_spliced(before, between, first.at, [first])
-  require is_spliced(between, after, first.at, [second])
-  claim is_spliced(before, after, first.at, [first, second])
 }

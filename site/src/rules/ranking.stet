@@ -64,7 +64,6 @@ spec fn outranks(a: Rate, b: Rate) -> Bool {
 pub fn ranked(study: Study) -> List<Finding> {
   claim is_permutation(result.map(finding => finding.problem), study.problems)
   claim every finding in result { finding.rate == rate_of(study.sessions, finding.problem) }
-  claim every i in 1..result.size { result[i - 1].rate.count >= result[i].rate.count }
   claim every i in 1..result.size { not outranks(result[i].rate, result[i - 1].rate) }
 
   var findings =

@@ -144,7 +144,6 @@ pub fn Session.resume(edit self, now: Moment) {
 pub fn Session.add(edit self, entry: Entry) {
   claim self == Session { ..old self, entries: @entries }
   claim gains(old @entries, @entries, entry)
-  claim gains_last(old @entries, @entries, entry)
   claim if is_in_order(old @entries) { is_in_order(@entries) }
 
   position = @entries.find_where(other => other.at > entry.at) else @entries.size
@@ -193,18 +192,14 @@ pub spec fn is_in_order(entries: [Entry]) -> Bool {
   }
 }
 
-// `after` has one more entry than `before`, and the others are as they were.
+// `after` is `before` with one more entry, just ahead of the first that's later. So in a log that's
+// in order, it comes after all the others of its second.
 pub spec fn gains(before: [Entry], after: [Entry], entry: Entry) -> Bool {
-  any at in 0..after.size { after[at] == entry and after.without(at) == before }
-}
-
-// The same, and the entry comes after all the others of its second.
-pub spec fn gains_last(before: [Entry], after: [Entry], entry: Entry) -> Bool {
-  any at in 0..after.size {
-    after[at] == entry
-      and after.without(at) == before
-      and (not is_in_order(before)
-        or every later in at + 1..after.size { after[later].at > entry.at })
+  any place in 0..after.size {
+    after[place] == entry
+      and after.without(place) == before
+      and before[..place].all(it => it.at <= entry.at)
+      and (place == before.size or before[place].at > entry.at)
   }
 }
 
@@ -215,6 +210,6 @@ pub spec fn is_replaced(before: [Entry], after: [Entry], index: Int, entry: Entr
     and if entry.at == before[index].at {
       after == before.with_item_at(index, entry)
     } else {
-      gains_last(before.without(index), after, entry)
+      gains(before.without(index), after, entry)
     }
 }

@@ -2,7 +2,7 @@
 import ./completion { result_of }
 import ./ids { TaskId }
 import ./ranking { rate_of }
-import ./session { Entry, Session, gains }
+import ./session { Entry, Session }
 import ./study { Problem }
 
 // With a Start over anywhere in a log or without it, other tasks have the same results and every
@@ -11,11 +11,14 @@ pub proof fn changes_nothing_else(
   before: [Session],
   after: [Session],
   who: Size,
+  place: Size,
   entry: Entry,
   task: TaskId,
 ) {
   require entry.event == :start_over(task) and entry.problem is none
-  require who < before.size == after.size and gains(before[who].entries, after[who].entries, entry)
+  require who < before.size == after.size and place < after[who].entries.size
+  require after[who].entries[place] == entry
+  require after[who].entries.without(place) == before[who].entries
   require every i in 0..before.size { i == who or after[i] == before[i] }
   claim every other: TaskId {
     other == task or result_of(after[who], other) == result_of(before[who], other)
