@@ -10,22 +10,25 @@ import ../rules/refusal { Refusal }
 import ../rules/session { Event, Logged, Session, Sign }
 import ../rules/stays { Stay }
 import ../rules/stopwatch { clock_text, read_clock }
-import ../rules/study { Problem }
+import ../rules/study { Problem, Study }
 import ../state/console
 import ../state/desk
 import ./entry_fields { FilingField, ScreenField, SignField, TaskField, TimeField }
 
-table Kind   | label: Str {
-  start      | "Started a task"
-  start_over | "Started a task over"
-  hint       | "Hint"
-  completed  | "Completed a task"
-  gave_up    | "Gave up a task"
-  visit      | "Reached a screen"
-  stumble    | "Sign of trouble"
-  meeting    | "Met a problem"
-  note       | "Note"
-  quote      | "Quote"
+// What the dialog may ask for, besides the time and the words.
+type Field = task | problem | screen | sign | filing
+
+table Kind   | label: Str            | fields: [Field] {
+  start      | "Started a task"      | [:task]
+  start_over | "Started a task over" | [:task]
+  hint       | "Hint"                | [:task, :filing]
+  completed  | "Completed a task"    | [:task]
+  gave_up    | "Gave up a task"      | [:task]
+  visit      | "Reached a screen"    | [:screen]
+  stumble    | "Sign of trouble"     | [:sign, :filing]
+  meeting    | "Met a problem"       | [:problem, :screen]
+  note       | "Note"                | [:filing]
+  quote      | "Quote"               | [:filing]
 }
 
 pub view AddEntry(session: Session) {
@@ -60,39 +63,43 @@ pub view AddDialog(session: Session, suspected: Problem? = none, stay: Stay? = n
   live screens: List<ScreenId> = @known?.screens else desk.study.screens.map(it => it.id)
   live screen: ScreenId? = offer_screen()
 
+  // A pick comes first, while it's one of the screens on offer. Only a problem's screen is guessed,
+  // as the one where they were at that time. If a known problem doesn't happen there, the guess is
+  // the first of its screens that they ever reached, or failing that its first.
   fn offer_screen() -> ScreenId? {
     if @screens.any(it => @picked_screen == it) { return @picked_screen }
     if @kind != :meeting { return none }
     if @known is none or @screens.any(it => @place.screen == it) { return @place.screen }
-    @screens.min_by(it => not session.has_reached(it))
+    @screens.first_where(it => session.has_reached(it)) else try @screens.first()
   }
 
-  fn happened() -> Event {
-    match @kind {
-      :start => :start(@task else fail Refusal.unchosen_task)
-      :start_over => :start_over(@task else fail Refusal.unchosen_task)
-      :hint => :hint(@task else fail Refusal.unchosen_task)
-      :completed => :finish(@task else fail Refusal.unchosen_task, :completed)
-      :gave_up => :finish(@task else fail Refusal.unchosen_task, :gave_up)
+  fn chosen_task() -> TaskId { @task else fail Refusal.unchosen_task }
+
+  fn add_to(edit study: Study) {
+    at = console.read_time(session, @time)
+    event: Event = match @kind {
+      :start => :start(chosen_task())
+      :start_over => :start_over(chosen_task())
+      :hint => :hint(chosen_task())
+      :completed => :finish(chosen_task(), :completed)
+      :gave_up => :finish(chosen_task(), :gave_up)
       :visit => :visit(@screen else fail Refusal.unchosen_screen)
       :stumble => :stumble(@sign)
-      :meeting => :stumble(:trouble)
       :note => :note
       :quote => :quote
+      // This has a rule of its own, since it may add the screen as a second entry.
+      :meeting => {
+        met_on = @screen else fail Refusal.no_screen
+        add_meeting(edit study, session.id, at, @met_title, met_on, @text)
+        return
+      }
     }
+
+    add_entry(edit study, session.id, Logged { at, event }, @text, @filed_title)
   }
 
   fn save() {
-    is_saved = desk.change("add an entry", it => {
-      at = console.read_time(session, @time)
-      if @kind == :meeting {
-        add_meeting(edit it, session.id, at, @met_title, @screen else fail Refusal.no_screen, @text)
-      } else {
-        add_entry(edit it, session.id, Logged { at, event: happened() }, @text, @filed_title)
-      }
-    })
-
-    if is_saved { on.close() }
+    if desk.change("add an entry", it => add_to(edit it)) { on.close() }
   }
 
   <dialog.AlertDialog aria-label="Add to {session.participant}'s log" on.close={on.close()}>
@@ -105,10 +112,10 @@ pub view AddDialog(session: Session, suspected: Problem? = none, stay: Stay? = n
           for choice in Kind.all { <option value={choice.name}>{choice.label}</option> }
         </select>
       </label>
-      if @kind is :start | :start_over | :hint | :completed | :gave_up {
+      if @kind.fields.has(:task) {
         <TaskField is_hint={@kind == :hint} chosen={@task} on.choose={@picked_task = value}/>
       }
-      if @kind == :meeting {
+      if @kind.fields.has(:problem) {
         <FilingField
           label="Problem"
           session={session}
@@ -116,11 +123,11 @@ pub view AddDialog(session: Session, suspected: Problem? = none, stay: Stay? = n
           on.type={@typed_problem = value}
         />
       }
-      if @kind is :visit | :meeting {
+      if @kind.fields.has(:screen) {
         <ScreenField screens={@screens} chosen={@screen} on.choose={@picked_screen = value}/>
       }
-      if @kind == :stumble { <SignField chosen={@sign} on.choose={@sign = value}/> }
-      if @kind is :hint | :stumble | :note | :quote {
+      if @kind.fields.has(:sign) { <SignField chosen={@sign} on.choose={@sign = value}/> }
+      if @kind.fields.has(:filing) {
         <FilingField session={session} title={@filed_title} on.type={@filed_title = value}/>
       }
       <label>"Words" <textarea value={edit @text}></textarea></label>

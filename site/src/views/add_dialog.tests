@@ -113,6 +113,27 @@ test "a screen, a sign, a Gave up and a new problem can be added, with only what
   expect reported_rate(tab, "Help has no search") == "1 of 3"
 }
 
+test "each kind of entry asks for just what it needs" {
+  tab = open_sample("Sessions")
+  tab.click("Add entry")
+  fields = ["Task", "Task that it helped with", "Problem", "Screen", "Sign", "Filed under"]
+  for (kind, asked) in [
+    ("Started a task", "Task"),
+    ("Started a task over", "Task"),
+    ("Hint", "Task that it helped with/Filed under"),
+    ("Completed a task", "Task"),
+    ("Gave up a task", "Task"),
+    ("Reached a screen", "Screen"),
+    ("Sign of trouble", "Sign/Filed under"),
+    ("Met a problem", "Problem/Screen"),
+    ("Note", "Filed under"),
+    ("Quote", "Filed under"),
+  ] {
+    tab.type("What happened", kind)
+    expect fields.filter(it => tab.is_visible(role(:field, it))).join("/") == asked
+  }
+}
+
 test "keys in the dialog aren't the console's shortcuts" {
   tab = open_console()
   click_all(tab, ["Buy a day pass", "Add entry"])
