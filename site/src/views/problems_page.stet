@@ -46,6 +46,8 @@ view ProblemTable() {
   var looking_at: ProblemId? = none
 
   live rows = desk.study.problems.map(problem => row_for(desk.study, problem))
+
+  // problems_page.css picks Problem and Recordings by these labels.
   live columns = [
     column("title", "Problem", cell_class: "wrap"),
     column("screens", "Screen", width: 116, cell_class: "wrap"),

@@ -204,3 +204,13 @@ test "a known title is that problem wherever it's typed, and only the console gi
   expect tab.count(css(".data-table td strong")) == 6
   expect tab.texts(in_row(share, css("td")))[2..6].join("/") == figures
 }
+
+test "the style sheet finds the two columns whose padding it changes, and their headers" {
+  tab = open_sample("Problems")
+  tab.resize(1280, 800)
+  for (header, content, padding) in [("Problem", "strong", 0.0), ("Recordings", ".link", 20.0)] {
+    edge = tab.bounding_boxes(css("td:has(> {content})"))[0].x
+    drawn = [css("th span", text: header), css("td > {content}")]
+    expect drawn.map(it => (tab.bounding_boxes(it)[0].x - edge).round()) == [padding, padding]
+  }
+}
