@@ -1,7 +1,24 @@
 import test_tabs { css, open_tab, role, wait }
-import ./steps { click_all, open_console, open_new_study, open_sample }
+import ./steps {
+  charge, click_all, deposit, open_console, open_new_study, open_sample, reported_rate,
+  reported_task, share, tick,
+}
 
 with test_tabs
+
+test "README.md's example runs as shown" {
+  set_time_limit(3m)
+  tab = open_sample("Report")
+  expect reported_rate(tab, deposit) == "3 of 5" and reported_rate(tab, charge) == "2 of 5"
+  tab.click("Console")
+  tab.type("Participant", "Femi")
+  click_all(tab, ["Start session", "Buy a day pass", "{deposit}, on Payment", "Hint given"])
+  click_all(tab, ["Completed", "End session"])
+  tick(tab, [deposit, charge])
+  click_all(tab, ["Merge…", "Merge"])
+  expect reported_rate(tab, deposit) == "5 of 6" and tab.texts(css(".finding .title"))[0] == deposit
+  expect reported_task(tab, 1).starts_with("3 of 6 ") and reported_rate(tab, share) == "1 of 3"
+}
 
 test "a new study is kept through a reload, beside the sample" {
   tab = open_new_study()
