@@ -10,7 +10,7 @@ import ../rules/refusal { Refusal }
 import ../rules/session { Event, Logged, Session, Sign }
 import ../rules/stays { Stay }
 import ../rules/stopwatch { clock_text, read_clock }
-import ../rules/study { Problem, Study }
+import ../rules/study { Problem }
 import ../state/console
 import ../state/desk
 import ./entry_fields { FilingField, ScreenField, SignField, TaskField, TimeField }
@@ -75,9 +75,9 @@ pub view AddDialog(session: Session, suspected: Problem? = none, stay: Stay? = n
 
   fn chosen_task() -> TaskId { @task else fail Refusal.unchosen_task }
 
-  fn add_to(edit study: Study) {
-    at = console.read_time(session, @time)
-    event: Event = match @kind {
+  // The one entry that's added. A problem met has none, since it may need its screen added too.
+  fn happened() -> Event? {
+    match @kind {
       :start => :start(chosen_task())
       :start_over => :start_over(chosen_task())
       :hint => :hint(chosen_task())
@@ -85,21 +85,23 @@ pub view AddDialog(session: Session, suspected: Problem? = none, stay: Stay? = n
       :gave_up => :finish(chosen_task(), :gave_up)
       :visit => :visit(@screen else fail Refusal.unchosen_screen)
       :stumble => :stumble(@sign)
+      :meeting => none
       :note => :note
       :quote => :quote
-      // This has a rule of its own, since it may add the screen as a second entry.
-      :meeting => {
-        met_on = @screen else fail Refusal.no_screen
-        add_meeting(edit study, session.id, at, @met_title, met_on, @text)
-        return
-      }
     }
-
-    add_entry(edit study, session.id, Logged { at, event }, @text, @filed_title)
   }
 
   fn save() {
-    if desk.change("add an entry", it => add_to(edit it)) { on.close() }
+    is_saved = desk.change("add an entry", it => {
+      at = console.read_time(session, @time)
+      if happened() is some(event) {
+        add_entry(edit it, session.id, Logged { at, event }, @text, @filed_title)
+      } else {
+        add_meeting(edit it, session.id, at, @met_title, @screen else fail Refusal.no_screen, @text)
+      }
+    })
+
+    if is_saved { on.close() }
   }
 
   <dialog.AlertDialog aria-label="Add to {session.participant}'s log" on.close={on.close()}>
