@@ -51,14 +51,15 @@ So are three rules that protect your work.
 
 - **Each change touches only what it's about.** Logging, adding, correcting or removing an entry changes
   no other entry. Editing the plan or a problem, renaming a participant, and starting, pausing, ending or
-  reopening a session change no log, and the last four change no problem or plan either.
+  reopening a session change no log, and the last four change no problem or plan either. Saving what's half
+  typed, as End session does first, counts as logging.
 - **No entry is lost by accident.** Every change on the page keeps each entry's time, event, words and
   mark, except when you correct or remove that entry or remove its session. Removing a session, deleting a
   study and keeping just one of two tabs' versions each take a yes.
 - **A study stays sound,** whether it's new, the sample or an opened backup. No participant's name,
   problem's title or id is used twice, logs are in order of time, and every problem has a screen. Nothing
   refers to something that's missing, even as first logged, a corrected entry differs from what was first
-  logged, and only the open session's clock runs.
+  logged, and only the open session's clock runs. Several of the other proofs rely on this.
 
 In the next section, a sentence that ends in "(proved)" is proved too. **Everything else is only tested,**
 including times on task, medians, paths, detours, percentages, the Markdown, the spreadsheet and all that's
@@ -69,10 +70,12 @@ The proofs also stop at these edges, beyond which there are only tests.
 - They begin at the rules' functions. They don't show that a button or a dialog passes the right task,
   screen, problem, time or person, what the clock reads, or what a typed name, time or note means.
 - They don't show that every valid edit or filing is accepted, that an edit to the plan or to a name takes
-  effect, or that other changes leave an entry's filing alone.
-- Undo, Redo and a choice between two tabs go to another version of the study, and so can drop entries.
-  That they and the browser's storage give back the right version is only tested. The running page checks
-  that a study is sound only when it opens a backup, though page tests do after every event.
+  effect, that every other change leaves an entry's filing alone, or that a problem's button logs the right
+  time and nothing but the problem and its screen.
+- Undo, Redo and a choice between two tabs go to another version of the study, so Undo and Redo can drop
+  entries or a session unasked. That they and the browser's storage give back the right version is only
+  tested. The running page checks that a study is sound only when it opens a backup, though page tests do
+  after every event.
 - They don't cover an overflow or running out of memory, and those about every change on the page assume
   Stet's experimental model of a page.
 
@@ -86,8 +89,8 @@ random turns while storage fills and empties.
 
 - For times, paths, detours and timelines, a task runs from its start to its last outcome before the next
   start of any task. One whose start was removed keeps its outcome, and has no time.
-- The outcome that was tapped last stands (proved). An outcome isn't logged again if it's the task's latest
-  entry and no screen has been reached since (proved).
+- The outcome that was tapped last stands (proved). An outcome is logged unless it's already the task's
+  latest entry and no screen has been reached since (proved).
 - Going back to a task logs another start, so a stray tap on a finished one adds to its time. Undo it, or
   remove that start.
 - A hint for a planned task is always logged (proved). It goes to the task that was started last. If that
@@ -99,10 +102,11 @@ random turns while storage fills and empties.
 - Tap **Start over** if the prototype crashes. It's for the task that was started last, underway or
   finished, and is disabled before any. It has no key, but the finder has it.
 - Every tap is logged, even a repeat, and leaves the task unfinished until a new outcome (proved). Sessions
-  says "started over" beside the result. It's added, corrected, put back, removed and exported as a start is.
+  says "started over" beside the result. It works as a start does, and is added, corrected, marked, put
+  back, removed and exported as one.
 - The task's result, time, path, detours and timeline are worked out from its last Start over on, and the
   log's order decides within a second. A task's own button gives no such clean slate. The task has a time,
-  and neither that nor its timeline includes anything earlier (proved).
+  which is no more than the session has run since, and none of its timeline is earlier (proved).
 - A Start over is never filed under a problem. Unfiled, it changes no problem's rate and no other task's
   result, such as Unaided (proved). Earlier screens and problems also count in Look again.
 - Like any start, one that's added during another task cuts short that task's time, path and detours, with
@@ -115,7 +119,7 @@ random turns while storage fills and empties.
 - A screen is logged unless it was the last one reached and no task has been started, or started over,
   since (proved). A detour is a move, while a task is underway, to a screen that the task doesn't expect.
 - In a path or an expected route, each arrow points from the earlier screen to the later, even between
-  Hebrew or Arabic names.
+  Hebrew or Arabic names, which are saved and exported as typed.
 - In the screen picker, a comma or a semicolon ends a name, so add a name that has one under Screens on the
   Plan. Enter on part of a known name picks the known one. Ending it with a comma, leaving the picker or
   clicking Save makes a new screen, so `Pay,` adds Pay beside Payment. If you didn't mean to, Undo.
@@ -161,14 +165,16 @@ random turns while storage fills and empties.
 - Anything in the plan can be added unfiled, even a repeat, though a note or a quote needs words (proved).
   An addition is filed only under the title that was given, and changes no clock and no known problem (proved).
 - An entry's dialog changes its time, words, filing, task, screen, outcome or sign, or a note into a quote
-  and back. A hint or an outcome keeps its task when it's retimed. Each save is one step of Undo.
+  and back, and can remove it. A hint or an outcome keeps its task when it's retimed. Each save is one step
+  of Undo.
 - A time is m:ss or h:mm:ss, from 0:00 to the session's length or, in the open session, to the time that a
   tap would get. The check refuses just those that it can't read or that are past the limit (proved). The
   dialog then gives the reason, and keeps what was typed.
 - An entry that's added or gets another time, even by Put back, goes after all others of that second, and
   any other keeps its place (proved).
 - Adding an entry, or changing its time or event, never reopens or shortens a session, or starts or stops a
-  clock (proved). After retiming, a silence is still measured from as far as the log had got.
+  clock (proved). Retiming leaves a running clock alone, and a silence is measured from as far as the log
+  had got.
 - An added entry is marked "added later" for good (proved). Any other is marked "corrected" just while its
   time or event differs from what was first logged, which no correction changes and **Put back** always
   restores (proved). A task or a screen that Put back needs can't be removed.
