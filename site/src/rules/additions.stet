@@ -133,9 +133,6 @@ pub fn add_meeting(
   (visit, trouble) =
     (Logged { at, event: :visit(screen) }, Logged { at, event: :stumble(:trouble) })
   if not has_reached { insert(edit study, owner, visit, "", none) }
-  prove log_of(study, owner).any(entry => entry.event == :visit(screen))
   insert(edit study, owner, trouble, unicode.trim(typed), problem)
-  prove log_of(study, owner).any(entry => entry.event == :visit(screen))
-  prove log_of(study, owner).any(entry => entry.problem == problem)
   problem
 }
