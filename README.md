@@ -50,16 +50,15 @@ The three rules of SPEC.md are proved.
 So are three rules that protect your work.
 
 - **Each change touches only what it's about.** Logging, adding, correcting or removing an entry changes
-  no other entry. Editing the plan or a problem, renaming a participant, and starting, pausing, ending or
-  reopening a session change no log, and the last four change no problem or plan either. Saving what's half
-  typed, as End session does first, counts as logging.
+  no other entry. Editing the plan or a problem, or renaming a participant, changes no log. Starting,
+  pausing, ending or reopening a session changes no log, problem or plan, once what's half typed is saved.
 - **No entry is lost by accident.** Every change on the page keeps each entry's time, event, words and
   mark, except when you correct or remove that entry or remove its session. Removing a session, deleting a
   study and keeping just one of two tabs' versions each take a yes.
-- **A study stays sound,** whether it's new, the sample or an opened backup. No participant's name,
-  problem's title or id is used twice, logs are in order of time, and every problem has a screen. Nothing
-  refers to something that's missing, even as first logged, a corrected entry differs from what was first
-  logged, and only the open session's clock runs. Several of the other proofs rely on this.
+- **A study stays sound,** whether it's new, the sample or an opened backup. No name has two sessions, no
+  two problems have one title, and no id is used twice. Logs are in order of time, every problem has a
+  screen, and nothing refers to something that's missing, even as first logged. A corrected entry differs
+  from what was first logged, and only the open session's clock runs. Several other proofs rely on this.
 
 In the next section, a sentence that ends in "(proved)" is proved too. **Everything else is only tested,**
 including times on task, medians, paths, detours, percentages, the Markdown, the spreadsheet and all that's
@@ -72,7 +71,7 @@ The proofs also stop at these edges, beyond which there are only tests.
 - They don't show that every valid edit or filing is accepted, that an edit to the plan or to a name takes
   effect, that every other change leaves an entry's filing alone, or that a problem's button logs the right
   time and nothing but the problem and its screen.
-- Undo, Redo and a choice between two tabs go to another version of the study, so Undo and Redo can drop
+- Undo, Redo and a choice between two tabs go to another version of the study, and Undo and Redo can drop
   entries or a session unasked. That they and the browser's storage give back the right version is only
   tested. The running page checks that a study is sound only when it opens a backup, though page tests do
   after every event.
@@ -133,7 +132,8 @@ random turns while storage fills and empties.
 - A known title means that problem wherever it's typed. Named on the console on another screen, the problem
   gains that screen, which changes its rate for everyone. Use another name, or take the screen off with
   Edit. In Add entry, a known problem is met on one of its own screens, and a new one on any.
-- In Add entry, Enter on part of a known title makes a new problem. Pick the known one from the list, or Undo.
+- In Add entry, Enter on part of a known title makes a new problem. Pick the known one from the list, or
+  Undo.
 - An edited problem has the title that was typed and every screen that was picked (proved). Removing a
   problem keeps its notes (proved).
 - Between sessions any two problems can be merged, no problem is added or listed twice, and a refused merge
@@ -163,7 +163,8 @@ random turns while storage fills and empties.
 - Every log has **Add entry**, for a start, a Start over, a hint, an outcome, a screen, a sign, a note, a
   quote or a problem met. It offers the task that was last started by that time, and asks if there's none.
 - Anything in the plan can be added unfiled, even a repeat, though a note or a quote needs words (proved).
-  An addition is filed only under the title that was given, and changes no clock and no known problem (proved).
+  An addition is filed only under the title that was given, and changes no clock and no known problem
+  (proved).
 - An entry's dialog changes its time, words, filing, task, screen, outcome or sign, or a note into a quote
   and back, and can remove it. A hint or an outcome keeps its task when it's retimed. Each save is one step
   of Undo.
@@ -204,8 +205,9 @@ random turns while storage fills and empties.
 - The finder lists every command whose label has what you type, and a screen's whole name puts that screen
   first, whatever its case or stray spaces (proved). Turkish capitals find a screen too, and nothing else
   is listed.
-- In a field, letters are typed, and Escape hands the keys back. If you went there by `n` or `p`, so does an
-  Enter that saves. If you went there any other way, even through `/`, or nothing is saved, the cursor stays.
+- In a field, letters are typed, and Escape hands the keys back. If you went there by `n` or `p`, so does
+  an Enter that saves. If you went there any other way, even through `/`, or nothing is saved, the cursor
+  stays.
 
 ### Undo and backups
 
